@@ -1,0 +1,139 @@
+// Exact amounts. Each is a whole number of ticks, so sums and splits lose nothing.
+
+// A gram, a millilitre, a teaspoon, a pinch or an item is this many ticks. That makes halves,
+// thirds, eighths and hundredths exact.
+pub const one = 1200
+
+// The most that a recipe may write, in those units. It keeps the arithmetic inside an Int.
+const max_written = 100_000
+
+pub type Servings = Int where 1 <= it <= 1000
+pub type Measure = mass | volume | spoons | pinches | count
+pub data Amount { measure: Measure, ticks: Int } where ticks > 0
+
+table Unit | measure: Measure | size: Int {
+  g        | :mass            | 1
+  kg       | :mass            | 1000
+  ml       | :volume          | 1
+  l        | :volume          | 1000
+  tsp      | :spoons          | 1
+  tbsp     | :spoons          | 3
+  pinch    | :pinches         | 1
+  pinches  | :pinches         | 1
+}
+
+pub table BadNumber | message: Str {
+  unreadable        | "expected a number such as 2, 0.5, 3/4 or 1 1/2"
+  zero              | "a number has to be more than 0"
+  too_large         | "that number is too large"
+  too_fine          | "that fraction is too fine to measure"
+}
+
+// A number as it was written, and how many words that took.
+pub data Number { numerator: i128, denominator: i128, word_count: Int }
+
+fn parse_digits(text: Str) -> i128 {
+  if text.is_empty() or not text.bytes.all(byte => byte.is_digit()) { fail BadNumber.unreadable }
+  if text.size > 9 { fail BadNumber.too_large }
+  i128(text.to_int() else panic("nine digits fit in an Int"))
+}
+
+fn parse_word(word: Str) -> Number {
+  if word.cut('/') is (above, some(below)) {
+    denominator = parse_digits(below)
+    if denominator == 0 { fail BadNumber.unreadable }
+    return Number { numerator: parse_digits(above), denominator, word_count: 1 }
+  }
+
+  (whole, some(places)) = word.cut('.')
+    else return Number { numerator: parse_digits(word), denominator: 1, word_count: 1 }
+
+  fraction = parse_digits(places)
+  denominator = i128(10.pow(places.size))
+  Number { numerator: parse_digits(whole) * denominator + fraction, denominator, word_count: 1 }
+}
+
+// Reads the number that the words begin with.
+pub fn parse_number(words: [Str]) -> Number {
+  first = parse_word(words.first() else fail BadNumber.unreadable)
+  if first.denominator == 1
+      and words.get(1) is some(next)
+      and next.has('/')
+      and next[0].is_digit() {
+    part = parse_word(next)
+    return Number {
+      ..part,
+      numerator: first.numerator * part.denominator + part.numerator,
+      word_count: 2,
+    }
+  }
+
+  first
+}
+
+// Returns the number times `factor`, which has to come to a whole number from 1 to `most`.
+pub fn Number.times(self, factor: Int, most: Int) -> Int {
+  product = @numerator * factor
+  if product == 0 { fail BadNumber.zero }
+  if product > @denominator * most { fail BadNumber.too_large }
+  if product % @denominator != 0 { fail BadNumber.too_fine }
+  Int(product / @denominator)
+}
+
+// Reads the amount that the words begin with, and says how many words it took. An amount with no
+// unit counts items.
+pub fn parse(words: [Str]) -> (Amount, Int) {
+  number = parse_number(words)
+  if words.get(number.word_count) is some(word) and Unit.from_name(word) is some(unit) {
+    ticks = number.times(unit.size * one, max_written * one)
+    if unit.measure is :mass | :volume and ticks % (one / 100) != 0 { fail BadNumber.too_fine }
+    return (Amount { measure: unit.measure, ticks }, number.word_count + 1)
+  }
+
+  (Amount { measure: :count, ticks: number.times(one, max_written * one) }, number.word_count)
+}
+
+fn fraction_text(ticks: Int, unit: Int) -> Text {
+  whole = ticks / unit
+  part = ticks % unit
+  if part == 0 { return "{whole}" }
+  common = part.gcd(unit)
+  fraction = "{part / common}/{unit / common}"
+  if whole == 0 { fraction } else { "{whole} {fraction}" }
+}
+
+fn decimal_text(hundredths: Int) -> Text {
+  if hundredths % 100 == 0 { return "{hundredths / 100}" }
+  "{hundredths / 100}.{(hundredths % 100).zero_pad(2).trim_suffix("0")}"
+}
+
+fn metric_text(ticks: Int, small: Unit, large: Unit) -> Text {
+  hundredths = ticks / (one / 100)
+  if ticks >= 1000 * one and hundredths % 1000 == 0 {
+    "{decimal_text(hundredths / 1000)} {large.name}"
+  } else {
+    "{decimal_text(hundredths)} {small.name}"
+  }
+}
+
+fn spoons_text(ticks: Int) -> Text {
+  tablespoon = Unit.tbsp.size * one
+  if ticks >= tablespoon and ticks % (tablespoon / 2) == 0 {
+    "{fraction_text(ticks, tablespoon)} tbsp"
+  } else if ticks < 2 * tablespoon {
+    "{fraction_text(ticks, one)} tsp"
+  } else {
+    "{ticks / tablespoon} tbsp + {fraction_text(ticks % tablespoon, one)} tsp"
+  }
+}
+
+// The text is exact. Rounding here would stop the printed steps from adding up to the printed list.
+pub fn Amount.text(self) -> Text {
+  match @measure {
+    :mass => metric_text(@ticks, :g, :kg)
+    :volume => metric_text(@ticks, :ml, :l)
+    :spoons => spoons_text(@ticks)
+    :pinches => "{fraction_text(@ticks, one)} {if @ticks > one { "pinches" } else { "pinch" }}"
+    :count => fraction_text(@ticks, one)
+  }
+}
