@@ -137,3 +137,64 @@ pub fn Amount.text(self) -> Text {
     :count => fraction_text(@ticks, one)
   }
 }
+
+// The smallest difference worth measuring in an amount of about this size.
+fn grain(measure: Measure, ticks: Int) -> Int {
+  claim result > 0
+
+  units = ticks / one
+  match measure {
+    :mass | :volume if units >= 200 => 5 * one
+    :mass | :volume if units >= 10 => one
+    :mass | :volume => if units >= 1 { one / 10 } else { one / 100 }
+    :spoons => if units >= 6 { one / 2 } else if units >= 1 { one / 4 } else { one / 8 }
+    :count => if units >= 6 { one } else if units >= 2 { one / 2 } else { one / 4 }
+    :pinches => one
+  }
+}
+
+// Scales an amount that was written for `from` servings, and rounds it to what a cook can measure.
+pub fn Amount.scaled(self, from: Servings, to: Servings) -> Amount {
+  claim result.measure == @measure
+
+  // A recipe that's made as written, doubled or tripled isn't rounded at all.
+  claim if to % from == 0 { result.ticks * from == @ticks * to }
+
+  if to % from == 0 { return Amount { ..self, ticks: @ticks * (to / from) } }
+  step = grain(@measure, @ticks * to / from)
+  nearest = (2 * @ticks * to + step * from) / (2 * step * from)
+  Amount { ..self, ticks: max(nearest, 1) * step }  // No ingredient is rounded away.
+}
+
+// A batch that gets this many grains isn't spoiled by getting one more than another batch does.
+const fair_grains = 4
+
+// Divides an amount among batches, with any extra going to the first ones. Returns none if it's too
+// small to be measured out fairly for each.
+pub fn Amount.split(self, batches: Int) -> List<Amount>? {
+  require batches > 0
+  claim if batches == 1 { result is not none }
+  claim if result is some(parts) {
+    parts.size == batches and parts.sum(part => part.ticks) == @ticks
+  }
+
+  claim if result is some(parts) {
+    every part in parts { part.measure == @measure }
+  }
+
+  if batches == 1 { return [self] }
+  step = grain(@measure, @ticks / batches).gcd(@ticks)
+  grains = @ticks / step
+  each_gets = grains / batches
+  extra = grains % batches
+  if extra > 0 and each_gets < fair_grains { return none }
+
+  var parts = List<Amount>()
+  for batch in 0..batches {
+    invariant parts.sum(part => part.ticks) == (each_gets * batch + min(batch, extra)) * step
+
+    parts.push(Amount { ..self, ticks: (each_gets + if batch < extra { 1 } else { 0 }) * step })
+  }
+
+  parts
+}

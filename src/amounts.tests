@@ -33,3 +33,45 @@ test "a bad number is refused" {
   expect amount(each("100001", "101 kg", "99999999999999999999")) fails :too_large
   expect amount(each("1/7", "1/3 g", "0.001 ml")) fails :too_fine
 }
+
+test "scaling rounds to what a cook can measure" {
+  expect amount("100 g").scaled(3, 4).text() == "133 g"
+  expect amount("500 ml").scaled(3, 2).text() == "335 ml"
+  expect amount("3").scaled(4, 2).text() == "1 1/2"
+  expect amount("1 tbsp").scaled(4, 1).text() == "3/4 tsp"
+  expect amount("1 pinch").scaled(12, 1).text() == "1 pinch"
+  expect amount("333 g").scaled(2, 6).text() == "999 g"
+}
+
+type Hundredths = Int where 1 <= it <= 10_000_000
+
+test "a scaled amount is close to the exact one" (
+  measure: Measure,
+  written: Hundredths,
+  from: Servings,
+  to: Servings,
+) {
+  exact = F64(written) / 100.0 * F64(to) / F64(from)
+  scaled = F64(Amount { measure, ticks: written * 12 }.scaled(from, to).ticks) / 1200.0
+  (share, least) = match measure {
+    :mass | :volume => (0.05, 0.01)
+    :spoons => (0.125, 0.125)
+    :count => (0.125, 0.25)
+    :pinches => (0.0, 1.0)
+  }
+
+  expect (scaled - exact).abs() <= max(exact * share, least) + 0.000001
+}
+
+fn split_text(text: Str, batches: Int) -> Text? {
+  (try amount(text).split(batches)).map(part => part.text()).join(", ")
+}
+
+test "an amount is split into parts that can be measured, or not at all" {
+  expect split_text("100 g", 3) == "34 g, 33 g, 33 g"
+  expect split_text("1003 g", 2) == "502 g, 501 g"
+  expect split_text("5", 2) == "2 1/2, 2 1/2"
+  expect split_text("1 tbsp", 3) == "1 tsp, 1 tsp, 1 tsp"
+  expect split_text("1 pinch", 2) is none
+  expect split_text("1", 3) is none
+}
