@@ -1,0 +1,29 @@
+import ./source { Mistake }
+
+test "a kitchen has one vessel for each that's counted" {
+  bowl = Vessel { name: "large bowl", kind: :bowl, capacity: 3000 * amounts.one }
+  dish = Vessel { name: "baking dish", kind: :baking_dish, capacity: 750 * amounts.one }
+  expect parse("2 large bowls, 3 l\n1 baking dish, 750 ml\n") == [bowl, bowl, dish]
+  expect parse(home_kitchen).size == 9
+}
+
+test "a bad line is refused" {
+  line = each(
+    "saucepan",
+    "saucepan, 3",
+    "saucepan, 3 kg",
+    "saucepan, 0 l",
+    "saucepan, 1 l or so",
+    ", 1 l",
+    "kettle, 1 l",
+    "0 saucepans, 1 l",
+    "101 saucepans, 1 l",
+  )
+  expect parse("small bowl, 1 l\n{line}") fails Mistake { line: 2, .. }
+}
+
+test "two vessels can't answer to one name" {
+  expect parse(
+    "small bowl, 1 l\n{each("bowl", "small bowl", "red small bowl")}, 2 l"
+  ) fails Mistake { line: 2, .. }
+}
