@@ -1,0 +1,79 @@
+// An amount of something to buy, and the room that it takes in a pan.
+import unicode
+import ./amounts { Amount, one }
+import ./english
+import ./instruction
+import ./source { Line }
+
+// `unit_volume` is the room that a gram, a teaspoon or an item takes, in ticks of a millilitre.
+pub data Ingredient { name: Text, amount: Amount, unit_volume: Int }
+
+// The millilitres that a common item takes. The first ending that matches wins.
+const usual_sizes: List<(Text, Int)> = [
+  ("egg yolk", 20),
+  ("egg white", 35),
+  ("egg", 55),
+  ("spring onion", 15),
+  ("onion", 150),
+  ("shallot", 40),
+  ("clove", 5),
+  ("clove of garlic", 5),
+  ("bay leaf", 1),
+  ("carrot", 100),
+  ("cherry tomato", 15),
+  ("tomato", 120),
+  ("potato", 200),
+  ("lemon", 100),
+  ("apple", 180),
+]
+
+// Two names with the same key are the same thing to buy.
+pub fn key(name: Str) -> Text { english.singular(unicode.lower(name)) }
+
+fn usual_size(name: Str) -> Int? {
+  spaced = " {key(name)}"
+  (try usual_sizes.first_where(pair => spaced.ends_with(" {pair.0}"))).1 * one
+}
+
+// Reads the "150 g each)" that follows a bracket.
+fn parse_size(line: Line, text: Str) -> Int {
+  words = (text.strip_suffix(" each)") else "").words().list()
+  expected = line.mistake("expected a size such as (150 g each) at the end of the line")
+  (size, used) = amounts.parse(words) catch _ { fail expected }
+  if used != words.size or size.measure is not :mass | :volume { fail expected }
+  size.ticks
+}
+
+// Reads "200 g flour", "1 pinch of salt" or "2 leeks (200 g each)".
+pub fn parse(line: Line, text: Str) -> Ingredient {
+  (described, size_text) = text.cut('(')
+  words = described.words().list()
+  (amount, used) = amounts.parse(words) catch e { fail line.mistake(e.message) }
+  name =
+    instruction.parse_name(line, words[if words.get(used) == "of" { used + 1 } else { used }..])
+  if size_text is not none and amount.measure != :count {
+    fail line.mistake("only something that's counted takes a size in brackets")
+  }
+
+  unit_volume = match amount.measure {
+    :mass | :volume => one
+    :spoons => 5 * one
+    :pinches => one / 4
+    :count if size_text is some(size) => parse_size(line, size)
+    :count => usual_size(name) else fail line.mistake(
+      "use g, kg, ml, l, tsp, tbsp or pinch, or say how big one is, as in \"{described.trim()} (150 g each)\""
+    )
+  }
+
+  Ingredient { name, amount, unit_volume }
+}
+
+// The name, in the singular or the plural as its amount needs.
+pub fn Ingredient.noun(self) -> Text {
+  if @amount.measure != :count { return @name }
+  if @amount.ticks > one { english.plural(@name) } else { english.singular(@name) }
+}
+
+pub fn Ingredient.text(self) -> Text {
+  "{@amount.text()} {if @amount.measure == :pinches { "of " } else { "" }}{@noun()}"
+}

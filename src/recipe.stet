@@ -1,0 +1,124 @@
+// A recipe, and the outline that an editor writes it as.
+import ./amounts { Servings }
+import ./ingredients { Ingredient }
+import ./instruction { Instruction }
+import ./source { Line, Mistake }
+
+// How an input takes part in an operation. A target is what the others are put into or onto, and an
+// accessory, such as the oil for frying, doesn't give the result its name.
+pub table Role | word: Str | is_target: Bool | is_accessory: Bool {
+  main         | ""        | false           | false
+  into         | "into"    | true            | false
+  onto         | "onto"    | true            | false
+  over         | "over"    | true            | false
+  to           | "to"      | true            | false
+  medium       | "in"      | false           | true
+  extra        | "with"    | false           | true
+}
+
+// A share is in ticks, so `amounts.one` is all of the result.
+pub type Source = ingredient(Ingredient) | result(operation: Int, share: Int)
+pub data Input { role: Role, source: Source }
+pub data Operation { line: Int, instruction: Instruction, inputs: List<Input> }
+
+// Each operation comes after those whose results it uses, and the last one serves the dish.
+pub data Recipe { title: Text, servings: Servings, operations: List<Operation> }
+
+type Parser { operations: List<Operation> = [] }
+
+// Splits lines into groups, each of which is a line and those that are indented under it.
+fn branches(lines: [Line]) -> List<[Line]> {
+  var found = List<[Line]>(), start = 0
+  for index, line in lines {
+    if index == 0 or line.indent > lines[0].indent { continue }
+    if line.indent < lines[0].indent {
+      fail line.mistake("this line's indentation matches no line above it")
+    }
+
+    found.push(lines[start..index])
+    start = index
+  }
+
+  if start < lines.size { found.push(lines[start..]) }
+  found
+}
+
+fn Parser.input(edit self, line: Line, text: Str, below: [Line]) -> Input {
+  (word, after) = text.cut(' ')
+  role = Role.all.first_where(role => role.word == word) else :main
+  described = if role == :main { text } else { (after else "").trim() }
+  if not (described.get(0) is some(byte) and byte.is_digit()) {
+    return Input { role, source: :result(@operation(line, described, below), amounts.one) }
+  }
+
+  if below.first() is some(child) { fail child.mistake("only an operation has lines under it") }
+  Input { role, source: :ingredient(ingredients.parse(line, described)) }
+}
+
+// Reads an operation whose inputs are after its colon or on the lines below, and returns its index.
+fn Parser.operation(edit self, line: Line, text: Str, below: [Line]) -> Int {
+  max_depth 500
+
+  (head, inline_input) = text.cut(':')
+  parsed = instruction.parse(line, head.words().list())
+  var inputs = List<Input>()
+  if inline_input is some(input) {
+    if not below.is_empty() {
+      fail line.mistake("put the inputs after a colon or on the lines below, but not both")
+    }
+
+    inputs.push(@input(line, input.trim(), []))
+  }
+
+  for branch in branches(below) { inputs.push(@input(branch[0], branch[0].text, branch[1..])) }
+  if not inputs.any(input => input.role == :main) {
+    fail line.mistake("there's nothing to {parsed.verb.name}")
+  }
+
+  @operations.push(Operation { line: line.number, instruction: parsed, inputs })
+  @operations.size - 1
+}
+
+// Adds the serving of the dish, unless the editor wrote it.
+fn Parser.end_by_serving(edit self) {
+  last = @operations.size - 1
+  if @operations[..last].first_where(operation => operation.instruction.verb == :serve)
+      is some(early) {
+    fail Mistake { line: early.line, message: "only the finished dish can be served" }
+  }
+
+  if @operations[last].instruction.verb == :serve { return }
+  dish = Input { role: :main, source: :result(last, amounts.one) }
+  @operations.push(Operation {
+    line: @operations[last].line,
+    instruction: Instruction { verb: :serve },
+    inputs: [dish],
+  })
+}
+
+fn parse_heading(lines: [Line], index: Int, label: Str, example: Str) -> Str {
+  line = lines.get(index)
+  if line?.text.strip_prefix(label) is some(value) and not value.is_blank() { return value.trim() }
+  number = line?.number else lines.last()?.number else 1
+  fail Mistake { line: number, message: "expected a line such as \"{label} {example}\"" }
+}
+
+pub fn parse(file: Str) -> Recipe {
+  lines = source.lines(file)
+  title = parse_heading(lines, 0, "title:", "Tomato soup")
+  servings = Servings.of(parse_heading(lines, 1, "serves:", "4").to_int() else 0)
+    else fail lines[1].mistake("a recipe serves a whole number from 1 to 1000")
+
+  trees = branches(lines[2..])
+  if trees.is_empty() { fail lines[1].mistake("the recipe has no operations") }
+  if trees.size > 1 { fail trees[1][0].mistake("a recipe makes one dish") }
+  var parser = Parser {}
+  for tree in trees {
+    _ = parser.operation(tree[0], tree[0].text, tree[1..]) catch TooDeep {} {
+      fail tree[0].mistake("this is nested too deeply")
+    }
+  }
+
+  parser.end_by_serving()
+  Recipe { title, servings, operations: take parser.operations }
+}

@@ -1,0 +1,61 @@
+// Writes each operation on one line, with results as their indexes.
+fn outline(body: Str) -> List<Text> {
+  parse("title: Test\nserves: 2\n{body}").operations.map(operation => {
+    inputs = operation.inputs.map(input => {
+      what = match input.source {
+        :ingredient(ingredient) => ingredient.text()
+        :result(index, share) => "{share * 100 / amounts.one}% of #{index}"
+      }
+
+      "{input.role.word} {what}".trim().text()
+    })
+
+    "{operation.instruction.verb.name} {inputs.join(", ")}"
+  })
+}
+
+fn mistake_in(file: Str) -> Text {
+  _ = parse(file) catch Mistake(e) { return "{e.line}: {e.message}" }
+  "no mistake"
+}
+
+fn mistake_in_body(body: Str) -> Text { mistake_in("title: Test\nserves: 2\n{body}") }
+
+test "operations come after their inputs, and the dish is served" {
+  body = """
+    fold
+      whip: 300 ml cream  # A comment.
+      into melt
+          chop: 200 g chocolate
+          with 1 pinch of salt
+    """
+  expect outline(body) == [
+    "whip 300 ml cream",
+    "chop 200 g chocolate",
+    "melt 100% of #1, with 1 pinch of salt",
+    "fold 100% of #0, into 100% of #2",
+    "serve 100% of #3",
+  ]
+  expect outline("serve: slice: peel: 1 apple")
+    == ["peel 1 apple", "slice 100% of #0", "serve 100% of #1"]
+}
+
+test "the title and the servings come first" {
+  expect mistake_in("") == "1: expected a line such as \"title: Tomato soup\""
+  expect mistake_in("title: Soup\nchop: 1 onion") == "2: expected a line such as \"serves: 4\""
+  expect mistake_in("title: Soup\nserves: {each("0", "1001", "two")}")
+    == "2: a recipe serves a whole number from 1 to 1000"
+}
+
+test "a bad outline is refused at its line" {
+  expect mistake_in_body("") == "2: the recipe has no operations"
+  expect mistake_in_body("chop") == "3: there's nothing to chop"
+  expect mistake_in_body("chop:") == "3: expected an operation or an ingredient"
+  expect mistake_in_body("mix\n  with 1 egg") == "3: there's nothing to mix"
+  expect mistake_in_body("mix\n  1 egg\n    1 onion") == "5: only an operation has lines under it"
+  expect mistake_in_body("mix\n   1 egg\n  1 onion")
+    == "5: this line's indentation matches no line above it"
+  expect mistake_in_body("mix: 1 egg\n  1 onion").starts_with("3: put the inputs after a colon or")
+  expect mistake_in_body("mix\n  serve: 1 egg") == "4: only the finished dish can be served"
+  expect mistake_in_body("{"mix: ".repeat(600)}1 egg") == "3: this is nested too deeply"
+}
