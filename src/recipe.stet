@@ -24,7 +24,13 @@ pub data Operation { line: Int, instruction: Instruction, inputs: List<Input> }
 // Each operation comes after those whose results it uses, and the last one serves the dish.
 pub data Recipe { title: Text, servings: Servings, operations: List<Operation> }
 
-type Parser { operations: List<Operation> = [] }
+// A tree at the top level, whose result later trees refer to by name.
+data Component { operation: Int, taken: Int = 0, is_rest_taken: Bool = false }
+
+type Parser { operations: List<Operation> = [], components: Map<Text, Component> = Map() }
+
+// Stands for "the rest of" until all the other shares are known.
+const unknown_share = 0
 
 // Splits lines into groups, each of which is a line and those that are indented under it.
 fn branches(lines: [Line]) -> List<[Line]> {
@@ -43,16 +49,49 @@ fn branches(lines: [Line]) -> List<[Line]> {
   found
 }
 
+// Reads "the sauce", "2/3 of the sauce", "half of the sauce" or "the rest of the sauce". Returns
+// none if the words aren't one of those.
+fn Parser.reference(edit self, line: Line, words: [Str]) -> Source? {
+  (share, name_at) = match words {
+    ["the", "rest", "of", "the", ..] => (unknown_share, 4)
+    ["the", ..] => (amounts.one, 1)
+    ["half", "of", "the", ..] => (amounts.one / 2, 3)
+    [number, "of", "the", ..] if number[0].is_digit() => {
+      ticks = amounts.parse_number([number]).times(amounts.one, amounts.one) catch e {
+        fail line.mistake(e.message)
+      }
+
+      (ticks, 3)
+    }
+    else => return none
+  }
+
+  name = words[name_at..].join(" ")
+  edit component = @components.get(name)
+    else fail line.mistake("nothing above is made at the top level \"as {name}\"")
+
+  is_second_rest = share == unknown_share and component.is_rest_taken
+  component.taken += share
+  if share == unknown_share { component.is_rest_taken = true }
+  most = if component.is_rest_taken { amounts.one - 1 } else { amounts.one }
+  if is_second_rest or component.taken > most {
+    fail line.mistake("there isn't enough of the {name} left for this")
+  }
+
+  :result(component.operation, share)
+}
+
 fn Parser.input(edit self, line: Line, text: Str, below: [Line]) -> Input {
   (word, after) = text.cut(' ')
   role = Role.all.first_where(role => role.word == word) else :main
   described = if role == :main { text } else { (after else "").trim() }
-  if not (described.get(0) is some(byte) and byte.is_digit()) {
+  reference = @reference(line, described.words().list())
+  if reference is none and not (described.get(0) is some(byte) and byte.is_digit()) {
     return Input { role, source: :result(@operation(line, described, below), amounts.one) }
   }
 
   if below.first() is some(child) { fail child.mistake("only an operation has lines under it") }
-  Input { role, source: :ingredient(ingredients.parse(line, described)) }
+  Input { role, source: reference else :ingredient(ingredients.parse(line, described)) }
 }
 
 // Reads an operation whose inputs are after its colon or on the lines below, and returns its index.
@@ -77,6 +116,39 @@ fn Parser.operation(edit self, line: Line, text: Str, below: [Line]) -> Int {
 
   @operations.push(Operation { line: line.number, instruction: parsed, inputs })
   @operations.size - 1
+}
+
+fn Parser.add_component(edit self, line: Line, operation: Int) {
+  name = @operations[operation].instruction.name
+    else fail line.mistake("only the last tree is the dish, so name this one, as in \"as sauce\"")
+
+  if @components.has(name) {
+    fail line.mistake("there's already something called the {name}")
+  }
+
+  @components[name] = Component { operation }
+}
+
+// Checks that each component is all used, and works out how much "the rest" of it is.
+fn Parser.settle_shares(edit self) {
+  var rests = Map<Int, Int>()
+  for name, component in @components {
+    rests[component.operation] = amounts.one - component.taken
+    if component.taken < amounts.one and not component.is_rest_taken {
+      fail Mistake {
+        line: @operations[component.operation].line,
+        message: "not all of the {name} is used: use \"the rest of the {name}\" somewhere",
+      }
+    }
+  }
+
+  for edit operation in @operations {
+    for edit input in operation.inputs {
+      if input.source is :result(made_by, share) and share == unknown_share {
+        input.source = :result(made_by, rests[made_by])
+      }
+    }
+  }
 }
 
 // Adds the serving of the dish, unless the editor wrote it.
@@ -111,14 +183,17 @@ pub fn parse(file: Str) -> Recipe {
 
   trees = branches(lines[2..])
   if trees.is_empty() { fail lines[1].mistake("the recipe has no operations") }
-  if trees.size > 1 { fail trees[1][0].mistake("a recipe makes one dish") }
+
   var parser = Parser {}
-  for tree in trees {
-    _ = parser.operation(tree[0], tree[0].text, tree[1..]) catch TooDeep {} {
+  for index, tree in trees {
+    operation = parser.operation(tree[0], tree[0].text, tree[1..]) catch TooDeep {} {
       fail tree[0].mistake("this is nested too deeply")
     }
+
+    if index < trees.size - 1 { parser.add_component(tree[0], operation) }
   }
 
+  parser.settle_shares()
   parser.end_by_serving()
   Recipe { title, servings, operations: take parser.operations }
 }

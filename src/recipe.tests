@@ -59,3 +59,40 @@ test "a bad outline is refused at its line" {
   expect mistake_in_body("mix\n  serve: 1 egg") == "4: only the finished dish can be served"
   expect mistake_in_body("{"mix: ".repeat(600)}1 egg") == "3: this is nested too deeply"
 }
+
+test "a named result can be divided, and the rest is what the other shares leave" {
+  body = """
+    whip as cream: 300 ml double cream
+    mix
+      the rest of the cream
+      half of the cream
+      with 1/5 of the cream
+    """
+  expect outline(body)[1] == "mix 30% of #0, 50% of #0, with 20% of #0"
+  expect outline("whip as cream: 300 ml double cream\nserve: the cream")[1] == "serve 100% of #0"
+}
+
+fn mistake_in_shares(shares: [Str]) -> Text {
+  mistake_in_body("whip as cream: 300 ml double cream\nmix\n  {shares.join("\n  ")}")
+}
+
+test "the shares of a result have to come to all of it" {
+  too_much = "6: there isn't enough of the cream left for this"
+  expect mistake_in_shares(["2/3 of the cream", "half of the cream"]) == too_much
+  expect mistake_in_shares(["the cream", "the rest of the cream"]) == too_much
+  expect mistake_in_shares(["the rest of the cream", "the cream"]) == too_much
+  expect mistake_in_shares(["the rest of the cream", "the rest of the cream"]) == too_much
+  expect mistake_in_shares(["3/2 of the cream"]) == "5: that number is too large"
+  expect mistake_in_shares(["0 of the cream"]) == "5: a number has to be more than 0"
+  expect mistake_in_shares([each("half of the cream", "1 egg")])
+    .starts_with("3: not all of the cream is used")
+}
+
+test "a name is made once, before it's used" {
+  expect mistake_in_body("mix as dough: the dough\nserve: the dough")
+    == "3: nothing above is made at the top level \"as dough\""
+  expect mistake_in_body("chop: 1 onion\nchop: 1 apple")
+    .starts_with("3: only the last tree is the dish")
+  expect mistake_in_body("chop as bits: 1 onion\nchop as bits: 1 apple\nserve: the bits")
+    == "4: there's already something called the bits"
+}
