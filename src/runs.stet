@@ -1,0 +1,83 @@
+// Groups operations into runs: those that are done one after another in the same bowl or pan.
+//
+// A run is what's split into batches. So onions are fried in the pan that the whole stew will need,
+// and a pie that's baked in two dishes is also assembled in two.
+import ./amounts
+import ./cookware { Kind, Vessel }
+import ./recipe { Operation, Recipe }
+import ./verbs
+
+// `kinds` is the cookware that suits all of the operations, best first. On the worktop it's empty.
+pub data Run { operations: List<Int>, kinds: List<Kind> }
+
+// The recipe is sound, but this kitchen can't make it.
+pub data Shortage { line: Int, message: Text }
+
+fn wanted_kinds(operation: Operation) -> List<Kind> {
+  if operation.instruction.cookware is some(kind) { return [kind] }
+  verbs.kinds_for(operation.instruction.verb.style)
+}
+
+// The earlier operations in whose cookware this one could be done. What's folded into a mixture
+// goes to that mixture's bowl and never the other way round, and a topping doesn't receive the
+// cake.
+fn possible_hosts(operation: Operation) -> List<Int> {
+  has_target = operation.inputs.any(input => input.role.is_target)
+  operation.inputs.filter_map(input => {
+    can_host = if has_target { input.role.is_target } else { input.role != :extra }
+    if can_host and input.source is :result(index, share) and share == amounts.one {
+      index
+    } else {
+      none
+    }
+  })
+}
+
+// The cookware that would suit a run if the operation joined it. It's empty if it can't join.
+fn joined_kinds(recipe: Recipe, run: Run, operation: Operation) -> List<Kind> {
+  // Meat that's browned a little at a time is still stewed all together.
+  host = recipe.operations[run.operations[run.operations.size - 1]]
+  if host.instruction.batch_limit is not none or operation.instruction.batch_limit is not none {
+    return []
+  }
+
+  if operation.instruction.verb.style.adapts and operation.instruction.cookware is none {
+    return run.kinds
+  }
+
+  wanted_kinds(operation).filter(kind => run.kinds.has(kind))
+}
+
+fn start_run(operation: Operation, kitchen: [Vessel]) -> Run {
+  wanted = wanted_kinds(operation)
+  kinds = wanted.filter(kind => kitchen.any(vessel => vessel.kind == kind))
+  if kinds.is_empty() and not wanted.is_empty() {
+    nouns = wanted.map(kind => kind.noun).join(" or ")
+    fail Shortage {
+      line: operation.line,
+      message: "the kitchen has no {nouns} to {operation.instruction.verb.name} in",
+    }
+  }
+
+  Run { operations: [], kinds }
+}
+
+// Each run comes after those whose results it uses.
+pub fn group(recipe: Recipe, kitchen: [Vessel]) -> List<Run> {
+  var by_last = Map<Int, Run>()
+  for index, operation in recipe.operations {
+    host = possible_hosts(operation)
+      .first_where(host => not joined_kinds(recipe, by_last[host], operation).is_empty())
+    var run = if host is some(last) {
+      joined = by_last.swap_remove(last) else panic("a host ends a run")
+      Run { ..joined, kinds: joined_kinds(recipe, joined, operation) }
+    } else {
+      start_run(operation, kitchen)
+    }
+
+    run.operations.push(index)
+    by_last[index] = run
+  }
+
+  by_last.keys().sorted().map(last => by_last[last])
+}

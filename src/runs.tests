@@ -1,0 +1,40 @@
+import ./samples { for_two, home }
+
+// Lists the runs that use cookware.
+fn runs_of(body: Str, kitchen: [Vessel]) -> List<Text> {
+  dish = for_two(body)
+  group(dish, kitchen).filter_map(run => {
+    names = run.operations.map(index => dish.operations[index].instruction.verb.name)
+    "{(try run.kinds.first()).noun}: {names.join(" ")}"
+  })
+}
+
+test "food stays in one pan for as long as that suits it" {
+  stew = "season: simmer for 9 min: fry for 5 min: chop: 1 onion"
+  expect runs_of(stew, home()) == ["saucepan: fry simmer season"]
+  expect runs_of(stew, cookware.parse("frying pan, 1 l")) == ["frying pan: fry simmer season"]
+  expect runs_of("cool for 1 h: bake at 180 C for 1 h: rest for 1 h: knead: 1 kg flour", home())
+    == ["bowl: knead rest", "baking dish: bake cool"]
+}
+
+test "an editor can ask for other cookware, or for small batches" {
+  expect runs_of("whisk in bowl: melt: 50 g butter", home()) == ["saucepan: melt", "bowl: whisk"]
+  expect runs_of("bake in frying pan at 180 C for 9 min: fry for 2 min: 2 eggs", home())
+    == ["frying pan: fry bake"]
+  expect runs_of("simmer for 1 h: brown for 5 min in batches of 300 ml: 1 kg beef", home())
+    == ["frying pan: brown", "saucepan: simmer"]
+}
+
+test "a mixture goes to its target, and not to its topping" {
+  expect runs_of("fold\n  whip: 1 l cream\n  into melt: 1 kg chocolate", home())
+    == ["bowl: whip", "saucepan: melt fold"]
+  expect runs_of("top\n  slice: 1 apple\n  with whip: 1 l cream", home())
+    == ["bowl: whip", "bowl: top"]
+}
+
+test "missing cookware is named" {
+  expect runs_of("mash\n  fry for 5 min: 1 onion", cookware.parse("bowl, 1 l")) fails Shortage {
+    line: 4,
+    message: "the kitchen has no frying pan or saucepan to fry in",
+  }
+}
