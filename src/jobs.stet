@@ -1,0 +1,234 @@
+// Scales a recipe and splits its runs into batches. A job is one operation on one batch.
+import ./amounts { Servings, one }
+import ./cookware { Kind, Vessel }
+import ./ingredients { Ingredient }
+import ./instruction { Instruction }
+import ./recipe { Operation, Recipe, Role }
+import ./runs { Run }
+
+// Nobody would follow a longer method, and without a limit a tiny pan could use up all memory.
+pub const max_jobs = 20_000
+const max_volume = 1_000_000_000_000 * one
+
+pub type TooLarge {}
+
+pub data Share { numerator: Int, denominator: Int } where 0 < numerator <= denominator
+pub type Part = ingredient(Ingredient) | mixture(id: Int, share: Share)
+pub data Use { role: Role, part: Part }
+
+// Room in a pan, in ticks of a millilitre. The solids are what draining would leave.
+pub data Bulk { volume: Int = 0, solids: Int = 0 }
+
+pub type Site =
+  | worktop
+  | new_vessel(kind: Kind, room: Int)  // The room is for the fullest job of the run.
+  | same_vessel                        // Where the job before it in the list was done.
+
+pub data Job {
+  line: Int,
+  instruction: Instruction,
+  run: Int,  // A run is known by its finished mixture.
+  batch: Int = 0,
+  batches: Int = 1,
+  site: Site = :worktop,
+  inputs: List<Use>,
+  load: Int = 0,         // The room that it takes while it's being done.
+  bulk: Bulk = Bulk {},  // The room that its result takes.
+  makes: Int,
+}
+
+// What jobs make. Partway through a run each batch is a mixture of its own, and at the end of the
+// run they're one finished mixture.
+pub data Mixture { jobs: List<Int> = [], bulk: Bulk = Bulk {}, is_finished: Bool }
+
+// Each job comes after those whose mixtures it uses.
+pub data Work { jobs: List<Job> = [], mixtures: List<Mixture> = [] }
+
+pub fn Job.wait_seconds(self) -> Int {
+  if not @instruction.verb.style.waits { return 0 }
+  @instruction.seconds else panic("a wait is given its time")
+}
+
+// A verb's usual time for cutting is for this much food.
+const cutting_lot = 400 * one
+
+pub fn Job.work_seconds(self) -> Int {
+  verb = @instruction.verb
+  if not verb.style.waits and @instruction.seconds is some(seconds) { return seconds }
+  verb.minutes * 60 * if verb.style == :cutting { 1 + @load / cutting_lot } else { 1 }
+}
+
+// The ids of the mixtures that it uses, once for each use.
+pub fn Job.mixtures(self) -> List<Int> {
+  @inputs.filter_map(input => if input.part is :mixture(id, _) { id } else { none })
+}
+
+fn fraction_of(volume: Int, numerator: Int, denominator: Int) -> Int {
+  Int(i128(volume) * numerator / denominator)
+}
+
+fn Work.bulk_of(self, input: Use) -> Bulk {
+  bulk = match input.part {
+    :ingredient(ingredient) => {
+      volume = fraction_of(ingredient.amount.ticks, ingredient.unit_volume, one)
+      Bulk { volume, solids: volume }
+    }
+    :mixture(id, share) => Bulk {
+      volume: fraction_of(@mixtures[id].bulk.volume, share.numerator, share.denominator),
+      solids: fraction_of(@mixtures[id].bulk.solids, share.numerator, share.denominator),
+    }
+  }
+
+  if input.role == :medium { Bulk { ..bulk, solids: 0 } } else { bulk }
+}
+
+fn Bulk.add(edit self, other: Bulk) {
+  @volume += other.volume
+  @solids += other.solids
+  if @volume > max_volume { fail TooLarge {} }
+}
+
+fn Work.new_mixture(edit self, is_finished: Bool) -> Int {
+  @mixtures.push(Mixture { is_finished })
+  @mixtures.size - 1
+}
+
+// Adds a job, working out the room that it takes.
+fn Work.add(edit self, take job: Job) {
+  for input in job.inputs { job.bulk.add(@bulk_of(input)) }
+  if job.instruction.verb == :whip { job.bulk.add(job.bulk) }
+  job.load = job.bulk.volume
+  if job.instruction.verb == :drain { job.bulk.volume = job.bulk.solids }
+
+  @mixtures[job.makes].jobs.push(@jobs.size)
+  @mixtures[job.makes].bulk.add(job.bulk)
+  @jobs.push(job)
+}
+
+type Expander {
+  recipe: read Recipe,
+  servings: Servings,
+  work: Work = Work {},
+  results: Map<Int, Int> = Map(),  // The finished mixture of each run, by its last operation.
+}
+
+fn shares_of(mixture: Int, share: Int, batches: Int) -> List<Part> {
+  List.filled(batches, Part.mixture(mixture, Share {
+    numerator: share,
+    denominator: one * batches,
+  }))
+}
+
+// Returns each batch's part of an ingredient. One that's too small to measure for each batch is
+// measured out once, and then shared by eye.
+fn Expander.divide(edit self, line: Int, written: Ingredient, batches: Int) -> List<Part> {
+  whole = Ingredient { ..written, amount: written.amount.scaled(@recipe.servings, @servings) }
+  if whole.amount.split(batches) is some(parts) {
+    return parts.map(amount => Part.ingredient(Ingredient { ..whole, amount }))
+  }
+
+  makes = @work.new_mixture(is_finished: true)
+  inputs: List<Use> = [Use { role: :main, part: :ingredient(whole) }]
+  @work.add(Job { line, instruction: Instruction { verb: :measure }, run: makes, inputs, makes })
+  shares_of(makes, one, batches)
+}
+
+// Returns each batch's part of each of an operation's inputs, or none for an input that's already
+// in the pan.
+fn Expander.supplies(edit self, operation: Operation, batches: Int) -> List<List<Part>?> {
+  var supplies = List<List<Part>?>()
+  for input in operation.inputs {
+    supplies.push(match input.source {
+      :ingredient(written) => @divide(operation.line, written, batches)
+      :result(index, share) => @results.get(index).map(id => shares_of(id, share, batches))
+    })
+  }
+
+  supplies
+}
+
+// Adds a run's jobs, and returns its finished mixture and the room that its fullest batch takes.
+fn Expander.add_batches(edit self, run: Run, batches: Int) -> (Int, Int) {
+  if batches > (max_jobs - @work.jobs.size) / run.operations.size { fail TooLarge {} }
+  var supplies = List<List<List<Part>?>>()
+  for index in run.operations { supplies.push(@supplies(@recipe.operations[index], batches)) }
+
+  finished = @work.new_mixture(is_finished: true)
+  var fullest = 0
+  for batch in 0..batches {
+    first = @work.jobs.size
+    for stage, index in run.operations {
+      operation = @recipe.operations[index]
+      var inputs = List<Use>()
+      for at, input in operation.inputs {
+        part = if supplies[stage][at] is some(parts) {
+          parts[batch]
+        } else {
+          Part.mixture(@work.jobs[first + stage - 1].makes, Share { numerator: 1, denominator: 1 })
+        }
+
+        inputs.push(Use { role: input.role, part })
+      }
+
+      makes = if stage == run.operations.size - 1 {
+        finished
+      } else {
+        @work.new_mixture(is_finished: false)
+      }
+
+      site: Site = if stage == 0 { :worktop } else { :same_vessel }
+      @work.add(Job {
+        line: operation.line,
+        instruction: operation.instruction,
+        run: finished,
+        batch,
+        batches,
+        site,
+        inputs,
+        makes,
+      })
+    }
+
+    room = @work.jobs[first..].map(job => job.load).max() else panic("a run has an operation")
+    if run.kinds.first() is some(kind) { @work.jobs[first].site = :new_vessel(kind, room) }
+    fullest = max(fullest, room)
+  }
+
+  (finished, fullest)
+}
+
+// The most that one batch of a run can be, or none on the worktop.
+fn batch_limit(recipe: Recipe, run: Run, kitchen: [Vessel]) -> Int? {
+  kind = try run.kinds.first()
+  largest = kitchen.filter(vessel => vessel.kind == kind).map(vessel => vessel.capacity).max()
+    else panic("a run's cookware is in the kitchen")
+  min(largest, recipe.operations[run.operations[0]].instruction.batch_limit else largest)
+}
+
+// Adds a run in as many batches as it takes. Amounts don't always split evenly, so each number of
+// batches is tried for real, and undone if one of them is too full.
+fn Expander.add_run(edit self, run: Run, limit: Int?) {
+  job_count = @work.jobs.size
+  mixture_count = @work.mixtures.size
+  var batches = 1
+  loop {
+    (finished, fullest) = @add_batches(run, batches)
+    if limit is some(most) and fullest > most {
+      @work.jobs.truncate(job_count)
+      @work.mixtures.truncate(mixture_count)
+      batches = (fullest * batches).ceil_div(most)
+    } else {
+      @results[run.operations[run.operations.size - 1]] = finished
+      return
+    }
+  }
+}
+
+pub fn expand(recipe: Recipe, kitchen: [Vessel], servings: Servings) -> Work {
+  var expander = Expander { recipe, servings }
+  for run in runs.group(recipe, kitchen) {
+    expander.add_run(run, batch_limit(recipe, run, kitchen))
+  }
+
+  take expander.work
+}
