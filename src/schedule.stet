@@ -1,0 +1,190 @@
+// Puts the jobs in order for one cook, who gets on with other work while things cook or chill.
+import ./cookware { Vessel }
+import ./jobs { Job, Work }
+import ./runs { Shortage }
+import ./shelf { Placement, Shelf }
+
+pub type Action = cook(job: Int, placement: Placement?) | end_wait(job: Int, vessel: Int)
+
+// The cook is busy from `start` to `end`, in seconds. A job's wait begins at the end of its step.
+pub data Step { start: Int, end: Int, action: Action }
+
+// An eager plan starts whatever it can, which may tie up a pan that something else needs first. An
+// orderly one finishes each run before it starts the next, but still chops while it waits.
+type Approach = eager | orderly
+
+const washing_seconds = 60
+const clearing_seconds = 30
+
+data Timer { job: Int, vessel: Int, due: Int }
+
+type Planner {
+  work: read Work,
+  approach: Approach,
+  shelf: Shelf,
+  pending: List<Int>,          // The jobs that haven't started, most urgent first.
+  vessel_of: List<Int?>,       // By job.
+  unfinished: List<Int>,       // For each mixture, how many of its jobs aren't done.
+  batches_started: List<Int>,  // By run.
+  open_runs: List<Int>,        // The runs that use cookware and aren't done, in the recipe's order.
+  timers: List<Timer> = [],    // Soonest first.
+  now: Int = 0,
+  steps: List<Step> = [],
+}
+
+// For each job, the longest chain of waits from its start to the serving of the dish.
+fn waiting_ahead(work: Work, kitchen: [Vessel]) -> List<Int> {
+  var ahead = List.filled(work.jobs.size, 0), after_mixture = List.filled(work.mixtures.size, 0)
+  for index, job in reverse work.jobs {
+    ahead[index] = max(ahead[index], after_mixture[job.makes]) + job.wait_seconds()
+    for id in job.mixtures() { after_mixture[id] = max(after_mixture[id], ahead[index]) }
+
+    // When there are more batches than pans, this batch has to wait for an earlier one to finish.
+    if job.site is :new_vessel(kind, room) {
+      pans = kitchen.count(vessel => vessel.kind == kind and vessel.capacity >= room)
+      if job.batch >= pans {
+        ahead[work.mixtures[job.run].jobs[job.batch - pans]] = ahead[index]
+      }
+    }
+  }
+
+  ahead
+}
+
+// What leads to the most waiting goes first, so other work, such as chopping, falls into those
+// waits. Chopping that gains nothing by being put off is done before a pan gets hot.
+fn urgency(job: Job, waiting: Int) -> (Int, Bool, Bool, Bool) {
+  (-waiting, job.wait_seconds() == 0, job.site is not :worktop, job.site is not :same_vessel)
+}
+
+fn Planner.new(work: Work, kitchen: [Vessel], approach: Approach) -> Planner {
+  ahead = waiting_ahead(work, kitchen)
+  var open_runs = work.jobs.filter_map(job => if job.site is :worktop { none } else { job.run })
+  open_runs.dedup()
+  Planner {
+    work,
+    approach,
+    shelf: Shelf(kitchen, work, if approach == :eager { :reuse } else { :smallest }),
+    pending: List
+      .filled_by(work.jobs.size, index => index)
+      .sorted_by(index => urgency(work.jobs[index], ahead[index])),
+    vessel_of: List.filled(work.jobs.size, none),
+    unfinished: work.mixtures.map(mixture => mixture.jobs.size),
+    batches_started: List.filled(work.mixtures.size, 0),
+    open_runs,
+  }
+}
+
+fn chore_seconds(placement: Placement) -> Int {
+  moving = match placement.clearing?.to {
+    none => 0
+    some(:vessel(_, true)) => washing_seconds + clearing_seconds
+    some(_) => clearing_seconds
+  }
+
+  moving + if placement.needs_washing { washing_seconds } else { 0 }
+}
+
+// Whether it's this job's turn, and all that it uses has been made.
+fn Planner.is_ready(self, index: Int) -> Bool {
+  job = @work.jobs[index]
+  if job.site is :new_vessel(_, _) {
+    if job.batch != @batches_started[job.run] { return false }
+    if @approach == :orderly and @open_runs.first() != job.run { return false }
+  }
+
+  job.inputs.all(input => not (input.part is :mixture(id, _) and @unfinished[id] > 0))
+}
+
+// Returns the step that would do a ready job now, or none if it has no vessel or there isn't time.
+fn Planner.step_for(self, index: Int) -> Step? {
+  job = @work.jobs[index]
+  placement: Placement? = match job.site {
+    :worktop => none
+    :same_vessel => Placement { vessel: @vessel_of[index - 1] else panic("its run has started") }
+    :new_vessel(kind, room) => try @shelf.find(job, kind, room)
+  }
+
+  end = @now + job.work_seconds() + (placement.map(chore_seconds) else 0)
+  would_overcook = @timers.any(timer => {
+    timer.due < end and @work.jobs[timer.job].instruction.verb.style.is_heated()
+  })
+
+  if would_overcook { return none }
+  Step { start: @now, end, action: :cook(index, placement) }
+}
+
+fn Planner.finish(edit self, job: Job, vessel: Int?) {
+  if vessel is some(index) { @shelf.finish(index) }
+  @unfinished[job.makes] -= 1
+  if @unfinished[job.run] == 0 { @open_runs.retain(run => run != job.run) }
+}
+
+fn Planner.take_step(edit self, step: Step) {
+  @steps.push(step)
+  @now = step.end
+  match step.action {
+    :cook(index, placement) => {
+      job = @work.jobs[index]
+      @shelf.start(job, placement)
+      @vessel_of[index] = placement?.vessel
+      if job.site is :new_vessel(_, _) { @batches_started[job.run] += 1 }
+      if job.wait_seconds() == 0 { return @finish(job, placement?.vessel) }
+      vessel = placement?.vessel else panic("food waits in a vessel")
+      due = step.end + job.wait_seconds()
+      @timers.insert(@timers.partition_point(timer => timer.due <= due), Timer {
+        job: index,
+        vessel,
+        due,
+      })
+    }
+    :end_wait(index, vessel) => @finish(@work.jobs[index], vessel)
+  }
+}
+
+// Starts the most urgent job that can be done now, and returns whether there was one.
+fn Planner.start_a_job(edit self) -> Bool {
+  for position in 0..@pending.size {
+    index = @pending[position]
+    if @is_ready(index) and @step_for(index) is some(step) {
+      _ = @pending.remove(position)
+      @take_step(step)
+      return true
+    }
+  }
+
+  false
+}
+
+// With nothing cooking and nothing that can start, some job has no vessel.
+fn Planner.shortage(self) -> Shortage {
+  index = @pending.filter(index => @is_ready(index)).min() else panic("the first job left is ready")
+  job = @work.jobs[index]
+  :new_vessel(kind, _) = job.site else panic("only the start of a run can lack a vessel")
+  Shortage {
+    line: job.line,
+    message: "no {kind.noun} that's big enough is free to {job.instruction.verb.name} in, and there's no spare bowl to empty one into",
+  }
+}
+
+fn plan_with(work: Work, kitchen: [Vessel], approach: Approach) -> List<Step> {
+  var planner = Planner(work, kitchen, approach)
+  while not planner.pending.is_empty() {
+    if planner.timers.first() is some(timer) and timer.due <= planner.now {
+      ended = planner.timers.remove(0)
+      planner.take_step(Step {
+        start: planner.now,
+        end: planner.now,
+        action: :end_wait(ended.job, ended.vessel),
+      })
+    } else if not planner.start_a_job() {
+      planner.now = planner.timers.first()?.due else fail planner.shortage()
+    }
+  }
+
+  take planner.steps
+}
+
+pub fn plan(work: Work, kitchen: [Vessel]) -> List<Step> {
+  plan_with(work, kitchen, :eager) catch _ { plan_with(work, kitchen, :orderly) }
+}

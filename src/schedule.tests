@@ -1,0 +1,50 @@
+import ./samples { for_two }
+
+// Writes each step as the minute that it starts in, and what's done.
+fn timeline(body: Str, kitchen_file: Str = cookware.home_kitchen) -> Text {
+  kitchen = cookware.parse(kitchen_file)
+  work = jobs.expand(for_two(body), kitchen, 2)
+  plan(work, kitchen)
+    .map(step => {
+      what = match step.action {
+        :cook(job, _) => "{work.jobs[job].instruction.verb.name}"
+        :end_wait(job, _) => "end {work.jobs[job].instruction.verb.name}"
+      }
+
+      "{step.start / 60} {what}"
+    })
+    .join(", ")
+}
+
+test "chopping that isn't needed yet is moved into waiting time" {
+  soup = "sprinkle\n  chop: 10 g parsley\n  over simmer for 4 min: dice: 1 carrot"
+  expect timeline(soup) == "0 dice, 2 simmer, 3 chop, 7 end simmer, 7 sprinkle, 8 serve"
+}
+
+test "with no wait to move it into, chopping is done before the pan is hot" {
+  expect timeline("stir\n  fry for 5 min: 1 onion\n  crush: 1 garlic clove")
+    == "0 crush, 1 fry, 6 stir, 7 serve"
+}
+
+test "a long job may overrun a rest, but not a pan on the heat" {
+  expect timeline("serve\n  chop for 6 min: 1 onion\n  boil for 5 min: 2 eggs")
+    == "0 boil, 6 end boil, 6 chop, 12 serve"
+  expect timeline("serve\n  chop for 5 min: 1 onion\n  boil for 5 min: 2 eggs")
+    == "0 boil, 1 chop, 6 end boil, 6 serve"
+  expect timeline("serve\n  chop for 6 min: 1 onion\n  rest for 5 min: 2 eggs")
+    == "0 rest, 1 chop, 7 end rest, 7 serve"
+}
+
+test "batches cook side by side if there are pans for them" {
+  expect timeline("boil for 9 min: 2 kg potatoes", "2 saucepans, 1 l")
+    == "0 boil, 1 boil, 10 end boil, 11 end boil, 11 serve"
+  expect timeline("boil for 9 min: 2 kg potatoes", "saucepan, 1 l")
+    == "0 boil, 10 end boil, 10 boil, 20 end boil, 20 serve"
+}
+
+test "when starting early would tie up the only pan, the runs are done in order" {
+  stew = "stir\n  fry for 2 min: 1 apple\n  into simmer for 9 min: 1 onion"
+  expect timeline(stew, "saucepan, 1 l\nbowl, 1 l")
+    == "0 fry, 2 simmer, 13 end simmer, 13 stir, 14 serve"
+  expect timeline(stew, "saucepan, 1 l") fails Shortage { line: 5, .. }
+}
