@@ -1,0 +1,136 @@
+// The rules that a method has to follow, as checks on a plain record of what happens in the
+// kitchen. Each check is proved to imply its rule. They know nothing about how the method was
+// planned.
+
+pub type Event =
+  | made(mixture: Int)  // One batch of it is ready.
+  | used(mixture: Int, parts: Size)
+  | put(vessel: Int, mixture: Int, is_stored: Bool)  // It's either stored there or worked on there.
+  | emptied(vessel: Int)
+
+// How many batches make a mixture, and how many parts all of it is.
+pub data Whole { batches: Int, parts: Int }
+
+spec fn batches_made(events: [Event], mixture: Int) -> Int {
+  events.count(event => event is :made(id) and id == mixture)
+}
+
+spec fn parts_used(events: [Event], mixture: Int) -> Int {
+  events.sum(event => if event is :used(id, parts) and id == mixture { parts } else { 0 })
+}
+
+// Whenever any of a mixture is used, every batch of it is ready.
+pub spec fn nothing_used_early(events: [Event], wholes: [Whole]) -> Bool {
+  every at in 0..events.size {
+    if events[at] is :used(mixture, _) {
+      0 <= mixture < wholes.size and batches_made(events[..at], mixture) == wholes[mixture].batches
+    }
+  }
+}
+
+// The shares of each mixture come to exactly all of it.
+pub spec fn everything_used_up(events: [Event], wholes: [Whole]) -> Bool {
+  every mixture in 0..wholes.size { parts_used(events, mixture) == wholes[mixture].parts }
+}
+
+// Whether what was put in a vessel at `from` has left it before `to`.
+spec fn has_left(events: [Event], wholes: [Whole], from: Int, to: Int) -> Bool {
+  0 <= from <= to <= events.size
+    and events[from] is :put(vessel, mixture, _)
+    and 0 <= mixture < wholes.size
+    and (parts_used(events[..to], mixture) >= wholes[mixture].parts
+      or any at in from..to { events[at] is :emptied(other) and other == vessel })
+}
+
+// Before anything goes into a vessel, all that went in earlier has left. The one exception is that
+// the batches of a mixture may be stored together.
+pub spec fn no_vessel_shared(events: [Event], wholes: [Whole]) -> Bool {
+  every later in 0..events.size, earlier in 0..later {
+    if events[earlier] is :put(vessel, first, _)
+        and events[later] is :put(again, second, is_stored)
+        and again == vessel {
+      has_left(events, wholes, earlier, later) or (is_stored and first == second)
+    }
+  }
+}
+
+pub fn is_in_order(events: [Event], wholes: [Whole]) -> Bool {
+  claim if result { nothing_used_early(events, wholes) }
+
+  var made = List.filled(wholes.size, 0)
+  for at, event in events {
+    invariant made.size == wholes.size
+    invariant every mixture in 0..wholes.size {
+      made[mixture] == batches_made(events[..at], mixture)
+    }
+
+    invariant every done in 0..at {
+      if events[done] is :used(mixture, _) {
+        0 <= mixture < wholes.size
+          and batches_made(events[..done], mixture) == wholes[mixture].batches
+      }
+    }
+
+    if event is :made(mixture) { made[mixture] += 1 }
+    if event is :used(mixture, _) and made[mixture] != wholes[mixture].batches { return false }
+  }
+
+  true
+}
+
+pub fn is_all_used(events: [Event], wholes: [Whole]) -> Bool {
+  claim result == everything_used_up(events, wholes)
+
+  var used = List.filled(wholes.size, 0)
+  for at, event in events {
+    invariant used.size == wholes.size
+    invariant every mixture in 0..wholes.size { used[mixture] == parts_used(events[..at], mixture) }
+
+    if event is :used(mixture, parts) { used[mixture] += parts }
+  }
+
+  every mixture in 0..wholes.size { used[mixture] == wholes[mixture].parts }
+}
+
+pub fn keeps_vessels_apart(events: [Event], wholes: [Whole], vessel_count: Size) -> Bool {
+  claim if result { no_vessel_shared(events, wholes) }
+
+  var used = List.filled(wholes.size, 0), holding = List<Int?>.filled(vessel_count, none)
+  for at, event in events {
+    invariant used.size == wholes.size and holding.size == vessel_count
+    invariant every mixture in 0..wholes.size { used[mixture] == parts_used(events[..at], mixture) }
+    invariant every earlier in 0..at {
+      if events[earlier] is :put(vessel, mixture, _) {
+        0 <= vessel < vessel_count
+          and 0 <= mixture < wholes.size
+          and (holding[vessel] == mixture or has_left(events, wholes, earlier, at))
+      }
+    }
+
+    invariant every later in 0..at, earlier in 0..later {
+      if events[earlier] is :put(vessel, first, _)
+          and events[later] is :put(again, second, is_stored)
+          and again == vessel {
+        has_left(events, wholes, earlier, later) or (is_stored and first == second)
+      }
+    }
+
+    match event {
+      :made(_) => {}
+      :used(mixture, parts) => used[mixture] += parts
+      :emptied(vessel) => holding[vessel] = none
+      :put(vessel, mixture, is_stored) => {
+        if not 0 <= mixture < wholes.size { return false }
+        if holding[vessel] is some(held)
+            and used[held] < wholes[held].parts
+            and not (is_stored and held == mixture) {
+          return false
+        }
+
+        holding[vessel] = mixture
+      }
+    }
+  }
+
+  true
+}
