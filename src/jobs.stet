@@ -10,7 +10,7 @@ import ./runs { Run }
 pub const max_jobs = 20_000
 const max_volume = 1_000_000_000_000 * one
 
-pub type TooLarge {}
+pub data TooLarge {}
 
 pub data Share { numerator: Int, denominator: Int } where 0 < numerator <= denominator
 pub type Part = ingredient(Ingredient) | mixture(id: Int, share: Share)

@@ -1,0 +1,88 @@
+// A plan for making a dish. Clever code proposes it, and the ledger's checks decide.
+import ./amounts { Servings }
+import ./cookware { Vessel }
+import ./jobs { TooLarge, Work }
+import ./ledger { Event, Whole }
+import ./recipe { Recipe }
+import ./schedule { Step }
+
+// Only this module can make one, so no method is printed without being checked.
+pub type Plan {
+  pub readonly servings: Servings,
+  pub readonly work: Work,
+  pub readonly steps: List<Step>,
+}
+
+// Counts each mixture in parts so small that every share of it is a whole number of them. The
+// served dish has no parts, since nothing uses it.
+fn wholes_of(work: Work) -> List<Whole> {
+  var wholes = work.mixtures.map(mixture => Whole { batches: mixture.jobs.size, parts: 1 })
+  for job in work.jobs {
+    if job.instruction.verb == :serve { wholes[job.makes].parts = 0 }
+    for input in job.inputs {
+      :mixture(id, share) = input.part else continue
+      edit parts = wholes[id].parts
+      finer = parts.checked_mul(share.denominator / parts.gcd(share.denominator))
+      parts = Size.of(finer else fail TooLarge {}) else fail TooLarge {}
+    }
+  }
+
+  wholes
+}
+
+fn events_of(work: Work, steps: [Step], wholes: [Whole]) -> List<Event> {
+  var events = List<Event>(), due_times = Map<Int, Int>()
+  for step in steps {
+    match step.action {
+      :cook(index, placement) => {
+        if placement is some(place) and place.clearing is some(clearing) {
+          events.push(:emptied(place.vessel))
+          if clearing.to is :vessel(to, _) { events.push(:put(to, clearing.mixture, true)) }
+        }
+
+        job = work.jobs[index]
+        for input in job.inputs {
+          :mixture(id, share) = input.part else continue
+          events.push(:used(id, wholes[id].parts / share.denominator * share.numerator))
+        }
+
+        if placement is some(place) { events.push(:put(place.vessel, job.makes, false)) }
+        if job.wait_seconds() == 0 {
+          events.push(:made(job.makes))
+        } else {
+          due_times[index] = step.end + job.wait_seconds()
+        }
+      }
+      // Ending a wait makes nothing unless it was started, and has had its full time.
+      :end_wait(index, _) => if due_times.swap_remove(index) is some(due) and due <= step.start {
+        events.push(:made(work.jobs[index].makes))
+      }
+    }
+  }
+
+  events
+}
+
+fn follows_rules(events: [Event], wholes: [Whole], vessel_count: Size) -> Bool {
+  claim if result { ledger.nothing_used_early(events, wholes) }
+  claim if result { ledger.everything_used_up(events, wholes) }
+  claim if result { ledger.no_vessel_shared(events, wholes) }
+
+  ledger.is_in_order(events, wholes)
+    and ledger.is_all_used(events, wholes)
+    and ledger.keeps_vessels_apart(events, wholes, vessel_count)
+}
+
+fn is_sound(work: Work, steps: [Step], kitchen: [Vessel]) -> Bool {
+  wholes = wholes_of(work)
+  follows_rules(events_of(work, steps, wholes), wholes, kitchen.size)
+}
+
+pub fn make(recipe: Recipe, kitchen: [Vessel], servings: Servings) -> Plan {
+  claim if succeeds { is_sound(result.work, result.steps, kitchen) }
+
+  work = jobs.expand(recipe, kitchen, servings)
+  steps = schedule.plan(work, kitchen)
+  if not is_sound(work, steps, kitchen) { panic("the plan breaks one of the ledger's rules") }
+  Plan { servings, work, steps }
+}

@@ -1,0 +1,32 @@
+import ./samples { for_two, home }
+import ./shelf { Placement }
+
+const eggs_on_onion = "pour\n  whisk: 2 eggs\n  over simmer for 5 min: 1 onion"
+
+test "a plan with two steps swapped, or one left out, is caught" {
+  plan = make(for_two(eggs_on_onion), home(), 2)
+  expect plan.steps.size == 5  // Simmer, whisk, end the simmering, pour and serve.
+
+  var swapped = copy plan.steps
+  swapped.swap(2, 3)
+  expect not is_sound(plan.work, swapped, home())
+
+  var shorter = copy plan.steps
+  _ = shorter.remove(each(0..5))
+  expect not is_sound(plan.work, shorter, home())
+}
+
+test "a plan that cuts a wait short is caught" {
+  plan = make(for_two(eggs_on_onion), home(), 2)
+  var steps = copy plan.steps
+  steps[2].start -= 1
+  expect not is_sound(plan.work, steps, home())
+}
+
+test "a plan that whisks eggs in the onion's pan is caught" {
+  plan = make(for_two(eggs_on_onion), home(), 2)
+  :cook(_, some(pan)) = plan.steps[0].action else panic("it starts by simmering")
+  var steps = copy plan.steps
+  steps[1].action = :cook(0, Placement { vessel: pan.vessel })
+  expect not is_sound(plan.work, steps, home())
+}
