@@ -53,6 +53,7 @@ fn events_of(work: Work, steps: [Step], wholes: [Whole]) -> List<Event> {
           due_times[index] = step.end + job.wait_seconds()
         }
       }
+      :heat_oven(_) => {}
       // Ending a wait makes nothing unless it was started, and has had its full time.
       :end_wait(index, _) => if due_times.swap_remove(index) is some(due) and due <= step.start {
         events.push(:made(work.jobs[index].makes))

@@ -4,7 +4,10 @@ import ./jobs { Job, Work }
 import ./runs { Shortage }
 import ./shelf { Placement, Shelf }
 
-pub type Action = cook(job: Int, placement: Placement?) | end_wait(job: Int, vessel: Int)
+pub type Action =
+  | cook(job: Int, placement: Placement?)
+  | end_wait(job: Int, vessel: Int)
+  | heat_oven(celsius: Int)
 
 // The cook is busy from `start` to `end`, in seconds. A job's wait begins at the end of its step.
 pub data Step { start: Int, end: Int, action: Action }
@@ -15,8 +18,12 @@ type Approach = eager | orderly
 
 const washing_seconds = 60
 const clearing_seconds = 30
+const oven_heating_seconds = 600
 
 data Timer { job: Int, vessel: Int, due: Int }
+
+// There's one oven, which takes any number of dishes that need the same temperature.
+data Oven { celsius: Int? = none, dishes: Int = 0, last_opened: Int = 0 }
 
 type Planner {
   work: read Work,
@@ -28,6 +35,7 @@ type Planner {
   batches_started: List<Int>,  // By run.
   open_runs: List<Int>,        // The runs that use cookware and aren't done, in the recipe's order.
   timers: List<Timer> = [],    // Soonest first.
+  oven: Oven = Oven {},
   now: Int = 0,
   steps: List<Step> = [],
 }
@@ -96,8 +104,17 @@ fn Planner.is_ready(self, index: Int) -> Bool {
   job.inputs.all(input => not (input.part is :mixture(id, _) and @unfinished[id] > 0))
 }
 
-// Returns the step that would do a ready job now, or none if it has no vessel or there isn't time.
-fn Planner.step_for(self, index: Int) -> Step? {
+// The earliest time for a ready job, or none if the oven is in use at another temperature.
+fn Planner.earliest_start(self, index: Int) -> Int? {
+  celsius = @work.jobs[index].instruction.celsius
+  if celsius is none or celsius == @oven.celsius { return @now }
+  if @oven.dishes > 0 { return none }
+  max(@now, @oven.last_opened + oven_heating_seconds)
+}
+
+// Returns where a ready job could be done now and when it would end, or none if it has no vessel or
+// there isn't time.
+fn Planner.slot_for(self, index: Int) -> (Placement?, Int)? {
   job = @work.jobs[index]
   placement: Placement? = match job.site {
     :worktop => none
@@ -111,7 +128,7 @@ fn Planner.step_for(self, index: Int) -> Step? {
   })
 
   if would_overcook { return none }
-  Step { start: @now, end, action: :cook(index, placement) }
+  (placement, end)
 }
 
 fn Planner.finish(edit self, job: Job, vessel: Int?) {
@@ -120,40 +137,61 @@ fn Planner.finish(edit self, job: Job, vessel: Int?) {
   if @unfinished[job.run] == 0 { @open_runs.retain(run => run != job.run) }
 }
 
-fn Planner.take_step(edit self, step: Step) {
-  @steps.push(step)
-  @now = step.end
-  match step.action {
-    :cook(index, placement) => {
-      job = @work.jobs[index]
-      @shelf.start(job, placement)
-      @vessel_of[index] = placement?.vessel
-      if job.site is :new_vessel(_, _) { @batches_started[job.run] += 1 }
-      if job.wait_seconds() == 0 { return @finish(job, placement?.vessel) }
-      vessel = placement?.vessel else panic("food waits in a vessel")
-      due = step.end + job.wait_seconds()
-      @timers.insert(@timers.partition_point(timer => timer.due <= due), Timer {
-        job: index,
-        vessel,
-        due,
-      })
-    }
-    :end_wait(index, vessel) => @finish(@work.jobs[index], vessel)
-  }
+// Goes back and adds a step to heat the oven, as late as will have it hot by now.
+fn Planner.preheat(edit self, celsius: Int) {
+  latest = @now - oven_heating_seconds
+  position = @steps.partition_point(step => step.end <= latest)
+  start = min(latest, @steps.get(position)?.start else latest)
+  @steps.insert(position, Step { start, end: start, action: :heat_oven(celsius) })
+  @oven.celsius = celsius
 }
 
-// Starts the most urgent job that can be done now, and returns whether there was one.
-fn Planner.start_a_job(edit self) -> Bool {
+fn Planner.cook(edit self, index: Int, placement: Placement?, end: Int) {
+  job = @work.jobs[index]
+  if job.instruction.celsius is some(celsius) {
+    if @oven.celsius != celsius { @preheat(celsius) }
+    @oven.dishes += 1
+  }
+
+  @steps.push(Step { start: @now, end, action: :cook(index, placement) })
+  @now = end
+  @shelf.start(job, placement)
+  @vessel_of[index] = placement?.vessel
+  if job.site is :new_vessel(_, _) { @batches_started[job.run] += 1 }
+  if job.wait_seconds() == 0 { return @finish(job, placement?.vessel) }
+
+  vessel = placement?.vessel else panic("food waits in a vessel")
+  timer = Timer { job: index, vessel, due: end + job.wait_seconds() }
+  @timers.insert(@timers.partition_point(other => other.due <= timer.due), timer)
+}
+
+fn Planner.end_first_wait(edit self) {
+  timer = @timers.remove(0)
+  job = @work.jobs[timer.job]
+  @steps.push(Step { start: @now, end: @now, action: :end_wait(timer.job, timer.vessel) })
+  if job.instruction.celsius is not none {
+    @oven = Oven { ..@oven, dishes: @oven.dishes - 1, last_opened: @now }
+  }
+
+  @finish(job, timer.vessel)
+}
+
+// Starts the most urgent job that can be done now, or else waits until something changes.
+fn Planner.advance(edit self) {
+  var wake = @timers.first()?.due
   for position in 0..@pending.size {
     index = @pending[position]
-    if @is_ready(index) and @step_for(index) is some(step) {
+    if not @is_ready(index) { continue }
+    start = @earliest_start(index) else continue
+    if start > @now {
+      wake = min(start, wake else start)
+    } else if @slot_for(index) is some((placement, end)) {
       _ = @pending.remove(position)
-      @take_step(step)
-      return true
+      return @cook(index, placement, end)
     }
   }
 
-  false
+  @now = wake else fail @shortage()
 }
 
 // With nothing cooking and nothing that can start, some job has no vessel.
@@ -171,14 +209,9 @@ fn plan_with(work: Work, kitchen: [Vessel], approach: Approach) -> List<Step> {
   var planner = Planner(work, kitchen, approach)
   while not planner.pending.is_empty() {
     if planner.timers.first() is some(timer) and timer.due <= planner.now {
-      ended = planner.timers.remove(0)
-      planner.take_step(Step {
-        start: planner.now,
-        end: planner.now,
-        action: :end_wait(ended.job, ended.vessel),
-      })
-    } else if not planner.start_a_job() {
-      planner.now = planner.timers.first()?.due else fail planner.shortage()
+      planner.end_first_wait()
+    } else {
+      planner.advance()
     }
   }
 

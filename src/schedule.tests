@@ -8,6 +8,7 @@ fn timeline(body: Str, kitchen_file: Str = cookware.home_kitchen) -> Text {
     .map(step => {
       what = match step.action {
         :cook(job, _) => "{work.jobs[job].instruction.verb.name}"
+        :heat_oven(celsius) => "oven {celsius}"
         :end_wait(job, _) => "end {work.jobs[job].instruction.verb.name}"
       }
 
@@ -47,4 +48,19 @@ test "when starting early would tie up the only pan, the runs are done in order"
   expect timeline(stew, "saucepan, 1 l\nbowl, 1 l")
     == "0 fry, 2 simmer, 13 end simmer, 13 stir, 14 serve"
   expect timeline(stew, "saucepan, 1 l") fails Shortage { line: 5, .. }
+}
+
+test "the oven is heated ten minutes before it's needed" {
+  expect timeline("bake at 200 C for 30 min: rest for 1 h: mix: 500 g dough")
+    == "0 mix, 1 rest, 52 oven 200, 62 end rest, 62 bake, 93 end bake, 93 serve"
+  expect timeline("bake at 200 C for 30 min: mix: 500 g dough")
+    == "0 oven 200, 0 mix, 10 bake, 41 end bake, 41 serve"
+}
+
+test "dishes share the oven only at the same temperature" {
+  dinner = "serve\n  bake at 180 C for 20 min: 1 apple\n  roast for 20 min at"
+  expect timeline("{dinner} 180 C: 1 potato")
+    == "0 oven 180, 10 bake, 11 roast, 31 end bake, 32 end roast, 32 serve"
+  expect timeline("{dinner} 220 C: 1 potato")
+    == "0 oven 180, 10 bake, 31 end bake, 31 oven 220, 41 roast, 62 end roast, 62 serve"
 }
