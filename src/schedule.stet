@@ -19,6 +19,7 @@ type Approach = eager | orderly
 const washing_seconds = 60
 const clearing_seconds = 30
 const oven_heating_seconds = 600
+const least_delay_seconds = 300
 
 data Timer { job: Int, vessel: Int, due: Int }
 
@@ -29,6 +30,8 @@ type Planner {
   work: read Work,
   approach: Approach,
   shelf: Shelf,
+  waiting_ahead: List<Int>,    // By job.
+  work_left: Int,              // The hands-on seconds of the pending jobs.
   pending: List<Int>,          // The jobs that haven't started, most urgent first.
   vessel_of: List<Int?>,       // By job.
   unfinished: List<Int>,       // For each mixture, how many of its jobs aren't done.
@@ -76,6 +79,8 @@ fn Planner.new(work: Work, kitchen: [Vessel], approach: Approach) -> Planner {
     pending: List
       .filled_by(work.jobs.size, index => index)
       .sorted_by(index => urgency(work.jobs[index], ahead[index])),
+    waiting_ahead: ahead,
+    work_left: work.jobs.sum(job => job.work_seconds()),
     vessel_of: List.filled(work.jobs.size, none),
     unfinished: work.mixtures.map(mixture => mixture.jobs.size),
     batches_started: List.filled(work.mixtures.size, 0),
@@ -104,12 +109,25 @@ fn Planner.is_ready(self, index: Int) -> Bool {
   job.inputs.all(input => not (input.part is :mixture(id, _) and @unfinished[id] > 0))
 }
 
-// The earliest time for a ready job, or none if the oven is in use at another temperature.
-fn Planner.earliest_start(self, index: Int) -> Int? {
+// Puts off the start of a run that would otherwise be done long before it's needed, so that pasta
+// isn't boiled at the start of a sauce's two hours. It leaves time for all the work that remains.
+fn Planner.just_in_time(self, index: Int) -> Int {
+  if @work.jobs[index].site is not :new_vessel(_, _) { return @now }
+  var start = @now
+  for timer in @timers {
+    waits_end = timer.due - @work.jobs[timer.job].wait_seconds() + @waiting_ahead[timer.job]
+    start = max(start, waits_end - @waiting_ahead[index] - @work_left)
+  }
+
+  if start < @now + least_delay_seconds { @now } else { start }
+}
+
+// When a ready job should start, or none if the oven is in use at another temperature.
+fn Planner.start_time(self, index: Int) -> Int? {
   celsius = @work.jobs[index].instruction.celsius
-  if celsius is none or celsius == @oven.celsius { return @now }
+  if celsius is none or celsius == @oven.celsius { return @just_in_time(index) }
   if @oven.dishes > 0 { return none }
-  max(@now, @oven.last_opened + oven_heating_seconds)
+  max(@just_in_time(index), @oven.last_opened + oven_heating_seconds)
 }
 
 // Returns where a ready job could be done now and when it would end, or none if it has no vessel or
@@ -155,6 +173,7 @@ fn Planner.cook(edit self, index: Int, placement: Placement?, end: Int) {
 
   @steps.push(Step { start: @now, end, action: :cook(index, placement) })
   @now = end
+  @work_left -= job.work_seconds()
   @shelf.start(job, placement)
   @vessel_of[index] = placement?.vessel
   if job.site is :new_vessel(_, _) { @batches_started[job.run] += 1 }
@@ -182,7 +201,7 @@ fn Planner.advance(edit self) {
   for position in 0..@pending.size {
     index = @pending[position]
     if not @is_ready(index) { continue }
-    start = @earliest_start(index) else continue
+    start = @start_time(index) else continue
     if start > @now {
       wake = min(start, wake else start)
     } else if @slot_for(index) is some((placement, end)) {

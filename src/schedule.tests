@@ -64,3 +64,10 @@ test "dishes share the oven only at the same temperature" {
   expect timeline("{dinner} 220 C: 1 potato")
     == "0 oven 180, 10 bake, 31 end bake, 31 oven 220, 41 roast, 62 end roast, 62 serve"
 }
+
+test "a short job isn't started hours before it's needed, and doesn't hold up the dish" {
+  expect timeline("serve\n  boil for 10 min: 200 g pasta\n  simmer for 2 h: 500 g beef")
+    == "0 simmer, 109 boil, 120 end boil, 121 end simmer, 121 serve"
+  expect timeline("serve\n  roast at 200 C for 30 min: 1 potato\n  simmer for 2 h: 500 g beef")
+    == "0 simmer, 79 oven 200, 89 roast, 120 end roast, 121 end simmer, 121 serve"
+}
