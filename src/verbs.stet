@@ -44,6 +44,7 @@ pub fn Style.allows(self, kind: Kind) -> Bool {
 
 pub fn Style.is_heated(self) -> Bool { @station is :hob | :oven }
 
+// A verb that only puts things together has no participle, since nobody says "the added onions".
 // `minutes` is how long the cook's hands are busy, unless the recipe says.
 pub table Verb | participle: Str | style: Style | minutes: Int | tool: Str {
   chop         | "chopped"       | :cutting     | 1            | "knife and board"
@@ -55,18 +56,18 @@ pub table Verb | participle: Str | style: Style | minutes: Int | tool: Str {
   measure      | "measured"      | :handling    | 1            | ""
   roll         | "rolled"        | :handling    | 3            | "rolling pin"
   shape        | "shaped"        | :handling    | 5            | ""
-  serve        | "served"        | :handling    | 1            | ""
-  add          | "combined"      | :mixing      | 1            | ""
-  mix          | "mixed"         | :mixing      | 1            | ""
-  stir         | "stirred"       | :mixing      | 1            | ""
-  toss         | "tossed"        | :mixing      | 1            | ""
+  serve        | ""              | :handling    | 1            | ""
+  add          | ""              | :mixing      | 1            | ""
+  mix          | ""              | :mixing      | 1            | ""
+  stir         | ""              | :mixing      | 1            | ""
+  toss         | ""              | :mixing      | 1            | ""
   season       | "seasoned"      | :mixing      | 1            | ""
-  pour         | "combined"      | :mixing      | 1            | ""
-  spread       | "covered"       | :mixing      | 1            | ""
-  sprinkle     | "sprinkled"     | :mixing      | 1            | ""
-  top          | "topped"        | :mixing      | 1            | ""
+  pour         | ""              | :mixing      | 1            | ""
+  spread       | ""              | :mixing      | 1            | ""
+  sprinkle     | ""              | :mixing      | 1            | ""
+  top          | ""              | :mixing      | 1            | ""
   drain        | "drained"       | :mixing      | 1            | "colander"
-  fold         | "folded"        | :mixing      | 2            | "spatula"
+  fold         | ""              | :mixing      | 2            | "spatula"
   whisk        | "whisked"       | :mixing      | 2            | "whisk"
   beat         | "beaten"        | :mixing      | 3            | "whisk"
   whip         | "whipped"       | :mixing      | 4            | "whisk"

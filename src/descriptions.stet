@@ -1,0 +1,123 @@
+// Works out what each mixture could be called, and which words are true of it.
+import ./amounts
+import ./english
+import ./ingredients
+import ./jobs { Job, Use, Work }
+import ./phrases { Phrase, Thing, keys_of }
+
+// An ingredient that a mixture could be named after, as in "onion mixture" or "fried onions".
+data Feature { singular: Text, noun: Text }
+
+// A mixture isn't named after anything further down its list than this.
+const max_features = 3
+
+pub type Description {
+  features: List<Feature>,  // Most prominent first.
+  is_seasoning: Bool,       // It has only spoonfuls and pinches.
+  state: Text = "",         // What was last done to it, such as "fried".
+  name: Text? = none,
+  // The name was given to this mixture, and not to one that it came from.
+  is_name_new: Bool = false,
+  ingredients: Set<Text>,
+}
+
+fn describe_input(input: Use, batches: Int, earlier: Map<Int, Description>) -> Description {
+  match input.part {
+    :mixture(id, _) => earlier[id]
+    :ingredient(ingredient) => {
+      amount = ingredient.amount
+      all_batches = amounts.Amount { ..amount, ticks: amount.ticks * batches }
+      noun = ingredients.Ingredient { ..ingredient, amount: all_batches }.noun()
+      Description {
+        features: [Feature { singular: english.singular(ingredient.name), noun }],
+        is_seasoning: amount.measure is :spoons | :pinches,
+        ingredients: Set.of([ingredients.key(ingredient.name)]),
+      }
+    }
+  }
+}
+
+fn describe(job: Job, earlier: Map<Int, Description>) -> Description {
+  inputs = job.inputs.map(input => (input.role, describe_input(input, job.batches, earlier)))
+  var all_ingredients = Set<Text>()
+  for (_, input) in inputs { all_ingredients.add_all(input.ingredients) }
+
+  // The inputs that the result is known by, with any target first.
+  principal =
+    inputs.filter(((role, _)) => not role.is_accessory).sorted_by(((role, _)) => not role.is_target)
+  is_seasoning = principal.all(((_, input)) => input.is_seasoning)
+  leading = principal.filter(((_, input)) => is_seasoning or not input.is_seasoning)
+  (first_role, first) = leading[0]
+
+  var features = List<Feature>()
+  for (_, input) in leading {
+    for feature in input.features {
+      is_new = features.all(other => other.singular != feature.singular)
+      if is_new and features.size < max_features { features.push(feature) }
+    }
+  }
+
+  // Seasoned fried onions are still the fried onions, and a sauce with cream stirred in is still
+  // the sauce.
+  participle = job.instruction.verb.participle
+  Description {
+    features,
+    is_seasoning,
+    state: if participle.is_empty() and leading.size == 1 { first.state } else { participle },
+    name: job.instruction.name
+      else if leading.size == 1 or first_role.is_target { first.name } else { none },
+    is_name_new: job.instruction.name is not none,
+    ingredients: all_ingredients,
+  }
+}
+
+// Describes every mixture, by its id.
+pub fn describe_all(work: Work) -> Map<Int, Description> {
+  var found = Map<Int, Description>()
+  for job in work.jobs {
+    if not found.has(job.makes) { found[job.makes] = describe(job, found) }
+  }
+
+  found
+}
+
+// Puts the state before a noun, unless it's already there, as it is in "chopped tomatoes".
+fn Description.in_state(self, noun: Str) -> Text {
+  if @state.is_empty() or noun.words().has(@state) { noun } else { "{@state} {noun}" }
+}
+
+fn Description.wordings(self) -> List<Text> {
+  var wordings = List<Text>()
+  if @name is some(name) {
+    if @is_name_new { wordings.push(name) }
+    wordings.push(@in_state(name))
+  }
+
+  is_blend = @ingredients.size > 1
+  if not is_blend or (@features.size == 1 and not @state.is_empty()) {
+    wordings.push(@in_state(@features[0].noun))
+  }
+
+  if is_blend {
+    plain = @features.map(feature => "{feature.singular} mixture")
+    wordings.push(plain[0])
+    wordings.push(@in_state(plain[0]))
+    wordings.extend(plain[1..])
+    for feature in @features[1..] {
+      wordings.push("{@features[0].singular} and {feature.singular} mixture")
+    }
+  }
+
+  wordings
+}
+
+pub fn Description.thing(self, id: Int, step: Int) -> Thing {
+  var vocabulary = Set.of(keys_of("{@state} {@name else ""}"))
+  for ingredient in @ingredients { vocabulary.extend(keys_of(ingredient)) }
+  if @ingredients.size > 1 { vocabulary.extend(keys_of("and mixture")) }
+
+  // A few odd nouns don't come back to the same singular from their plural.
+  phrases = @wordings().map(wording => Phrase(wording))
+  vocabulary.extend(keys_of(phrases[0].text))
+  Thing { id, step, vocabulary, phrases }
+}
