@@ -1,4 +1,5 @@
 // The English grammar that the sentences need.
+import unicode
 
 // Food words that the rules below would get wrong, as (singular, plural).
 const irregular_nouns: List<(Text, Text)> = [
@@ -60,6 +61,45 @@ pub fn series(items: [Text]) -> Text {
   "{items[..items.size - 1].join(", ")} and {items[items.size - 1]}"
 }
 
+pub fn capitalized(text: Str) -> Text {
+  first = text.first_chars(1)
+  "{unicode.upper(first)}{text[first.size..]}"
+}
+
+const cardinals: List<Text> = [
+  "one", "two", "three", "four", "five", "six", "seven", "eight", "nine",
+]
+
+const ordinals: List<Text> = [
+  "first", "second", "third", "fourth", "fifth", "sixth", "seventh", "eighth", "ninth", "tenth",
+]
+
+pub fn ordinal(number: Int) -> Text {
+  if ordinals.get(number - 1) is some(word) { return word }
+  if number % 100 is 11..=13 { return "{number}th" }
+  "{number}{match number % 10 { 1 => "st"; 2 => "nd"; 3 => "rd"; else => "th" }}"
+}
+
+// Words a fraction that's less than one, as in "a third", or with `is_another`, "another third".
+pub fn fraction(numerator: Int, denominator: Int, is_another: Bool) -> Text {
+  require 0 < numerator < denominator
+
+  common = numerator.gcd(denominator)
+  (count, size) = (numerator / common, denominator / common)
+  another = if is_another { "another " } else { "" }
+  if size > ordinals.size { return "{another}{count}/{size}" }
+  if size == 2 { return "{another}half" }
+
+  part = if size == 4 { "quarter" } else { ordinal(size) }
+  if count > 1 { return "{another}{cardinals[count - 1]} {part}s" }
+  "{if is_another { "another" } else if size == 8 { "an" } else { "a" }} {part}"
+}
+
+pub fn duration(seconds: Int) -> Text {
+  units = [(seconds / 3600, "hour"), (seconds / 60 % 60, "minute"), (seconds % 60, "second")]
+  units.filter(((count, _)) => count > 0).map(((count, unit)) => count.with_noun(unit)).join(" ")
+}
+
 expect ["red onions", "bay leaves", "berries", "peaches", "cloves of garlic"].map(n => singular(n))
   == ["red onion", "bay leaf", "berry", "peach", "clove of garlic"]
 
@@ -68,3 +108,10 @@ expect ["tomato", "anchovy", "turkey", "baking dish", "eggs", "slice of ham"].ma
 
 expect singular("couscous") == "couscous" and singular("watercress") == "watercress"
 expect series(["a"]) == "a" and series(["a", "b", "c"]) == "a, b and c"
+expect [2, 11, 21, 22, 100].map(ordinal) == ["second", "11th", "21st", "22nd", "100th"]
+
+expect [(2, 4), (1, 8), (3, 4), (1, 12)].map(((a, b)) => fraction(a, b, false))
+  == ["half", "an eighth", "three quarters", "1/12"]
+
+expect fraction(1, 3, true) == "another third" and fraction(2, 5, true) == "another two fifths"
+expect duration(3690) == "1 hour 1 minute 30 seconds" and duration(7200) == "2 hours"
