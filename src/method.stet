@@ -1,0 +1,229 @@
+// Writes a plan's steps as numbered sentences.
+import ./descriptions { Description }
+import ./english
+import ./equipment { Equipment }
+import ./ingredients { Ingredient }
+import ./jobs { Job, Share }
+import ./phrases { Scene }
+import ./plan { Plan }
+import ./recipe { Role }
+import ./schedule { Step }
+import ./shelf { Placement }
+
+// `used` has each ingredient as the sentences give it, so that the list is added up from them.
+pub data Method { steps: List<Text> = [], used: List<Ingredient> = [] }
+
+// A wait that's in progress, and the number of the step that began it.
+data Wait { job: Int, step: Int, due: Int }
+
+// What has happened to a mixture so far.
+data History { made_in: List<Int> = [], uses_left: Int = 0, is_opened: Bool = false }
+
+type Writer {
+  plan: read Plan,
+  equipment: read Equipment,
+  descriptions: Map<Int, Description>,
+  histories: List<History>,
+  scene: Scene,
+  waits: List<Wait> = [],
+  previous: Step? = none,
+  first_number: Int,
+  method: Method = Method {},
+}
+
+fn Writer.next_number(self) -> Int { @first_number + @method.steps.size }
+
+fn Writer.mention(self, id: Int, is_reserved: Bool = false) -> Text {
+  phrase = @scene.phrase_for(id)
+  var notes = List<Text>()
+  if phrase.step is not none {
+    steps = @histories[id].made_in.map(number => "{number}")
+    notes.push("from {if steps.size == 1 { "step" } else { "steps" }} {english.series(steps)}")
+  }
+
+  if is_reserved { notes.push("reserve the rest") }
+  if notes.is_empty() { "the {phrase.text}" } else { "the {phrase.text} ({notes.join("; ")})" }
+}
+
+// A fraction is always of the whole mixture, and not of what's left.
+fn Writer.use_mixture(edit self, job: Job, id: Int, share: Share) -> Text {
+  was_opened = replace(edit @histories[id].is_opened, true)
+  @histories[id].uses_left -= 1
+  if @histories[id].uses_left > 0 {
+    fraction = english.fraction(share.numerator, share.denominator, was_opened)
+    return "{fraction} of {@mention(id, is_reserved: job.batch == job.batches - 1)}"
+  }
+
+  extent = if was_opened {
+    "the rest of "
+  } else if @histories[id].made_in.size > 1 {
+    "all "
+  } else {
+    ""
+  }
+
+  "{extent}{@mention(id)}"
+}
+
+// Words what goes into a job, as in "the whipped cream into the chocolate mixture".
+fn Writer.use_inputs(edit self, job: Job) -> Text {
+  var groups = List<Text>()
+  for role in Role.all {
+    var items = List<Text>()
+    for input in job.inputs {
+      if input.role != role { continue }
+      match input.part {
+        :ingredient(ingredient) => {
+          items.push(ingredient.text())
+          @method.used.push(ingredient)
+        }
+        :mixture(id, share) => items.push(@use_mixture(job, id, share))
+      }
+    }
+
+    if not items.is_empty() { groups.push("{role.word} {english.series(items)}".trim()) }
+  }
+
+  groups.join(" ")
+}
+
+// "Stir the cream into the sauce" and "Bake the dough" needn't say where, if it stays where it is.
+fn Writer.is_place_obvious(self, index: Int) -> Bool {
+  job = @plan.work.jobs[index]
+  if job.site is not :same_vessel { return false }
+  host = job.inputs.first_where(
+    input => input.part is :mixture(id, _) and id == @plan.work.jobs[index - 1].makes
+  ) else panic("a job in the same vessel uses what's there")
+  not host.role.is_accessory and job.inputs.count(input => input.role == host.role) == 1
+}
+
+fn Writer.job_sentence(edit self, index: Int, placement: Placement?) -> Text {
+  job = @plan.work.jobs[index]
+  instruction = job.instruction
+  var sentence = ""
+  if placement is some(place) and not @is_place_obvious(index) {
+    sentence += "{@equipment.location(place.vessel)}, "
+  }
+
+  if instruction.manner is some(manner) { sentence += "{manner} " }
+  sentence += "{instruction.verb.name}{if instruction.verb == :measure { " out" } else { "" }} {@use_inputs(job)}"
+  if instruction.celsius is some(celsius) { sentence += " at {celsius}°C" }
+  if instruction.seconds is some(seconds) { sentence += " for {english.duration(seconds)}" }
+  if instruction.until is some(until) {
+    sentence += "{if instruction.seconds is none { "" } else { "," }} until {until}"
+  }
+
+  if job.batches > 1 { sentence += " (batch {job.batch + 1} of {job.batches})" }
+  sentence
+}
+
+// The emptying and washing that make a vessel ready.
+fn Writer.chores(self, place: Placement) -> List<Text> {
+  var sentences = List<Text>()
+  if place.clearing is some(clearing) {
+    if clearing.to is :vessel(to, true) { sentences.push("wash {@equipment.name(to)}") }
+    destination = match clearing.to {
+      :vessel(to, _) => @equipment.name(to)
+      :rack => "a wire rack"
+      :serving_dish => "a serving dish"
+    }
+
+    sentences.push(
+      "move {@mention(clearing.mixture)} from {@equipment.name(place.vessel)} to {destination}"
+    )
+  }
+
+  if place.needs_washing { sentences.push("wash {@equipment.name(place.vessel)}") }
+  sentences
+}
+
+// Says when a step is done, if that isn't simply after the one before.
+fn Writer.timing(self, step: Step) -> Text {
+  previous = @previous else return ""
+  soonest = @waits.min_by(wait => wait.due)
+  if step.start > previous.end {
+    wait = soonest else return "once the oven is hot, "
+    left = english.duration((wait.due - step.start).round_up(60))
+    return "about {left} before the time in step {wait.step} is up, "
+  }
+
+  if previous.action is :cook(job, _) and @waits.last()?.job == job { "meanwhile, " } else { "" }
+}
+
+fn Writer.add_step(edit self, timing: Str, sentences: [Text]) {
+  var all = copy sentences
+  all[0] = "{timing}{all[0]}"
+  text = all.map(sentence => "{english.capitalized(sentence)}.").join(" ")
+  @method.steps.push("{@next_number()}. {text}")
+}
+
+fn Writer.cook(edit self, step: Step, index: Int, placement: Placement?) {
+  var sentences = if placement is some(place) { @chores(place) } else { [] }
+  sentences.push(@job_sentence(index, placement))
+  number = @next_number()
+  @add_step(@timing(step), sentences)
+
+  // Only now does the scene change, so that no input is named as if another were already gone.
+  job = @plan.work.jobs[index]
+  for id in Set.of(job.mixtures()) {
+    if @histories[id].uses_left == 0 { @scene.remove(id) }
+  }
+
+  if @histories[job.makes].made_in.is_empty() {
+    @scene.add(@descriptions[job.makes].thing(job.makes, number))
+  }
+
+  @histories[job.makes].made_in.push(number)
+  if job.wait_seconds() > 0 {
+    @waits.push(Wait { job: index, step: number, due: step.end + job.wait_seconds() })
+  }
+}
+
+fn Writer.end_wait(edit self, index: Int, vessel: Int) {
+  wait =
+    @waits.remove(@waits.find_where(wait => wait.job == index) else panic("the wait has begun"))
+  name = @equipment.name(vessel)
+  action: Text? = match @plan.work.jobs[index].instruction.verb.style.station {
+    :hob => "take {name} off the heat"
+    :oven => "take {name} out of the oven"
+    :fridge => "take {name} out of the fridge"
+    :worktop => none
+  }
+
+  if @previous?.action is some(:cook(job, _)) and job == index {
+    if action is some(text) { @method.steps[@method.steps.size - 1] += " Then {text}." }
+  } else if action is some(text) {
+    @add_step("when the time in step {wait.step} is up, ", [text])
+  } else {
+    @add_step("", ["wait until the time in step {wait.step} is up"])
+  }
+}
+
+pub fn write(plan: Plan, equipment: Equipment, first_number: Int) -> Method {
+  var histories = List.filled(plan.work.mixtures.size, History {})
+  for job in plan.work.jobs {
+    for id in job.mixtures() { histories[id].uses_left += 1 }
+  }
+
+  described = descriptions.describe_all(plan.work)
+  var writer = Writer {
+    plan,
+    equipment,
+    descriptions: described,
+    histories,
+    scene: Scene(),
+    first_number,
+  }
+
+  for step in plan.steps {
+    match step.action {
+      :cook(index, placement) => writer.cook(step, index, placement)
+      :end_wait(index, vessel) => writer.end_wait(index, vessel)
+      :heat_oven(celsius) => writer.add_step(writer.timing(step), ["heat the oven to {celsius}°C"])
+    }
+
+    writer.previous = step
+  }
+
+  take writer.method
+}

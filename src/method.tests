@@ -1,0 +1,74 @@
+import ./samples { for_two }
+import ./cookware
+
+fn steps_of(body: Str, kitchen_file: Str = cookware.home_kitchen) -> List<Text> {
+  kitchen = cookware.parse(kitchen_file)
+  made = plan.make(for_two(body), kitchen, 2)
+  write(made, Equipment(kitchen, [made]), 1).steps
+}
+
+test "waits are filled, timed and ended" {
+  body = """
+    toss
+      drain
+        boil for 10 min
+          200 g pasta
+          in 1 l water
+      simmer in frying pan for 40 min as sauce until thick: 400 g tomatoes
+      with finely grate: 30 g cheese
+    """
+  expect steps_of(body) == [
+    "1. In the frying pan, simmer 400 g tomatoes for 40 minutes, until thick.",
+    "2. Meanwhile, finely grate 30 g cheese.",
+    "3. About 14 minutes before the time in step 1 is up, in the small saucepan, boil 200 g pasta in 1 l water for 10 minutes. Then take the small saucepan off the heat.",
+    "4. Drain the boiled pasta.",
+    "5. When the time in step 1 is up, take the frying pan off the heat.",
+    "6. In the small saucepan, toss the drained pasta and the sauce with the grated cheese.",
+    "7. Serve the pasta mixture.",
+  ]
+}
+
+test "a share is reserved, and a phrase changes when something else comes to fit it" {
+  body = """
+    whip as cream: 300 ml double cream
+    top
+      fold
+        2/3 of the cream
+        into mash: 200 g raspberries
+      with the rest of the cream
+    """
+  expect steps_of(body) == [
+    "1. In the small bowl, whip 300 ml double cream.",
+    "2. In the large bowl, mash 200 g raspberries.",
+    "3. Fold two thirds of the cream (reserve the rest) into the mashed raspberries.",
+    "4. Top the raspberry mixture with the rest of the whipped cream.",
+    "5. Serve the raspberry mixture.",
+  ]
+}
+
+test "batches are gathered, and then used together" {
+  expect steps_of(
+    "mash: fry for 5 min in batches of 200 ml: slice: 3 apples",
+    "frying pan, 1 l\nbowl, 1 l",
+  )
+    == [
+      "1. Slice 3 apples.",
+      "2. In the frying pan, fry a third of the sliced apples for 5 minutes (batch 1 of 3).",
+      "3. Move the fried apples from the frying pan to the bowl. In the frying pan, fry another third of the sliced apples for 5 minutes (batch 2 of 3).",
+      "4. Move the fried apples from the frying pan to the bowl. In the frying pan, fry the rest of the sliced apples for 5 minutes (batch 3 of 3).",
+      "5. In the bowl, mash all the fried apples.",
+      "6. Serve the mashed apples.",
+    ]
+}
+
+test "twins are told apart by step, even within one sentence" {
+  expect steps_of("mix\n  chop: 1 onion\n  chop: 2 onions")[2]
+    == "3. In the small bowl, mix the chopped onion (from step 1) and the chopped onions (from step 2)."
+}
+
+test "the cook waits for the oven" {
+  expect steps_of("roast at 200 C for 1 h: 1 potato")[..2] == [
+    "1. Heat the oven to 200°C.",
+    "2. Once the oven is hot, on the baking tray, roast 1 potato at 200°C for 1 hour. Then take the baking tray out of the oven.",
+  ]
+}
