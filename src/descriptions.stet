@@ -111,6 +111,16 @@ fn Description.wordings(self) -> List<Text> {
   wordings
 }
 
+// The editor's new name for this mixture, if a cook has to be told it. Nobody needs telling that
+// whipped double cream is "the cream".
+pub fn Description.name_to_introduce(self) -> Text? {
+  if not @is_name_new { return none }
+  name = try @name
+  is_obvious =
+    @ingredients.size == 1 and Set.of(keys_of(@features[0].noun)).has_all(Set.of(keys_of(name)))
+  if is_obvious { none } else { name }
+}
+
 pub fn Description.thing(self, id: Int, step: Int) -> Thing {
   var vocabulary = Set.of(keys_of("{@state} {@name else ""}"))
   for ingredient in @ingredients { vocabulary.extend(keys_of(ingredient)) }

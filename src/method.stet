@@ -113,6 +113,10 @@ fn Writer.job_sentence(edit self, index: Int, placement: Placement?) -> Text {
     sentence += "{if instruction.seconds is none { "" } else { "," }} until {until}"
   }
 
+  if @descriptions[job.makes].name_to_introduce() is some(name) {
+    sentence += ", to make the {name}"
+  }
+
   if job.batches > 1 { sentence += " (batch {job.batch + 1} of {job.batches})" }
   sentence
 }

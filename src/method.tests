@@ -18,7 +18,7 @@ test "waits are filled, timed and ended" {
       with finely grate: 30 g cheese
     """
   expect steps_of(body) == [
-    "1. In the frying pan, simmer 400 g tomatoes for 40 minutes, until thick.",
+    "1. In the frying pan, simmer 400 g tomatoes for 40 minutes, until thick, to make the sauce.",
     "2. Meanwhile, finely grate 30 g cheese.",
     "3. About 14 minutes before the time in step 1 is up, in the small saucepan, boil 200 g pasta in 1 l water for 10 minutes. Then take the small saucepan off the heat.",
     "4. Drain the boiled pasta.",
