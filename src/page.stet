@@ -3,8 +3,9 @@ import ./amounts { Servings }
 import ./cookware { Vessel }
 import ./english
 import ./equipment { Equipment }
+import ./ingredients { Ingredient }
 import ./method
-import ./plan
+import ./plan { Plan }
 import ./recipe { Recipe }
 import ./shopping
 
@@ -15,19 +16,32 @@ fn bullets(heading: Str, items: [Text]) -> List<Text> {
   lines
 }
 
-pub fn compile(recipe: Recipe, kitchen: [Vessel], servings: Servings) -> Text {
-  made = plan.make(recipe, kitchen, servings)
-  equipment = Equipment(kitchen, [made])
-  written = method.write(made, equipment, 1)
-  seconds = made.steps[made.steps.size - 1].end
+fn method_heading(rounds: [Plan], index: Int) -> Text {
+  if rounds.size == 1 { return "Method" }
+  heading =
+    "Method, round {index + 1} of {rounds.size}: {rounds[index].servings.with_noun("serving")}"
+  if index == 0 { heading } else { "{heading} (wash up first)" }
+}
 
+pub fn compile(recipe: Recipe, kitchen: [Vessel], servings: Servings) -> Text {
+  rounds = plan.in_rounds(recipe, kitchen, servings)
+  equipment = Equipment(kitchen, rounds)
+  var method_lines = List<Text>(), used = List<Ingredient>(), next_number = 1
+  for index, round in rounds {
+    written = method.write(round, equipment, next_number)
+    next_number += written.steps.size
+    used.extend(written.used)
+    method_lines.extend(["", method_heading(rounds, index)])
+    method_lines.extend(written.steps)
+  }
+
+  seconds = rounds.sum(round => round.steps[round.steps.size - 1].end)
   var lines: List<Text> = [
     recipe.title,
     "Serves {servings}. Takes about {english.duration(seconds.round_up(300))}.",
   ]
-  lines.extend(bullets("Ingredients", shopping.list(written.used)))
+  lines.extend(bullets("Ingredients", shopping.list(used)))
   lines.extend(bullets("Equipment", equipment.list()))
-  lines.extend(["", "Method"])
-  lines.extend(written.steps)
+  lines.extend(method_lines)
   "{lines.join("\n")}\n"
 }

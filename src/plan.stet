@@ -4,6 +4,7 @@ import ./cookware { Vessel }
 import ./jobs { TooLarge, Work }
 import ./ledger { Event, Whole }
 import ./recipe { Recipe }
+import ./runs { Shortage }
 import ./schedule { Step }
 
 // Only this module can make one, so no method is printed without being checked.
@@ -81,9 +82,50 @@ fn is_sound(work: Work, steps: [Step], kitchen: [Vessel]) -> Bool {
 
 pub fn make(recipe: Recipe, kitchen: [Vessel], servings: Servings) -> Plan {
   claim if succeeds { is_sound(result.work, result.steps, kitchen) }
+  claim if succeeds { result.servings == servings }
 
   work = jobs.expand(recipe, kitchen, servings)
   steps = schedule.plan(work, kitchen)
   if not is_sound(work, steps, kitchen) { panic("the plan breaks one of the ledger's rules") }
   Plan { servings, work, steps }
+}
+
+// Plans the dish `count` times over, with any extra servings in the first rounds.
+fn make_rounds(
+  recipe: Recipe,
+  kitchen: [Vessel],
+  servings: Servings,
+  count: Servings,
+) -> List<Plan> {
+  require count <= servings
+  claim if succeeds { result.sum(round => round.servings) == servings }
+
+  var rounds = List<Plan>(), job_count = 0
+  for round in 0..count {
+    invariant rounds.sum(made => made.servings)
+      == servings / count * round + min(round, servings % count)
+
+    made = make(recipe, kitchen, servings / count + if round < servings % count { 1 } else { 0 })
+    job_count += made.work.jobs.size
+    if job_count > jobs.max_jobs { fail TooLarge {} }
+    rounds.push(made)
+  }
+
+  rounds
+}
+
+// Batches don't help if there's nowhere to keep them, as when all the bowls together won't hold the
+// batter. Then the whole dish is made and served in several rounds, as few as will work.
+pub fn in_rounds(recipe: Recipe, kitchen: [Vessel], servings: Servings) -> List<Plan> {
+  claim if succeeds { result.sum(round => round.servings) == servings }
+
+  var count: Servings = 1
+  loop {
+    return make_rounds(recipe, kitchen, servings, count) catch Shortage(shortage) {
+      largest = servings.ceil_div(count)
+      if largest == 1 { fail shortage }
+      count = servings.ceil_div(largest - 1)
+      continue
+    }
+  }
 }

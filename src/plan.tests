@@ -30,3 +30,16 @@ test "a plan that whisks eggs in the onion's pan is caught" {
   steps[1].action = :cook(0, Placement { vessel: pan.vessel })
   expect not is_sound(plan.work, steps, home())
 }
+
+fn round_sizes(body: Str, kitchen: Str, servings: Servings) -> List<Int> {
+  in_rounds(for_two(body), cookware.parse(kitchen), servings).map(round => Int(round.servings))
+}
+
+test "a dish is made in rounds only if its batches have nowhere to go" {
+  omelette = "fry for 3 min: whisk: 400 ml egg"
+  kitchen = "bowl, 1 l\nfrying pan, 500 ml"
+  expect round_sizes(omelette, kitchen, 5) == [5]
+  expect round_sizes(omelette, kitchen, 6) == [3, 3]
+  expect round_sizes(omelette, kitchen, 13) == [5, 4, 4]
+  expect round_sizes(omelette, "bowl, 100 ml\nfrying pan, 1 l", 6) fails Shortage { line: 3, .. }
+}
