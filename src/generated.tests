@@ -1,0 +1,144 @@
+// Random recipes in random kitchens, with so few words that mixtures are often alike.
+import random { Rng }
+import ./amounts { Servings }
+import ./cookware
+import ./page
+import ./plan { Plan }
+import ./reader
+import ./recipe
+import ./runs { Shortage }
+
+const pantry: List<Text> = [
+  "1 egg", "3 eggs", "1/2 onion", "2 onions", "125 g flour", "33.3 g sugar", "50 g brown sugar",
+  "250 ml milk", "1 tbsp oil", "1/3 tsp oil", "1 pinch of salt",
+]
+
+const instructions: List<Text> = [
+  "chop",
+  "chop",
+  "whisk",
+  "whip",
+  "stir",
+  "fold",
+  "drain",
+  "fry for 3 min",
+  "fry for 12 min",
+  "fry in batches of 300 ml for 2 min",
+  "simmer for 4 min",
+  "simmer for 40 min",
+  "chill for 1 h",
+  "rest for 10 min",
+  "bake at 180 C for 25 min",
+  "bake in baking tray at 220 C for 8 min",
+]
+
+const divisions: List<Text> = [
+  "the",
+  "half of the,the rest of the",
+  "1/3 of the,1/4 of the,the rest of the",
+]
+
+// `unused` has the shares of earlier trees that still have to go somewhere.
+type Author { rng: Rng, text: Text = "", written: reader.Totals = Map(), unused: List<Text> = [] }
+
+fn Author.pick(edit self, choices: [Text]) -> Text { choices[@rng.below(choices.size)] }
+
+fn Author.inputs(edit self, depth: Int) {
+  for position in 0..@rng.between(1, 3) {
+    role = if position == 0 { "" } else { @pick(["", "", "into ", "in ", "with "]) }
+    @text += "{"  ".repeat(depth)}{role}"
+    if @rng.chance(0.2) and @unused.pop() is some(share) {
+      @text += "{share}\n"
+    } else if @rng.below(4) >= depth {
+      @text += "{@pick(instructions)}\n"
+      @inputs(depth + 1)
+    } else {
+      ingredient = @pick(pantry)
+      _ = reader.weigh(ingredient, edit @written)
+      @text += "{ingredient}\n"
+    }
+  }
+}
+
+fn Author.recipe(edit self) {
+  for name in ["sauce", "white sauce"] {
+    if @rng.chance(0.6) { continue }
+    @text += "{@pick(instructions)} as {name}\n"
+    @inputs(1)
+    for share in @pick(divisions).split(',') { @unused.push("{share} {name}") }
+  }
+
+  @text += "{@pick(instructions + ["serve", "serve", "serve"])}\n"
+  @inputs(1)
+  for share in @unused { @text += "  {share}\n" }
+}
+
+fn Author.kitchen(edit self) -> Text {
+  var lines = List<Text>()
+  for name in ["large bowl", "small bowl", "saucepan", "frying pan", "baking dish", "baking tray"] {
+    if name != "large bowl" and name != "baking tray" and @rng.chance(0.15) { continue }
+    lines.push("{@pick(["1", "1", "2", "3"])} {name}, {@pick(["500 ml", "1 l", "2.5 l", "6 l"])}")
+  }
+
+  lines.join("\n")
+}
+
+// One cook does one thing at a time, takes each pan off the heat on the second, and bakes only in
+// an oven that has been at the right temperature for ten minutes.
+fn expect_good_timing(round: Plan) {
+  var now = 0, oven: Int? = none, hot_at = 0, due = Map<Int, Int>()
+  for step in round.steps {
+    expect now <= step.start <= step.end
+    now = step.end
+    match step.action {
+      :heat_oven(celsius) => {
+        expect due.all((job, _) => round.work.jobs[job].instruction.celsius is none)
+        oven = celsius
+        hot_at = now + 600
+      }
+      :cook(index, _) => {
+        told = round.work.jobs[index].instruction
+        if told.celsius is not none { expect told.celsius == oven and step.start >= hot_at }
+        if told.verb is :simmer | :bake { due[index] = now + (told.seconds else 0) }
+      }
+      :end_wait(index, _) => if due.swap_remove(index) is some(time) { expect step.start == time }
+    }
+  }
+
+  expect due.is_empty()
+}
+
+// Returns the page, or none if the kitchen can't make the dish.
+fn try_dish(seed: Int) -> Text? {
+  var author = Author { rng: random.new(seed) }
+  serves = author.pick(["1", "1", "3", "4"])
+  servings: Servings = author.rng.between(1, 7)
+  author.recipe()
+  dish = recipe.parse("title: Test\nserves: {serves}\n{author.text}")
+  kitchen = cookware.parse(author.kitchen())
+  rounds = plan.in_rounds(dish, kitchen, servings) catch Shortage(_) { return none }
+  for round in rounds { expect_good_timing(round) }
+
+  printed = page.compile(dish, kitchen, servings)
+  listed = reader.cook_from(printed)
+  expect listed.size == author.written.size
+  if serves == "1" {
+    for item, amount in author.written { expect listed[item] == amount * servings }
+  }
+
+  printed
+}
+
+test "a cook can follow any page to the letter" (seed: u32) { _ = try_dish(seed) }
+
+test "most dishes can be made, and between them they use every kind of sentence" {
+  set_time_limit(120s)
+  pages = List.filled_by(400, seed => seed).filter_map(seed => try_dish(seed))
+  expect pages.size >= 300
+  for sign in [
+    "(batch", "round 2", "reserve", "from step ", "from steps", "easure out", "ash the",
+    "wire rack", "serving dish", "Meanwhile", "About", "second",
+  ] {
+    expect pages.count(printed => printed.contains(sign)) >= 5
+  }
+}

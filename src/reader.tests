@@ -1,0 +1,353 @@
+// A literal-minded cook, who follows a printed page and objects to anything that breaks a rule. It
+// sees only the text, and shares no code with the program. It knows the words of generated.tests.
+
+// In 1200ths of a gram, a millilitre, a teaspoon, a pinch or an item, by name and kind of unit.
+pub type Totals = Map<Text, Int>
+
+// What one step made. `left` is the fraction that's still unused.
+data Lot {
+  step: Int,
+  batch: Int,
+  batches: Int,
+  ingredients: Set<Text>,
+  state: Text,
+  name: Text,
+  is_seasoning: Bool,
+  volume: F64,
+  solids: F64,
+  vessel: Text? = none,
+  is_ready: Bool = true,
+  left: F64 = 1.0,
+}
+
+type Cook {
+  page: Str,
+  capacities: Map<Text, F64> = Map(),
+  lots: List<Lot> = [],
+  dirty: Set<Text> = Set(),
+  used: Totals = Map(),
+}
+
+table participle(verb: Str) -> Str {
+  "chop"    => "chopped"
+  "whip"    => "whipped"
+  "fry"     => "fried"
+  "bake"    => "baked"
+  "measure" => "measured"
+  "whisk"   => "whisked"
+  "simmer"  => "simmered"
+  "chill"   => "chilled"
+  "rest"    => "rested"
+  "drain"   => "drained"
+  else      => ""
+}
+
+// The kind of unit, how many of the smallest it is, and the millilitres in one of those.
+table unit_of(word: Str) -> (Str, Int, F64)? {
+  "g" or "ml"          => ("metric", 1, 1.0)
+  "kg" or "l"          => ("metric", 1000, 1.0)
+  "tsp"                => ("spoons", 1, 5.0)
+  "tbsp"               => ("spoons", 3, 5.0)
+  "pinch" or "pinches" => ("pinches", 1, 0.25)
+  else                 => none
+}
+
+fn number_in(word: Str) -> F64? {
+  if word.cut('/') is (above, some(below)) {
+    return (try above.to_float()) / (try below.to_float())
+  }
+
+  word.to_float()
+}
+
+// Adds an amount such as "2 tbsp + 1 1/2 tsp oil" to the totals, and returns it as a lot.
+pub fn weigh(text: Str, edit totals: Totals) -> Lot {
+  var number = 0.0, amount = 0.0, kind = "items", each_ml = 0.0, name = List<Str>()
+  for word in text.words() {
+    if number_in(word) is some(value) {
+      number += value
+    } else if unit_of(word) is some((unit_kind, size, ml)) {
+      amount += replace(edit number, 0.0) * F64(size)
+      kind = unit_kind
+      each_ml = ml
+    } else if word != "+" and word != "of" {
+      name.push(word.trim_suffix("s"))
+    }
+  }
+
+  if kind == "items" {
+    amount = number
+    each_ml = if name.has("egg") { 55.0 } else { 150.0 }
+  }
+
+  expect amount > 0.0 and (amount * 1200.0 - (amount * 1200.0).round()).abs() < 0.001
+  totals.get_or_insert("{name.join(" ")} in {kind}", 0) += (amount * 1200.0).round().to_int()
+    else panic("too large")
+  volume = amount * each_ml
+  is_seasoning = kind == "spoons" or kind == "pinches"
+  Lot {
+    step: 0,
+    batch: 1,
+    batches: 1,
+    ingredients: Set.of([name.join(" ")]),
+    state: "",
+    name: "",
+    is_seasoning,
+    volume,
+    solids: volume,
+  }
+}
+
+fn Lot.answers_to(self, word: Str) -> Bool {
+  if word == "mixture" or word == "and" { return @ingredients.size > 1 }
+  word == @state
+    or @name.words().has(word)
+    or @ingredients.any(name => name.words().has(word.trim_suffix("s")))
+}
+
+// Finds what a phrase such as "egg mixture (from step 3)" fits, which has to be just one mixture.
+fn Cook.resolve(self, phrase: Str) -> List<Int> {
+  (words, notes) = phrase.cut('(')
+  steps = (notes else "").split_in(ascii_set(" ,;)")).filter_map(word => word.to_int())
+  found = List.filled_by(@lots.size, index => index).filter(index => {
+    lot = @lots[index]
+    words.words().all(word => lot.answers_to(word)) and (steps.is_empty() or steps.has(lot.step))
+  })
+
+  expect not found.is_empty()
+  first = @lots[found[0]]
+  expect found.all(
+    index => @lots[index].batches == first.batches and @lots[index].ingredients == first.ingredients
+  )
+  expect Set.of(found.map(index => @lots[index].batch)).size == found.size
+  found
+}
+
+const counting_words: List<Text> = [
+  "", "", "two", "three", "four", "five", "six", "seven", "eight", "nine",
+]
+
+const fraction_words: List<Text> = [
+  "", "", "half", "third", "quarter", "fifth", "sixth", "seventh", "eighth", "ninth", "tenth",
+]
+
+fn fraction_in(text: Str) -> F64 {
+  var fraction = 1.0
+  for word in text.words() {
+    if number_in(word) is some(value) { fraction *= value }
+    if counting_words.find_where(other => other == word) is some(count) { fraction *= F64(count) }
+    if fraction_words.find_where(other => other == word.trim_suffix("s")) is some(size) {
+      fraction /= F64(size)
+    }
+  }
+
+  fraction
+}
+
+// Takes a share of a mixture, as in "another third of the batter", and returns it as a lot.
+fn Cook.scoop(edit self, text: Str, batch: Int, batches: Int) -> Lot {
+  (extent, some(phrase)) =
+    " {text}".text().cut_last_text(" the ") else panic("not a mixture: {text}")
+  found = @resolve(phrase)
+  first = copy @lots[found[0]]
+  is_own_batch =
+    extent.is_blank() and found.size == 1 and first.batch == batch and first.batches == batches
+  expect is_own_batch or found.size == first.batches
+  expect (extent.contains("rest") or extent.contains("another")) == (first.left < 1.0)
+
+  share = if extent.contains("rest") { first.left } else { fraction_in(extent) }
+  expect 0.000001 < share <= first.left
+  var taken = Lot { ..first, volume: 0.0, solids: 0.0 }
+  for index in found {
+    edit lot = @lots[index]
+    expect lot.is_ready
+    lot.left -= share
+    taken.volume += lot.volume * share
+    taken.solids += lot.solids * share
+  }
+
+  taken
+}
+
+// Splits "2 eggs and the egg and milk mixture into 1 l milk" into its items, each with its role.
+fn items_in(text: Str) -> List<(Text, Text)> {
+  var items: List<(Text, Text)> = [("", "")]
+  var role = ""
+  var is_in_brackets = false
+  var is_after_break = false
+  for word in text.replace(", ", " and ").words() {
+    if not is_in_brackets and word is "and" | "into" | "in" | "with" {
+      if word != "and" { role = word }
+      is_after_break = true
+      continue
+    }
+
+    starts_item = word[0].is_digit()
+      or word is "the" | "all" | "half" | "a" | "an" | "another"
+      or counting_words.has(word)
+    if is_after_break and starts_item { items.push((role, "")) }
+    is_after_break = false
+    is_in_brackets = (is_in_brackets or word.starts_with("(")) and not word.ends_with(")")
+    items[items.size - 1].1 += "{word} "
+  }
+
+  items
+}
+
+fn Cook.holding(self, vessel: Str) -> List<Lot> { @lots.filter(lot => lot.vessel == vessel) }
+
+fn Cook.expect_room(self, vessel: Str, volume: F64) {
+  name = vessel.words().filter(word => word is not "first" | "second" | "third").join(" ")
+  expect volume <= @capacities[name] + 0.05
+}
+
+fn Cook.move(edit self, text: Str) {
+  (phrase, some(route)) = text.cut_last_text(" from the ") else panic("not a move: {text}")
+  (from, some(to)) = route.cut_text(" to ") else panic("not a move: {text}")
+  found = @resolve(phrase)
+  destination = to.strip_prefix("the ").map(name => name.text())
+  expect not @holding(from).is_empty()
+  if destination is some(vessel) {
+    expect not (@holding(vessel).is_empty() and @dirty.has(vessel) and @lots[found[0]].batches == 1)
+  }
+
+  for index, edit lot in @lots {
+    if lot.vessel == from or (destination is not none and lot.vessel == destination) {
+      expect found.has(index) and lot.is_ready
+      lot.vessel = destination
+    }
+  }
+
+  vessel = destination else return
+  @expect_room(vessel, @holding(vessel).sum(lot => lot.volume * lot.left))
+  @dirty.add(vessel)
+}
+
+// What comes of putting the inputs together, each of which has its role.
+fn combine(verb: Str, inputs: [(Text, Lot)]) -> Lot {
+  principal = inputs.filter(input => input.0 == "into") + inputs.filter(input => input.0 == "")
+  is_seasoning = principal.all(input => input.1.is_seasoning)
+  leading = principal.filter(input => is_seasoning or not input.1.is_seasoning)
+  growth = if verb == "whip" { 2.0 } else { 1.0 }
+  var lot = Lot {
+    ..leading[0].1,
+    is_seasoning,
+    volume: inputs.sum(input => input.1.volume) * growth,
+    solids: inputs.sum(input => if input.0 == "in" { 0.0 } else { input.1.solids }) * growth,
+    left: 1.0,
+  }
+
+  for input in inputs { lot.ingredients.add_all(input.1.ingredients) }
+  if participle(verb) != "" or leading.size > 1 { lot.state = participle(verb) }
+  if leading.size > 1 and leading[0].0 != "into" { lot.name = "" }
+  lot
+}
+
+fn Cook.work(edit self, step: Int, sentence: Str) {
+  (unlabelled, label) = sentence.cut_text(" (batch ")
+  numbers = (label else "1 of 1").trim_suffix(")").words().filter_map(word => word.to_int())
+  (unnamed, name) = unlabelled.cut_text(", to make the ")
+  is_placed = unnamed.starts_with("in the ") or unnamed.starts_with("on the ")
+  (place, rest) = if is_placed { unnamed[7..].cut_text(", ") } else { ("", some(unnamed)) }
+  (verb, some(what)) = (rest else "").cut(' ') else panic("not an instruction: {sentence}")
+
+  var inputs = List<(Text, Lot)>()
+  for (role, item) in items_in(what.trim_prefix("out ").cut_text(" at ").0.cut_text(" for ").0) {
+    text = item.replace("reserve the rest", "")
+    inputs.push(
+      (
+        role,
+        if text.words().has("the") {
+          @scoop(text, numbers[0], numbers[1])
+        } else {
+          weigh(text, edit @used)
+        },
+      )
+    )
+  }
+
+  vacated = @lots.filter_map(lot => if lot.left == 0.0 { lot.vessel } else { none })
+  @lots.retain(lot => lot.left != 0.0)
+  var lot = Lot {
+    ..combine(verb, inputs),
+    step,
+    batch: numbers[0],
+    batches: numbers[1],
+    vessel: none,
+  }
+
+  if name is some(given) { lot.name = given }
+  if verb is not "chop" | "measure" | "serve" {
+    host = inputs.first_where(input => input.0 == "into") else inputs[0]
+    vessel = if is_placed {
+      place.text()
+    } else {
+      host.1.vessel else panic("nowhere to {sentence}")
+    }
+
+    expect @holding(vessel).is_empty()
+    expect not @dirty.has(vessel) or vacated.has(vessel) or lot.batch > 1
+    @expect_room(vessel, lot.volume)
+    @dirty.add(vessel)
+    lot.vessel = vessel
+  }
+
+  if verb == "drain" { lot.volume = lot.solids }
+  lot.is_ready = verb is not "simmer" | "bake" | "chill"
+    and not @page.contains("Wait until the time in step {step} is")
+  if verb == "serve" { expect @lots.is_empty() } else { @lots.push(lot) }
+}
+
+fn Cook.follow(edit self, step: Int, written: Str) {
+  lower = written.lower_ascii()
+  has_timing = ["meanwhile", "about", "when", "once"].any(word => lower.starts_with(word))
+  sentence = if has_timing { lower.cut_text(", ").1 else "" } else { lower.trim_prefix("then ") }
+  if sentence.strip_prefix("wash the ") is some(vessel) {
+    expect @holding(vessel).is_empty() and @dirty.swap_remove(vessel)
+  } else if sentence.strip_prefix("move the ") is some(text) {
+    @move(text)
+  } else if sentence.strip_prefix("take the ") is some(text) {
+    edit lot = @lots.first_where(
+      lot => lot.vessel is some(vessel) and text.starts_with(vessel) and not lot.is_ready
+    ) else panic("nothing is waiting: {written}")
+    lot.is_ready = true
+  } else if sentence.strip_prefix("wait until the time in step ") is some(text) {
+    edit lot = @lots.first_where(lot => lot.step == text.cut(' ').0.to_int())
+      else panic("nothing is waiting: {written}")
+    lot.is_ready = true
+  } else if not sentence.starts_with("heat the oven") {
+    @work(step, sentence)
+  }
+}
+
+// Follows the whole page, and returns its ingredient list.
+pub fn cook_from(page: Str) -> Totals {
+  var cook = Cook { page }, listed = Totals(), section = "", step = 0
+  for line in page.lines()[2..] {
+    if line.strip_prefix("- ") is some(item) {
+      if section == "Ingredients" { _ = weigh(item.trim_suffix(", divided"), edit listed) }
+      if section == "Equipment" and item.cut_text(" (") is (name, some(size)) {
+        var unused = Totals()
+        single = if name[0].is_digit() {
+          name[2..].trim_suffix("es").trim_suffix("s")
+        } else {
+          name
+        }
+
+        cook.capacities[single] = weigh(size.trim_suffix(")"), edit unused).volume
+      }
+    } else if line.strip_prefix("{step + 1}. ") is some(text) {
+      step += 1
+      for sentence in text.trim_suffix(".").split_text(". ") { cook.follow(step, sentence) }
+    } else if not line.is_empty() {
+      expect line is "Ingredients" | "Equipment" or line.starts_with("Method")
+      expect cook.lots.is_empty()
+      section = line
+      cook.dirty.clear()
+    }
+  }
+
+  expect cook.lots.is_empty()
+  expect cook.used == listed
+  listed
+}
