@@ -36,6 +36,7 @@ const divisions: List<Text> = [
   "the",
   "half of the,the rest of the",
   "1/3 of the,1/4 of the,the rest of the",
+  "2/5 of the,3/8 of the,the rest of the",
 ]
 
 // `unused` has the shares of earlier trees that still have to go somewhere.
