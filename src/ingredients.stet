@@ -51,6 +51,11 @@ pub fn parse(line: Line, text: Str) -> Ingredient {
   (amount, used) = amounts.parse(words) catch e { fail line.mistake(e.message) }
   name =
     instruction.parse_name(line, words[if words.get(used) == "of" { used + 1 } else { used }..])
+  if name.starts_with("the ") {
+    // Otherwise "100 ml of the sauce" would put sauce on the list of things to buy.
+    fail line.mistake("what's made earlier is divided by fractions, as in \"1/4 of {name}\"")
+  }
+
   if size_text is not none and amount.measure != :count {
     fail line.mistake("only something that's counted takes a size in brackets")
   }

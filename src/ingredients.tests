@@ -22,6 +22,7 @@ test "a bad ingredient is refused" {
       "2 leeks",
       "2 cups flour",
       "200 g",
+      "100 ml of the sauce",
       "2 leeks (big)",
       "2 leeks (2 each)",
       "1 g salt (1 g each)",
