@@ -2,7 +2,7 @@
 import ./amounts
 import ./english
 import ./ingredients
-import ./jobs { Job, Use, Work }
+import ./jobs { Job, Use }
 import ./phrases { Phrase, Thing, keys_of }
 
 // An ingredient that a mixture could be named after, as in "onion mixture" or "fried onions".
@@ -37,7 +37,8 @@ fn describe_input(input: Use, batches: Int, earlier: Map<Int, Description>) -> D
   }
 }
 
-fn describe(job: Job, earlier: Map<Int, Description>) -> Description {
+// Describes what a job makes, given the descriptions of the mixtures that it uses.
+pub fn describe(job: Job, earlier: Map<Int, Description>) -> Description {
   inputs = job.inputs.map(input => (input.role, describe_input(input, job.batches, earlier)))
   var all_ingredients = Set<Text>()
   for (_, input) in inputs { all_ingredients.add_all(input.ingredients) }
@@ -69,16 +70,6 @@ fn describe(job: Job, earlier: Map<Int, Description>) -> Description {
     is_name_new: job.instruction.name is not none,
     ingredients: all_ingredients,
   }
-}
-
-// Describes every mixture, by its id.
-pub fn describe_all(work: Work) -> Map<Int, Description> {
-  var found = Map<Int, Description>()
-  for job in work.jobs {
-    if not found.has(job.makes) { found[job.makes] = describe(job, found) }
-  }
-
-  found
 }
 
 // Puts the state before a noun, unless it's already there, as it is in "chopped tomatoes".

@@ -3,7 +3,9 @@ import ./samples { for_two, home }
 // What the dish could be called just before it's served.
 fn wordings_of(body: Str) -> List<Text> {
   work = jobs.expand(for_two(body), home(), 2)
-  var wordings = describe_all(work)[work.jobs[work.jobs.size - 2].makes].wordings()
+  var described = Map<Int, Description>()
+  for job in work.jobs { described[job.makes] = describe(job, described) }
+  var wordings = described[work.jobs[work.jobs.size - 2].makes].wordings()
   wordings.dedup()
   wordings
 }

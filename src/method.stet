@@ -22,7 +22,7 @@ data History { made_in: List<Int> = [], uses_left: Int = 0, is_opened: Bool = fa
 type Writer {
   plan: read Plan,
   equipment: read Equipment,
-  descriptions: Map<Int, Description>,
+  descriptions: Map<Int, Description> = Map(),  // Of the mixtures that are in the scene.
   histories: List<History>,
   scene: Scene,
   waits: List<Wait> = [],
@@ -162,15 +162,21 @@ fn Writer.add_step(edit self, timing: Str, sentences: [Text]) {
 }
 
 fn Writer.cook(edit self, step: Step, index: Int, placement: Placement?) {
+  job = @plan.work.jobs[index]
+  if not @descriptions.has(job.makes) {
+    @descriptions[job.makes] = descriptions.describe(job, @descriptions)
+  }
+
   var sentences = if placement is some(place) { @chores(place) } else { [] }
   sentences.push(@job_sentence(index, placement))
   number = @next_number()
   @add_step(@timing(step), sentences)
 
   // Only now does the scene change, so that no input is named as if another were already gone.
-  job = @plan.work.jobs[index]
   for id in Set.of(job.mixtures()) {
-    if @histories[id].uses_left == 0 { @scene.remove(id) }
+    if @histories[id].uses_left > 0 { continue }
+    @scene.remove(id)
+    _ = @descriptions.swap_remove(id)
   }
 
   if @histories[job.makes].made_in.is_empty() {
@@ -209,15 +215,7 @@ pub fn write(plan: Plan, equipment: Equipment, first_number: Int) -> Method {
     for id in job.mixtures() { histories[id].uses_left += 1 }
   }
 
-  described = descriptions.describe_all(plan.work)
-  var writer = Writer {
-    plan,
-    equipment,
-    descriptions: described,
-    histories,
-    scene: Scene(),
-    first_number,
-  }
+  var writer = Writer { plan, equipment, histories, scene: Scene(), first_number }
 
   for step in plan.steps {
     match step.action {
