@@ -1,0 +1,38 @@
+#!/bin/sh
+# Runs the built program, $PROGRAM, at the limits of servings, batches and nesting.
+set -eu
+
+examples=$(dirname "$0")/../examples
+
+"$PROGRAM" "$examples/lasagne.recipe" --servings 1000 --kitchen "$examples/bedsit.kitchen" > out
+grep -qxF -- '- 100 kg minced beef, divided' out
+
+# 19,999 batches and the serving are the most operations that a method can have.
+echo 'saucepan, 1 l' > one.kitchen
+printf 'title: Water\nserves: 1\nboil for 5 min: 19.999 l water\n' > most.recipe
+"$PROGRAM" most.recipe --servings 1000 --kitchen one.kitchen > out
+grep -qxF -- '- 19999 l water, divided' out
+grep -qxF '20000. Serve all the boiled water.' out
+
+printf 'title: Water\nserves: 1\nboil for 5 min: 21 l water\n' > more.recipe
+code=0
+"$PROGRAM" more.recipe --servings 1000 --kitchen one.kitchen > out 2> err || code=$?
+[ "$code" = 3 ]
+[ ! -s out ]
+grep -qF 'too much to plan' err
+
+# Every one of these is in the kitchen at once, and only its step tells it from the others.
+{
+  printf 'title: Onions\nserves: 1\nserve\n'
+  yes '  chop: 1 onion' | head -n 19999
+} > wide.recipe
+"$PROGRAM" wide.recipe > out
+grep -qF 'and the chopped onion (from step 19999).' out
+
+{
+  printf 'title: Egg\nserves: 1\n'
+  yes 'stir: ' | head -n 500 | tr -d '\n'
+  echo '1 egg'
+} > deep.recipe
+"$PROGRAM" deep.recipe > out
+grep -qxF '501. Serve the egg.' out
