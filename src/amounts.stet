@@ -169,6 +169,15 @@ pub fn Amount.scaled(self, from: Servings, to: Servings) -> Amount {
 // A batch that gets this many grains isn't spoiled by getting one more than another batch does.
 const fair_grains = 4
 
+// Nobody weighs out 4.8 g of butter for one pancake and 4.7 g for the next.
+fn batch_grain(measure: Measure, ticks: Int) -> Int {
+  claim result > 0
+
+  usual = grain(measure, ticks)
+  allows_halves = measure is :mass | :volume and ticks >= fair_grains * one / 2
+  if allows_halves { max(usual, one / 2) } else { usual }
+}
+
 // Divides an amount among batches, with any extra going to the first ones. Returns none if it's too
 // small to be measured out fairly for each.
 pub fn Amount.split(self, batches: Int) -> List<Amount>? {
@@ -183,7 +192,7 @@ pub fn Amount.split(self, batches: Int) -> List<Amount>? {
   }
 
   if batches == 1 { return [self] }
-  step = grain(@measure, @ticks / batches).gcd(@ticks)
+  step = batch_grain(@measure, @ticks / batches).gcd(@ticks)
   grains = @ticks / step
   each_gets = grains / batches
   extra = grains % batches

@@ -70,6 +70,7 @@ fn split_text(text: Str, batches: Int) -> Text? {
 test "an amount is split into parts that can be measured, or not at all" {
   expect split_text("100 g", 3) == "34 g, 33 g, 33 g"
   expect split_text("1003 g", 2) == "502 g, 501 g"
+  expect split_text("19 g", 4) == "5 g, 5 g, 4.5 g, 4.5 g"
   expect split_text("5", 2) == "2 1/2, 2 1/2"
   expect split_text("1 tbsp", 3) == "1 tsp, 1 tsp, 1 tsp"
   expect split_text("1 pinch", 2) is none
