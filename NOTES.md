@@ -12,3 +12,19 @@
 4. No occupied bowl or pan is reused, and none is overfilled.
 5. Each phrase identifies just one mixture at that moment.
 6. Work that's moved into waiting time never keeps a pan on the heat past its time.
+
+## Other rules
+- Scaled weights and volumes are rounded to within 5%, spoons to 1/8 tsp or coarser, counts to a quarter or coarser, and pinches to whole ones. Nothing is rounded to zero. Eggs can come out as halves.
+- An amount that's too small to split fairly among batches is measured out once, and shared by fractions.
+- An ingredient that's used by weight and by the spoon has a line for each. One that's used more than once is marked "divided".
+- For filling pans, a gram counts as a millilitre, and whipping doubles a volume. Nothing swells or boils down.
+- Operations that follow each other in one pan are split into batches together, and the pan is chosen for the fullest of them.
+- If a pan is needed again, its finished contents move to a bowl, or failing that to a spare saucepan or baking dish. What's ready to serve moves to a serving dish, and what was baked in a tin or on a tray to a rack. Serving dishes, racks, hob rings, and room on the worktop and in the fridge never run out.
+- Cookware is washed between uses, but not between batches. Washing knives and boards is left to the cook.
+- If batches have nowhere to go, the whole dish is made and served in rounds, each of which is scaled on its own.
+- There's one cook and one oven. The oven takes ten minutes to reach a temperature, and holds any number of dishes at that temperature.
+- Work in cookware that would be finished long before it's needed is put off, and the step says when to start it.
+- Hands-on times that the recipe doesn't give are estimates, and the total time is rounded up to five minutes.
+- Servings go up to 1,000, a written amount to 100,000 of its smallest unit, a time to 366 days, the oven to 500°C, identical pieces of cookware to 100, nesting to 500 levels, and a method to 20,000 operations. Beyond those, the program refuses.
+- A fraction has to be a whole number of 1200ths, so sevenths and ninths are refused. Grams and millilitres go down to hundredths.
+- A kitchen can't list both "bowl" and "large bowl", since "the bowl" would fit either.
