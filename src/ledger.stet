@@ -59,16 +59,8 @@ pub fn is_in_order(events: [Event], wholes: [Whole]) -> Bool {
 
   var made = List.filled(wholes.size, 0)
   for at, event in events {
-    invariant made.size == wholes.size
     invariant every mixture in 0..wholes.size {
       made[mixture] == batches_made(events[..at], mixture)
-    }
-
-    invariant every done in 0..at {
-      if events[done] is :used(mixture, _) {
-        0 <= mixture < wholes.size
-          and batches_made(events[..done], mixture) == wholes[mixture].batches
-      }
     }
 
     if event is :made(mixture) { made[mixture] += 1 }
@@ -83,7 +75,6 @@ pub fn is_all_used(events: [Event], wholes: [Whole]) -> Bool {
 
   var used = List.filled(wholes.size, 0)
   for at, event in events {
-    invariant used.size == wholes.size
     invariant every mixture in 0..wholes.size { used[mixture] == parts_used(events[..at], mixture) }
 
     if event is :used(mixture, parts) { used[mixture] += parts }
@@ -97,21 +88,12 @@ pub fn keeps_vessels_apart(events: [Event], wholes: [Whole], vessel_count: Size)
 
   var used = List.filled(wholes.size, 0), holding = List<Int?>.filled(vessel_count, none)
   for at, event in events {
-    invariant used.size == wholes.size and holding.size == vessel_count
     invariant every mixture in 0..wholes.size { used[mixture] == parts_used(events[..at], mixture) }
     invariant every earlier in 0..at {
       if events[earlier] is :put(vessel, mixture, _) {
         0 <= vessel < vessel_count
           and 0 <= mixture < wholes.size
           and (holding[vessel] == mixture or has_left(events, wholes, earlier, at))
-      }
-    }
-
-    invariant every later in 0..at, earlier in 0..later {
-      if events[earlier] is :put(vessel, first, _)
-          and events[later] is :put(again, second, is_stored)
-          and again == vessel {
-        has_left(events, wholes, earlier, later) or (is_stored and first == second)
       }
     }
 
