@@ -6,7 +6,7 @@ Compiles a recipe that's stored as nested operations into numbered steps, for a 
     tmp/main examples/mousse.recipe --servings 8
     tmp/main examples/lasagne.recipe --servings 6 --kitchen examples/bedsit.kitchen
 
-The first of those reads this recipe:
+The mousse is stored as:
 
 ```
 title: Chocolate mousse
@@ -28,7 +28,7 @@ top
   with grate: 20 g dark chocolate
 ```
 
-and prints:
+For eight, that becomes:
 
 ```
 Chocolate mousse
@@ -100,8 +100,9 @@ In the steps, a fraction is always of the whole mixture, as in "a third", "anoth
 **Proved:**
 - When an amount is split among batches, the parts add up to exactly that amount.
 - Each total in the ingredient list is the exact sum of the amounts that it's given. Collecting those from the steps, and printing them, is only tested.
-- A recipe that's made as written, doubled or tripled in one round has no amount rounded, and rounds add up to the servings that were asked for.
-- The phrase that's chosen for a mixture fits it, and no other that's in the kitchen at that moment. Working out which words are true of a mixture, and which mixtures are there, is only tested.
+- Doubling an amount, or scaling it by any other whole number, doesn't round it.
+- If a dish has to be made in several rounds, their servings add up to the number that was asked for.
+- The phrase that's chosen for a mixture fits it, and no other that's in the kitchen at that moment. A phrase fits a mixture if all of its words are true of it. Working out which words those are, and which mixtures are there, is only tested.
 
 **Checked on every run,** before anything is printed: nothing is used before all of its batches are made, the shares of each mixture come to exactly all of it, and nothing goes into an occupied bowl or pan, except to store batches of one mixture together. The checks are proved to imply those rules for the record of events that they're given. Making that record from the plan is only tested.
 
