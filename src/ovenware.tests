@@ -1,0 +1,221 @@
+// Which ovenware food is roasted or baked in.
+import ./amounts { Servings }
+import ./cookware
+import ./page
+import ./recipe
+
+fn page_of(file: Str, servings: Servings, kitchen: Str = cookware.home_kitchen) -> Text {
+  page.compile(recipe.parse(file), cookware.parse(kitchen), servings)
+}
+
+test "a chicken that's too big for the tray is roasted whole in the dish" {
+  file = """
+    title: Roast chicken
+    serves: 4
+    roast at 200 C for 80 min
+      1 chicken (1800 g each)
+      with 1 tsp salt
+    """
+  expect page_of(file, 4) == """
+    Roast chicken
+    Serves 4. Takes about 1 hour 35 minutes.
+
+    Ingredients
+    - 1 chicken
+    - 1 tsp salt
+
+    Equipment
+    - baking dish (2.5 l)
+
+    Method
+    1. Heat the oven to 200°C.
+    2. Once the oven is hot, in the baking dish, roast 1 chicken with 1 tsp salt at 200°C for 1 hour 20 minutes. Then take the baking dish out of the oven.
+    3. Serve the roasted chicken.
+
+    """
+}
+
+test "a joint that's seasoned first and rested afterwards is roasted whole" {
+  file = """
+    title: Roast lamb
+    serves: 4
+    rest for 15 min
+      roast at 190 C for 90 min
+        season
+          2 kg leg of lamb
+          with 2 tsp salt
+    """
+  expect page_of(file, 4) == """
+    Roast lamb
+    Serves 4. Takes about 2 hours.
+
+    Ingredients
+    - 2 kg leg of lamb
+    - 2 tsp salt
+
+    Equipment
+    - large bowl (3 l)
+    - baking dish (2.5 l)
+
+    Method
+    1. Heat the oven to 190°C.
+    2. In the large bowl, season 2 kg leg of lamb with 2 tsp salt.
+    3. Once the oven is hot, in the baking dish, roast the seasoned leg of lamb at 190°C for 1 hour 30 minutes. Then take the baking dish out of the oven.
+    4. Rest the roasted leg of lamb for 15 minutes.
+    5. Serve the rested leg of lamb.
+
+    """
+}
+
+test "a tray that's exactly full is still the first choice for roasting" {
+  file = """
+    title: Roast parsnips
+    serves: 4
+    roast at 200 C for 40 min: 750 g parsnips
+    """
+  expect page_of(file, 8) == """
+    Roast parsnips
+    Serves 8. Takes about 55 minutes.
+
+    Ingredients
+    - 1.5 kg parsnips
+
+    Equipment
+    - baking tray (1.5 l)
+
+    Method
+    1. Heat the oven to 200°C.
+    2. Once the oven is hot, on the baking tray, roast 1.5 kg parsnips at 200°C for 40 minutes. Then take the baking tray out of the oven.
+    3. Serve the roasted parsnips.
+
+    """
+}
+
+test "a dish that's exactly full, at the servings asked for, is big enough" {
+  file = """
+    title: Roast parsnips
+    serves: 4
+    roast at 200 C for 40 min: 1250 g parsnips
+    """
+  expect page_of(file, 8) == """
+    Roast parsnips
+    Serves 8. Takes about 55 minutes.
+
+    Ingredients
+    - 2.5 kg parsnips
+
+    Equipment
+    - baking dish (2.5 l)
+
+    Method
+    1. Heat the oven to 200°C.
+    2. Once the oven is hot, in the baking dish, roast 2.5 kg parsnips at 200°C for 40 minutes. Then take the baking dish out of the oven.
+    3. Serve the roasted parsnips.
+
+    """
+}
+
+test "what no ovenware holds is roasted in batches on the tray" {
+  file = """
+    title: Roast parsnips
+    serves: 4
+    roast at 200 C for 40 min: 1300 g parsnips
+    """
+  expect page_of(file, 8) == """
+    Roast parsnips
+    Serves 8. Takes about 1 hour 35 minutes.
+
+    Ingredients
+    - 2.6 kg parsnips, divided
+
+    Equipment
+    - baking tray (1.5 l)
+    - serving dishes
+
+    Method
+    1. Heat the oven to 200°C.
+    2. Once the oven is hot, on the baking tray, roast 1.3 kg parsnips at 200°C for 40 minutes (batch 1 of 2). Then take the baking tray out of the oven.
+    3. Move the roasted parsnips from the baking tray to a serving dish. On the baking tray, roast 1.3 kg parsnips at 200°C for 40 minutes (batch 2 of 2). Then take the baking tray out of the oven.
+    4. Serve all the roasted parsnips.
+
+    """
+}
+
+test "cookware that the recipe names is obeyed, even in batches" {
+  file = """
+    title: Roast parsnips
+    serves: 4
+    roast in baking tray at 200 C for 40 min: 2 kg parsnips
+    """
+  expect page_of(file, 4) == """
+    Roast parsnips
+    Serves 4. Takes about 1 hour 35 minutes.
+
+    Ingredients
+    - 2 kg parsnips, divided
+
+    Equipment
+    - baking tray (1.5 l)
+    - serving dishes
+
+    Method
+    1. Heat the oven to 200°C.
+    2. Once the oven is hot, on the baking tray, roast 1 kg parsnips at 200°C for 40 minutes (batch 1 of 2). Then take the baking tray out of the oven.
+    3. Move the roasted parsnips from the baking tray to a serving dish. On the baking tray, roast 1 kg parsnips at 200°C for 40 minutes (batch 2 of 2). Then take the baking tray out of the oven.
+    4. Serve all the roasted parsnips.
+
+    """
+}
+
+test "baking takes the first kind that has room for the topping too" {
+  file = """
+    title: Baked plums
+    serves: 4
+    top
+      bake at 180 C for 30 min: 900 g plums
+      with 200 g granola
+    """
+  expect page_of(file, 4, "baking dish, 1 l\nbaking tray, 3 l\ncake tin, 2 l") == """
+    Baked plums
+    Serves 4. Takes about 45 minutes.
+
+    Ingredients
+    - 900 g plums
+    - 200 g granola
+
+    Equipment
+    - cake tin (2 l)
+
+    Method
+    1. Heat the oven to 180°C.
+    2. Once the oven is hot, in the cake tin, bake 900 g plums at 180°C for 30 minutes. Then take the cake tin out of the oven.
+    3. Top the baked plums with 200 g granola.
+    4. Serve the baked plums.
+
+    """
+}
+
+test "frying stays in the frying pan, though a saucepan would hold it all" {
+  file = """
+    title: Fried mushrooms
+    serves: 4
+    fry for 6 min: 2 kg mushrooms
+    """
+  expect page_of(file, 4) == """
+    Fried mushrooms
+    Serves 4. Takes about 15 minutes.
+
+    Ingredients
+    - 2 kg mushrooms, divided
+
+    Equipment
+    - frying pan (1.5 l)
+    - serving dishes
+
+    Method
+    1. In the frying pan, fry 1 kg mushrooms for 6 minutes (batch 1 of 2).
+    2. Move the fried mushrooms from the frying pan to a serving dish. In the frying pan, fry 1 kg mushrooms for 6 minutes (batch 2 of 2).
+    3. Serve all the fried mushrooms.
+
+    """
+}
