@@ -29,6 +29,7 @@ const instructions: List<Text> = [
   "chill for 1 h",
   "rest for 10 min",
   "bake at 180 C for 25 min",
+  "roast at 200 C for 40 min",
   "bake in baking tray at 220 C for 8 min",
 ]
 
@@ -76,7 +77,9 @@ fn Author.recipe(edit self) {
 
 fn Author.kitchen(edit self) -> Text {
   var lines = List<Text>()
-  for name in ["large bowl", "small bowl", "saucepan", "frying pan", "baking dish", "baking tray"] {
+  for name in [
+    "large bowl", "small bowl", "saucepan", "frying pan", "baking dish", "baking tray", "cake tin",
+  ] {
     if name != "large bowl" and name != "baking tray" and @rng.chance(0.15) { continue }
     lines.push("{@pick(["1", "1", "2", "3"])} {name}, {@pick(["500 ml", "1 l", "2.5 l", "6 l"])}")
   }
@@ -100,7 +103,7 @@ fn expect_good_timing(round: Plan) {
       :cook(index, _) => {
         told = round.work.jobs[index].instruction
         if told.celsius is not none { expect told.celsius == oven and step.start >= hot_at }
-        if told.verb is :simmer | :bake { due[index] = now + (told.seconds else 0) }
+        if told.verb is :simmer | :bake | :roast { due[index] = now + (told.seconds else 0) }
       }
       :end_wait(index, _) => if due.swap_remove(index) is some(time) { expect step.start == time }
     }

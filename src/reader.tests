@@ -1,5 +1,5 @@
 // A literal-minded cook, who follows a printed page and objects to anything that breaks a rule. It
-// sees only the text, and shares no code with the program. It knows the words of generated.tests.
+// sees only the text, and shares no code with the program. It knows the random recipes' words.
 
 // In 1200ths of a gram, a millilitre, a teaspoon, a pinch or an item, by name and kind of unit.
 pub type Totals = Map<Text, Int>
@@ -33,6 +33,7 @@ table participle(verb: Str) -> Str {
   "whip"    => "whipped"
   "fry"     => "fried"
   "bake"    => "baked"
+  "roast"   => "roasted"
   "measure" => "measured"
   "whisk"   => "whisked"
   "simmer"  => "simmered"
@@ -293,7 +294,7 @@ fn Cook.work(edit self, step: Int, sentence: Str) {
   }
 
   if verb == "drain" { lot.volume = lot.solids }
-  lot.is_ready = verb is not "simmer" | "bake" | "chill"
+  lot.is_ready = verb is not "simmer" | "bake" | "roast" | "chill"
     and not @page.contains("Wait until the time in step {step} is")
   if verb == "serve" { expect @lots.is_empty() } else { @lots.push(lot) }
 }

@@ -1,0 +1,122 @@
+// Random food for the oven, of known sizes, among random ovenware. The right answer is found by
+// naming the cookware in the recipe, which leaves the program no choice.
+import random { Rng }
+import ./amounts { Servings }
+import ./cookware { Vessel }
+import ./page
+import ./reader
+import ./recipe { Recipe }
+
+const for_roasting: List<Text> = ["baking tray", "baking dish"]
+const for_baking: List<Text> = ["baking dish", "cake tin", "baking tray"]
+
+// One thing that's roasted or baked. Its amounts are for one serving.
+data Food {
+  name: Text,
+  is_roasted: Bool,
+  grams: Int,
+  is_chilled_first: Bool,
+  batch_ml: Int?,
+  added_grams: Int?,  // Stirred in once it's cooked.
+  is_chilled_last: Bool,
+}
+
+data Piece { name: Text, kind: Text, count: Int, ml: Int }
+data Meal { foods: List<Food>, pieces: List<Piece>, servings: Servings }
+
+// Sizes are in steps of 250, so that a piece is often exactly full.
+fn draw_food(edit rng: Rng, name: Str) -> Food {
+  Food {
+    name,
+    is_roasted: rng.chance(0.5),
+    grams: 250 * rng.between(1, 6),
+    is_chilled_first: rng.chance(0.2),
+    batch_ml: if rng.chance(0.15) { 250 * rng.between(2, 10) } else { none },
+    added_grams: if rng.chance(0.3) { 250 } else { none },
+    is_chilled_last: rng.chance(0.2),
+  }
+}
+
+fn draw_meal(edit rng: Rng) -> Meal {
+  var foods = List<Food>(), pieces = List<Piece>()
+  for name in ["lamb", "squash", "cod"][..rng.between(1, 3)] {
+    foods.push(draw_food(edit rng, name))
+  }
+
+  for kind in for_baking {
+    for color in ["red", "blue"] {
+      is_required = color == "red" and kind == "baking tray"
+      if not is_required and rng.chance(if color == "red" { 0.1 } else { 0.8 }) { continue }
+      count = rng.between(1, 2)
+      pieces.push(Piece { name: "{color} {kind}", kind, count, ml: 250 * rng.between(2, 12) })
+    }
+  }
+
+  rng.shuffle(edit pieces)
+  Meal { foods, pieces, servings: rng.between(1, 2) }
+}
+
+fn Food.outline(self, kind: Str?) -> List<Text> {
+  var head: Text = if @is_roasted {
+    "roast at 200 C for 40 min"
+  } else {
+    "bake at 180 C for 25 min"
+  }
+
+  if kind is some(named) { head += " in {named}" }
+  if @batch_ml is some(ml) { head += " in batches of {ml} ml" }
+  if @is_chilled_first { head += ": chill for 1 h" }
+
+  var lines: List<Text> = ["{head}: {@grams} g {@name}"]
+  if @added_grams is some(grams) { lines = ["stir", "  {lines[0]}", "  with {grams} g flour"] }
+  if @is_chilled_last { lines = ["chill for 1 h"] + lines.map(line => "  {line}") }
+  lines
+}
+
+// The foods come together under `verb`. With no `kinds`, the recipe names no cookware.
+fn Meal.recipe(self, verb: Str, kinds: [Text] = []) -> Recipe {
+  var text = "title: Test\nserves: 1\n{verb}\n"
+  for index, food in @foods {
+    for line in food.outline(kinds.get(index).map(kind => kind[..])) { text += "  {line}\n" }
+  }
+
+  recipe.parse(text)
+}
+
+fn Meal.kitchen(self, bowls: Str) -> List<Vessel> {
+  lines = @pieces.map(piece => "{piece.count} {piece.name}, {piece.ml} ml")
+  cookware.parse("{lines.join("\n")}\n{bowls}")
+}
+
+// The kinds in which a food can be cooked in one go, best first.
+fn Meal.whole_in(self, food: Food) -> List<Text> {
+  // An operation that has a batch limit shares its piece with no other.
+  ml = @servings * (food.grams + if food.batch_ml is none { food.added_grams else 0 } else { 0 })
+  if food.batch_ml is some(limit) and ml > limit { return [] }
+  order = if food.is_roasted { for_roasting } else { for_baking }
+  order.filter(kind => @pieces.any(piece => piece.kind == kind and piece.ml >= ml))
+}
+
+// The kind for its batches. Chilling it in the same piece puts the baking dish first.
+fn Meal.batches_in(self, food: Food) -> Text {
+  prefers_tray = food.is_roasted and not (food.is_chilled_last and food.batch_ml is none)
+  order = if prefers_tray { for_roasting } else { for_baking }
+  order.first_where(kind => {
+    @pieces.any(piece => piece.kind == kind) and not (food.is_roasted and kind == "cake tin")
+  }) else panic("there's always a tray")
+}
+
+test "with bowls to spare, food goes whole into the first ovenware that holds it" (seed: u32) {
+  var rng = random.new(seed)
+  meal = draw_meal(edit rng)
+  kitchen = meal.kitchen("9 bowls, 20 l")
+  verb = each("serve", "whisk in bowl")
+  kinds = meal.foods.map(food => meal.whole_in(food).first() else meal.batches_in(food))
+
+  printed = page.compile(meal.recipe(verb), kitchen, meal.servings)
+  expect printed == page.compile(meal.recipe(verb, kinds), kitchen, meal.servings)
+  _ = reader.cook_from(printed)
+  if meal.foods.all(food => not meal.whole_in(food).is_empty()) {
+    expect not printed.contains("(batch")
+  }
+}
