@@ -202,12 +202,13 @@ fn batch_limit(recipe: Recipe, run: Run, kitchen: [Vessel]) -> Int? {
   kind = try run.kinds.first()
   largest = kitchen.filter(vessel => vessel.kind == kind).map(vessel => vessel.capacity).max()
     else panic("a run's cookware is in the kitchen")
-  min(largest, recipe.operations[run.operations[0]].instruction.batch_limit else largest)
+  min(largest, run.batch_limit(recipe) else largest)
 }
 
 // Adds a run in as many batches as it takes. Amounts don't always split evenly, so each number of
-// batches is tried for real, and undone if one of them is too full.
-fn Expander.add_run(edit self, run: Run, limit: Int?) {
+// batches is tried for real, and undone if one of them is too full. Returns the room that the
+// fullest takes.
+fn Expander.add_run(edit self, run: Run, limit: Int?) -> Int {
   job_count = @work.jobs.size
   mixture_count = @work.mixtures.size
   var batches = 1
@@ -219,16 +220,28 @@ fn Expander.add_run(edit self, run: Run, limit: Int?) {
       batches = (fullest * batches).ceil_div(most)
     } else {
       @results[run.operations[run.operations.size - 1]] = finished
-      return
+      return fullest
     }
   }
 }
 
-pub fn expand(recipe: Recipe, kitchen: [Vessel], servings: Servings) -> Work {
+// The room that each run would take at its fullest, if nothing were split into batches.
+pub fn whole_loads(recipe: Recipe, grouped: [Run], servings: Servings) -> List<Int> {
   var expander = Expander { recipe, servings }
-  for run in runs.group(recipe, kitchen) {
-    expander.add_run(run, batch_limit(recipe, run, kitchen))
-  }
+  grouped.map(run => expander.add_run(run, none))
+}
+
+// `chosen` has the kind of cookware for some runs, by their positions in `runs.group`. Each of the
+// others is done in the first kind that suits it.
+pub fn expand(
+  recipe: Recipe,
+  kitchen: [Vessel],
+  servings: Servings,
+  chosen: Map<Int, Kind> = Map(),
+) -> Work {
+  var expander = Expander { recipe, servings }, grouped = runs.group(recipe, kitchen)
+  for index, kind in chosen { grouped[index].kinds = [kind] }
+  for run in grouped { _ = expander.add_run(run, batch_limit(recipe, run, kitchen)) }
 
   take expander.work
 }

@@ -1,8 +1,7 @@
 // Which ovenware food is roasted or baked in.
-import ./amounts { Servings }
-import ./cookware
 import ./page
-import ./recipe
+import ./plan
+import ./samples { for_two }
 
 fn page_of(file: Str, servings: Servings, kitchen: Str = cookware.home_kitchen) -> Text {
   page.compile(recipe.parse(file), cookware.parse(kitchen), servings)
@@ -218,4 +217,52 @@ test "frying stays in the frying pan, though a saucepan would hold it all" {
     3. Serve all the fried mushrooms.
 
     """
+}
+
+// Lists each batch that goes into the oven by its line in the recipe, as in "4: baking dish".
+fn oven_loads(body: Str, kitchen: Str = cookware.home_kitchen) -> List<Text> {
+  vessels = cookware.parse(kitchen)
+  made = plan.make(for_two(body), vessels, 2)
+  made.steps
+    .filter_map(step => {
+      :cook(index, some(place)) = step.action else return none
+      job = made.work.jobs[index]
+      if job.instruction.celsius is none { return none }
+      "{job.line}: {vessels[place.vessel].name}"
+    })
+    .sorted()
+}
+
+test "a batch limit keeps food on the tray only if it splits it" {
+  expect oven_loads("roast at 200 C for 1 h in batches of 2 l: 2 kg lamb") == ["3: baking dish"]
+  expect oven_loads("roast at 200 C for 1 h in batches of 1999 ml: 2 kg lamb")
+    == ["3: baking tray", "3: baking tray"]
+}
+
+test "cookware that's named for any operation in the same piece is obeyed" {
+  expect oven_loads("roast at 200 C for 1 h: marinate for 1 h in baking tray: 2 kg lamb")
+    == ["3: baking tray", "3: baking tray"]
+}
+
+test "what's chilled after it's roasted still takes the order for roasting" {
+  expect oven_loads("chill for 1 h: roast at 200 C for 1 h: 1 kg lamb") == ["3: baking tray"]
+}
+
+test "layering that never goes into the oven keeps its cookware" {
+  expect page_of(
+    "title: Trifle\nserves: 2\nlayer: 2 kg sponge",
+    2,
+    "baking dish, 1 l\ncake tin, 2 l",
+  ).contains("In the baking dish, layer 1 kg sponge (batch 1 of 2).")
+}
+
+const squash_on_cod = """
+  pour
+    roast at 200 C for 1 h: 2 kg squash
+    over bake at 200 C for 1 h in baking dish: 500 g cod
+  """
+
+test "food is still split if the piece that would hold it can't be spared" {
+  expect oven_loads(squash_on_cod, "2 baking trays, 1.5 l\nbaking dish, 2.5 l")
+    == ["4: baking tray", "4: baking tray", "5: baking dish"]
 }

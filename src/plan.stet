@@ -1,8 +1,9 @@
 // A plan for making a dish. Clever code proposes it, and the ledger's checks decide.
 import ./amounts { Servings }
-import ./cookware { Vessel }
+import ./cookware { Kind, Vessel }
 import ./jobs { TooLarge, Work }
 import ./ledger { Event, Whole }
+import ./ovenware
 import ./recipe { Recipe }
 import ./runs { Shortage }
 import ./schedule { Step }
@@ -80,14 +81,36 @@ fn is_sound(work: Work, steps: [Step], kitchen: [Vessel]) -> Bool {
   follows_rules(events_of(work, steps, wholes), wholes, kitchen.size)
 }
 
+fn make_with(
+  recipe: Recipe,
+  kitchen: [Vessel],
+  servings: Servings,
+  chosen: Map<Int, Kind>,
+) -> Plan {
+  claim if succeeds { is_sound(result.work, result.steps, kitchen) }
+  claim if succeeds { result.servings == servings }
+
+  work = jobs.expand(recipe, kitchen, servings, chosen)
+  steps = schedule.plan(work, kitchen)
+  if not is_sound(work, steps, kitchen) { panic("the plan breaks one of the ledger's rules") }
+  Plan { servings, work, steps }
+}
+
+// Food for the oven goes into the first ovenware that holds it all. But that may take a piece that
+// something else can't do without, and then it goes into its usual kind.
 pub fn make(recipe: Recipe, kitchen: [Vessel], servings: Servings) -> Plan {
   claim if succeeds { is_sound(result.work, result.steps, kitchen) }
   claim if succeeds { result.servings == servings }
 
-  work = jobs.expand(recipe, kitchen, servings)
-  steps = schedule.plan(work, kitchen)
-  if not is_sound(work, steps, kitchen) { panic("the plan breaks one of the ledger's rules") }
-  Plan { servings, work, steps }
+  choices = ovenware.choices(recipe, kitchen, servings)
+  if choices.all(choice => choice.whole[0] == choice.usual) {
+    return make_with(recipe, kitchen, servings, Map())
+  }
+
+  chosen = Map.of(choices, choice => (choice.run, choice.whole[0]))
+  make_with(recipe, kitchen, servings, chosen) catch Shortage(_) {
+    make_with(recipe, kitchen, servings, Map())
+  }
 }
 
 // Plans the dish `count` times over, with any extra servings in the first rounds.

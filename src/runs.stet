@@ -10,6 +10,11 @@ import ./verbs
 // `kinds` is the cookware that suits all of the operations, best first. On the worktop it's empty.
 pub data Run { operations: List<Int>, kinds: List<Kind> }
 
+// The most that the recipe allows in one batch. An operation that has a limit is alone in its run.
+pub fn Run.batch_limit(self, recipe: Recipe) -> Int? {
+  recipe.operations[@operations[0]].instruction.batch_limit
+}
+
 // The recipe is sound, but this kitchen can't make it.
 pub data Shortage { line: Int, message: Text }
 
