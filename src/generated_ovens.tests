@@ -4,8 +4,10 @@ import random { Rng }
 import ./amounts { Servings }
 import ./cookware { Vessel }
 import ./page
+import ./plan
 import ./reader
 import ./recipe { Recipe }
+import ./runs { Shortage }
 
 const for_roasting: List<Text> = ["baking tray", "baking dish"]
 const for_baking: List<Text> = ["baking dish", "cake tin", "baking tray"]
@@ -22,7 +24,9 @@ data Food {
 }
 
 data Piece { name: Text, kind: Text, count: Int, ml: Int }
-data Meal { foods: List<Food>, pieces: List<Piece>, servings: Servings }
+
+// The foods come together under `verb`.
+data Meal { verb: Text, foods: List<Food>, pieces: List<Piece>, servings: Servings }
 
 // Sizes are in steps of 250, so that a piece is often exactly full.
 fn draw_food(edit rng: Rng, name: Str) -> Food {
@@ -37,11 +41,9 @@ fn draw_food(edit rng: Rng, name: Str) -> Food {
   }
 }
 
-fn draw_meal(edit rng: Rng) -> Meal {
+fn draw_meal(edit rng: Rng, verb: Str, food_count: Int) -> Meal {
   var foods = List<Food>(), pieces = List<Piece>()
-  for name in ["lamb", "squash", "cod"][..rng.between(1, 3)] {
-    foods.push(draw_food(edit rng, name))
-  }
+  for name in ["lamb", "squash", "cod"][..food_count] { foods.push(draw_food(edit rng, name)) }
 
   for kind in for_baking {
     for color in ["red", "blue"] {
@@ -53,7 +55,7 @@ fn draw_meal(edit rng: Rng) -> Meal {
   }
 
   rng.shuffle(edit pieces)
-  Meal { foods, pieces, servings: rng.between(1, 2) }
+  Meal { verb, foods, pieces, servings: rng.between(1, 2) }
 }
 
 fn Food.outline(self, kind: Str?) -> List<Text> {
@@ -73,9 +75,9 @@ fn Food.outline(self, kind: Str?) -> List<Text> {
   lines
 }
 
-// The foods come together under `verb`. With no `kinds`, the recipe names no cookware.
-fn Meal.recipe(self, verb: Str, kinds: [Text] = []) -> Recipe {
-  var text = "title: Test\nserves: 1\n{verb}\n"
+// With no `kinds`, the recipe names no cookware.
+fn Meal.recipe(self, kinds: [Text] = []) -> Recipe {
+  var text = "title: Test\nserves: 1\n{@verb}\n"
   for index, food in @foods {
     for line in food.outline(kinds.get(index).map(kind => kind[..])) { text += "  {line}\n" }
   }
@@ -88,10 +90,24 @@ fn Meal.kitchen(self, bowls: Str) -> List<Vessel> {
   cookware.parse("{lines.join("\n")}\n{bowls}")
 }
 
+fn Food.total_grams(self) -> Int { @grams + (@added_grams else 0) }
+
+// The most that a food's piece has to hold for one serving. An operation that has a batch limit
+// shares its piece with no other, and the foods are stirred together in the first that can be
+// shared.
+fn Meal.fullest(self, food: Food) -> Int {
+  if food.batch_ml is not none { return food.grams }
+  host = @foods.first_where(other => {
+    other.batch_ml is none or other.added_grams is not none or other.is_chilled_last
+  })
+
+  is_host = @verb == "stir" and host?.name == food.name
+  if is_host { @foods.sum(other => other.total_grams()) } else { food.total_grams() }
+}
+
 // The kinds in which a food can be cooked in one go, best first.
 fn Meal.whole_in(self, food: Food) -> List<Text> {
-  // An operation that has a batch limit shares its piece with no other.
-  ml = @servings * (food.grams + if food.batch_ml is none { food.added_grams else 0 } else { 0 })
+  ml = @servings * @fullest(food)
   if food.batch_ml is some(limit) and ml > limit { return [] }
   order = if food.is_roasted { for_roasting } else { for_baking }
   order.filter(kind => @pieces.any(piece => piece.kind == kind and piece.ml >= ml))
@@ -108,15 +124,62 @@ fn Meal.batches_in(self, food: Food) -> Text {
 
 test "with bowls to spare, food goes whole into the first ovenware that holds it" (seed: u32) {
   var rng = random.new(seed)
-  meal = draw_meal(edit rng)
+  meal = draw_meal(edit rng, each("serve", "whisk in bowl", "stir"), 1 + seed % 3)
   kitchen = meal.kitchen("9 bowls, 20 l")
-  verb = each("serve", "whisk in bowl")
   kinds = meal.foods.map(food => meal.whole_in(food).first() else meal.batches_in(food))
 
-  printed = page.compile(meal.recipe(verb), kitchen, meal.servings)
-  expect printed == page.compile(meal.recipe(verb, kinds), kitchen, meal.servings)
+  printed = page.compile(meal.recipe(), kitchen, meal.servings)
+  expect printed == page.compile(meal.recipe(kinds), kitchen, meal.servings)
   _ = reader.cook_from(printed)
   if meal.foods.all(food => not meal.whole_in(food).is_empty()) {
     expect not printed.contains("(batch")
   }
+}
+
+// How many of the foods are cooked in batches, or none if the dish can't be made in one round.
+fn split_count(dish: Recipe, kitchen: [Vessel], servings: Servings) -> Int? {
+  made = plan.make(dish, kitchen, servings) catch Shortage(_) { return none }
+  made.work.jobs.count(job => job.instruction.celsius is not none and job.batch == 1)
+}
+
+// Every way to give each food a kind that holds it all, or the kind for its batches.
+fn Meal.namings(self) -> List<List<Text>> {
+  var namings: List<List<Text>> = [[]]
+  for food in @foods {
+    var kinds = @whole_in(food)
+    kinds.push_unique(@batches_in(food))
+    namings = namings.flat_map(earlier => kinds.map(kind => earlier + [kind]))
+  }
+
+  namings
+}
+
+// Returns whether the dish was made although the first choices of ovenware wouldn't do.
+fn try_tight_kitchen(seed: Int) -> Bool {
+  var rng = random.new(seed)
+  meal = draw_meal(edit rng, if seed % 3 == 0 { "stir" } else { "chop" }, 3)
+  kitchen = meal.kitchen(["", "", "bowl, 1 l", "bowl, 3 l"][rng.below(4)])
+  namings = meal.namings()
+  counts = namings.map(kinds => split_count(meal.recipe(kinds), kitchen, meal.servings))
+
+  // If the first choices are the usual kinds, no food has outgrown one, and nothing else is tried.
+  is_usual = namings[0] == meal.foods.map(food => meal.batches_in(food))
+  fewest = if is_usual { counts[0] } else { counts.filter_map(count => count).min() }
+  expect split_count(meal.recipe(), kitchen, meal.servings) == fewest
+  if fewest is none { return false }
+
+  printed = page.compile(meal.recipe(), kitchen, meal.servings)
+  _ = reader.cook_from(printed)
+  if counts[0] is none { return true }
+  expect printed == page.compile(meal.recipe(namings[0]), kitchen, meal.servings)
+  false
+}
+
+test "in a tight kitchen, the dish is still made, with as little split as can be" (seed: u32) {
+  _ = try_tight_kitchen(seed)
+}
+
+test "tight kitchens often rule out the first choices of ovenware" {
+  set_time_limit(120s)
+  expect List.filled_by(400, seed => seed).count(seed => try_tight_kitchen(seed)) >= 10
 }

@@ -266,3 +266,21 @@ test "food is still split if the piece that would hold it can't be spared" {
   expect oven_loads(squash_on_cod, "2 baking trays, 1.5 l\nbaking dish, 2.5 l")
     == ["4: baking tray", "4: baking tray", "5: baking dish"]
 }
+
+test "a piece that can't be spared for one food doesn't split another" {
+  body = """
+    serve
+      pour
+        roast at 200 C for 1 h: 2 kg squash
+        over bake at 200 C for 1 h in baking dish: 500 g cod
+      bake at 200 C for 1 h: 3 kg batter
+    """
+  expect oven_loads(body, "2 baking trays, 1.5 l\nbaking dish, 2.5 l\ncake tin, 3 l")
+    == ["5: baking tray", "5: baking tray", "6: baking dish", "7: cake tin"]
+}
+
+test "food moves to its second choice to keep something else whole" {
+  body = squash_on_cod.replace(" in baking dish", "")
+  expect oven_loads(body, "2 baking trays, 1.5 l\nbaking dish, 2.5 l\ncake tin, 2.5 l")
+    == ["4: baking dish", "5: cake tin"]
+}

@@ -96,21 +96,16 @@ fn make_with(
   Plan { servings, work, steps }
 }
 
-// Food for the oven goes into the first ovenware that holds it all. But that may take a piece that
-// something else can't do without, and then it goes into its usual kind.
+// Takes the first choice of ovenware that works, or else leaves every run in its usual kind.
 pub fn make(recipe: Recipe, kitchen: [Vessel], servings: Servings) -> Plan {
   claim if succeeds { is_sound(result.work, result.steps, kitchen) }
   claim if succeeds { result.servings == servings }
 
-  choices = ovenware.choices(recipe, kitchen, servings)
-  if choices.all(choice => choice.whole[0] == choice.usual) {
-    return make_with(recipe, kitchen, servings, Map())
+  for chosen in ovenware.proposals(recipe, kitchen, servings) {
+    return make_with(recipe, kitchen, servings, chosen) catch _ { continue }
   }
 
-  chosen = Map.of(choices, choice => (choice.run, choice.whole[0]))
-  make_with(recipe, kitchen, servings, chosen) catch Shortage(_) {
-    make_with(recipe, kitchen, servings, Map())
-  }
+  make_with(recipe, kitchen, servings, Map())
 }
 
 // Plans the dish `count` times over, with any extra servings in the first rounds.
@@ -128,7 +123,13 @@ fn make_rounds(
     invariant rounds.sum(made => made.servings)
       == servings / count * round + min(round, servings % count)
 
-    made = make(recipe, kitchen, servings / count + if round < servings % count { 1 } else { 0 })
+    size: Servings = servings / count + if round < servings % count { 1 } else { 0 }
+    made = if rounds.last() is some(last) and last.servings == size {
+      copy last
+    } else {
+      make(recipe, kitchen, size)
+    }
+
     job_count += made.work.jobs.size
     if job_count > jobs.max_jobs { fail TooLarge {} }
     rounds.push(made)

@@ -197,8 +197,12 @@ fn items_in(text: Str) -> List<(Text, Text)> {
 
 fn Cook.holding(self, vessel: Str) -> List<Lot> { @lots.filter(lot => lot.vessel == vessel) }
 
+const ordinals: List<Text> = [
+  "first", "second", "third", "fourth", "fifth", "sixth", "seventh", "eighth", "ninth",
+]
+
 fn Cook.expect_room(self, vessel: Str, volume: F64) {
-  name = vessel.words().filter(word => word is not "first" | "second" | "third").join(" ")
+  name = vessel.words().filter(word => not ordinals.has(word)).join(" ")
   expect volume <= @capacities[name] + 0.05
 }
 
