@@ -97,12 +97,19 @@ fn make_with(
 }
 
 // Takes the first choice of ovenware that works, or else leaves every run in its usual kind.
-pub fn make(recipe: Recipe, kitchen: [Vessel], servings: Servings) -> Plan {
+pub fn make(
+  recipe: Recipe,
+  kitchen: [Vessel],
+  servings: Servings,
+  chooses_ovenware: Bool = true,
+) -> Plan {
   claim if succeeds { is_sound(result.work, result.steps, kitchen) }
   claim if succeeds { result.servings == servings }
 
-  for chosen in ovenware.proposals(recipe, kitchen, servings) {
-    return make_with(recipe, kitchen, servings, chosen) catch _ { continue }
+  if chooses_ovenware {
+    for chosen in ovenware.proposals(recipe, kitchen, servings) {
+      return make_with(recipe, kitchen, servings, chosen) catch _ { continue }
+    }
   }
 
   make_with(recipe, kitchen, servings, Map())
@@ -114,6 +121,7 @@ fn make_rounds(
   kitchen: [Vessel],
   servings: Servings,
   count: Servings,
+  chooses_ovenware: Bool,
 ) -> List<Plan> {
   require count <= servings
   claim if succeeds { result.sum(round => round.servings) == servings }
@@ -127,7 +135,7 @@ fn make_rounds(
     made = if rounds.last() is some(last) and last.servings == size {
       copy last
     } else {
-      make(recipe, kitchen, size)
+      make(recipe, kitchen, size, chooses_ovenware)
     }
 
     job_count += made.work.jobs.size
@@ -140,16 +148,33 @@ fn make_rounds(
 
 // Batches don't help if there's nowhere to keep them, as when all the bowls together won't hold the
 // batter. Then the whole dish is made and served in several rounds, as few as will work.
-pub fn in_rounds(recipe: Recipe, kitchen: [Vessel], servings: Servings) -> List<Plan> {
+fn fewest_rounds(
+  recipe: Recipe,
+  kitchen: [Vessel],
+  servings: Servings,
+  chooses_ovenware: Bool,
+) -> List<Plan> {
   claim if succeeds { result.sum(round => round.servings) == servings }
 
   var count: Servings = 1
   loop {
-    return make_rounds(recipe, kitchen, servings, count) catch Shortage(shortage) {
+    return make_rounds(
+      recipe, kitchen, servings, count, chooses_ovenware,
+    ) catch Shortage(shortage) {
       largest = servings.ceil_div(count)
       if largest == 1 { fail shortage }
       count = servings.ceil_div(largest - 1)
       continue
     }
+  }
+}
+
+// Larger ovenware can allow larger rounds, in which other work takes so many batches that the
+// method is too long. The usual ovenware may still do.
+pub fn in_rounds(recipe: Recipe, kitchen: [Vessel], servings: Servings) -> List<Plan> {
+  claim if succeeds { result.sum(round => round.servings) == servings }
+
+  fewest_rounds(recipe, kitchen, servings, chooses_ovenware: true) catch TooLarge(_) {
+    fewest_rounds(recipe, kitchen, servings, chooses_ovenware: false)
   }
 }

@@ -43,3 +43,15 @@ test "a dish is made in rounds only if its batches have nowhere to go" {
   expect round_sizes(omelette, kitchen, 13) == [5, 4, 4]
   expect round_sizes(omelette, "bowl, 100 ml\nfrying pan, 1 l", 6) fails Shortage { line: 3, .. }
 }
+
+test "a dish is still made if larger ovenware would make its method too long" {
+  // The tin allows rounds of four servings, but those take two batches of all the stirring.
+  body = """
+    serve
+      chop: bake at 180 C for 9 min: 1 kg batter
+      {"stir: ".repeat(110)}fry for 1 min: 600 g rice
+    """
+  kitchen = "baking dish, 1.5 l\ncake tin, 2 l\nfrying pan, 1 l"
+  expect round_sizes(body, kitchen, 8) == [4, 4]
+  expect round_sizes(body, kitchen, 400).max() == 3
+}
