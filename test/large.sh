@@ -36,3 +36,15 @@ grep -qF 'and the chopped onion (from step 19999).' out
 } > deep.recipe
 "$PROGRAM" deep.recipe > out
 grep -qxF '501. Serve the egg.' out
+
+# Each joint is too big for a tray, and the squash can't have the dish, which the cod is in.
+printf '2 baking trays, 1.5 l\nbaking dish, 2.5 l\n' > oven.kitchen
+{
+  printf 'title: Roasts\nserves: 1\nserve\n'
+  yes '  roast at 200 C for 1 h: 2 kg lamb' | head -n 9000
+  printf '  pour\n    roast at 200 C for 1 h: 2 kg squash\n'
+  printf '    over bake at 200 C for 1 h in baking dish: 500 g cod\n'
+} > roasts.recipe
+"$PROGRAM" roasts.recipe --kitchen oven.kitchen > out
+[ "$(grep -cF 'roast 2 kg lamb' out)" = 9000 ]
+[ "$(grep -cF 'roast 1 kg squash' out)" = 2 ]
