@@ -4,6 +4,9 @@
 - The spec gives no format for recipes or cookware, so this program defines its own.
 - The spec doesn't say whether scaled amounts are rounded. They are, to what a cook can measure, and the ingredient list is the sum of the rounded amounts.
 - The spec doesn't say what happens when the cookware isn't enough. No method is printed, and the message says what's short.
+- Ovenware has to be big enough "at the servings asked for". If the dish has to be made in rounds, that's taken to mean each round's servings, so that a round's food isn't split needlessly.
+- Two foods may need the same piece of ovenware. Keeping both whole is taken to matter more than the order of kinds, so one may get its second choice.
+- Rule 7 isn't taken to cover rounds. Batches are preferred to rounds, and where no food needs other than its usual ovenware, a second choice isn't tried just to avoid rounds or a refusal.
 
 ## Rules that must always hold
 1. The amounts in the steps add up exactly to the ingredient list.
@@ -12,6 +15,8 @@
 4. No occupied bowl or pan is reused, and none is overfilled.
 5. Each phrase identifies just one mixture at that moment.
 6. Work that's moved into waiting time never keeps a pan on the heat past its time.
+7. Food for the oven isn't split into batches when a piece of ovenware that it may use holds it all, unless the recipe asks for that, or the dish can't otherwise be made.
+8. Choosing ovenware by size never loses a dish that could be made with everything in its usual kind.
 
 ## Other rules
 - Scaled weights and volumes are rounded to within 5%, spoons to 1/8 tsp or coarser, counts to a quarter or coarser, and pinches to whole ones. Nothing is rounded to zero. Eggs can come out as halves.
@@ -19,6 +24,8 @@
 - An ingredient that's used by weight and by the spoon has a line for each. One that's used more than once is marked "divided".
 - For filling pans, a gram counts as a millilitre, and whipping doubles a volume. Nothing swells or boils down.
 - Operations that follow each other in one pan are split into batches together, and the pan is chosen for the fullest of them.
+- Food that's both roasted and baked in one piece takes the order of whichever comes last, among the kinds that suit both. A roast that no piece holds, and that's then chilled or layered where it is, has its batches in a baking dish if there is one.
+- When ovenware runs short, the choices with the fewest changes are tried, up to 20,000 operations' worth in all. That's every choice for five oven foods in a method of 80 operations. Beyond that, more may be split than has to be. If the method would be too long, everything goes back to its usual kind.
 - If a pan is needed again, its finished contents move to a bowl, or failing that to a spare saucepan or baking dish. What's ready to serve moves to a serving dish, and what was baked in a tin or on a tray to a rack. Serving dishes, racks, hob rings, and room on the worktop and in the fridge never run out.
 - Cookware is washed between uses, but not between batches. Washing knives and boards is left to the cook.
 - If batches have nowhere to go, the whole dish is made and served in rounds, each of which is scaled on its own.

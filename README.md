@@ -96,6 +96,20 @@ After `title:` and `serves:` comes an outline. An operation's inputs are indente
 
 In the steps, a fraction is always of the whole mixture, as in "a third", "another third" and "the rest".
 
+## Which ovenware is used
+If the recipe names no cookware, food that's roasted or baked is done in one go, in the first kind that has a piece big enough:
+
+| Verb | Order |
+|-|-|
+| `roast` | baking tray, baking dish |
+| `bake` | baking dish, cake tin, baking tray |
+
+The piece has to hold the fullest of the operations that share it, such as a topping that's added afterwards, at the servings being made. Exactly full is enough. If no piece holds it all, or `in batches of` splits it anyway, it's done in batches in the first kind that the kitchen has.
+
+If those choices would leave the dish impossible, because something else needs the same piece, other ovenware that holds the food is tried, and then batches for as few foods as will do.
+
+Cookware that the recipe names is obeyed, even if that means batches. Work that never goes into the oven stays in its usual cookware, so a lot of frying is done in batches in the frying pan.
+
 ## What's proved, checked and tested
 **Proved:**
 - When an amount is split among batches, the parts add up to exactly that amount.
@@ -106,4 +120,4 @@ In the steps, a fraction is always of the whole mixture, as in "a third", "anoth
 
 **Checked on every run,** before anything is printed: nothing is used before all of its batches are made, the shares of each mixture come to exactly all of it, and nothing goes into an occupied bowl or pan, except to store batches of one mixture together. The checks are proved to imply those rules for the record of events that they're given. Making that record from the plan is only tested.
 
-**Only tested:** that no pan is overfilled or left on the heat too long, the oven's timing, rounding, reading the files, and the wording. One test follows the printed pages of random recipes as a cook would, adding up the amounts, tracking each pan and resolving each phrase. The planner isn't guaranteed to find the quickest method, or to find one whenever one exists.
+**Only tested:** that no pan is overfilled or left on the heat too long, the choice of ovenware, the oven's timing, rounding, reading the files, and the wording. One test follows the printed pages of random recipes as a cook would, adding up the amounts, tracking each pan and resolving each phrase. Others compare the ovenware for random roasts and bakes with what comes of naming each kind in the recipe. The planner isn't guaranteed to find the quickest method, or to find one whenever one exists.
