@@ -104,9 +104,9 @@ If the recipe names no cookware, food that's roasted or baked is done in one go,
 | `roast` | baking tray, baking dish |
 | `bake` | baking dish, cake tin, baking tray |
 
-The piece has to hold the fullest of the operations that share it, such as a topping that's added afterwards, at the servings being made. Exactly full is enough. If no piece holds it all, or `in batches of` splits it anyway, it's done in batches in the first kind that the kitchen has.
+The piece has to hold the fullest of the operations that share it, such as a topping that's added afterwards, at the servings being made. Exactly full is enough. If no piece holds it all, or `in batches of` splits it anyway, it's done in batches in its usual kind: the first that the kitchen has and that suits all of those operations.
 
-If those choices would leave the dish impossible, because something else needs the same piece, other ovenware that holds the food is tried, and then batches for as few foods as will do.
+If those choices would leave the dish impossible, because something else needs the same piece, other ovenware that holds the food is tried, and then batches for as few foods as will do. In a very large recipe not every choice is tried. NOTES.md has the details.
 
 Cookware that the recipe names is obeyed, even if that means batches. Work that never goes into the oven stays in its usual cookware, so a lot of frying is done in batches in the frying pan.
 
