@@ -43,9 +43,11 @@ pub fn describe(job: Job, earlier: Map<Int, Description>) -> Description {
   var all_ingredients = Set<Text>()
   for (_, input) in inputs { all_ingredients.add_all(input.ingredients) }
 
-  // The inputs that the result is known by, with any target first.
-  principal =
-    inputs.filter(((role, _)) => not role.is_accessory).sorted_by(((role, _)) => not role.is_target)
+  // The inputs that the result is known by, with any target first. Otherwise they're in the order
+  // of the printed sentence, since that's all that tells a cook whose name the result takes.
+  principal = inputs
+    .filter(((role, _)) => not role.is_accessory)
+    .sorted_by(((role, _)) => (not role.is_target, Int(role)))
   is_seasoning = principal.all(((_, input)) => input.is_seasoning)
   leading = principal.filter(((_, input)) => is_seasoning or not input.is_seasoning)
   (first_role, first) = leading[0]

@@ -1,19 +1,20 @@
-// Random recipes in random kitchens, with so few words that mixtures are often alike.
+// Random recipes in random kitchens.
 import random { Rng }
 import ./amounts { Servings }
 import ./cookware
 import ./page
 import ./plan { Plan }
 import ./reader
-import ./recipe
+import ./recipe { Role }
 import ./runs { Shortage }
+import ./verbs { Verb }
 
 const pantry: List<Text> = [
   "1 egg", "3 eggs", "1/2 onion", "2 onions", "125 g flour", "33.3 g sugar", "50 g brown sugar",
   "250 ml milk", "1 tbsp oil", "1/3 tsp oil", "1 pinch of salt",
 ]
 
-const instructions: List<Text> = [
+const few_instructions: List<Text> = [
   "chop",
   "chop",
   "whisk",
@@ -33,6 +34,66 @@ const instructions: List<Text> = [
   "bake in baking tray at 220 C for 8 min",
 ]
 
+// Every verb but "serve", which can only come last, and every kind of clause.
+const all_instructions: List<Text> = [
+  "chop",
+  "slice",
+  "dice",
+  "crush",
+  "grate for 7 min",
+  "peel",
+  "measure",
+  "roll",
+  "shape",
+  "add",
+  "mix",
+  "mix in saucepan",
+  "stir",
+  "stir for 90 s",
+  "toss",
+  "season",
+  "pour",
+  "spread",
+  "sprinkle",
+  "top",
+  "drain",
+  "gently fold",
+  "whisk",
+  "whisk in bowl",
+  "beat until pale",
+  "whip",
+  "mash",
+  "blend in batches of 400 ml",
+  "rub",
+  "knead",
+  "layer",
+  "layer in cake tin",
+  "fry for 3 min",
+  "brown in batches of 300 ml for 2 min",
+  "toast for 30 s",
+  "melt",
+  "heat for 9 min until hot",
+  "gently simmer for 40 min",
+  "poach for 45 s",
+  "boil for 4 min",
+  "boil in frying pan for 11 min",
+  "bake at 180 C for 25 min",
+  "bake in saucepan at 220 C for 8 min",
+  "roast at 180 C for 2 min",
+  "roast at 200 C for 40 min",
+  "chill for 1 h",
+  "marinate for 3 min",
+  "rest for 10 min",
+  "cool for 2 min",
+  "soak for 8 h",
+]
+
+const few_roles: List<Text> = ["", "", "into ", "in ", "with "]
+const all_roles: List<Text> = ["", "", "into ", "onto ", "over ", "to ", "in ", "with "]
+
+// Few words make mixtures that are alike, and so are hard to name.
+type Vocabulary = few | full
+
 const divisions: List<Text> = [
   "the",
   "half of the,the rest of the",
@@ -41,18 +102,33 @@ const divisions: List<Text> = [
 ]
 
 // `unused` has the shares of earlier trees that still have to go somewhere.
-type Author { rng: Rng, text: Text = "", written: reader.Totals = Map(), unused: List<Text> = [] }
+type Author {
+  rng: Rng,
+  vocabulary: Vocabulary,
+  text: Text = "",
+  written: reader.Totals = Map(),
+  unused: List<Text> = [],
+}
 
 fn Author.pick(edit self, choices: [Text]) -> Text { choices[@rng.below(choices.size)] }
 
+fn Author.instructions(self) -> List<Text> {
+  if @vocabulary == :few { few_instructions } else { all_instructions }
+}
+
 fn Author.inputs(edit self, depth: Int) {
   for position in 0..@rng.between(1, 3) {
-    role = if position == 0 { "" } else { @pick(["", "", "into ", "in ", "with "]) }
+    role = if position == 0 {
+      ""
+    } else {
+      @pick(if @vocabulary == :few { few_roles } else { all_roles })
+    }
+
     @text += "{"  ".repeat(depth)}{role}"
     if @rng.chance(0.2) and @unused.pop() is some(share) {
       @text += "{share}\n"
     } else if @rng.below(4) >= depth {
-      @text += "{@pick(instructions)}\n"
+      @text += "{@pick(@instructions())}\n"
       @inputs(depth + 1)
     } else {
       ingredient = @pick(pantry)
@@ -65,12 +141,13 @@ fn Author.inputs(edit self, depth: Int) {
 fn Author.recipe(edit self) {
   for name in ["sauce", "white sauce"] {
     if @rng.chance(0.6) { continue }
-    @text += "{@pick(instructions)} as {name}\n"
+    (head, until) = @pick(@instructions()).cut_text(" until ")
+    @text += "{head} as {name}{if until is some(words) { " until {words}" } else { "" }}\n"
     @inputs(1)
     for share in @pick(divisions).split(',') { @unused.push("{share} {name}") }
   }
 
-  @text += "{@pick(instructions + ["serve", "serve", "serve"])}\n"
+  @text += "{@pick(@instructions() + ["serve", "serve", "serve"])}\n"
   @inputs(1)
   for share in @unused { @text += "  {share}\n" }
 }
@@ -103,7 +180,9 @@ fn expect_good_timing(round: Plan) {
       :cook(index, _) => {
         told = round.work.jobs[index].instruction
         if told.celsius is not none { expect told.celsius == oven and step.start >= hot_at }
-        if told.verb is :simmer | :bake | :roast { due[index] = now + (told.seconds else 0) }
+        if told.verb is :simmer | :poach | :boil | :bake | :roast {
+          due[index] = now + (told.seconds else 0)
+        }
       }
       :end_wait(index, _) => if due.swap_remove(index) is some(time) { expect step.start == time }
     }
@@ -113,8 +192,8 @@ fn expect_good_timing(round: Plan) {
 }
 
 // Returns the page, or none if the kitchen can't make the dish.
-fn try_dish(seed: Int) -> Text? {
-  var author = Author { rng: random.new(seed) }
+fn try_dish(seed: Int, vocabulary: Vocabulary) -> Text? {
+  var author = Author { rng: random.new(seed), vocabulary }
   serves = author.pick(["1", "1", "3", "4"])
   servings: Servings = author.rng.between(1, 7)
   author.recipe()
@@ -133,16 +212,30 @@ fn try_dish(seed: Int) -> Text? {
   printed
 }
 
-test "a cook can follow any page to the letter" (seed: u32) { _ = try_dish(seed) }
+test "a cook can follow any page to the letter" (seed: u32) {
+  _ = try_dish(seed, each(Vocabulary.all))
+}
 
 test "most dishes can be made, and between them they use every kind of sentence" {
   set_time_limit(120s)
-  pages = List.filled_by(400, seed => seed).filter_map(seed => try_dish(seed))
+  pages = List.filled_by(400, seed => seed).filter_map(seed => try_dish(seed, :few))
   expect pages.size >= 300
   for sign in [
     "(batch", "round 2", "reserve", "from step ", "from steps", "easure out", "ash the",
     "wire rack", "serving dish", "Meanwhile", "About", "second",
   ] {
     expect pages.count(printed => printed.contains(sign)) >= 5
+  }
+}
+
+test "between them, the dishes use every verb and every role" {
+  set_time_limit(120s)
+  pages = List
+    .filled_by(400, seed => seed)
+    .filter_map(seed => try_dish(seed, :full))
+    .map(printed => printed.lower_ascii())
+  expect pages.size >= 250
+  for word in Verb.all.map(verb => "{verb.name}") + Role.all[1..].map(role => "{role.word} the") {
+    expect pages.count(printed => printed.contains(" {word} ")) >= 5
   }
 }

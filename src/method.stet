@@ -94,7 +94,13 @@ fn Writer.is_place_obvious(self, index: Int) -> Bool {
   host = job.inputs.first_where(
     input => input.part is :mixture(id, _) and id == @plan.work.jobs[index - 1].makes
   ) else panic("a job in the same vessel uses what's there")
-  not host.role.is_accessory and job.inputs.count(input => input.role == host.role) == 1
+
+  // In "onto the puree over the custard", either could be the one that stays.
+  alike = job.inputs.count(input => {
+    if host.role.is_target { input.role.is_target } else { input.role == host.role }
+  })
+
+  not host.role.is_accessory and alike == 1
 }
 
 fn Writer.job_sentence(edit self, index: Int, placement: Placement?) -> Text {

@@ -72,3 +72,12 @@ test "the cook waits for the oven" {
     "2. Once the oven is hot, on the baking tray, roast 1 potato at 200°C for 1 hour. Then take the baking tray out of the oven.",
   ]
 }
+
+test "with two targets, the step says where it's done, and the first that's printed gives the name" {
+  (puree, custard) = ("onto mash as puree: 1 apple", "over whisk as custard: 2 eggs")
+  targets = each("{puree}\n  {custard}", "{custard}\n  {puree}")
+  expect steps_of("spread\n  50 g jam\n  {targets}")[2..] == [
+    "3. In the large bowl, spread 50 g jam onto the puree over the custard.",
+    "4. Serve the puree.",
+  ]
+}

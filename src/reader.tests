@@ -17,6 +17,7 @@ data Lot {
   solids: F64,
   vessel: Text? = none,
   is_ready: Bool = true,
+  removal: Text = "",
   left: F64 = 1.0,
 }
 
@@ -28,20 +29,47 @@ type Cook {
   used: Totals = Map(),
 }
 
-table participle(verb: Str) -> Str {
-  "chop"    => "chopped"
-  "whip"    => "whipped"
-  "fry"     => "fried"
-  "bake"    => "baked"
-  "roast"   => "roasted"
-  "measure" => "measured"
-  "whisk"   => "whisked"
-  "simmer"  => "simmered"
-  "chill"   => "chilled"
-  "rest"    => "rested"
-  "drain"   => "drained"
-  else      => ""
+const irregular_participles: List<(Text, Text)> = [
+  ("chop", "chopped"),
+  ("whip", "whipped"),
+  ("rub", "rubbed"),
+  ("fry", "fried"),
+  ("beat", "beaten"),
+]
+
+// A verb that only puts things together says nothing about the state of the food.
+fn participle(verb: Str) -> Text {
+  if verb is "serve" | "add" | "mix" | "stir" | "toss" | "pour" | "spread" | "sprinkle" | "top"
+      | "fold" {
+    return ""
+  }
+
+  if irregular_participles.first_where(pair => pair.0 == verb) is some(pair) { return pair.1 }
+  "{verb.trim_suffix("e")}ed"
 }
+
+fn is_on_worktop(verb: Str) -> Bool {
+  verb is "chop" | "slice" | "dice" | "crush" | "grate" | "peel" | "measure" | "roll" | "shape"
+    | "serve"
+}
+
+// What the cook has to be told when the time is up, if the food can't just be left where it is.
+table removal(verb: Str) -> Str? {
+  "simmer" or "poach" or "boil" => "off the heat"
+  "bake" or "roast"             => "out of the oven"
+  "chill" or "marinate"         => "out of the fridge"
+  else                          => none
+}
+
+fn suits(verb: Str, vessel: Str) -> Bool {
+  if removal(verb) == "off the heat" or verb is "fry" | "brown" | "toast" | "melt" | "heat" {
+    return vessel.ends_with("pan")
+  }
+
+  removal(verb) != "out of the oven" or not vessel.ends_with("bowl")
+}
+
+fn is_target(role: Str) -> Bool { role is "into" | "onto" | "over" | "to" }
 
 // The kind of unit, how many of the smallest it is, and the millilitres in one of those.
 table unit_of(word: Str) -> (Str, Int, F64)? {
@@ -177,7 +205,7 @@ fn items_in(text: Str) -> List<(Text, Text)> {
   var is_in_brackets = false
   var is_after_break = false
   for word in text.replace(", ", " and ").words() {
-    if not is_in_brackets and word is "and" | "into" | "in" | "with" {
+    if not is_in_brackets and (word is "and" | "in" | "with" or is_target(word)) {
       if word != "and" { role = word }
       is_after_break = true
       continue
@@ -230,7 +258,7 @@ fn Cook.move(edit self, text: Str) {
 
 // What comes of putting the inputs together, each of which has its role.
 fn combine(verb: Str, inputs: [(Text, Lot)]) -> Lot {
-  principal = inputs.filter(input => input.0 == "into") + inputs.filter(input => input.0 == "")
+  principal = inputs.filter(input => is_target(input.0)) + inputs.filter(input => input.0 == "")
   is_seasoning = principal.all(input => input.1.is_seasoning)
   leading = principal.filter(input => is_seasoning or not input.1.is_seasoning)
   growth = if verb == "whip" { 2.0 } else { 1.0 }
@@ -244,8 +272,17 @@ fn combine(verb: Str, inputs: [(Text, Lot)]) -> Lot {
 
   for input in inputs { lot.ingredients.add_all(input.1.ingredients) }
   if participle(verb) != "" or leading.size > 1 { lot.state = participle(verb) }
-  if leading.size > 1 and leading[0].0 != "into" { lot.name = "" }
+  if leading.size > 1 and not is_target(leading[0].0) { lot.name = "" }
   lot
+}
+
+// A sentence that doesn't say where is done where its target is, or else its main input. So there
+// can only be one of those.
+fn implied_vessel(inputs: [(Text, Lot)]) -> Text {
+  has_target = inputs.any(input => is_target(input.0))
+  hosts = inputs.filter(input => if has_target { is_target(input.0) } else { input.0 == "" })
+  expect hosts.size == 1
+  hosts[0].1.vessel else panic("there's nowhere to do it")
 }
 
 fn Cook.work(edit self, step: Int, sentence: Str) {
@@ -254,10 +291,12 @@ fn Cook.work(edit self, step: Int, sentence: Str) {
   (unnamed, name) = unlabelled.cut_text(", to make the ")
   is_placed = unnamed.starts_with("in the ") or unnamed.starts_with("on the ")
   (place, rest) = if is_placed { unnamed[7..].cut_text(", ") } else { ("", some(unnamed)) }
-  (verb, some(what)) = (rest else "").cut(' ') else panic("not an instruction: {sentence}")
+  (verb, some(what)) =
+    (rest else "").trim_prefix("gently ").cut(' ') else panic("not an instruction: {sentence}")
+  foods = what.trim_prefix("out ").cut_text(" at ").0.cut_text(" for ").0.cut_text(" until ").0
 
   var inputs = List<(Text, Lot)>()
-  for (role, item) in items_in(what.trim_prefix("out ").cut_text(" at ").0.cut_text(" for ").0) {
+  for (role, item) in items_in(foods) {
     text = item.replace("reserve the rest", "")
     inputs.push(
       (
@@ -282,14 +321,9 @@ fn Cook.work(edit self, step: Int, sentence: Str) {
   }
 
   if name is some(given) { lot.name = given }
-  if verb is not "chop" | "measure" | "serve" {
-    host = inputs.first_where(input => input.0 == "into") else inputs[0]
-    vessel = if is_placed {
-      place.text()
-    } else {
-      host.1.vessel else panic("nowhere to {sentence}")
-    }
-
+  if not is_on_worktop(verb) {
+    vessel = if is_placed { place.text() } else { implied_vessel(inputs) }
+    expect suits(verb, vessel)
     expect @holding(vessel).is_empty()
     expect not @dirty.has(vessel) or vacated.has(vessel) or lot.batch > 1
     @expect_room(vessel, lot.volume)
@@ -298,8 +332,9 @@ fn Cook.work(edit self, step: Int, sentence: Str) {
   }
 
   if verb == "drain" { lot.volume = lot.solids }
-  lot.is_ready = verb is not "simmer" | "bake" | "roast" | "chill"
-    and not @page.contains("Wait until the time in step {step} is")
+  lot.removal = removal(verb) else ""
+  lot.is_ready =
+    removal(verb) is none and not @page.contains("Wait until the time in step {step} is")
   if verb == "serve" { expect @lots.is_empty() } else { @lots.push(lot) }
 }
 
@@ -313,8 +348,11 @@ fn Cook.follow(edit self, step: Int, written: Str) {
     @move(text)
   } else if sentence.strip_prefix("take the ") is some(text) {
     edit lot = @lots.first_where(
-      lot => lot.vessel is some(vessel) and text.starts_with(vessel) and not lot.is_ready
+      lot => lot.vessel is some(vessel) and text == "{vessel} {lot.removal}" and not lot.is_ready
     ) else panic("nothing is waiting: {written}")
+    expect lower.starts_with(
+      if lot.step == step { "then " } else { "when the time in step {lot.step} is up" }
+    )
     lot.is_ready = true
   } else if sentence.strip_prefix("wait until the time in step ") is some(text) {
     edit lot = @lots.first_where(lot => lot.step == text.cut(' ').0.to_int())
