@@ -19,7 +19,7 @@
 8. Choosing ovenware by size never loses a dish that could be made with everything in its usual kind.
 
 ## Other rules
-- Scaled weights and volumes are rounded to within 5%, spoons to 1/8 tsp or coarser, counts to a quarter or coarser, and pinches to whole ones. Nothing is rounded to zero. Eggs can come out as halves.
+- Scaled weights and volumes are rounded to within 5%, and spoons and counts to within 12.5%. An amount that's too small for that goes to the nearest 0.01 g, 0.01 ml, 1/8 tsp or quarter of an item, and pinches to the nearest whole one. Nothing is rounded to zero. Eggs can come out as halves.
 - An amount that's too small to split fairly among batches is measured out once, and shared by fractions.
 - An ingredient that's used by weight and by the spoon has a line for each. One that's used more than once is marked "divided".
 - For filling pans, a gram counts as a millilitre, and whipping doubles a volume. Nothing swells or boils down.

@@ -153,12 +153,45 @@ fn grain(measure: Measure, ticks: Int) -> Int {
   }
 }
 
+// The finest that a rounded amount is given to: a hundredth of a gram or a millilitre, an eighth of
+// a teaspoon, a quarter of an item or a whole pinch.
+pub spec fn finest(measure: Measure) -> Int {
+  match measure {
+    :mass | :volume => one / 100
+    :spoons => one / 8
+    :count => one / 4
+    :pinches => one
+  }
+}
+
+// Whether `rounded` will do for an amount that was written for `from` servings, when `to` are made.
+// It's out by no more than a twentieth of a weight or a volume, or an eighth of a count or of
+// spoonfuls, or else it's as near as the finest measure allows without being zero.
+pub spec fn is_fair_rounding(written: Amount, from: Int, to: Int, rounded: Amount) -> Bool {
+  // These are all multiplied by `from`, so that nothing is divided.
+  exact = written.ticks * to
+  error = max(rounded.ticks * from - exact, exact - rounded.ticks * from)
+  least = finest(written.measure) * from
+  is_near = match written.measure {
+    :mass | :volume => 20 * error <= exact
+    :spoons | :count => 8 * error <= exact
+    :pinches => false
+  }
+
+  rounded.measure == written.measure
+    and (is_near or 2 * error <= least or (exact < least and rounded.ticks * from == least))
+}
+
 // Scales an amount that was written for `from` servings, and rounds it to what a cook can measure.
 pub fn Amount.scaled(self, from: Servings, to: Servings) -> Amount {
   claim result.measure == @measure
 
   // A recipe that's made as written, doubled or tripled isn't rounded at all.
   claim if to % from == 0 { result.ticks * from == @ticks * to }
+
+  // Otherwise it's close, and is an amount that can be measured.
+  claim is_fair_rounding(self, from, to, result)
+  claim if to % from != 0 { result.ticks % finest(@measure) == 0 }
 
   if to % from == 0 { return Amount { ..self, ticks: @ticks * (to / from) } }
   step = grain(@measure, @ticks * to / from)

@@ -43,6 +43,14 @@ test "scaling rounds to what a cook can measure" {
   expect amount("333 g").scaled(2, 6).text() == "999 g"
 }
 
+test "the least amounts are rounded to the finest measure, which may be more than a twentieth out" {
+  expect amount("0.01 g").scaled(2, 3).text() == "0.02 g"
+  expect amount("0.01 g").scaled(1000, 1).text() == "0.01 g"
+  expect amount("1/8 tsp").scaled(1000, 1).text() == "1/8 tsp"
+  expect amount("1").scaled(1000, 1).text() == "1/4"
+  expect amount("100 kg").scaled(999, 1000).text() == "100.1 kg"
+}
+
 type Hundredths = Int where 1 <= it <= 10_000_000
 
 test "a scaled amount is close to the exact one" (

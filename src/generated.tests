@@ -106,7 +106,7 @@ type Author {
   rng: Rng,
   vocabulary: Vocabulary,
   text: Text = "",
-  written: reader.Totals = Map(),
+  written: List<Text> = [],
   unused: List<Text> = [],
 }
 
@@ -132,7 +132,7 @@ fn Author.inputs(edit self, depth: Int) {
       @inputs(depth + 1)
     } else {
       ingredient = @pick(pantry)
-      _ = reader.weigh(ingredient, edit @written)
+      @written.push(ingredient)
       @text += "{ingredient}\n"
     }
   }
@@ -191,10 +191,48 @@ fn expect_good_timing(round: Plan) {
   expect due.is_empty()
 }
 
+// How far NOTES.md lets a scaled amount of an item be from the exact one, in 1200ths of its unit.
+fn leeway(item: Str, exact: F64) -> F64 {
+  (share, finest) = match item.cut_last(' ').1 else "" {
+    "metric" => (0.05, 12.0)
+    "spoons" => (0.125, 150.0)
+    "items" => (0.125, 300.0)
+    else => (0.0, 1200.0)
+  }
+
+  if exact < finest { finest - exact } else { max(exact * share, finest / 2.0) }
+}
+
+// The list has just what the recipe does, scaled for each round. It's exact unless some round isn't
+// a multiple of the recipe.
+fn expect_scaled(listed: reader.Totals, written: [Text], serves: Int, rounds: [Plan]) {
+  var exact = Map<Text, F64>(), allowed = Map<Text, F64>()
+  for ingredient in written {
+    var alone = reader.Totals()
+    _ = reader.weigh(ingredient, edit alone)
+    for item, amount in alone {
+      for round in rounds {
+        scaled = F64(amount * round.servings) / F64(serves)
+        exact.get_or_insert(item, 0.0) += scaled
+        allowed.get_or_insert(item, 0.0) += if round.servings % serves == 0 {
+          0.0
+        } else {
+          leeway(item, scaled)
+        }
+      }
+    }
+  }
+
+  expect listed.size == exact.size
+  for item, amount in exact {
+    expect (F64(listed[item]) - amount).abs() <= allowed[item] + 0.001
+  }
+}
+
 // Returns the page, or none if the kitchen can't make the dish.
 fn try_dish(seed: Int, vocabulary: Vocabulary) -> Text? {
   var author = Author { rng: random.new(seed), vocabulary }
-  serves = author.pick(["1", "1", "3", "4"])
+  serves = [1, 1, 3, 4][author.rng.below(4)]
   servings: Servings = author.rng.between(1, 7)
   author.recipe()
   dish = recipe.parse("title: Test\nserves: {serves}\n{author.text}")
@@ -203,12 +241,8 @@ fn try_dish(seed: Int, vocabulary: Vocabulary) -> Text? {
   for round in rounds { expect_good_timing(round) }
 
   printed = page.compile(dish, kitchen, servings)
-  listed = reader.cook_from(printed)
-  expect listed.size == author.written.size
-  if serves == "1" {
-    for item, amount in author.written { expect listed[item] == amount * servings }
-  }
-
+  expect rounds.sum(round => round.servings) == servings
+  expect_scaled(reader.cook_from(printed), author.written, serves, rounds)
   printed
 }
 
