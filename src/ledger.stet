@@ -1,6 +1,6 @@
 // The rules that a method has to follow, as checks on a plain record of what happens in the
-// kitchen. Each check is proved to imply its rule. They know nothing about how the method was
-// planned.
+// kitchen. Each check is proved to pass exactly when its rule holds. They know nothing about how
+// the method was planned.
 
 pub type Event =
   | made(mixture: Int)  // One batch of it is ready.
@@ -54,8 +54,24 @@ pub spec fn no_vessel_shared(events: [Event], wholes: [Whole]) -> Bool {
   }
 }
 
+// Only the mixtures that `wholes` lists go into vessels.
+pub spec fn puts_are_known(events: [Event], wholes: [Whole]) -> Bool {
+  every event in events {
+    if event is :put(_, mixture, _) { 0 <= mixture < wholes.size }
+  }
+}
+
+// The mixture was put in the vessel at `from`, and the vessel wasn't emptied before `to`.
+spec fn is_still_there(events: [Event], vessel: Int, mixture: Int, from: Int, to: Int) -> Bool {
+  0 <= from < to <= events.size
+    and events[from] is :put(place, id, _)
+    and place == vessel
+    and id == mixture
+    and every at in from..to { not (events[at] is :emptied(other) and other == vessel) }
+}
+
 pub fn is_in_order(events: [Event], wholes: [Whole]) -> Bool {
-  claim if result { nothing_used_early(events, wholes) }
+  claim result == nothing_used_early(events, wholes)
 
   var made = List.filled(wholes.size, 0)
   for at, event in events {
@@ -84,9 +100,10 @@ pub fn is_all_used(events: [Event], wholes: [Whole]) -> Bool {
 }
 
 pub fn keeps_vessels_apart(events: [Event], wholes: [Whole], vessel_count: Size) -> Bool {
-  claim if result { no_vessel_shared(events, wholes) }
+  claim result == (puts_are_known(events, wholes) and no_vessel_shared(events, wholes))
 
   var used = List.filled(wholes.size, 0), holding = List<Int?>.filled(vessel_count, none)
+  spec var put_at = List.filled(vessel_count, 0)
   for at, event in events {
     invariant every mixture in 0..wholes.size { used[mixture] == parts_used(events[..at], mixture) }
     invariant every earlier in 0..at {
@@ -95,6 +112,12 @@ pub fn keeps_vessels_apart(events: [Event], wholes: [Whole], vessel_count: Size)
           and 0 <= mixture < wholes.size
           and (holding[vessel] == mixture or has_left(events, wholes, earlier, at))
       }
+    }
+
+    // What a vessel holds really was put there, and hasn't been emptied out since.
+    invariant put_at.size == vessel_count and holding.size == vessel_count
+    invariant every vessel in 0..vessel_count {
+      if holding[vessel] is some(held) { is_still_there(events, vessel, held, put_at[vessel], at) }
     }
 
     match event {
@@ -106,10 +129,12 @@ pub fn keeps_vessels_apart(events: [Event], wholes: [Whole], vessel_count: Size)
         if holding[vessel] is some(held)
             and used[held] < wholes[held].parts
             and not (is_stored and held == mixture) {
+          prove not has_left(events, wholes, put_at[vessel], at)
           return false
         }
 
         holding[vessel] = mixture
+        spec put_at = put_at.with_item_at(vessel, at)
       }
     }
   }
