@@ -1,4 +1,4 @@
-// A plan for making a dish. Clever code proposes it, and the ledger's checks decide.
+// A plan for making a dish. Clever code proposes it, and proved checks decide.
 import ./amounts { Servings }
 import ./cookware { Kind, Vessel }
 import ./jobs { TooLarge, Work }
@@ -7,6 +7,7 @@ import ./ovenware
 import ./recipe { Recipe }
 import ./runs { Shortage }
 import ./schedule { Step }
+import ./timetable
 
 // Only this module can make one, so no method is printed without being checked.
 pub type Plan {
@@ -33,7 +34,7 @@ fn wholes_of(work: Work) -> List<Whole> {
 }
 
 fn events_of(work: Work, steps: [Step], wholes: [Whole]) -> List<Event> {
-  var events = List<Event>(), due_times = Map<Int, Int>()
+  var events = List<Event>()
   for step in steps {
     match step.action {
       :cook(index, placement) => {
@@ -49,17 +50,10 @@ fn events_of(work: Work, steps: [Step], wholes: [Whole]) -> List<Event> {
         }
 
         if placement is some(place) { events.push(:put(place.vessel, job.makes, false)) }
-        if job.wait_seconds() == 0 {
-          events.push(:made(job.makes))
-        } else {
-          due_times[index] = step.end + job.wait_seconds()
-        }
+        if not job.instruction.verb.style.waits { events.push(:made(job.makes)) }
       }
       :heat_oven(_) => {}
-      // Ending a wait makes nothing unless it was started, and has had its full time.
-      :end_wait(index, _) => if due_times.swap_remove(index) is some(due) and due <= step.start {
-        events.push(:made(work.jobs[index].makes))
-      }
+      :end_wait(index, _) => events.push(:made(work.jobs[index].makes))
     }
   }
 
@@ -77,8 +71,11 @@ fn follows_rules(events: [Event], wholes: [Whole], vessel_count: Size) -> Bool {
 }
 
 fn is_sound(work: Work, steps: [Step], kitchen: [Vessel]) -> Bool {
+  claim if succeeds and result { timetable.is_followed(work.jobs, steps) }
+
   wholes = wholes_of(work)
-  follows_rules(events_of(work, steps, wholes), wholes, kitchen.size)
+  timetable.check(work.jobs, steps)
+    and follows_rules(events_of(work, steps, wholes), wholes, kitchen.size)
 }
 
 fn make_with(
@@ -92,7 +89,7 @@ fn make_with(
 
   work = jobs.expand(recipe, kitchen, servings, chosen)
   steps = schedule.plan(work, kitchen)
-  if not is_sound(work, steps, kitchen) { panic("the plan breaks one of the ledger's rules") }
+  if not is_sound(work, steps, kitchen) { panic("the plan breaks a rule") }
   Plan { servings, work, steps }
 }
 

@@ -88,7 +88,7 @@ fn Planner.new(work: Work, kitchen: [Vessel], approach: Approach) -> Planner {
   }
 }
 
-fn chore_seconds(placement: Placement) -> Int {
+pub fn chore_seconds(placement: Placement) -> Int {
   moving = match placement.clearing?.to {
     none => 0
     some(:vessel(_, true)) => washing_seconds + clearing_seconds
