@@ -4,6 +4,7 @@ import ./cookware { Kind, Vessel }
 import ./jobs { TooLarge, Work }
 import ./ledger { Event, Whole }
 import ./ovenware
+import ./pans
 import ./recipe { Recipe }
 import ./runs { Shortage }
 import ./schedule { Step }
@@ -72,9 +73,11 @@ fn follows_rules(events: [Event], wholes: [Whole], vessel_count: Size) -> Bool {
 
 fn is_sound(work: Work, steps: [Step], kitchen: [Vessel]) -> Bool {
   claim if succeeds and result { timetable.is_followed(work.jobs, steps) }
+  claim if succeeds and result { pans.everything_fits(work.jobs, kitchen, steps) }
 
   wholes = wholes_of(work)
   timetable.check(work.jobs, steps)
+    and pans.check(work.jobs, kitchen, steps)
     and follows_rules(events_of(work, steps, wholes), wholes, kitchen.size)
 }
 
