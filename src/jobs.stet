@@ -93,9 +93,40 @@ fn Work.new_mixture(edit self, is_finished: Bool) -> Int {
   @mixtures.size - 1
 }
 
+// The room that an input takes. A share of a mixture is a share of all of its batches.
+spec fn volume_of(input: Use, mixtures: [Mixture]) -> Int {
+  match input.part {
+    :ingredient(ingredient) => ingredient.amount.ticks * ingredient.unit_volume / one
+    :mixture(id, share) =>
+      (mixtures.get(id)?.bulk.volume else 0) * share.numerator / share.denominator
+  }
+}
+
+// A job needs room for all that goes into it, or twice that if it's whipped. Only draining frees
+// any.
+spec fn is_sized(job: Job, mixtures: [Mixture]) -> Bool {
+  growth = if job.instruction.verb == :whip { 2 } else { 1 }
+  job.load == growth * job.inputs.sum(input => volume_of(input, mixtures))
+    and (job.bulk.volume == job.load or job.instruction.verb == :drain)
+}
+
 // Adds a job, working out the room that it takes.
 fn Work.add(edit self, take job: Job) {
-  for input in job.inputs { job.bulk.add(@bulk_of(input)) }
+  require job.bulk.volume == 0
+  claim if succeeds {
+    @jobs.last() is some(added)
+      and added == Job { ..old job, load: added.load, bulk: added.bulk }
+      and is_sized(added, old @mixtures)
+      and @mixtures[added.makes].bulk.volume
+        == (old @mixtures)[added.makes].bulk.volume + added.bulk.volume
+  }
+
+  for at, input in job.inputs {
+    invariant job.bulk.volume == job.inputs[..at].sum(done => volume_of(done, @mixtures))
+
+    job.bulk.add(@bulk_of(input))
+  }
+
   if job.instruction.verb == :whip { job.bulk.add(job.bulk) }
   job.load = job.bulk.volume
   if job.instruction.verb == :drain { job.bulk.volume = job.bulk.solids }
