@@ -11,11 +11,11 @@ pub type Event =
 // How many batches make a mixture, and how many parts all of it is.
 pub data Whole { batches: Int, parts: Int }
 
-spec fn batches_made(events: [Event], mixture: Int) -> Int {
+pub spec fn batches_made(events: [Event], mixture: Int) -> Int {
   events.count(event => event is :made(id) and id == mixture)
 }
 
-spec fn parts_used(events: [Event], mixture: Int) -> Int {
+pub spec fn parts_used(events: [Event], mixture: Int) -> Int {
   events.sum(event => if event is :used(id, parts) and id == mixture { parts } else { 0 })
 }
 
@@ -140,4 +140,65 @@ pub fn keeps_vessels_apart(events: [Event], wholes: [Whole], vessel_count: Size)
   }
 
   true
+}
+
+// What was last put in a vessel, unless it's been emptied since.
+pub spec fn last_put(events: [Event], vessel: Int) -> Int? {
+  last = events.last() else return none
+  match last {
+    :put(place, mixture, _) if place == vessel => mixture
+    :emptied(place) if place == vessel => none
+    else => last_put(events[..events.size - 1], vessel)
+  }
+}
+
+// The rules again, an event at a time, for proofs about the code that makes a record.
+pub spec fn is_allowed(events: [Event], wholes: [Whole]) -> Bool {
+  last = events.last() else return true
+  earlier = events[..events.size - 1]
+  is_allowed(earlier, wholes) and can_follow(earlier, wholes, last)
+}
+
+pub spec fn can_follow(earlier: [Event], wholes: [Whole], event: Event) -> Bool {
+  match event {
+    :used(mixture, _) => wholes.get(mixture)?.batches == batches_made(earlier, mixture)
+    :put(vessel, mixture, is_stored) => {
+      held = last_put(earlier, vessel) else return true
+      (is_stored and held == mixture)
+        or (wholes.get(held) is some(whole) and parts_used(earlier, held) >= whole.parts)
+    }
+    :made(_) | :emptied(_) => true
+  }
+}
+
+// Where the last thing to be put in a vessel before `to` was put there.
+spec fn last_put_at(events: [Event], vessel: Int, to: Int) -> Int {
+  claim if 0 <= to <= events.size and last_put(events[..to], vessel) is some(held) {
+    is_still_there(events, vessel, held, result, to)
+  }
+
+  if not 0 < to <= events.size { return 0 }
+  prove events[..to][..to - 1] == events[..to - 1]
+  if events[to - 1] is :put(place, _, _) and place == vessel {
+    to - 1
+  } else {
+    last_put_at(events, vessel, to - 1)
+  }
+}
+
+pub proof fn rules_allow(events: [Event], wholes: [Whole], to: Int) {
+  require nothing_used_early(events, wholes) and no_vessel_shared(events, wholes)
+  require 0 <= to <= events.size
+  claim is_allowed(events[..to], wholes)
+
+  if to == 0 { return }
+  rules_allow(events, wholes, to - 1)
+  prove events[..to][..to - 1] == events[..to - 1]
+  if events[to - 1] is :put(vessel, mixture, is_stored)
+      and last_put(events[..to - 1], vessel) is some(held) {
+    from = last_put_at(events, vessel, to - 1)
+    prove has_left(events, wholes, from, to - 1) or (is_stored and held == mixture)
+  }
+
+  prove can_follow(events[..to - 1], wholes, events[to - 1])
 }

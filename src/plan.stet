@@ -2,7 +2,7 @@
 import ./amounts { Servings }
 import ./cookware { Kind, Vessel }
 import ./jobs { TooLarge, Work }
-import ./ledger { Event, Whole }
+import ./mixtures
 import ./ovenware
 import ./pans
 import ./recipe { Recipe }
@@ -17,68 +17,14 @@ pub type Plan {
   pub readonly steps: List<Step>,
 }
 
-// Counts each mixture in parts so small that every share of it is a whole number of them. The
-// served dish has no parts, since nothing uses it.
-fn wholes_of(work: Work) -> List<Whole> {
-  var wholes = work.mixtures.map(mixture => Whole { batches: mixture.jobs.size, parts: 1 })
-  for job in work.jobs {
-    if job.instruction.verb == :serve { wholes[job.makes].parts = 0 }
-    for input in job.inputs {
-      :mixture(id, share) = input.part else continue
-      edit parts = wholes[id].parts
-      finer = parts.checked_mul(share.denominator / parts.gcd(share.denominator))
-      parts = Size.of(finer else fail TooLarge {}) else fail TooLarge {}
-    }
-  }
-
-  wholes
-}
-
-fn events_of(work: Work, steps: [Step], wholes: [Whole]) -> List<Event> {
-  var events = List<Event>()
-  for step in steps {
-    match step.action {
-      :cook(index, placement) => {
-        if placement is some(place) and place.clearing is some(clearing) {
-          events.push(:emptied(place.vessel))
-          if clearing.to is :vessel(to, _) { events.push(:put(to, clearing.mixture, true)) }
-        }
-
-        job = work.jobs[index]
-        for input in job.inputs {
-          :mixture(id, share) = input.part else continue
-          events.push(:used(id, wholes[id].parts / share.denominator * share.numerator))
-        }
-
-        if placement is some(place) { events.push(:put(place.vessel, job.makes, false)) }
-        if not job.instruction.verb.style.waits { events.push(:made(job.makes)) }
-      }
-      :heat_oven(_) => {}
-      :end_wait(index, _) => events.push(:made(work.jobs[index].makes))
-    }
-  }
-
-  events
-}
-
-fn follows_rules(events: [Event], wholes: [Whole], vessel_count: Size) -> Bool {
-  claim if result { ledger.nothing_used_early(events, wholes) }
-  claim if result { ledger.everything_used_up(events, wholes) }
-  claim if result { ledger.no_vessel_shared(events, wholes) }
-
-  ledger.is_in_order(events, wholes)
-    and ledger.is_all_used(events, wholes)
-    and ledger.keeps_vessels_apart(events, wholes, vessel_count)
-}
-
 fn is_sound(work: Work, steps: [Step], kitchen: [Vessel]) -> Bool {
   claim if succeeds and result { timetable.is_followed(work.jobs, steps) }
   claim if succeeds and result { pans.everything_fits(work.jobs, kitchen, steps) }
+  claim if succeeds and result { mixtures.are_accounted_for(work.jobs, steps) }
 
-  wholes = wholes_of(work)
   timetable.check(work.jobs, steps)
     and pans.check(work.jobs, kitchen, steps)
-    and follows_rules(events_of(work, steps, wholes), wholes, kitchen.size)
+    and mixtures.check(work, steps, kitchen.size)
 }
 
 fn make_with(
