@@ -17,10 +17,23 @@ pub type Plan {
   pub readonly steps: List<Step>,
 }
 
+spec fn follow_rules(work: Work, steps: [Step], kitchen: [Vessel]) -> Bool {
+  opaque
+  timetable.is_followed(work.jobs, steps)
+    and pans.everything_fits(work.jobs, kitchen, steps)
+    and mixtures.are_accounted_for(work.jobs, steps)
+}
+
+pub spec fn Plan.is_valid(self, kitchen: [Vessel]) -> Bool { follow_rules(@work, @steps, kitchen) }
+
+// The rounds feed just the number who were asked for, and each of them follows every rule.
+pub spec fn are_valid_rounds(rounds: [Plan], kitchen: [Vessel], servings: Int) -> Bool {
+  rounds.sum(round => round.servings) == servings
+    and every round in rounds { round.is_valid(kitchen) }
+}
+
 fn is_sound(work: Work, steps: [Step], kitchen: [Vessel]) -> Bool {
-  claim if succeeds and result { timetable.is_followed(work.jobs, steps) }
-  claim if succeeds and result { pans.everything_fits(work.jobs, kitchen, steps) }
-  claim if succeeds and result { mixtures.are_accounted_for(work.jobs, steps) }
+  claim if succeeds and result { follow_rules(work, steps, kitchen) }
 
   timetable.check(work.jobs, steps)
     and pans.check(work.jobs, kitchen, steps)
@@ -33,7 +46,7 @@ fn make_with(
   servings: Servings,
   chosen: Map<Int, Kind>,
 ) -> Plan {
-  claim if succeeds { is_sound(result.work, result.steps, kitchen) }
+  claim if succeeds { result.is_valid(kitchen) }
   claim if succeeds { result.servings == servings }
 
   work = jobs.expand(recipe, kitchen, servings, chosen)
@@ -49,8 +62,11 @@ pub fn make(
   servings: Servings,
   chooses_ovenware: Bool = true,
 ) -> Plan {
-  claim if succeeds { is_sound(result.work, result.steps, kitchen) }
+  claim if succeeds { result.is_valid(kitchen) }
   claim if succeeds { result.servings == servings }
+
+  // Choosing ovenware never runs short of cookware where the usual kinds wouldn't.
+  claim if fails Shortage(_) { make_with(recipe, kitchen, servings, Map()) fails _ }
 
   if chooses_ovenware {
     for chosen in ovenware.proposals(recipe, kitchen, servings) {
@@ -70,12 +86,13 @@ fn make_rounds(
   chooses_ovenware: Bool,
 ) -> List<Plan> {
   require count <= servings
-  claim if succeeds { result.sum(round => round.servings) == servings }
+  claim if succeeds { are_valid_rounds(result, kitchen, servings) }
 
   var rounds = List<Plan>(), job_count = 0
   for round in 0..count {
     invariant rounds.sum(made => made.servings)
       == servings / count * round + min(round, servings % count)
+    invariant every made in rounds { made.is_valid(kitchen) }
 
     size: Servings = servings / count + if round < servings % count { 1 } else { 0 }
     made = if rounds.last() is some(last) and last.servings == size {
@@ -100,7 +117,7 @@ fn fewest_rounds(
   servings: Servings,
   chooses_ovenware: Bool,
 ) -> List<Plan> {
-  claim if succeeds { result.sum(round => round.servings) == servings }
+  claim if succeeds { are_valid_rounds(result, kitchen, servings) }
 
   var count: Servings = 1
   loop {
@@ -118,7 +135,7 @@ fn fewest_rounds(
 // Larger ovenware can allow larger rounds, in which other work takes so many batches that the
 // method is too long. The usual ovenware may still do.
 pub fn in_rounds(recipe: Recipe, kitchen: [Vessel], servings: Servings) -> List<Plan> {
-  claim if succeeds { result.sum(round => round.servings) == servings }
+  claim if succeeds { are_valid_rounds(result, kitchen, servings) }
 
   fewest_rounds(recipe, kitchen, servings, chooses_ovenware: true) catch TooLarge(_) {
     fewest_rounds(recipe, kitchen, servings, chooses_ovenware: false)
