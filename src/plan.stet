@@ -55,6 +55,18 @@ fn make_with(
   Plan { servings, work, steps }
 }
 
+spec fn usual_works(recipe: Recipe, kitchen: [Vessel], servings: Int) -> Bool {
+  opaque
+  1 <= servings <= 1000 and make_with(recipe, kitchen, servings, Map()) returns _
+}
+
+// Whether each of `count` rounds could be planned with everything in its usual kind.
+spec fn usual_rounds_work(recipe: Recipe, kitchen: [Vessel], servings: Int, count: Int) -> Bool {
+  count > 0
+    and usual_works(recipe, kitchen, servings / count)
+    and (servings % count == 0 or usual_works(recipe, kitchen, servings / count + 1))
+}
+
 // Takes the first choice of ovenware that works, or else leaves every run in its usual kind.
 pub fn make(
   recipe: Recipe,
@@ -66,7 +78,9 @@ pub fn make(
   claim if succeeds { result.servings == servings }
 
   // Choosing ovenware never runs short of cookware where the usual kinds wouldn't.
-  claim if fails Shortage(_) { make_with(recipe, kitchen, servings, Map()) fails _ }
+  claim if fails Shortage(_) { not usual_works(recipe, kitchen, servings) }
+
+  claim if succeeds and not chooses_ovenware { usual_works(recipe, kitchen, servings) }
 
   if chooses_ovenware {
     for chosen in ovenware.proposals(recipe, kitchen, servings) {
@@ -87,12 +101,19 @@ fn make_rounds(
 ) -> List<Plan> {
   require count <= servings
   claim if succeeds { are_valid_rounds(result, kitchen, servings) }
+  claim if fails Shortage(_) { not usual_rounds_work(recipe, kitchen, servings, count) }
+  claim if succeeds and not chooses_ovenware { usual_rounds_work(recipe, kitchen, servings, count) }
 
   var rounds = List<Plan>(), job_count = 0
   for round in 0..count {
     invariant rounds.sum(made => made.servings)
       == servings / count * round + min(round, servings % count)
     invariant every made in rounds { made.is_valid(kitchen) }
+    invariant rounds.size == round
+    invariant every at, made in rounds {
+      made.servings == servings / count + (if at < servings % count { 1 } else { 0 })
+        and (chooses_ovenware or usual_works(recipe, kitchen, made.servings))
+    }
 
     size: Servings = servings / count + if round < servings % count { 1 } else { 0 }
     made = if rounds.last() is some(last) and last.servings == size {
@@ -109,6 +130,13 @@ fn make_rounds(
   rounds
 }
 
+// Taking more rounds changes nothing until that makes the largest of them smaller.
+proof fn same_sizes(servings: Servings, count: Int, more: Int) {
+  require 1 <= count <= more
+  require servings.ceil_div(count) > 1 and more < servings.ceil_div(servings.ceil_div(count) - 1)
+  claim more == count or (servings % more != 0 and servings / more + 1 == servings.ceil_div(count))
+}
+
 // Batches don't help if there's nowhere to keep them, as when all the bowls together won't hold the
 // batter. Then the whole dish is made and served in several rounds, as few as will work.
 fn fewest_rounds(
@@ -118,15 +146,32 @@ fn fewest_rounds(
   chooses_ovenware: Bool,
 ) -> List<Plan> {
   claim if succeeds { are_valid_rounds(result, kitchen, servings) }
+  claim if fails Shortage(_) {
+    every count in 1..=servings { not usual_rounds_work(recipe, kitchen, servings, count) }
+  }
+
+  claim if succeeds and not chooses_ovenware {
+    any count in 1..=servings { usual_rounds_work(recipe, kitchen, servings, count) }
+  }
 
   var count: Servings = 1
   loop {
+    invariant count <= servings
+    invariant every fewer in 1..count { not usual_rounds_work(recipe, kitchen, servings, fewer) }
+
     return make_rounds(
       recipe, kitchen, servings, count, chooses_ovenware,
     ) catch Shortage(shortage) {
       largest = servings.ceil_div(count)
       if largest == 1 { fail shortage }
-      count = servings.ceil_div(largest - 1)
+      next = servings.ceil_div(largest - 1)
+      prove every skipped in count..next {
+        not usual_rounds_work(recipe, kitchen, servings, skipped)
+      } by {
+        same_sizes(servings, count, skipped)
+      }
+
+      count = next
       continue
     }
   }
@@ -136,6 +181,9 @@ fn fewest_rounds(
 // method is too long. The usual ovenware may still do.
 pub fn in_rounds(recipe: Recipe, kitchen: [Vessel], servings: Servings) -> List<Plan> {
   claim if succeeds { are_valid_rounds(result, kitchen, servings) }
+
+  // Choosing ovenware never loses a dish that could be made with everything in its usual kind.
+  claim if fewest_rounds(recipe, kitchen, servings, chooses_ovenware: false) returns _ { succeeds }
 
   fewest_rounds(recipe, kitchen, servings, chooses_ovenware: true) catch TooLarge(_) {
     fewest_rounds(recipe, kitchen, servings, chooses_ovenware: false)
