@@ -9,7 +9,10 @@ const max_written = 100_000
 
 pub type Servings = Int where 1 <= it <= 1000
 pub type Measure = mass | volume | spoons | pinches | count
-pub data Amount { measure: Measure, ticks: Int } where ticks > 0
+
+// A weight or a volume is printed to two decimal places, so a finer one would be printed wrongly.
+pub data Amount { measure: Measure, ticks: Int }
+  where ticks > 0 and (measure is not :mass | :volume or ticks % (one / 100) == 0)
 
 table Unit | measure: Measure | size: Int {
   g        | :mass            | 1
@@ -93,50 +96,77 @@ pub fn parse(words: [Str]) -> (Amount, Int) {
   (Amount { measure: :count, ticks: number.times(one, max_written * one) }, number.word_count)
 }
 
-fn fraction_text(ticks: Int, unit: Int) -> Text {
-  whole = ticks / unit
-  part = ticks % unit
+// A number to print, in 1200ths of its unit. A count has no unit.
+data Term { number: Int, unit: Unit? }
+
+fn metric_term(ticks: Int, small: Unit, large: Unit) -> Term {
+  is_large = ticks >= 1000 * one and ticks % (10 * one) == 0
+  if is_large {
+    Term { number: ticks / 1000, unit: large }
+  } else {
+    Term { number: ticks, unit: small }
+  }
+}
+
+fn spoon_terms(ticks: Int) -> List<Term> {
+  tablespoon = Unit.tbsp.size * one
+  if ticks >= tablespoon and ticks % (tablespoon / 2) == 0 {
+    [Term { number: ticks / Unit.tbsp.size, unit: :tbsp }]
+  } else if ticks < 2 * tablespoon {
+    [Term { number: ticks, unit: :tsp }]
+  } else {
+    [
+      Term { number: ticks / tablespoon * one, unit: :tbsp },
+      Term { number: ticks % tablespoon, unit: :tsp },
+    ]
+  }
+}
+
+// Chooses the units to print an amount in.
+fn Amount.terms(self) -> List<Term> {
+  // They come to exactly the amount. Rounding here would stop the printed steps from adding up to
+  // the printed list.
+  claim result.sum(term => term.number * (term.unit?.size else 1)) == @ticks
+  claim every term in result {
+    term.number > 0 and (term.unit?.measure else :count) == @measure
+  }
+
+  // Two decimal places are enough.
+  claim every term in result {
+    @measure is not :mass | :volume or term.number % (one / 100) == 0
+  }
+
+  match @measure {
+    :mass => [metric_term(@ticks, :g, :kg)]
+    :volume => [metric_term(@ticks, :ml, :l)]
+    :spoons => spoon_terms(@ticks)
+    :pinches => [Term { number: @ticks, unit: if @ticks > one { :pinches } else { :pinch } }]
+    :count => [Term { number: @ticks, unit: none }]
+  }
+}
+
+fn fraction_text(number: Int) -> Text {
+  whole = number / one
+  part = number % one
   if part == 0 { return "{whole}" }
-  common = part.gcd(unit)
-  fraction = "{part / common}/{unit / common}"
+  common = part.gcd(one)
+  fraction = "{part / common}/{one / common}"
   if whole == 0 { fraction } else { "{whole} {fraction}" }
 }
 
-fn decimal_text(hundredths: Int) -> Text {
+fn decimal_text(number: Int) -> Text {
+  hundredths = number / (one / 100)
   if hundredths % 100 == 0 { return "{hundredths / 100}" }
   "{hundredths / 100}.{(hundredths % 100).zero_pad(2).trim_suffix("0")}"
 }
 
-fn metric_text(ticks: Int, small: Unit, large: Unit) -> Text {
-  hundredths = ticks / (one / 100)
-  if ticks >= 1000 * one and hundredths % 1000 == 0 {
-    "{decimal_text(hundredths / 1000)} {large.name}"
-  } else {
-    "{decimal_text(hundredths)} {small.name}"
-  }
+fn Term.text(self) -> Text {
+  unit = @unit else return fraction_text(@number)
+  is_metric = unit.measure is :mass | :volume
+  "{if is_metric { decimal_text(@number) } else { fraction_text(@number) }} {unit.name}"
 }
 
-fn spoons_text(ticks: Int) -> Text {
-  tablespoon = Unit.tbsp.size * one
-  if ticks >= tablespoon and ticks % (tablespoon / 2) == 0 {
-    "{fraction_text(ticks, tablespoon)} tbsp"
-  } else if ticks < 2 * tablespoon {
-    "{fraction_text(ticks, one)} tsp"
-  } else {
-    "{ticks / tablespoon} tbsp + {fraction_text(ticks % tablespoon, one)} tsp"
-  }
-}
-
-// The text is exact. Rounding here would stop the printed steps from adding up to the printed list.
-pub fn Amount.text(self) -> Text {
-  match @measure {
-    :mass => metric_text(@ticks, :g, :kg)
-    :volume => metric_text(@ticks, :ml, :l)
-    :spoons => spoons_text(@ticks)
-    :pinches => "{fraction_text(@ticks, one)} {if @ticks > one { "pinches" } else { "pinch" }}"
-    :count => fraction_text(@ticks, one)
-  }
-}
+pub fn Amount.text(self) -> Text { @terms().map(term => term.text()).join(" + ") }
 
 // The smallest difference worth measuring in an amount of about this size.
 fn grain(measure: Measure, ticks: Int) -> Int {

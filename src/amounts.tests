@@ -27,6 +27,24 @@ test "an amount is printed in the unit that suits its size" {
   expect amount("0.5").text() == "1/2"
 }
 
+test "every fraction of a unit is printed exactly" {
+  for (measure, step) in [
+    (Measure.mass, 12),
+    (:volume, 12),
+    (:spoons, 1),
+    (:pinches, 1),
+    (:count, 1),
+  ] {
+    // These run across the changes from teaspoons to tablespoons, and from grams to kilograms.
+    for start in [0, 6 * one, 995 * one, 1005 * one] {
+      for ticks in (start + step)..=(start + 6 * one) by step {
+        parts = Amount { measure, ticks }.text().split_text(" + ").map(text => amount(text))
+        expect parts.all(part => part.measure == measure) and parts.sum(part => part.ticks) == ticks
+      }
+    }
+  }
+}
+
 test "a bad number is refused" {
   expect amount(each("", "x", "-1", "1/0", "1.", ".5", "1/2/3", "200g")) fails :unreadable
   expect amount(each("0", "0.0 g", "0/4")) fails :zero
