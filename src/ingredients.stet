@@ -5,8 +5,12 @@ import ./english
 import ./instruction
 import ./source { Line }
 
-// `unit_volume` is the room that a gram, a teaspoon or an item takes, in ticks of a millilitre.
-pub data Ingredient { name: Text, amount: Amount, unit_volume: Int }
+pub data Ingredient {
+  name: Text,
+  key: Text,  // Two names with the same key are the same thing to buy.
+  amount: Amount,
+  unit_volume: Int,  // The room that a gram, a teaspoon or an item takes, in ticks of a millilitre.
+}
 
 // The millilitres that a common item takes. The first ending that matches wins.
 const usual_sizes: List<(Text, Int)> = [
@@ -27,11 +31,10 @@ const usual_sizes: List<(Text, Int)> = [
   ("apple", 180),
 ]
 
-// Two names with the same key are the same thing to buy.
-pub fn key(name: Str) -> Text { english.singular(unicode.lower(name)) }
+fn key_of(name: Str) -> Text { english.singular(unicode.lower(name)) }
 
 fn usual_size(name: Str) -> Int? {
-  spaced = " {key(name)}"
+  spaced = " {key_of(name)}"
   (try usual_sizes.first_where(pair => spaced.ends_with(" {pair.0}"))).1 * one
 }
 
@@ -70,7 +73,7 @@ pub fn parse(line: Line, text: Str) -> Ingredient {
     )
   }
 
-  Ingredient { name, amount, unit_volume }
+  Ingredient { name, key: key_of(name), amount, unit_volume }
 }
 
 // The name, in the singular or the plural as its amount needs.

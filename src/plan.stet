@@ -7,6 +7,7 @@ import ./ovenware
 import ./pans
 import ./recipe { Recipe }
 import ./runs { Shortage }
+import ./scaling
 import ./schedule { Step }
 import ./timetable
 
@@ -24,12 +25,20 @@ spec fn follow_rules(work: Work, steps: [Step], kitchen: [Vessel]) -> Bool {
     and mixtures.are_accounted_for(work.jobs, steps)
 }
 
-pub spec fn Plan.is_valid(self, kitchen: [Vessel]) -> Bool { follow_rules(@work, @steps, kitchen) }
+pub spec fn Plan.is_valid(self, recipe: Recipe, kitchen: [Vessel]) -> Bool {
+  follow_rules(@work, @steps, kitchen)
+    and scaling.uses_recipe(@work.jobs, @steps, recipe, @servings)
+}
 
 // The rounds feed just the number who were asked for, and each of them follows every rule.
-pub spec fn are_valid_rounds(rounds: [Plan], kitchen: [Vessel], servings: Int) -> Bool {
+pub spec fn are_valid_rounds(
+  rounds: [Plan],
+  recipe: Recipe,
+  kitchen: [Vessel],
+  servings: Int,
+) -> Bool {
   rounds.sum(round => round.servings) == servings
-    and every round in rounds { round.is_valid(kitchen) }
+    and every round in rounds { round.is_valid(recipe, kitchen) }
 }
 
 fn is_sound(work: Work, steps: [Step], kitchen: [Vessel]) -> Bool {
@@ -46,12 +55,16 @@ fn make_with(
   servings: Servings,
   chosen: Map<Int, Kind>,
 ) -> Plan {
-  claim if succeeds { result.is_valid(kitchen) }
+  claim if succeeds { result.is_valid(recipe, kitchen) }
   claim if succeeds { result.servings == servings }
 
   work = jobs.expand(recipe, kitchen, servings, chosen)
   steps = schedule.plan(work, kitchen)
   if not is_sound(work, steps, kitchen) { panic("the plan breaks a rule") }
+  if not scaling.check(work.jobs, steps, recipe, servings) {
+    panic("the amounts aren't the recipe's")
+  }
+
   Plan { servings, work, steps }
 }
 
@@ -74,7 +87,7 @@ pub fn make(
   servings: Servings,
   chooses_ovenware: Bool = true,
 ) -> Plan {
-  claim if succeeds { result.is_valid(kitchen) }
+  claim if succeeds { result.is_valid(recipe, kitchen) }
   claim if succeeds { result.servings == servings }
 
   // Choosing ovenware never runs short of cookware where the usual kinds wouldn't.
@@ -100,7 +113,7 @@ fn make_rounds(
   chooses_ovenware: Bool,
 ) -> List<Plan> {
   require count <= servings
-  claim if succeeds { are_valid_rounds(result, kitchen, servings) }
+  claim if succeeds { are_valid_rounds(result, recipe, kitchen, servings) }
   claim if fails Shortage(_) { not usual_rounds_work(recipe, kitchen, servings, count) }
   claim if succeeds and not chooses_ovenware { usual_rounds_work(recipe, kitchen, servings, count) }
 
@@ -108,7 +121,7 @@ fn make_rounds(
   for round in 0..count {
     invariant rounds.sum(made => made.servings)
       == servings / count * round + min(round, servings % count)
-    invariant every made in rounds { made.is_valid(kitchen) }
+    invariant every made in rounds { made.is_valid(recipe, kitchen) }
     invariant rounds.size == round
     invariant every at, made in rounds {
       made.servings == servings / count + (if at < servings % count { 1 } else { 0 })
@@ -145,7 +158,7 @@ fn fewest_rounds(
   servings: Servings,
   chooses_ovenware: Bool,
 ) -> List<Plan> {
-  claim if succeeds { are_valid_rounds(result, kitchen, servings) }
+  claim if succeeds { are_valid_rounds(result, recipe, kitchen, servings) }
   claim if fails Shortage(_) {
     every count in 1..=servings { not usual_rounds_work(recipe, kitchen, servings, count) }
   }
@@ -180,7 +193,7 @@ fn fewest_rounds(
 // Larger ovenware can allow larger rounds, in which other work takes so many batches that the
 // method is too long. The usual ovenware may still do.
 pub fn in_rounds(recipe: Recipe, kitchen: [Vessel], servings: Servings) -> List<Plan> {
-  claim if succeeds { are_valid_rounds(result, kitchen, servings) }
+  claim if succeeds { are_valid_rounds(result, recipe, kitchen, servings) }
 
   // Choosing ovenware never loses a dish that could be made with everything in its usual kind.
   claim if fewest_rounds(recipe, kitchen, servings, chooses_ovenware: false) returns _ { succeeds }
