@@ -55,10 +55,15 @@ pub fn singular(name: Str) -> Text { inflect(name, singular_word) }
 
 pub fn plural(name: Str) -> Text { inflect(name, plural_word) }
 
-// Joins items as in "a, b and c".
+// What comes before an item in a series such as "a, b and c".
+pub fn separator(position: Int, count: Int) -> Str {
+  if position == 0 { "" } else if position == count - 1 { " and " } else { ", " }
+}
+
 pub fn series(items: [Text]) -> Text {
-  if items.size < 2 { return items.join("") }
-  "{items[..items.size - 1].join(", ")} and {items[items.size - 1]}"
+  var text = ""
+  for position, item in items { text += "{separator(position, items.size)}{item}" }
+  text
 }
 
 pub fn capitalized(text: Str) -> Text {

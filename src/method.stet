@@ -2,16 +2,18 @@
 import ./descriptions { Description }
 import ./english
 import ./equipment { Equipment }
-import ./ingredients { Ingredient }
 import ./jobs { Job, Share }
 import ./phrases { Scene }
 import ./plan { Plan }
+import ./prose { Prose }
 import ./recipe { Role }
+import ./scaling { ticks_in }
 import ./schedule { Step }
 import ./shelf { Placement }
+import ./shopping { Item }
 
-// `used` has each ingredient as the sentences give it, so that the list is added up from them.
-pub data Method { steps: List<Text> = [], used: List<Ingredient> = [] }
+// Each step begins with a line break.
+pub data Method { prose: Prose = Prose(), step_count: Int = 0 }
 
 // A wait that's in progress, and the number of the step that began it.
 data Wait { job: Int, step: Int, due: Int }
@@ -31,7 +33,7 @@ type Writer {
   method: Method = Method {},
 }
 
-fn Writer.next_number(self) -> Int { @first_number + @method.steps.size }
+fn Writer.next_number(self) -> Int { @first_number + @method.step_count }
 
 fn Writer.mention(self, id: Int, is_reserved: Bool = false) -> Text {
   phrase = @scene.phrase_for(id)
@@ -65,26 +67,48 @@ fn Writer.use_mixture(edit self, job: Job, id: Int, share: Share) -> Text {
   "{extent}{@mention(id)}"
 }
 
-// Words what goes into a job, as in "the whipped cream into the chocolate mixture".
-fn Writer.use_inputs(edit self, job: Job) -> Text {
-  var groups = List<Text>()
-  for role in Role.all {
-    var items = List<Text>()
-    for input in job.inputs {
-      if input.role != role { continue }
-      match input.part {
-        :ingredient(ingredient) => {
-          items.push(ingredient.text())
-          @method.used.push(ingredient)
-        }
-        :mixture(id, share) => items.push(@use_mixture(job, id, share))
-      }
-    }
-
-    if not items.is_empty() { groups.push("{role.word} {english.series(items)}".trim()) }
+// Words the inputs that have one role, as in " with 1 tsp salt and the chopped parsley".
+fn Writer.use_role(edit self, job: Job, role: Role, edit prose: Prose) {
+  claim every item: Item {
+    prose.total(item)
+      == (old prose).total(item)
+        + job.inputs.sum(input => if input.role == role { ticks_in(input, item) } else { 0 })
   }
 
-  groups.join(" ")
+  inputs = job.inputs.filter(input => input.role == role)
+  if inputs.is_empty() { return }
+  prose.add_words(if role == :main { " " } else { " {role.word} " })
+  for position, input in inputs {
+    invariant every item: Item {
+      prose.total(item)
+        == (old prose).total(item) + inputs[..position].sum(done => ticks_in(done, item))
+    }
+
+    prose.add_words(english.separator(position, inputs.size))
+    match input.part {
+      :ingredient(ingredient) => prose.add_amount(ingredient)
+      :mixture(id, share) => prose.add_words(@use_mixture(job, id, share))
+    }
+  }
+}
+
+// Words what goes into a job, as in " the whipped cream into the chocolate mixture".
+fn Writer.use_inputs(edit self, job: Job) -> Prose {
+  claim every item: Item {
+    result.total(item) == job.inputs.sum(input => ticks_in(input, item))
+  }
+
+  var prose = Prose()
+  for at, role in Role.all {
+    invariant every item: Item {
+      prose.total(item)
+        == job.inputs.sum(input => if Int(input.role) < at { ticks_in(input, item) } else { 0 })
+    }
+
+    @use_role(job, role, edit prose)
+  }
+
+  prose
 }
 
 // "Stir the cream into the sauce" and "Bake the dough" needn't say where, if it stays where it is.
@@ -103,7 +127,8 @@ fn Writer.is_place_obvious(self, index: Int) -> Bool {
   not host.role.is_accessory and alike == 1
 }
 
-fn Writer.job_sentence(edit self, index: Int, placement: Placement?) -> Text {
+// The part of a job's sentence that comes before its inputs.
+fn Writer.opening(self, index: Int, placement: Placement?) -> Text {
   job = @plan.work.jobs[index]
   instruction = job.instruction
   var sentence = ""
@@ -112,7 +137,13 @@ fn Writer.job_sentence(edit self, index: Int, placement: Placement?) -> Text {
   }
 
   if instruction.manner is some(manner) { sentence += "{manner} " }
-  sentence += "{instruction.verb.name}{if instruction.verb == :measure { " out" } else { "" }} {@use_inputs(job)}"
+  "{sentence}{instruction.verb.name}{if instruction.verb == :measure { " out" } else { "" }}"
+}
+
+// The part of a job's sentence that comes after its inputs.
+fn Writer.closing(self, job: Job) -> Text {
+  instruction = job.instruction
+  var sentence = ""
   if instruction.celsius is some(celsius) { sentence += " at {celsius}°C" }
   if instruction.seconds is some(seconds) { sentence += " for {english.duration(seconds)}" }
   if instruction.until is some(until) {
@@ -160,23 +191,40 @@ fn Writer.timing(self, step: Step) -> Text {
   if previous.action is :cook(job, _) and @waits.last()?.job == job { "meanwhile, " } else { "" }
 }
 
-fn Writer.add_step(edit self, timing: Str, sentences: [Text]) {
+// The last sentence goes on with `ending`.
+fn Writer.add_step(edit self, timing: Str, sentences: [Text], take ending: Prose = Prose()) {
+  claim every item: Item {
+    @method.prose.total(item) == (old @method.prose).total(item) + (old ending).total(item)
+  }
+
   var all = copy sentences
   all[0] = "{timing}{all[0]}"
-  text = all.map(sentence => "{english.capitalized(sentence)}.").join(" ")
-  @method.steps.push("{@next_number()}. {text}")
+  text = all.map(sentence => english.capitalized(sentence)).join(". ")
+  @method.prose.add_words("\n{@next_number()}. {text}")
+  @method.prose.append(ending)
+  @method.prose.add_words(".")
+  @method.step_count += 1
 }
 
 fn Writer.cook(edit self, step: Step, index: Int, placement: Placement?) {
+  claim 0 <= index < @plan.work.jobs.size
+  claim every item: Item {
+    @method.prose.total(item)
+      == (old @method.prose).total(item)
+        + @plan.work.jobs[index].inputs.sum(input => ticks_in(input, item))
+  }
+
   job = @plan.work.jobs[index]
   if not @descriptions.has(job.makes) {
     @descriptions[job.makes] = descriptions.describe(job, @descriptions)
   }
 
   var sentences = if placement is some(place) { @chores(place) } else { [] }
-  sentences.push(@job_sentence(index, placement))
+  sentences.push(@opening(index, placement))
+  var ending = @use_inputs(job)
+  ending.add_words(@closing(job))
   number = @next_number()
-  @add_step(@timing(step), sentences)
+  @add_step(@timing(step), sentences, ending)
 
   // Only now does the scene change, so that no input is named as if another were already gone.
   for id in Set.of(job.mixtures()) {
@@ -207,7 +255,7 @@ fn Writer.end_wait(edit self, index: Int, vessel: Int) {
   }
 
   if @previous?.action is some(:cook(job, _)) and job == index {
-    if action is some(text) { @method.steps[@method.steps.size - 1] += " Then {text}." }
+    if action is some(text) { @method.prose.add_words(" Then {text}.") }
   } else if action is some(text) {
     @add_step("when the time in step {wait.step} is up, ", [text])
   } else {
@@ -216,6 +264,11 @@ fn Writer.end_wait(edit self, index: Int, vessel: Int) {
 }
 
 pub fn write(plan: Plan, equipment: Equipment, first_number: Int) -> Method {
+  // The sentences call for exactly the amounts that the plan's steps use.
+  claim every item: Item {
+    result.prose.total(item) == scaling.total_used(plan.work.jobs, plan.steps, item)
+  }
+
   var histories = List.filled(plan.work.mixtures.size, History {})
   for job in plan.work.jobs {
     for id in job.mixtures() { histories[id].uses_left += 1 }
@@ -223,11 +276,22 @@ pub fn write(plan: Plan, equipment: Equipment, first_number: Int) -> Method {
 
   var writer = Writer { plan, equipment, histories, scene: Scene(), first_number }
 
-  for step in plan.steps {
+  for at, step in plan.steps {
+    invariant identical(writer.plan, plan)
+    invariant every item: Item {
+      writer.method.prose.total(item) == scaling.total_used(plan.work.jobs, plan.steps[..at], item)
+    }
+
     match step.action {
       :cook(index, placement) => writer.cook(step, index, placement)
       :end_wait(index, vessel) => writer.end_wait(index, vessel)
       :heat_oven(celsius) => writer.add_step(writer.timing(step), ["heat the oven to {celsius}°C"])
+    }
+
+    prove every item: Item {
+      writer.method.prose.total(item)
+        == scaling.total_used(plan.work.jobs, plan.steps[..at], item)
+          + scaling.ticks_used(plan.work.jobs, step, item)
     }
 
     writer.previous = step

@@ -4,7 +4,11 @@ import ./cookware
 fn steps_of(body: Str, kitchen_file: Str = cookware.home_kitchen) -> List<Text> {
   kitchen = cookware.parse(kitchen_file)
   made = plan.make(for_two(body), kitchen, 2)
-  write(made, Equipment(kitchen, [made]), 1).steps
+  write(made, Equipment(kitchen, [made]), 1).prose
+    .text()
+    .trim_start()
+    .lines()
+    .map(line => line.text())
 }
 
 test "waits are filled, timed and ended" {

@@ -3,9 +3,9 @@ import ./amounts { Servings }
 import ./cookware { Vessel }
 import ./english
 import ./equipment { Equipment }
-import ./ingredients { Ingredient }
 import ./method
 import ./plan { Plan }
+import ./prose { Prose }
 import ./recipe { Recipe }
 import ./shopping
 
@@ -26,13 +26,12 @@ fn method_heading(rounds: [Plan], index: Int) -> Text {
 pub fn compile(recipe: Recipe, kitchen: [Vessel], servings: Servings) -> Text {
   rounds = plan.in_rounds(recipe, kitchen, servings)
   equipment = Equipment(kitchen, rounds)
-  var method_lines = List<Text>(), used = List<Ingredient>(), next_number = 1
+  var steps = Prose(), next_number = 1
   for index, round in rounds {
     written = method.write(round, equipment, next_number)
-    next_number += written.steps.size
-    used.extend(written.used)
-    method_lines.extend(["", method_heading(rounds, index)])
-    method_lines.extend(written.steps)
+    next_number += written.step_count
+    steps.add_words("\n\n{method_heading(rounds, index)}")
+    steps.append(take written.prose)
   }
 
   seconds = rounds.sum(round => round.steps[round.steps.size - 1].end)
@@ -40,8 +39,7 @@ pub fn compile(recipe: Recipe, kitchen: [Vessel], servings: Servings) -> Text {
     recipe.title,
     "Serves {servings}. Takes about {english.duration(seconds.round_up(300))}.",
   ]
-  lines.extend(bullets("Ingredients", shopping.list(used)))
+  lines.extend(bullets("Ingredients", shopping.list(steps.amounts())))
   lines.extend(bullets("Equipment", equipment.list()))
-  lines.extend(method_lines)
-  "{lines.join("\n")}\n"
+  "{lines.join("\n")}{steps.text()}\n"
 }
