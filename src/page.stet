@@ -7,7 +7,16 @@ import ./method
 import ./plan { Plan }
 import ./prose { Prose }
 import ./recipe { Recipe }
-import ./shopping
+import ./scaling
+import ./shopping { Entry, Item }
+
+type Page { heading: List<Text>, ingredients: List<Entry>, equipment: List<Text>, steps: Prose }
+  // The amounts in the steps add up exactly to the ingredient list.
+  claim every item: Item { shopping.listed(@ingredients, item) == @steps.total(item) }
+
+spec fn total_used(rounds: [Plan], item: Item) -> Int {
+  rounds.sum(round => scaling.total_used(round.work.jobs, round.steps, item))
+}
 
 fn bullets(heading: Str, items: [Text]) -> List<Text> {
   if items.is_empty() { return [] }
@@ -23,23 +32,55 @@ fn method_heading(rounds: [Plan], index: Int) -> Text {
   if index == 0 { heading } else { "{heading} (wash up first)" }
 }
 
-pub fn compile(recipe: Recipe, kitchen: [Vessel], servings: Servings) -> Text {
-  rounds = plan.in_rounds(recipe, kitchen, servings)
-  equipment = Equipment(kitchen, rounds)
-  var steps = Prose(), next_number = 1
+// Writes the rounds one after another, with their steps numbered straight through.
+fn write_rounds(rounds: [Plan], equipment: Equipment) -> Prose {
+  claim every item: Item { result.total(item) == total_used(rounds, item) }
+
+  var prose = Prose(), next_number = 1
   for index, round in rounds {
+    invariant every item: Item { prose.total(item) == total_used(rounds[..index], item) }
+
     written = method.write(round, equipment, next_number)
     next_number += written.step_count
-    steps.add_words("\n\n{method_heading(rounds, index)}")
-    steps.append(take written.prose)
+    prose.add_words("\n\n{method_heading(rounds, index)}")
+    prose.append(take written.prose)
   }
 
+  prose
+}
+
+fn lay_out(recipe: Recipe, kitchen: [Vessel], servings: Servings) -> Page {
+  // The list is what's used by rounds that follow every rule, and that feed the number asked for.
+  claim if succeeds {
+    any rounds: List<Plan> {
+      plan.are_valid_rounds(rounds, recipe, kitchen, servings) and every item: Item {
+        shopping.listed(result.ingredients, item) == total_used(rounds, item)
+      }
+    }
+  }
+
+  rounds = plan.in_rounds(recipe, kitchen, servings)
+  equipment = Equipment(kitchen, rounds)
+  steps = write_rounds(rounds, equipment)
   seconds = rounds.sum(round => round.steps[round.steps.size - 1].end)
-  var lines: List<Text> = [
-    recipe.title,
-    "Serves {servings}. Takes about {english.duration(seconds.round_up(300))}.",
-  ]
-  lines.extend(bullets("Ingredients", shopping.list(steps.amounts())))
-  lines.extend(bullets("Equipment", equipment.list()))
-  "{lines.join("\n")}{steps.text()}\n"
+  Page {
+    heading: [
+      recipe.title,
+      "Serves {servings}. Takes about {english.duration(seconds.round_up(300))}.",
+    ],
+    ingredients: shopping.list(steps.amounts()),
+    equipment: equipment.list(),
+    steps,
+  }
+}
+
+fn Page.text(self) -> Text {
+  lines = @heading
+    + bullets("Ingredients", @ingredients.map(entry => entry.text()))
+    + bullets("Equipment", @equipment)
+  "{lines.join("\n")}{@steps.text()}\n"
+}
+
+pub fn compile(recipe: Recipe, kitchen: [Vessel], servings: Servings) -> Text {
+  lay_out(recipe, kitchen, servings).text()
 }

@@ -38,14 +38,34 @@ pub fn totals(used: [Ingredient]) -> Map<Item, Int> {
   sums
 }
 
-// Returns a line for each item, which is spelled as it was when first used.
-pub fn list(used: [Ingredient]) -> List<Text> {
-  uses = used.group_by(ingredient => item_of(ingredient))
-  var lines = List<Text>()
-  for item, ticks in totals(used) {
-    all = Ingredient { ..uses[item][0], amount: Amount { measure: item.measure, ticks } }
-    lines.push("{all.text()}{if uses[item].size > 1 { ", divided" } else { "" }}")
+// A line of the list. It's divided if it's used more than once.
+pub data Entry { total: Ingredient, is_divided: Bool }
+
+pub fn Entry.text(self) -> Text {
+  "{@total.text()}{if @is_divided { ", divided" } else { "" }}"
+}
+
+// How much of an item the list says to buy.
+pub spec fn listed(entries: [Entry], item: Item) -> Int {
+  entries.sum(entry => ticks_of(entry.total, item))
+}
+
+// Returns an entry for each item, which is spelled as it was when first used.
+pub fn list(used: [Ingredient]) -> List<Entry> {
+  claim every item: Item { listed(result, item) == total_of(used, item) }
+  claim every item: Item { result.count(entry => is_item(entry.total, item)) <= 1 }
+  claim every entry in result {
+    used.any(
+      ingredient => ingredient.key == entry.total.key and ingredient.name == entry.total.name
+    )
   }
 
-  lines
+  uses = used.group_by(ingredient => item_of(ingredient))
+  var entries = List<Entry>()
+  for item, ticks in totals(used) {
+    total = Ingredient { ..uses[item][0], amount: Amount { measure: item.measure, ticks } }
+    entries.push(Entry { total, is_divided: uses[item].size > 1 })
+  }
+
+  entries
 }

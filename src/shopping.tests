@@ -2,6 +2,7 @@ import ./source { Line }
 
 fn list_of(written: [Str]) -> List<Text> {
   list(written.map(text => ingredients.parse(Line { number: 1, indent: 0, text }, text)))
+    .map(entry => entry.text())
 }
 
 test "an ingredient is added up however it's spelled" {
