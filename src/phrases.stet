@@ -20,7 +20,14 @@ pub fn Phrase.new(text: Str) -> Phrase { Phrase { text, keys: keys_of(text) } }
 // it could be called, best first.
 pub data Thing { id: Int, step: Int, vocabulary: Set<Text>, phrases: List<Phrase> }
 
+// Every word of the phrase is true of the thing, and so is its step, if it names one.
+spec fn Phrase.could_mean(self, thing: Thing) -> Bool {
+  (@step else thing.step) == thing.step and every key in @keys { thing.vocabulary.has(key) }
+}
+
 fn Phrase.fits(self, thing: Thing) -> Bool {
+  claim result == @could_mean(thing)
+
   (@step is none or @step == thing.step) and @keys.all(key => thing.vocabulary.has(key))
 }
 
@@ -34,6 +41,7 @@ pub fn Scene.new() -> Scene { Scene {} }
 
 pub fn Scene.add(edit self, take thing: Thing) {
   require @things.last() is none or @things[@things.size - 1].step < thing.step
+  claim identical(@things, old @things + [old thing])
 
   @things.push(thing)
 }
@@ -43,7 +51,14 @@ fn Scene.position(self, id: Int) -> Size {
     else panic("a mixture is in the scene until it's used up")
 }
 
-pub fn Scene.remove(edit self, id: Int) { _ = @things.remove(@position(id)) }
+pub fn Scene.remove(edit self, id: Int) {
+  // Nothing else is forgotten, which would let a phrase fit it unnoticed.
+  claim any at, thing in old @things {
+    thing.id == id and identical(@things, (old @things).without(at))
+  }
+
+  _ = @things.remove(@position(id))
+}
 
 fn Scene.fits_another(self, phrase: Phrase, meant: Size) -> Bool {
   claim result == any other in 0..@things.size { other != meant and phrase.fits(@things[other]) }
@@ -57,7 +72,7 @@ fn Scene.fits_another(self, phrase: Phrase, meant: Size) -> Bool {
 
 pub fn Scene.phrase_for(self, id: Int) -> Phrase {
   // The phrase fits the mixture that's meant, and nothing else in the kitchen.
-  claim every at, thing in @things { result.fits(thing) == (at == @position(id)) }
+  claim every at, thing in @things { result.could_mean(thing) == (at == @position(id)) }
   claim @things[@position(id)].id == id
 
   meant = @position(id)
