@@ -107,13 +107,16 @@ type Author {
   vocabulary: Vocabulary,
   text: Text = "",
   written: List<Text> = [],
+  settings: Set<reader.Setting> = Set(),
   unused: List<Text> = [],
 }
 
 fn Author.pick(edit self, choices: [Text]) -> Text { choices[@rng.below(choices.size)] }
 
-fn Author.instructions(self) -> List<Text> {
-  if @vocabulary == :few { few_instructions } else { all_instructions }
+fn Author.instruction(edit self, others: List<Text> = []) -> Text {
+  picked = @pick((if @vocabulary == :few { few_instructions } else { all_instructions }) + others)
+  reader.note_setting(picked, edit @settings)
+  picked
 }
 
 fn Author.inputs(edit self, depth: Int) {
@@ -128,7 +131,7 @@ fn Author.inputs(edit self, depth: Int) {
     if @rng.chance(0.2) and @unused.pop() is some(share) {
       @text += "{share}\n"
     } else if @rng.below(4) >= depth {
-      @text += "{@pick(@instructions())}\n"
+      @text += "{@instruction()}\n"
       @inputs(depth + 1)
     } else {
       ingredient = @pick(pantry)
@@ -141,13 +144,13 @@ fn Author.inputs(edit self, depth: Int) {
 fn Author.recipe(edit self) {
   for name in ["sauce", "white sauce"] {
     if @rng.chance(0.6) { continue }
-    (head, until) = @pick(@instructions()).cut_text(" until ")
+    (head, until) = @instruction().cut_text(" until ")
     @text += "{head} as {name}{if until is some(words) { " until {words}" } else { "" }}\n"
     @inputs(1)
     for share in @pick(divisions).split(',') { @unused.push("{share} {name}") }
   }
 
-  @text += "{@pick(@instructions() + ["serve", "serve", "serve"])}\n"
+  @text += "{@instruction(["serve", "serve", "serve"])}\n"
   @inputs(1)
   for share in @unused { @text += "  {share}\n" }
 }
@@ -242,7 +245,9 @@ fn try_dish(seed: Int, vocabulary: Vocabulary) -> Text? {
 
   printed = page.compile(dish, kitchen, servings)
   expect rounds.sum(round => round.servings) == servings
-  expect_scaled(reader.cook_from(printed), author.written, serves, rounds)
+  reading = reader.cook_from(printed)
+  expect reading.settings == author.settings
+  expect_scaled(reading.listed, author.written, serves, rounds)
   printed
 }
 

@@ -85,3 +85,15 @@ test "with two targets, the step says where it's done, and the first that's prin
     "4. Serve the puree.",
   ]
 }
+
+test "a step that's put off goes by the wait that ends first, and is never told to start late" {
+  body = """
+    serve
+      simmer for 2 h: 500 g beef
+      chill for 7170 s: 1 apple
+      boil for 10 min: 200 g pasta
+    """
+
+  // The pasta is planned for 11 1/2 minutes before the beef is done, and 12 before the apple is.
+  expect steps_of(body)[2].starts_with("3. About 12 minutes before the time in step 1 is up,")
+}

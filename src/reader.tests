@@ -4,6 +4,12 @@
 // In 1200ths of a gram, a millilitre, a teaspoon, a pinch or an item, by name and kind of unit.
 pub type Totals = Map<Text, Int>
 
+// A verb with its time in seconds and its temperature, each of which is 0 if it isn't given.
+pub data Setting { verb: Text, seconds: Int, celsius: Int }
+
+// What a page turned out to say.
+pub data Reading { listed: Totals, settings: Set<Setting> }
+
 // What one step made. `left` is the fraction that's still unused.
 data Lot {
   step: Int,
@@ -27,6 +33,7 @@ type Cook {
   lots: List<Lot> = [],
   dirty: Set<Text> = Set(),
   used: Totals = Map(),
+  settings: Set<Setting> = Set(),
 }
 
 const irregular_participles: List<(Text, Text)> = [
@@ -125,6 +132,27 @@ pub fn weigh(text: Str, edit totals: Totals) -> Lot {
     volume,
     solids: volume,
   }
+}
+
+// Notes the time and temperature in an instruction, from either a recipe or a page, if it has them.
+pub fn note_setting(instruction: Str, edit settings: Set<Setting>) {
+  words = instruction.trim_prefix("gently ")
+    .replace("°", " ")
+    .words()
+    .map(word => word.trim_suffix(",").lower_ascii())
+  var setting = Setting { verb: words[0], seconds: 0, celsius: 0 }
+  for at in 1..words.size {
+    number = words[at - 1].to_int() else continue
+    match words[at][..] {
+      "s" | "second" | "seconds" => setting.seconds += number
+      "min" | "minute" | "minutes" => setting.seconds += number * 60
+      "h" | "hour" | "hours" => setting.seconds += number * 3600
+      "c" => setting.celsius = number
+      else => {}
+    }
+  }
+
+  if setting.seconds > 0 or setting.celsius > 0 { settings.add(setting) }
 }
 
 fn Lot.answers_to(self, word: Str) -> Bool {
@@ -293,6 +321,7 @@ fn Cook.work(edit self, step: Int, sentence: Str) {
   (place, rest) = if is_placed { unnamed[7..].cut_text(", ") } else { ("", some(unnamed)) }
   (verb, some(what)) =
     (rest else "").trim_prefix("gently ").cut(' ') else panic("not an instruction: {sentence}")
+  note_setting("{verb} {what}", edit @settings)
   foods = what.trim_prefix("out ").cut_text(" at ").0.cut_text(" for ").0.cut_text(" until ").0
 
   var inputs = List<(Text, Lot)>()
@@ -363,8 +392,8 @@ fn Cook.follow(edit self, step: Int, written: Str) {
   }
 }
 
-// Follows the whole page, and returns its ingredient list.
-pub fn cook_from(page: Str) -> Totals {
+// Follows the whole page.
+pub fn cook_from(page: Str) -> Reading {
   var cook = Cook { page }, listed = Totals(), section = "", step = 0
   for line in page.lines()[2..] {
     if line.strip_prefix("- ") is some(item) {
@@ -392,5 +421,5 @@ pub fn cook_from(page: Str) -> Totals {
 
   expect cook.lots.is_empty()
   expect cook.used == listed
-  listed
+  Reading { listed, settings: cook.settings }
 }

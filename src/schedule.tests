@@ -1,4 +1,4 @@
-import ./samples { for_two }
+import ./samples { for_two, home }
 
 // Writes each step as the minute that it starts in, and what's done.
 fn timeline(body: Str, kitchen_file: Str = cookware.home_kitchen) -> Text {
@@ -70,4 +70,10 @@ test "a short job isn't started hours before it's needed, and doesn't hold up th
     == "0 simmer, 109 boil, 120 end boil, 121 end simmer, 121 serve"
   expect timeline("serve\n  roast at 200 C for 30 min: 1 potato\n  simmer for 2 h: 500 g beef")
     == "0 simmer, 79 oven 200, 89 roast, 120 end roast, 121 end simmer, 121 serve"
+}
+
+test "work that ends a second before a pan is due doesn't take it off early" {
+  work =
+    jobs.expand(for_two("serve\n  chop for 299 s: 1 onion\n  boil for 5 min: 2 eggs"), home(), 2)
+  expect plan(work, home()).map(step => step.start) == [0, 60, 360, 360]
 }
