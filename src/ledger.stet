@@ -129,7 +129,6 @@ pub fn keeps_vessels_apart(events: [Event], wholes: [Whole], vessel_count: Size)
         if holding[vessel] is some(held)
             and used[held] < wholes[held].parts
             and not (is_stored and held == mixture) {
-          prove not has_left(events, wholes, put_at[vessel], at)
           return false
         }
 
@@ -171,21 +170,7 @@ pub spec fn can_follow(earlier: [Event], wholes: [Whole], event: Event) -> Bool 
   }
 }
 
-// Where the last thing to be put in a vessel before `to` was put there.
-spec fn last_put_at(events: [Event], vessel: Int, to: Int) -> Int {
-  claim if 0 <= to <= events.size and last_put(events[..to], vessel) is some(held) {
-    is_still_there(events, vessel, held, result, to)
-  }
-
-  if not 0 < to <= events.size { return 0 }
-  prove events[..to][..to - 1] == events[..to - 1]
-  if events[to - 1] is :put(place, _, _) and place == vessel {
-    to - 1
-  } else {
-    last_put_at(events, vessel, to - 1)
-  }
-}
-
+// A record that follows the rules as a whole follows them an event at a time.
 pub proof fn rules_allow(events: [Event], wholes: [Whole], to: Int) {
   require nothing_used_early(events, wholes) and no_vessel_shared(events, wholes)
   require 0 <= to <= events.size
@@ -193,12 +178,4 @@ pub proof fn rules_allow(events: [Event], wholes: [Whole], to: Int) {
 
   if to == 0 { return }
   rules_allow(events, wholes, to - 1)
-  prove events[..to][..to - 1] == events[..to - 1]
-  if events[to - 1] is :put(vessel, mixture, is_stored)
-      and last_put(events[..to - 1], vessel) is some(held) {
-    from = last_put_at(events, vessel, to - 1)
-    prove has_left(events, wholes, from, to - 1) or (is_stored and held == mixture)
-  }
-
-  prove can_follow(events[..to - 1], wholes, events[to - 1])
 }

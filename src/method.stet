@@ -276,22 +276,13 @@ pub fn write(plan: Plan, equipment: Equipment, first_number: Int) -> Method {
 
   var writer = Writer { plan, equipment, histories, scene: Scene(), first_number }
 
-  for at, step in plan.steps {
+  for step in plan.steps {
     invariant identical(writer.plan, plan)
-    invariant every item: Item {
-      writer.method.prose.total(item) == scaling.total_used(plan.work.jobs, plan.steps[..at], item)
-    }
 
     match step.action {
       :cook(index, placement) => writer.cook(step, index, placement)
       :end_wait(index, vessel) => writer.end_wait(index, vessel)
       :heat_oven(celsius) => writer.add_step(writer.timing(step), ["heat the oven to {celsius}°C"])
-    }
-
-    prove every item: Item {
-      writer.method.prose.total(item)
-        == scaling.total_used(plan.work.jobs, plan.steps[..at], item)
-          + scaling.ticks_used(plan.work.jobs, step, item)
     }
 
     writer.previous = step

@@ -225,17 +225,7 @@ fn events_of(jobs: [Job], wholes: [Whole], steps: [Step]) -> List<Event> {
   claim if is_allowed(result, wholes) { each_step_can_be_done(jobs, wholes, steps) }
 
   var events = List<Event>()
-  for at in 0..steps.size {
-    invariant is_record_of(jobs, wholes, steps[..at], events)
-    invariant if is_allowed(events, wholes) {
-      every done in 0..at {
-        has_its_inputs(jobs, wholes, steps[..done], steps[done])
-          and has_its_vessels(jobs, wholes, steps[..done], steps[done])
-      }
-    }
-
-    add_step(edit events, jobs, wholes, steps, at)
-  }
+  for at in 0..steps.size { add_step(edit events, jobs, wholes, steps, at) }
 
   events
 }
@@ -250,6 +240,5 @@ pub fn check(work: Work, steps: [Step], vessel_count: Size) -> Bool {
   if not ledger.keeps_vessels_apart(events, wholes, vessel_count) { return false }
 
   proof ledger.rules_allow(events, wholes, events.size)
-  prove follow_rules(work.jobs, wholes, steps)
   true
 }

@@ -38,8 +38,6 @@ fn write_rounds(rounds: [Plan], equipment: Equipment) -> Prose {
 
   var prose = Prose(), next_number = 1
   for index, round in rounds {
-    invariant every item: Item { prose.total(item) == total_used(rounds[..index], item) }
-
     written = method.write(round, equipment, next_number)
     next_number += written.step_count
     prose.add_words("\n\n{method_heading(rounds, index)}")

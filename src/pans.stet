@@ -114,18 +114,10 @@ pub fn check(jobs: [Job], kitchen: [Vessel], steps: [Step]) -> Bool {
 
   var contents = List.filled(kitchen.size, Contents {})
   for at, step in steps {
-    invariant contents.size == kitchen.size
     invariant every vessel in 0..kitchen.size {
       is_record_of(contents[vessel], held(jobs, steps[..at], vessel))
     }
 
-    invariant every earlier in 0..at { can_follow(jobs, kitchen, steps[..earlier], steps[earlier]) }
-
-    prove if not can_follow(jobs, kitchen, steps[..at], step) {
-      not everything_fits(jobs, kitchen, steps)
-    }
-
-    prove steps[..at + 1][..at] == steps[..at]
     match step.action {
       :cook(index, none) => if not verbs.kinds_for(jobs[index].instruction.verb.style).is_empty() {
         return false

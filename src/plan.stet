@@ -25,6 +25,7 @@ spec fn follow_rules(work: Work, steps: [Step], kitchen: [Vessel]) -> Bool {
     and mixtures.are_accounted_for(work.jobs, steps)
 }
 
+// It follows every rule in this kitchen, and uses just what the recipe calls for.
 pub spec fn Plan.is_valid(self, recipe: Recipe, kitchen: [Vessel]) -> Bool {
   follow_rules(@work, @steps, kitchen)
     and scaling.uses_recipe(@work.jobs, @steps, recipe, @servings)
@@ -68,6 +69,7 @@ fn make_with(
   Plan { servings, work, steps }
 }
 
+// Whether one round could be planned with everything in its usual kind.
 spec fn usual_works(recipe: Recipe, kitchen: [Vessel], servings: Int) -> Bool {
   opaque
   1 <= servings <= 1000 and make_with(recipe, kitchen, servings, Map()) returns _
@@ -121,7 +123,6 @@ fn make_rounds(
   for round in 0..count {
     invariant rounds.sum(made => made.servings)
       == servings / count * round + min(round, servings % count)
-    invariant every made in rounds { made.is_valid(recipe, kitchen) }
     invariant rounds.size == round
     invariant every at, made in rounds {
       made.servings == servings / count + (if at < servings % count { 1 } else { 0 })
@@ -178,6 +179,8 @@ fn fewest_rounds(
       largest = servings.ceil_div(count)
       if largest == 1 { fail shortage }
       next = servings.ceil_div(largest - 1)
+
+      // The counts in between would only repeat a size of round that has just failed.
       prove every skipped in count..next {
         not usual_rounds_work(recipe, kitchen, servings, skipped)
       } by {

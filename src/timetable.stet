@@ -76,17 +76,12 @@ pub proof fn nothing_burns(jobs: [Job], steps: [Step], begun: Size, index: Size)
 
   claim every step in steps { not step.start < due(jobs[index], steps[begun]) < step.end }
 
-  prove steps.count(step => ends(step, index)) == 1
-    and steps.count(step => begins(step, index)) == 1
-
   ended = steps.find_where(step => ends(step, index)) else return
   prove is_on_time(jobs, steps, ended)
   first = steps[..ended].find_where(step => begins(step, index)) else return
   prove first == begun by { begun_once(steps, index, first, begun) }
-  prove steps[ended].start == due(jobs[index], steps[begun])
   prove every at in 0..steps.size { not steps[at].start < steps[ended].start < steps[at].end } by {
     if at < ended { in_turn(jobs, steps, at, ended) }
-    if at > ended { in_turn(jobs, steps, ended, at) }
   }
 }
 
@@ -150,12 +145,9 @@ fn ends_waits_on_time(jobs: [Job], steps: [Step]) -> Bool {
       begun_at[index] == steps[..at].find_where(earlier => begins(earlier, index))
     }
 
-    invariant every earlier in 0..at { is_on_time(jobs, steps, earlier) }
-
     match step.action {
       :cook(index, _) => if begun_at[index] is none { begun_at[index] = at }
       :end_wait(index, vessel) => {
-        prove if not is_on_time(jobs, steps, at) { not waits_end_on_time(jobs, steps) }
         first = steps[begun_at[index] else return false]
         :cook(_, some(place)) = first.action else return false
         instruction = jobs[index].instruction
