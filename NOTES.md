@@ -7,6 +7,7 @@
 - Ovenware has to be big enough "at the servings asked for". If the dish has to be made in rounds, that's taken to mean each round's servings, so that a round's food isn't split needlessly.
 - Two foods may need the same piece of ovenware. Keeping both whole is taken to matter more than the order of kinds, so one may get its second choice.
 - Rule 7 isn't taken to cover rounds. Batches are preferred to rounds, and where no food needs other than its usual ovenware, a second choice isn't tried just to avoid rounds or a refusal.
+- The spec doesn't say when two names are one ingredient. They are if they differ only in case or number, so "5 g pepper" and "300 g peppers" are listed as 305 g pepper. An editor has to write "black pepper" to keep them apart.
 
 ## Rules that must always hold
 1. The amounts in the steps add up exactly to the ingredient list.
@@ -22,6 +23,7 @@
 - Scaled weights and volumes are rounded to within 5%, and spoons and counts to within 12.5%. An amount that's too small for that goes to the nearest 0.01 g, 0.01 ml, 1/8 tsp or quarter of an item, and pinches to the nearest whole one. Nothing is rounded to zero. Eggs can come out as halves.
 - An amount that's too small to split fairly among batches is measured out once, and shared by fractions.
 - An ingredient that's used by weight and by the spoon has a line for each. One that's used more than once is marked "divided".
+- A step with more than one target, as in "onto the puree over the custard", says which bowl or pan it's done in. The result takes any name from the target that's printed first.
 - For filling pans, a gram counts as a millilitre, and whipping doubles a volume. Nothing swells or boils down.
 - Operations that follow each other in one pan are split into batches together, and the pan is chosen for the fullest of them.
 - Food that's both roasted and baked in one piece takes the order of whichever comes last, among the kinds that suit both. A roast that no piece holds, and that's then chilled or layered where it is, has its batches in a baking dish if there is one.

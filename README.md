@@ -111,13 +111,26 @@ If those choices would leave the dish impossible, because something else needs t
 Cookware that the recipe names is obeyed, even if that means batches. Work that never goes into the oven stays in its usual cookware, so a lot of frying is done in batches in the frying pan.
 
 ## What's proved, checked and tested
+The proofs start from the recipe and the kitchen as they've been read, and stop where the page is turned into characters. They don't say that the program never crashes.
+
 **Proved:**
+- The amounts in the steps add up exactly to the ingredient list, which has one line for each item and measure, and to the totals of the plan that was checked. The units that an amount is printed in come to exactly that amount, and it's checked as each weight or volume is worked out that two decimal places will do. Spelling its digits and its name, and joining the pieces of the page, are only tested.
+- Doubling an amount, or scaling it by any other whole number, doesn't round it. Otherwise a weight or a volume is within 5%, and a count or a number of spoonfuls within 12.5%, or else it's as near as it can be in hundredths of a gram or a millilitre, eighths of a teaspoon, quarters of an item or whole pinches, without being zero. That's for each amount in the recipe, in each round.
 - When an amount is split among batches, the parts add up to exactly that amount.
-- Each total in the ingredient list is the exact sum of the amounts that it's given. Collecting those from the steps, and printing them, is only tested.
-- Doubling an amount, or scaling it by any other whole number, doesn't round it.
-- If a dish has to be made in several rounds, their servings add up to the number that was asked for.
+- If a dish has to be made in several rounds, their servings add up to the number that was asked for. Every round that's printed has passed the checks below.
+- Choosing ovenware by size never gets a dish refused that could be made with everything in its usual kind.
 - The phrase that's chosen for a mixture fits it, and no other that's in the kitchen at that moment. A phrase fits a mixture if all of its words are true of it. Working out which words those are, and which mixtures are there, is only tested.
 
-**Checked on every run,** before anything is printed: nothing is used before all of its batches are made, the shares of each mixture come to exactly all of it, and nothing goes into an occupied bowl or pan, except to store batches of one mixture together. The checks are proved to imply those rules for the record of events that they're given. Making that record from the plan is only tested.
+**Checked on every run,** before anything is printed. Each check is proved to pass only if the plan's steps follow its rule. A plan that failed one would be a bug, and would stop the program with exit code 101. That the planner's plans pass is only tested.
+- For each ingredient, the steps use the recipe's total, scaled as above.
+- Each operation in the plan is done once for each batch, and nothing is used before all of its batches are made.
+- The shares of each mixture come to exactly all of it.
+- Nothing goes into an occupied bowl or pan, except to store batches of one mixture together, and nothing is moved while it's still cooking or waiting.
+- No bowl or pan is overfilled, whether food is worked on in it or stored there, and no batch is larger than `in batches of` allows. The pan can take the heat, and is of any kind that the recipe names.
+- The cook does one thing at a time, and no wait is cut short. What's left on the hob or in the oven comes off it on the second, and no other work is under way then.
 
-**Only tested:** that no pan is overfilled or left on the heat too long, the choice of ovenware, the oven's timing, rounding, reading the files, and the wording. One test follows the printed pages of random recipes as a cook would, adding up the amounts, tracking each pan and resolving each phrase. Others compare the ovenware for random roasts and bakes with what comes of naming each kind in the recipe. The planner isn't guaranteed to find the quickest method, or to find one whenever one exists.
+Those checks go by the plan's own sizes and times. The room for an operation is proved, where it's worked out, to be that of all its inputs, each rounded down to 1/1200 ml, and doubled by whipping. The size of an egg or a spoonful and what draining leaves are only tested, and hands-on times are estimates unless the recipe gives them.
+
+**Only tested:** reading the files; that the plan has the recipe's operations, each with its own inputs, shares and times; which ovenware is chosen, and that food isn't split needlessly; the oven's temperature and heating; when cookware is washed; the equipment list; and the wording, including the pans, fractions and times that the steps name.
+
+One test follows the printed pages of random recipes as a cook would, adding up the amounts, tracking each pan and resolving each phrase. Those recipes use every verb and every way of marking an input, and their amounts, times and temperatures are compared with the page's. Other tests compare the ovenware for random roasts and bakes with what comes of naming each kind in the recipe. The planner isn't guaranteed to find the quickest method, or to find one whenever one exists.
