@@ -97,3 +97,16 @@ test "a step that's put off goes by the wait that ends first, and is never told 
   // The pasta is planned for 11 1/2 minutes before the beef is done, and 12 before the apple is.
   expect steps_of(body)[2].starts_with("3. About 12 minutes before the time in step 1 is up,")
 }
+
+test "a soup that has cheese grated over it is still in its pan" {
+  body = """
+    serve
+      grate
+        50 g cheese
+        over simmer for 20 min as soup: 1 l stock
+      melt: 50 g butter
+    """
+  steps = steps_of(body, "saucepan, 1.5 l")
+  expect steps[1] == "2. Grate 50 g cheese over the soup."
+  expect steps[2].contains("from the saucepan to a serving dish. Wash the saucepan.")
+}
