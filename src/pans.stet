@@ -68,12 +68,24 @@ spec fn can_move(
   to != from and not there.is_waiting and stored(there, moved).volume <= vessel.capacity
 }
 
+// The job puts something into or onto food that's in a vessel, so the result is in a vessel too.
+spec fn adds_to_vessel(jobs: [Job], kitchen: [Vessel], done: [Step], job: Job) -> Bool {
+  job.instruction.verb != :serve and any input in job.inputs, vessel in 0..kitchen.size {
+    input.role.is_target
+      and input.part is :mixture(id, _)
+      and held(jobs, done, vessel).mixture == id
+  }
+}
+
 spec fn can_follow(jobs: [Job], kitchen: [Vessel], done: [Step], step: Step) -> Bool {
   :cook(index, placement) = step.action else return true
   job = jobs.get(index) else return false
 
   // Otherwise a job could get past every rule about vessels by having none.
-  place = placement else return job.instruction.verb.style is :cutting | :handling
+  place = placement
+    else return job.instruction.verb.style is :cutting | :handling
+      and not adds_to_vessel(jobs, kitchen, done, job)
+
   vessel = kitchen.get(place.vessel) else return false
   suits(vessel, job)
     and if place.clearing is some(clearing) {
@@ -109,6 +121,14 @@ fn can_take(vessel: Vessel, job: Job) -> Bool {
   job.load <= vessel.capacity
 }
 
+fn has_target_in(contents: [Contents], job: Job) -> Bool {
+  job.inputs.any(input => {
+    input.role.is_target
+      and input.part is :mixture(id, _)
+      and contents.any(there => there.mixture == id)
+  })
+}
+
 pub fn check(jobs: [Job], kitchen: [Vessel], steps: [Step]) -> Bool {
   claim result == everything_fits(jobs, kitchen, steps)
 
@@ -119,8 +139,10 @@ pub fn check(jobs: [Job], kitchen: [Vessel], steps: [Step]) -> Bool {
     }
 
     match step.action {
-      :cook(index, none) => if not verbs.kinds_for(jobs[index].instruction.verb.style).is_empty() {
-        return false
+      :cook(index, none) => {
+        verb = jobs[index].instruction.verb
+        if not verbs.kinds_for(verb.style).is_empty() { return false }
+        if verb != :serve and has_target_in(contents, jobs[index]) { return false }
       }
       :cook(index, some(place)) => {
         job = jobs[index]

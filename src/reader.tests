@@ -350,7 +350,10 @@ fn Cook.work(edit self, step: Int, sentence: Str) {
   }
 
   if name is some(given) { lot.name = given }
-  if not is_on_worktop(verb) {
+
+  // What's grated over a pan of soup ends up in the pan.
+  lands_in_vessel = inputs.any(input => is_target(input.0) and input.1.vessel is not none)
+  if is_placed or not is_on_worktop(verb) or (lands_in_vessel and verb != "serve") {
     vessel = if is_placed { place.text() } else { implied_vessel(inputs) }
     expect suits(verb, vessel)
     expect @holding(vessel).is_empty()
