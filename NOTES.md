@@ -24,6 +24,7 @@
 - An amount that's too small to split fairly among batches is measured out once, and shared by fractions.
 - An ingredient that's used by weight and by the spoon has a line for each. One that's used more than once is marked "divided".
 - A step with more than one target, as in "onto the puree over the custard", says which bowl or pan it's done in. The result takes any name from the target that's printed first.
+- What's cut or measured into or onto food in cookware, as in "grate the cheese over the soup", is in cookware afterwards, as if it had been sprinkled.
 - For filling pans, a gram counts as a millilitre, and whipping doubles a volume. Nothing swells or boils down.
 - Operations that follow each other in one pan are split into batches together, and the pan is chosen for the fullest of them.
 - Food that's both roasted and baked in one piece takes the order of whichever comes last, among the kinds that suit both. A roast that no piece holds, and that's then chilled or layered where it is, has its batches in a baking dish if there is one.

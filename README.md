@@ -125,7 +125,7 @@ The proofs start from the recipe and the kitchen as they've been read, and stop 
 - For each ingredient, the steps use the recipe's total, scaled as above.
 - Each operation in the plan is done once for each batch, and nothing is used before all of its batches are made.
 - The shares of each mixture come to exactly all of it.
-- Nothing goes into an occupied bowl or pan, except to store batches of one mixture together, and nothing is moved while it's still cooking or waiting.
+- Nothing goes into an occupied bowl or pan, except to store batches of one mixture together, and nothing is moved while it's still cooking or waiting. Grating or slicing something into a pan doesn't count as emptying it.
 - No bowl or pan is overfilled, whether food is worked on in it or stored there, and no batch is larger than `in batches of` allows. The pan can take the heat, and is of any kind that the recipe names.
 - The cook does one thing at a time, and no wait is cut short. What's left on the hob or in the oven comes off it on the second, and no other work is under way then.
 

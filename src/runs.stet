@@ -23,6 +23,13 @@ fn wanted_kinds(operation: Operation) -> List<Kind> {
   verbs.kinds_for(operation.instruction.verb.style)
 }
 
+// Cheese that's grated over a soup lands in the soup's cookware, as if it were sprinkled.
+fn lands_on_target(operation: Operation) -> Bool {
+  operation.instruction.verb != :serve
+    and wanted_kinds(operation).is_empty()
+    and operation.inputs.any(input => input.role.is_target)
+}
+
 // The earlier operations in whose cookware this one could be done. What's folded into a mixture
 // goes to that mixture's bowl and never the other way round, and a topping doesn't receive the
 // cake.
@@ -46,15 +53,21 @@ fn joined_kinds(recipe: Recipe, run: Run, operation: Operation) -> List<Kind> {
     return []
   }
 
-  if operation.instruction.verb.style.adapts and operation.instruction.cookware is none {
-    return run.kinds
-  }
+  adapts = operation.instruction.verb.style.adapts or lands_on_target(operation)
+  if adapts and operation.instruction.cookware is none { return run.kinds }
 
   wanted_kinds(operation).filter(kind => run.kinds.has(kind))
 }
 
-fn start_run(operation: Operation, kitchen: [Vessel]) -> Run {
-  wanted = wanted_kinds(operation)
+// `earlier` has the runs so far, by their last operations.
+fn start_run(operation: Operation, kitchen: [Vessel], earlier: Map<Int, Run>) -> Run {
+  needs_vessel = lands_on_target(operation) and operation.inputs.any(input => {
+    input.role.is_target
+      and input.source is :result(index, _)
+      and not earlier[index].kinds.is_empty()
+  })
+
+  wanted = if needs_vessel { verbs.kinds_for(:mixing) } else { wanted_kinds(operation) }
   kinds = wanted.filter(kind => kitchen.any(vessel => vessel.kind == kind))
   if kinds.is_empty() and not wanted.is_empty() {
     nouns = wanted.map(kind => kind.noun).join(" or ")
@@ -77,7 +90,7 @@ pub fn group(recipe: Recipe, kitchen: [Vessel]) -> List<Run> {
       joined = by_last.swap_remove(last) else panic("a host ends a run")
       Run { ..joined, kinds: joined_kinds(recipe, joined, operation) }
     } else {
-      start_run(operation, kitchen)
+      start_run(operation, kitchen, by_last)
     }
 
     run.operations.push(index)

@@ -32,6 +32,16 @@ test "a mixture goes to its target, and not to its topping" {
     == ["bowl: whip", "bowl: top"]
 }
 
+test "what's cut onto food in cookware is in cookware too" {
+  expect runs_of("slice\n  1 apple\n  into heat: 1 l custard", home()) == ["saucepan: heat slice"]
+  expect runs_of("grate\n  9 g cheese\n  over slice: 90 g bread", home()) == []
+  expect runs_of("serve\n  9 g cheese\n  over heat: 1 l soup", home()) == ["saucepan: heat"]
+
+  shared = "heat as soup: 1 l stock\nserve\n  half of the soup\n  grate\n    9 g cheese"
+  expect runs_of("{shared}\n    over the rest of the soup", home())
+    == ["saucepan: heat", "bowl: grate"]
+}
+
 test "missing cookware is named" {
   expect runs_of("mash\n  fry for 5 min: 1 onion", cookware.parse("bowl, 1 l")) fails Shortage {
     line: 4,
