@@ -48,6 +48,25 @@ test "whipping takes room, and draining frees it" {
   expect jobs_of(pasta, "saucepan, 1 l", 2).size == 3
 }
 
+test "a broth that pasta is drained into still takes its room" {
+  body = """
+    stir
+      2 l milk
+      into chill for 5 min
+        drain
+          boil for 9 min
+            200 g pasta
+            in 500 ml water
+          into simmer for 20 min
+            200 g beef
+            in 2 l stock
+    """
+
+  // The milk, pasta, beef and stock come to 4.4 l.
+  jobs = jobs_of(body, "2 saucepans, 3 l\nbowl, 3 l", 2)
+  expect jobs.count(job => job.contains("stir")) == 2
+}
+
 test "an editor can limit a batch" {
   expect jobs_of("fry for 2 min in batches of 100 ml: 300 ml batter", "frying pan, 1 l", 2).size
     == 3
