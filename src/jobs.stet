@@ -17,7 +17,7 @@ pub type Part = ingredient(Ingredient) | mixture(id: Int, share: Share)
 pub data Use { role: Role, part: Part }
 
 // Room in a pan, in ticks of a millilitre. The solids are what draining would leave.
-pub data Bulk { volume: Int = 0, solids: Int = 0 }
+pub data Bulk { volume: Size = 0, solids: Size = 0 }
 
 pub type Site =
   | worktop
@@ -102,12 +102,17 @@ spec fn volume_of(input: Use, mixtures: [Mixture]) -> Int {
   }
 }
 
+spec fn undrained_volume(input: Use, mixtures: [Mixture]) -> Int {
+  if input.role is :main | :medium { 0 } else { volume_of(input, mixtures) }
+}
+
 // A job needs room for all that goes into it, or twice that if it's whipped. Only draining frees
-// any.
+// any, and none of it comes out of what the food is drained into, or out of a topping.
 spec fn is_sized(job: Job, mixtures: [Mixture]) -> Bool {
   growth = if job.instruction.verb == :whip { 2 } else { 1 }
   job.load == growth * job.inputs.sum(input => volume_of(input, mixtures))
     and (job.bulk.volume == job.load or job.instruction.verb == :drain)
+    and job.bulk.volume >= job.inputs.sum(input => undrained_volume(input, mixtures))
 }
 
 // Adds a job, working out the room that it takes.

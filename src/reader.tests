@@ -363,7 +363,14 @@ fn Cook.work(edit self, step: Int, sentence: Str) {
     lot.vessel = vessel
   }
 
-  if verb == "drain" { lot.volume = lot.solids }
+  if verb == "drain" {
+    lot.volume = inputs.sum(((role, input)) => match role[..] {
+      "" => input.solids
+      "in" => 0.0
+      else => input.volume
+    })
+  }
+
   lot.removal = removal(verb) else ""
   lot.is_ready =
     removal(verb) is none and not @page.contains("Wait until the time in step {step} is")
