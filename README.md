@@ -90,7 +90,7 @@ After `title:` and `serves:` comes an outline. An operation's inputs are indente
 **An input** is another operation, an ingredient, or a share of something made earlier.
 - An ingredient is an amount in `g`, `kg`, `ml`, `l`, `tsp`, `tbsp` or `pinch`, or a count: `1 1/2 tsp salt`, `0.5 kg flour`, `3 egg yolks`. Except for a few common items, a count needs a size, as in `2 leeks (200 g each)`.
 - To divide or reserve something, make it in a tree of its own with `as cream`. Later trees then use `the cream`, `half of the cream`, `3/4 of the cream` or `the rest of the cream`, and have to use all of it. The last tree is the dish.
-- `into`, `onto`, `over` or `to` before an input marks what the others go into. `in` marks oil or water to cook in, which `drain` removes, and `with` marks a seasoning or a topping.
+- `into`, `onto`, `over` or `to` before an input marks what the others go into. `in` marks oil or water to cook in, which `drain` removes from its unmarked inputs, and `with` marks a seasoning or a topping.
 
 **A kitchen** has a line such as `2 large bowls, 3 l` for each kind of piece. Each name ends with bowl, saucepan, frying pan, baking dish, baking tray or cake tin.
 
@@ -129,7 +129,7 @@ The proofs start from the recipe and the kitchen as they've been read, and stop 
 - No bowl or pan is overfilled, whether food is worked on in it or stored there, and no batch is larger than `in batches of` allows. The pan can take the heat, and is of any kind that the recipe names.
 - The cook does one thing at a time, and no wait is cut short. What's left on the hob or in the oven comes off it on the second, and no other work is under way then.
 
-Those checks go by the plan's own sizes and times. The room for an operation is proved, where it's worked out, to be that of all its inputs, each rounded down to 1/1200 ml, and doubled by whipping. The size of an egg or a spoonful and what draining leaves are only tested, and hands-on times are estimates unless the recipe gives them.
+Those checks go by the plan's own sizes and times. The room for an operation is proved, where it's worked out, to be that of all its inputs, each rounded down to 1/1200 ml, and doubled by whipping. Draining is proved to free no room in a target or a topping. The size of an egg or a spoonful and what's left of the drained food itself are only tested, and hands-on times are estimates unless the recipe gives them.
 
 **Only tested:** reading the files; that the plan has the recipe's operations, each with its own inputs, shares and times; which ovenware is chosen, and that food isn't split needlessly; the oven's temperature and heating; when cookware is washed; the equipment list; and the wording, including the pans, fractions and times that the steps name.
 

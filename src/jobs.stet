@@ -126,15 +126,18 @@ fn Work.add(edit self, take job: Job) {
         == (old @mixtures)[added.makes].bulk.volume + added.bulk.volume
   }
 
+  var after_draining: Size = 0
   for at, input in job.inputs {
     invariant job.bulk.volume == job.inputs[..at].sum(done => volume_of(done, @mixtures))
 
-    job.bulk.add(@bulk_of(input))
+    bulk = @bulk_of(input)
+    job.bulk.add(bulk)
+    after_draining += if input.role is :main | :medium { bulk.solids } else { bulk.volume }
   }
 
   if job.instruction.verb == :whip { job.bulk.add(job.bulk) }
   job.load = job.bulk.volume
-  if job.instruction.verb == :drain { job.bulk.volume = job.bulk.solids }
+  if job.instruction.verb == :drain { job.bulk.volume = after_draining }
 
   @mixtures[job.makes].jobs.push(@jobs.size)
   @mixtures[job.makes].bulk.add(job.bulk)
