@@ -110,3 +110,14 @@ test "a soup that has cheese grated over it is still in its pan" {
   expect steps[1] == "2. Grate 50 g cheese over the soup."
   expect steps[2].contains("from the saucepan to a serving dish. Wash the saucepan.")
 }
+
+test "eggs that are boiled and then cooled are still boiled eggs" {
+  body = "serve\n  cool for 5 min: boil for 9 min: 2 eggs\n  with slice: boil for 4 min: 2 eggs"
+  expect steps_of(body)[5] == "6. Slice the boiled eggs (from step 2)."
+}
+
+test "a soup isn't grated, melted or drained because something is added to it that way" {
+  verb = each("grate", "measure", "melt", "drain")
+  body = "{verb}\n  50 g cheese\n  into heat as soup: 1 l stock"
+  expect steps_of(body).last() == "3. Serve the soup."
+}
