@@ -16,7 +16,7 @@ data Lot {
   batch: Int,
   batches: Int,
   ingredients: Set<Text>,
-  state: Text,
+  states: Set<Text>,  // Words such as "boiled" that are true of all of it.
   name: Text,
   is_seasoning: Bool,
   volume: F64,
@@ -68,11 +68,12 @@ table removal(verb: Str) -> Str? {
   else                          => none
 }
 
-fn suits(verb: Str, vessel: Str) -> Bool {
-  if removal(verb) == "off the heat" or verb is "fry" | "brown" | "toast" | "melt" | "heat" {
-    return vessel.ends_with("pan")
-  }
+fn is_on_hob(verb: Str) -> Bool {
+  removal(verb) == "off the heat" or verb is "fry" | "brown" | "toast" | "melt" | "heat"
+}
 
+fn suits(verb: Str, vessel: Str) -> Bool {
+  if is_on_hob(verb) { return vessel.ends_with("pan") }
   removal(verb) != "out of the oven" or not vessel.ends_with("bowl")
 }
 
@@ -126,7 +127,7 @@ pub fn weigh(text: Str, edit totals: Totals) -> Lot {
     batch: 1,
     batches: 1,
     ingredients: Set.of([name.join(" ")]),
-    state: "",
+    states: Set(),
     name: "",
     is_seasoning,
     volume,
@@ -157,7 +158,7 @@ pub fn note_setting(instruction: Str, edit settings: Set<Setting>) {
 
 fn Lot.answers_to(self, word: Str) -> Bool {
   if word == "mixture" or word == "and" { return @ingredients.size > 1 }
-  word == @state
+  @states.has(word)
     or @name.words().has(word)
     or @ingredients.any(name => name.words().has(word.trim_suffix("s")))
 }
@@ -284,6 +285,15 @@ fn Cook.move(edit self, text: Str) {
   @dirty.add(vessel)
 }
 
+// Boiled eggs are boiled eggs until they're cooked some other way, and a soup isn't grated because
+// cheese is grated over it.
+fn states_after(verb: Str, role: Str, lot: Lot) -> Set<Text> {
+  is_spared = is_target(role) and (is_on_worktop(verb) or verb is "melt" | "drain")
+  if is_spared or participle(verb) == "" { return lot.states }
+  latest = Set.of([participle(verb)])
+  if is_on_hob(verb) or verb is "bake" | "roast" { latest } else { latest.union(lot.states) }
+}
+
 // What comes of putting the inputs together, each of which has its role.
 fn combine(verb: Str, inputs: [(Text, Lot)]) -> Lot {
   principal = inputs.filter(input => is_target(input.0)) + inputs.filter(input => input.0 == "")
@@ -299,7 +309,8 @@ fn combine(verb: Str, inputs: [(Text, Lot)]) -> Lot {
   }
 
   for input in inputs { lot.ingredients.add_all(input.1.ingredients) }
-  if participle(verb) != "" or leading.size > 1 { lot.state = participle(verb) }
+  states = leading.map(((role, input)) => states_after(verb, role, input))
+  lot.states = states[0].filter(word => states.all(others => others.has(word)))
   if leading.size > 1 and not is_target(leading[0].0) { lot.name = "" }
   lot
 }
