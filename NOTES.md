@@ -23,6 +23,7 @@
 - Scaled weights and volumes are rounded to within 5%, and spoons and counts to within 12.5%. An amount that's too small for that goes to the nearest 0.01 g, 0.01 ml, 1/8 tsp or quarter of an item, and pinches to the nearest whole one. Nothing is rounded to zero. Eggs can come out as halves.
 - An amount that's too small to split fairly among batches is measured out once, and shared by fractions.
 - An ingredient that's used by weight and by the spoon has a line for each. One that's used more than once is marked "divided".
+- A word such as "boiled" stays true of a mixture until it's cooked another way, so with cooled boiled eggs about, other boiled eggs are told apart by their step. Cutting, measuring, melting or draining something into a target doesn't make the target "grated" or "melted".
 - A step with more than one target, as in "onto the puree over the custard", says which bowl or pan it's done in. The result takes any name from the target that's printed first.
 - What's cut or measured into or onto food in cookware, as in "grate the cheese over the soup", is in cookware afterwards, as if it had been sprinkled.
 - For filling pans, a gram counts as a millilitre, and whipping doubles a volume. Nothing swells or boils down.

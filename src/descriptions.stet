@@ -4,6 +4,8 @@ import ./english
 import ./ingredients
 import ./jobs { Job, Use }
 import ./phrases { Phrase, Thing, keys_of }
+import ./recipe { Role }
+import ./verbs { Verb }
 
 // An ingredient that a mixture could be named after, as in "onion mixture" or "fried onions".
 data Feature { singular: Text, noun: Text }
@@ -15,6 +17,8 @@ pub type Description {
   features: List<Feature>,  // Most prominent first.
   is_seasoning: Bool,       // It has only spoonfuls and pinches.
   state: Text = "",         // What was last done to it, such as "fried".
+  // Every such word that's true of all of it. Cooled eggs may be boiled eggs too.
+  states: Set<Text> = Set(),
   name: Text? = none,
   // The name was given to this mixture, and not to one that it came from.
   is_name_new: Bool = false,
@@ -35,6 +39,19 @@ fn describe_input(input: Use, batches: Int, earlier: Map<Int, Description>) -> D
       }
     }
   }
+}
+
+// Whether an input can be called "grated", or whatever the verb makes it, afterwards.
+fn takes_state(verb: Verb, role: Role) -> Bool {
+  not verb.participle.is_empty() and not (role.is_target and verb.spares_target())
+}
+
+// Cooking outweighs what came before it, so fried onions aren't taken for the chopped onions.
+fn states_after(verb: Verb, role: Role, input: Description) -> Set<Text> {
+  if not takes_state(verb, role) { return input.states }
+  var states = if verb.style.is_heated() { Set<Text>() } else { copy input.states }
+  states.add(verb.participle)
+  states
 }
 
 // Describes what a job makes, given the descriptions of the mixtures that it uses.
@@ -60,13 +77,25 @@ pub fn describe(job: Job, earlier: Map<Int, Description>) -> Description {
     }
   }
 
-  // Seasoned fried onions are still the fried onions, and a sauce with cream stirred in is still
-  // the sauce.
-  participle = job.instruction.verb.participle
+  verb = job.instruction.verb
+  var states = states_after(verb, first_role, first)
+  for (role, input) in leading[1..] {
+    states = states.intersection(states_after(verb, role, input))
+  }
+
+  // Fried onions with salt stirred in are still the fried onions, and a sauce with cream stirred in
+  // is still the sauce.
   Description {
     features,
     is_seasoning,
-    state: if participle.is_empty() and leading.size == 1 { first.state } else { participle },
+    state: if takes_state(verb, first_role) {
+      verb.participle
+    } else if leading.size == 1 {
+      first.state
+    } else {
+      ""
+    },
+    states,
     name: job.instruction.name
       else if leading.size == 1 or first_role.is_target { first.name } else { none },
     is_name_new: job.instruction.name is not none,
@@ -115,7 +144,7 @@ pub fn Description.name_to_introduce(self) -> Text? {
 }
 
 pub fn Description.thing(self, id: Int, step: Int) -> Thing {
-  var vocabulary = Set.of(keys_of("{@state} {@name else ""}"))
+  var vocabulary = @states.union(Set.of(keys_of(@name else "")))
   for ingredient in @ingredients { vocabulary.extend(keys_of(ingredient)) }
   if @ingredients.size > 1 { vocabulary.extend(keys_of("and mixture")) }
 

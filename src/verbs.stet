@@ -93,6 +93,9 @@ pub table Verb | participle: Str | style: Style | minutes: Int | tool: Str {
   soak         | "soaked"        | :resting     | 1            | ""
 }
 
+// Whisking milk into a sauce whisks the sauce, but grating cheese over it doesn't grate it.
+pub fn Verb.spares_target(self) -> Bool { @style is :cutting | :handling or self is :melt | :drain }
+
 // No verb sends a bowl to the hob or the oven.
 claim every verb: Verb, kind: Kind {
   if verb.style.is_heated() and (verb.style.allows(kind) or kinds_for(verb.style).has(kind)) {
