@@ -24,6 +24,6 @@ test "a bad line is refused" {
 
 test "two vessels can't answer to one name" {
   expect parse(
-    "small bowl, 1 l\n{each("bowl", "small bowl", "red small bowl")}, 2 l"
+    "small bowl, 1 l\n{each("bowl", "small bowl", "red small bowl", "Small bowl", "small\u{a0} bowl")}, 2 l"
   ) fails Mistake { line: 2, .. }
 }

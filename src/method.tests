@@ -121,3 +121,14 @@ test "a soup isn't grated, melted or drained because something is added to it th
   body = "{verb}\n  50 g cheese\n  into heat as soup: 1 l stock"
   expect steps_of(body).last() == "3. Serve the soup."
 }
+
+test "mixtures whose names only look the same are told apart" {
+  name = each("cre\u{300}me fraîche", "crème\u{a0}fraîche", "crème fraî\u{ad}che")
+  expect steps_of("serve\n  whip: 100 ml crème fraîche\n  whip: 100 ml {name}")[2]
+    .contains("(from step 1)")
+}
+
+test "only a plural loses its ending, whatever its case" {
+  expect steps_of("mix\n  2 Tomatoes\n  9 g rice")[1] == "2. Serve the Tomato mixture."
+  expect steps_of("mix\n  90 g fromage frais\n  1 egg")[1] == "2. Serve the fromage frais mixture."
+}
