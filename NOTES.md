@@ -38,4 +38,5 @@
 - Hands-on times that the recipe doesn't give are estimates, and the total time is rounded up to five minutes.
 - Servings go up to 1,000, a written amount to 100,000 of its smallest unit, a time to 366 days, the oven to 500°C, identical pieces of cookware to 100, nesting to 500 levels, and a method to 20,000 operations. Beyond those, the program refuses.
 - A fraction has to be a whole number of 1200ths, so sevenths and ninths are refused. Grams and millilitres go down to hundredths.
+- Names are compared without regard to case, kinds of space, invisible characters or how an accent was typed. Only a reference such as "the sauce" has to match its name letter for letter.
 - A kitchen can't list both "bowl" and "large bowl", since "the bowl" would fit either.

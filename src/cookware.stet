@@ -1,4 +1,5 @@
 // The bowls and pans that a kitchen has, and the file that lists them.
+import unicode
 import ./amounts
 import ./english
 import ./source { Line }
@@ -36,7 +37,7 @@ fn parse_line(line: Line) -> (Vessel, Int) {
   (what, some(size)) = line.text.cut(',')
     else fail line.mistake("expected cookware and its size, as in \"2 large bowls, 3 l\"")
 
-  words = what.words().list()
+  words = unicode.words(what)
   written_count = words.first()?.to_int()
   count = written_count else 1
   if not 1 <= count <= max_identical {
@@ -47,23 +48,25 @@ fn parse_line(line: Line) -> (Vessel, Int) {
   kind = Kind.all.first_where(kind => is_or_ends_with(name, kind.noun))
     else fail line.mistake("the name has to end with one of: {kind_choices()}")
 
-  (Vessel { name, kind, capacity: parse_volume(line, size.words().list()) }, count)
+  (Vessel { name, kind, capacity: parse_volume(line, unicode.words(size)) }, count)
 }
 
 pub fn parse(file: Str) -> List<Vessel> {
-  var kitchen = List<Vessel>()
+  var kitchen = List<Vessel>(), names = Map<Text, Text>()  // The names so far, by their keys.
   for line in source.lines(file) {
     (vessel, count) = parse_line(line)
 
     // Beside a large bowl, "the bowl" could mean either.
-    for other in kitchen {
-      if is_or_ends_with(other.name, vessel.name) or is_or_ends_with(vessel.name, other.name) {
+    key = english.key(vessel.name)
+    for other_key, other in names {
+      if is_or_ends_with(other_key, key) or is_or_ends_with(key, other_key) {
         fail line.mistake(
-          "a cook couldn't tell \"the {vessel.name}\" from \"the {other.name}\": add a word, or give a count"
+          "a cook couldn't tell \"the {vessel.name}\" from \"the {other}\": add a word, or give a count"
         )
       }
     }
 
+    names[key] = vessel.name
     kitchen.grow_by(count, vessel)
   }
 

@@ -19,7 +19,21 @@ const irregular_nouns: List<(Text, Text)> = [
   ("squid", "squid"),
   ("trout", "trout"),
   ("molasses", "molasses"),
+  ("haggis", "haggis"),
+  ("frais", "frais"),
+  ("pois", "pois"),
+  ("gras", "gras"),
+  ("cassis", "cassis"),
+  ("pastis", "pastis"),
+  ("calvados", "calvados"),
 ]
+
+fn visible(text: Str) -> Text {
+  unicode.split_where(text, unicode.is_default_ignorable).join("")
+}
+
+// A form for comparing names, which ignores case and whatever a reader couldn't see.
+pub fn key(name: Str) -> Text { unicode.words(unicode.name_key(visible(name))).join(" ") }
 
 pub fn singular_word(word: Str) -> Text {
   if irregular_nouns.first_where(pair => pair.1 == word) is some(pair) { return pair.0 }
@@ -43,11 +57,25 @@ fn plural_word(word: Str) -> Text {
   "{word}s"
 }
 
+// Changes a word's ending, and keeps its capitals.
+fn inflect_word(word: Str, change: fn(Str) -> Text) -> Text {
+  lower = word.lower_ascii()
+  changed = change(lower)
+  var kept = 0
+  while kept < min(lower.size, changed.size) and lower[kept] == changed[kept] { kept += 1 }
+
+  is_capitals = word != lower and word == word.upper_ascii()
+  "{word[..kept]}{if is_capitals { changed[kept..].upper_ascii() } else { changed[kept..] }}"
+}
+
 // Changes the noun in a name: the last word of "red onion", but the first of "clove of garlic".
 fn inflect(name: Str, change: fn(Str) -> Text) -> Text {
   var words: List<Text> = name.words().map(word => "{word}")
-  end = words.find_where(word => word == "of") else words.size
-  if end > 0 { words[end - 1] = change(words[end - 1]) }
+  end = words.find_where(word => word.lower_ascii() == "of") else words.size
+  if end > 0 {
+    words[end - 1] = inflect_word(visible(words[end - 1]), change)
+  }
+
   words.join(" ")
 }
 

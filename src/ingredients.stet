@@ -31,7 +31,7 @@ const usual_sizes: List<(Text, Int)> = [
   ("apple", 180),
 ]
 
-fn key_of(name: Str) -> Text { english.singular(unicode.lower(name)) }
+fn key_of(name: Str) -> Text { english.singular(english.key(name)) }
 
 fn usual_size(name: Str) -> Int? {
   spaced = " {key_of(name)}"
@@ -40,7 +40,7 @@ fn usual_size(name: Str) -> Int? {
 
 // Reads the "150 g each)" that follows a bracket.
 fn parse_size(line: Line, text: Str) -> Int {
-  words = (text.strip_suffix(" each)") else "").words().list()
+  words = unicode.words(text.strip_suffix(" each)") else "")
   expected = line.mistake("expected a size such as (150 g each) at the end of the line")
   (size, used) = amounts.parse(words) catch _ { fail expected }
   if used != words.size or size.measure is not :mass | :volume { fail expected }
@@ -50,7 +50,7 @@ fn parse_size(line: Line, text: Str) -> Int {
 // Reads "200 g flour", "1 pinch of salt" or "2 leeks (200 g each)".
 pub fn parse(line: Line, text: Str) -> Ingredient {
   (described, size_text) = text.cut('(')
-  words = described.words().list()
+  words = unicode.words(described)
   (amount, used) = amounts.parse(words) catch e { fail line.mistake(e.message) }
   name =
     instruction.parse_name(line, words[if words.get(used) == "of" { used + 1 } else { used }..])

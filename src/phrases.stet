@@ -3,12 +3,11 @@
 // It isn't enough for two mixtures to get different names. If both have egg in them, then "the egg
 // mixture" is unclear even when the other is never called that. So each thing has a vocabulary of
 // all the words that are true of it, and a phrase fits whatever has all of its words.
-import unicode
 import ./english
 
 // The words of a text, in a form that ignores case and number.
 pub fn keys_of(text: Str) -> List<Text> {
-  unicode.lower(text).words().map(word => english.singular_word(word))
+  english.key(text).words().map(word => english.singular_word(word))
 }
 
 // If there's a step, the phrase goes on to say that the mixture is from that step.

@@ -1,4 +1,5 @@
 // A recipe, and the outline that an editor writes it as.
+import unicode
 import ./amounts { Servings }
 import ./ingredients { Ingredient }
 import ./instruction { Instruction }
@@ -85,7 +86,7 @@ fn Parser.input(edit self, line: Line, text: Str, below: [Line]) -> Input {
   (word, after) = text.cut(' ')
   role = Role.all.first_where(role => role.word == word) else :main
   described = if role == :main { text } else { (after else "").trim() }
-  reference = @reference(line, described.words().list())
+  reference = @reference(line, unicode.words(described))
   if reference is none and not (described.get(0) is some(byte) and byte.is_digit()) {
     return Input { role, source: :result(@operation(line, described, below), amounts.one) }
   }
@@ -99,7 +100,7 @@ fn Parser.operation(edit self, line: Line, text: Str, below: [Line]) -> Int {
   max_depth 500
 
   (head, inline_input) = text.cut(':')
-  parsed = instruction.parse(line, head.words().list())
+  parsed = instruction.parse(line, unicode.words(head))
   var inputs = List<Input>()
   if inline_input is some(input) {
     if not below.is_empty() {
