@@ -65,3 +65,9 @@ test "a bad ingredient is refused" {
     )
   ) fails Mistake { line: 1, .. }
 }
+
+test "part of an amount is never taken for part of the name" {
+  expect read(
+    each("4 Kg potatoes", "500 grams potatoes", "1 ½ onions", "2 to 3 eggs", "1 tbsp + 1 tsp oil")
+  ) fails Mistake { line: 1, .. }
+}
