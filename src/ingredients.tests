@@ -71,3 +71,84 @@ test "part of an amount is never taken for part of the name" {
     each("4 Kg potatoes", "500 grams potatoes", "1 ½ onions", "2 to 3 eggs", "1 tbsp + 1 tsp oil")
   ) fails Mistake { line: 1, .. }
 }
+
+// The millilitres that an ingredient is taken to need, or none if it's refused.
+fn room_for(text: Str) -> Int? {
+  found = read(text) catch _ { return none }
+  found.amount.ticks * found.unit_volume / one / one
+}
+
+test "however an amount is written, it's either understood or refused" {
+  (amount, millilitres) = each(
+    ("2 kg", 2000),
+    ("2 KG", 2000),
+    ("2 kgs", 2000),
+    ("2 kilos", 2000),
+    ("2 Kilograms", 2000),
+    ("500 G", 500),
+    ("500 grams", 500),
+    ("500 gr.", 500),
+    ("500\u{a0}g", 500),
+    ("1 000 g", 1000),
+    ("2 L", 2000),
+    ("2 litres", 2000),
+    ("50 cl", 500),
+    ("2 Tbsp", 30),
+    ("2 tablespoons", 30),
+    ("2 lb", 907),
+    ("2 lbs.", 907),
+    ("2 pounds", 907),
+    ("8 oz", 227),
+    ("2 cups", 480),
+    ("2 pints", 1136),
+    ("2 tins", 800),
+    ("2 400g cans", 800),
+    ("2 x 400 g", 800),
+    ("1 bag", 1000),
+    ("1 large punnet", 500),
+    ("1 kg 200 g", 1200),
+    ("1 kg 200g", 1200),
+    ("1 tbsp plus 1 tsp", 20),
+    ("1 l and 500 ml", 1500),
+    ("1 ½ kg", 1500),
+    ("100 g to 200 g", 150),
+  )
+  food = each("potatoes", "new potatoes", "cherry tomatoes", "egg whites", "flour")
+  if room_for("{amount} {food}") is some(room) { expect room == millilitres }
+}
+
+test "however a count is written, it's either understood or refused" {
+  (count, halves) = each(
+    ("1 1/2", 3),
+    ("1 ½", 3),
+    ("1 1\u{2044}2", 3),
+    ("1 and a half", 3),
+    ("1 & 1/2", 3),
+    ("1 + 1", 4),
+    ("2 to 3", 5),
+    ("2 or 3", 5),
+    ("2 - 3", 5),
+    ("2 –3", 5),
+    ("1 dozen", 24),
+  )
+  food = each("onions", "leeks (150 g each)")
+  if room_for("{count} {food}") is some(room) { expect room == halves * 75 }
+}
+
+test "a name may still have a number or a measure in it" {
+  text = each(
+    "200 g 00 flour",
+    "100 g 70% chocolate",
+    "1 tsp Chinese 5 spice",
+    "200 g pound cake",
+    "50 g 'nduja",
+    "500 g potatoes in 2 cm cubes",
+    "2 free-range eggs",
+    "2 Maris Piper potatoes",
+    "2 cloves of garlic",
+    "2 tins of tomatoes (400 g each)",
+    "2 400 g tins of tomatoes (400 g each)",
+    "2 9-inch tortillas (60 g each)",
+  )
+  expect read(text).text() == text.cut_text(" (").0
+}
