@@ -3,6 +3,7 @@ import unicode
 import ./amounts { Amount, one }
 import ./english
 import ./instruction
+import ./measures
 import ./source { Line }
 
 pub data Ingredient {
@@ -52,11 +53,17 @@ pub fn parse(line: Line, text: Str) -> Ingredient {
   (described, size_text) = text.cut('(')
   words = unicode.words(described)
   (amount, used) = amounts.parse(words) catch e { fail line.mistake(e.message) }
-  name =
-    instruction.parse_name(line, words[if words.get(used) == "of" { used + 1 } else { used }..])
+  name_words = words[if words.get(used) == "of" { used + 1 } else { used }..]
+  name = instruction.parse_name(line, name_words)
   if name.starts_with("the ") {
     // Otherwise "100 ml of the sauce" would put sauce on the list of things to buy.
     fail line.mistake("what's made earlier is divided by fractions, as in \"1/4 of {name}\"")
+  }
+
+  // A name isn't scaled, so it can't hold any of the amount. "2 400 g tins" is still two tins.
+  if measures.continue_number(name_words)
+      or (amount.measure != :count and measures.have_amount(name_words)) {
+    fail line.mistake("give just one amount, as in \"1 1/2 onions\" or \"1.2 kg flour\"")
   }
 
   if size_text is not none and amount.measure != :count {
@@ -68,6 +75,9 @@ pub fn parse(line: Line, text: Str) -> Ingredient {
     :spoons => 5 * one
     :pinches => one / 4
     :count if size_text is some(size) => parse_size(line, size)
+    :count if measures.have_quantity(name_words) => fail line.mistake(
+      "use g, kg, ml, l, tsp, tbsp or pinch, or count with a size, as in \"2 tins of tomatoes (400 g each)\""
+    )
     :count => usual_size(name) else fail line.mistake(
       "use g, kg, ml, l, tsp, tbsp or pinch, or say how big one is, as in \"{described.trim()} (150 g each)\""
     )
