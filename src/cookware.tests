@@ -27,3 +27,7 @@ test "two vessels can't answer to one name" {
     "small bowl, 1 l\n{each("bowl", "small bowl", "red small bowl", "Small bowl", "small\u{a0} bowl")}, 2 l"
   ) fails Mistake { line: 2, .. }
 }
+
+test "a 20 cm cake tin is one tin" {
+  expect parse("20 cm cake tin, 2 l").map(vessel => vessel.name) == ["20 cm cake tin"]
+}
