@@ -31,3 +31,29 @@ test "two vessels can't answer to one name" {
 test "a 20 cm cake tin is one tin" {
   expect parse("20 cm cake tin, 2 l").map(vessel => vessel.name) == ["20 cm cake tin"]
 }
+
+test "a size in a name is never taken for a count" {
+  size = each(
+    "20 cm",
+    "20cm",
+    "200 mm",
+    "9 inch",
+    "9 in.",
+    "9\"",
+    "9 x 13",
+    "30 × 20 cm",
+    "9 by 13 inch",
+    "2 l",
+    "2 Litre",
+    "1.5 l",
+    "1 1/2 quart",
+    "500 ml",
+    "3 pint",
+    "2 lb",
+    "6 cup",
+    "12 hole",
+  )
+  name = "{size} {each(Kind.all).noun}"
+  (line, count) = each((name, 1), ("1 {name}", 1), ("2 {english.plural(name)}", 2))
+  expect parse("{line}, 2 l").map(vessel => vessel.name) == List.filled(count, name)
+}
