@@ -92,7 +92,7 @@ After `title:` and `serves:` comes an outline. An operation's inputs are indente
 - To divide or reserve something, make it in a tree of its own with `as cream`. Later trees then use `the cream`, `half of the cream`, `3/4 of the cream` or `the rest of the cream`, and have to use all of it. The last tree is the dish.
 - `into`, `onto`, `over` or `to` before an input marks what the others go into. `in` marks oil or water to cook in, which `drain` removes from its unmarked inputs, and `with` marks a seasoning or a topping.
 
-**A kitchen** has a line such as `2 large bowls, 3 l` for each kind of piece. Each name ends with bowl, saucepan, frying pan, baking dish, baking tray or cake tin.
+**A kitchen** has a line such as `2 large bowls, 3 l` for each kind of piece. Each name ends with bowl, saucepan, frying pan, baking dish, baking tray or cake tin. A number that's followed by a unit is part of the name, so `20 cm cake tin, 2 l` is one tin.
 
 In the steps, a fraction is always of the whole mixture, as in "a third", "another third" and "the rest".
 

@@ -2,6 +2,7 @@
 import unicode
 import ./amounts
 import ./english
+import ./measures
 import ./source { Line }
 
 pub table Kind | noun: Str     | preposition: Str | suits_hob: Bool | suits_oven: Bool {
@@ -38,7 +39,12 @@ fn parse_line(line: Line) -> (Vessel, Int) {
     else fail line.mistake("expected cookware and its size, as in \"2 large bowls, 3 l\"")
 
   words = unicode.words(what)
-  written_count = words.first()?.to_int()
+  written_count = if words is [first, ..] and not measures.make_size(words[1..]) {
+    first.to_int()
+  } else {
+    none
+  }
+
   count = written_count else 1
   if not 1 <= count <= max_identical {
     fail line.mistake("a count has to be from 1 to {max_identical}")

@@ -15,6 +15,9 @@ const containers: List<Text> = [
   "net", "pack", "packet", "punnet", "sack", "tin", "tray", "tub",
 ]
 
+// What cookware is sized in, besides those units.
+const dimensions: List<Text> = ["mm", "cm", "centimetre", "centimeter", "in", "inch", "hole"]
+
 const joining_words: List<Text> = ["and", "&", "plus", "or", "to", "dozen"]
 
 fn is_among(word: Str, choices: [Text]) -> Bool {
@@ -45,4 +48,14 @@ pub fn have_amount(words: [Str]) -> Bool {
 // Whether they say anything about how much, as "lb", "large tin of" and "x 400 g" do.
 pub fn have_quantity(words: [Str]) -> Bool {
   words.any(word => has_number(word) or is_among(word, units) or is_among(word, containers))
+}
+
+// Whether words that follow a number make it a size, as in "20 cm cake tin" or "9 x 13 bowl".
+pub fn make_size(words: [Str]) -> Bool {
+  match words {
+    ["x" | "×" | "by", next, ..] => has_number(next)
+    [first, ..] if has_number(first) => first.has('/') or continue_number(words)
+    [first, ..] => is_among(first, units) or is_among(first, dimensions)
+    else => false
+  }
 }
