@@ -13,3 +13,7 @@ test "an ingredient is added up however it's spelled" {
 test "weights and spoonfuls aren't mixed up" {
   expect list_of(["50 g butter", "1 tbsp butter"]) == ["50 g butter", "1 tbsp butter"]
 }
+
+test "pepper and peppers are different things to buy" {
+  expect list_of(["5 g pepper", "300 g peppers"]) == ["5 g pepper", "300 g peppers"]
+}
