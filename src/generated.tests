@@ -11,7 +11,7 @@ import ./verbs { Verb }
 
 const pantry: List<Text> = [
   "1 egg", "3 eggs", "1/2 onion", "2 onions", "125 g flour", "33.3 g sugar", "50 g brown sugar",
-  "250 ml milk", "1 tbsp oil", "1/3 tsp oil", "1 pinch of salt",
+  "250 ml milk", "1 tbsp oil", "1/3 tsp oil", "1 pinch of salt", "2 g pepper", "150 g peppers",
 ]
 
 const few_instructions: List<Text> = [

@@ -108,17 +108,20 @@ pub fn weigh(text: Str, edit totals: Totals) -> Lot {
       kind = unit_kind
       each_ml = ml
     } else if word != "+" and word != "of" {
-      name.push(word.trim_suffix("s"))
+      name.push(word)
     }
   }
 
+  // Only a count makes a name plural. What's weighed has to be listed just as the steps call it.
+  singular = name.map(word => word.trim_suffix("s"))
+  listed_as = (if kind == "items" { singular } else { name }).join(" ")
   if kind == "items" {
     amount = number
-    each_ml = if name.has("egg") { 55.0 } else { 150.0 }
+    each_ml = if singular.has("egg") { 55.0 } else { 150.0 }
   }
 
   expect amount > 0.0 and (amount * 1200.0 - (amount * 1200.0).round()).abs() < 0.001
-  totals.get_or_insert("{name.join(" ")} in {kind}", 0) += (amount * 1200.0).round().to_int()
+  totals.get_or_insert("{listed_as} in {kind}", 0) += (amount * 1200.0).round().to_int()
     else panic("too large")
   volume = amount * each_ml
   is_seasoning = kind == "spoons" or kind == "pinches"
@@ -126,7 +129,7 @@ pub fn weigh(text: Str, edit totals: Totals) -> Lot {
     step: 0,
     batch: 1,
     batches: 1,
-    ingredients: Set.of([name.join(" ")]),
+    ingredients: Set.of([singular.join(" ")]),
     states: Set(),
     name: "",
     is_seasoning,
