@@ -7,7 +7,7 @@
 - Ovenware has to be big enough "at the servings asked for". If the dish has to be made in rounds, that's taken to mean each round's servings, so that a round's food isn't split needlessly.
 - Two foods may need the same piece of ovenware. Keeping both whole is taken to matter more than the order of kinds, so one may get its second choice.
 - Rule 7 isn't taken to cover rounds. Batches are preferred to rounds, and where no food needs other than its usual ovenware, a second choice isn't tried just to avoid rounds or a refusal.
-- The spec doesn't say when two names are one ingredient. They are if they differ only in case or number, so "5 g pepper" and "300 g peppers" are listed as 305 g pepper. An editor has to write "black pepper" to keep them apart.
+- The spec doesn't say when two names are one ingredient. A counted one is the same in the singular and the plural. Any other has to be written alike, so that pepper isn't added to peppers, and "100 g carrot" and "200 g carrots" get a line each.
 
 ## Rules that must always hold
 1. The amounts in the steps add up exactly to the ingredient list.

@@ -35,7 +35,7 @@ fn describe_input(input: Use, batches: Int, earlier: Map<Int, Description>) -> D
       Description {
         features: [Feature { singular: english.singular(ingredient.name), noun }],
         is_seasoning: amount.measure is :spoons | :pinches,
-        ingredients: Set.of([ingredient.key]),
+        ingredients: Set.of([english.singular(ingredient.key)]),
       }
     }
   }

@@ -1,6 +1,6 @@
 // An amount of something to buy, and the room that it takes in a pan.
 import unicode
-import ./amounts { Amount, one }
+import ./amounts { Amount, Measure, one }
 import ./english
 import ./instruction
 import ./measures
@@ -32,10 +32,13 @@ const usual_sizes: List<(Text, Int)> = [
   ("apple", 180),
 ]
 
-fn key_of(name: Str) -> Text { english.singular(english.key(name)) }
+// One onion is the same thing as two onions, but 5 g pepper isn't the same as 300 g peppers.
+fn key_of(name: Str, measure: Measure) -> Text {
+  if measure == :count { english.singular(english.key(name)) } else { english.key(name) }
+}
 
 fn usual_size(name: Str) -> Int? {
-  spaced = " {key_of(name)}"
+  spaced = " {key_of(name, :count)}"
   (try usual_sizes.first_where(pair => spaced.ends_with(" {pair.0}"))).1 * one
 }
 
@@ -83,7 +86,7 @@ pub fn parse(line: Line, text: Str) -> Ingredient {
     )
   }
 
-  Ingredient { name, key: key_of(name), amount, unit_volume }
+  Ingredient { name, key: key_of(name, amount.measure), amount, unit_volume }
 }
 
 // The name, in the singular or the plural as its amount needs.
