@@ -54,6 +54,12 @@ test "a cake is turned out onto a rack" {
     == ["cake tin", "empty onto rack, cake tin"]
 }
 
+test "a puree isn't turned out onto a rack" {
+  body = "heat\n  blend\n    bake for 1 h at 180 C: 2 kg tomatoes\n    500 ml stock"
+  expect placements(body, "cake tin, 1.5 l\nsaucepan, 4 l\nbowl, 3 l")[1]
+    == "empty into bowl, cake tin"
+}
+
 test "a reserved share keeps its bowl, and the last share is used where it is" {
   body = "whisk as egg: 4 eggs\nserve\n  beat: half of the egg\n  whisk: the rest of the egg"
   expect placements(body, "big bowl, 2 l\nsmall bowl, 1 l")
