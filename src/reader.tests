@@ -22,6 +22,7 @@ data Lot {
   volume: F64,
   solids: F64,
   vessel: Text? = none,
+  is_firm: Bool = false,  // It has been baked, and not wetted or broken up since.
   is_ready: Bool = true,
   removal: Text = "",
   left: F64 = 1.0,
@@ -75,6 +76,11 @@ fn is_on_hob(verb: Str) -> Bool {
 fn suits(verb: Str, vessel: Str) -> Bool {
   if is_on_hob(verb) { return vessel.ends_with("pan") }
   removal(verb) != "out of the oven" or not vessel.ends_with("bowl")
+}
+
+fn loosens(verb: Str) -> Bool {
+  verb is "add" | "mix" | "stir" | "toss" | "pour" | "drain" | "fold" | "whisk" | "beat" | "whip"
+    | "mash" | "blend" | "rub" | "knead" | "layer" | "marinate" | "soak"
 }
 
 fn is_target(role: Str) -> Bool { role is "into" | "onto" | "over" | "to" }
@@ -279,6 +285,7 @@ fn Cook.move(edit self, text: Str) {
   for index, edit lot in @lots {
     if lot.vessel == from or (destination is not none and lot.vessel == destination) {
       expect found.has(index) and lot.is_ready
+      expect lot.is_firm or to != "a wire rack"
       lot.vessel = destination
     }
   }
@@ -308,6 +315,7 @@ fn combine(verb: Str, inputs: [(Text, Lot)]) -> Lot {
     is_seasoning,
     volume: inputs.sum(input => input.1.volume) * growth,
     solids: inputs.sum(input => if input.0 == "in" { 0.0 } else { input.1.solids }) * growth,
+    is_firm: verb == "bake" or (inputs.any(input => input.1.is_firm) and not loosens(verb)),
     left: 1.0,
   }
 
