@@ -30,7 +30,7 @@
 - Operations that follow each other in one pan are split into batches together, and the pan is chosen for the fullest of them.
 - Food that's both roasted and baked in one piece takes the order of whichever comes last, among the kinds that suit both. A roast that no piece holds, and that's then chilled or layered where it is, has its batches in a baking dish if there is one.
 - When ovenware runs short, the choices with the fewest changes are tried, up to 20,000 operations' worth in all. That's every choice for five oven foods in a method of 80 operations. Beyond that, more may be split than has to be. If the method would be too long, everything goes back to its usual kind.
-- If a pan is needed again, its finished contents move to a bowl, or failing that to a spare saucepan or baking dish. What's ready to serve moves to a serving dish, and what was baked in a tin or on a tray to a rack. Serving dishes, racks, hob rings, and room on the worktop and in the fridge never run out.
+- If a pan is needed again, its finished contents move to a bowl, or failing that to a spare saucepan or baking dish. What's ready to serve moves to a serving dish, and what was baked in a tin or on a tray to a rack, unless it has since had more done to it than a wait or a topping. Serving dishes, racks, hob rings, and room on the worktop and in the fridge never run out.
 - Cookware is washed between uses, but not between batches. Washing knives and boards is left to the cook.
 - If batches have nowhere to go, the whole dish is made and served in rounds, each of which is scaled on its own.
 - There's one cook and one oven. The oven takes ten minutes to reach a temperature, and holds any number of dishes at that temperature.

@@ -148,7 +148,8 @@ pub fn Shelf.start(edit self, job: Job, placement: Placement?) {
   var is_baked = job.instruction.verb == :bake
   if placement is some(place) {
     if place.clearing is some(clearing) { @clear(place.vessel, clearing.to) }
-    if @states[place.vessel].contents is some(held) and held.is_baked { is_baked = true }
+    was_baked = @states[place.vessel].contents?.is_baked else false
+    if was_baked and job.instruction.verb.keeps_shape() { is_baked = true }
   }
 
   for id in job.mixtures() {

@@ -96,6 +96,12 @@ pub table Verb | participle: Str | style: Style | minutes: Int | tool: Str {
 // Whisking milk into a sauce whisks the sauce, but grating cheese over it doesn't grate it.
 pub fn Verb.spares_target(self) -> Bool { @style is :cutting | :handling or self is :melt | :drain }
 
+// Whether a cake could still be turned out onto a rack afterwards.
+pub fn Verb.keeps_shape(self) -> Bool {
+  @style is :cutting | :handling | :baking | :roasting
+    or self is :season | :spread | :sprinkle | :top | :chill | :rest | :cool
+}
+
 // No verb sends a bowl to the hob or the oven.
 claim every verb: Verb, kind: Kind {
   if verb.style.is_heated() and (verb.style.allows(kind) or kinds_for(verb.style).has(kind)) {
