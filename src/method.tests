@@ -132,3 +132,9 @@ test "only a plural loses its ending, whatever its case" {
   expect steps_of("mix\n  2 Tomatoes\n  9 g rice")[1] == "2. Serve the Tomato mixture."
   expect steps_of("mix\n  90 g fromage frais\n  1 egg")[1] == "2. Serve the fromage frais mixture."
 }
+
+test "emptying a pan names just the batch that's in it" {
+  body = "serve\n  boil for 5 min: 4 l water\n  boil for 5 min: 4 l water"
+  expect steps_of(body, "saucepan, 1 l")[7]
+    .starts_with("8. Move the boiled water (from step 7) from the saucepan to a serving dish.")
+}

@@ -48,3 +48,9 @@ printf '2 baking trays, 1.5 l\nbaking dish, 2.5 l\n' > oven.kitchen
 "$PROGRAM" roasts.recipe --kitchen oven.kitchen > out
 [ "$(grep -cF 'roast 2 kg lamb' out)" = 9000 ]
 [ "$(grep -cF 'roast 1 kg squash' out)" = 2 ]
+
+# The two are told apart only by their steps, and each has 9,000 batches.
+printf 'title: Twins\nserves: 1\nserve\n  boil for 5 min: 9 l water\n  boil for 5 min: 9 l water\n' \
+  > twins.recipe
+"$PROGRAM" twins.recipe --servings 1000 --kitchen one.kitchen > out
+[ "$(wc -c < out)" -lt 5000000 ]
