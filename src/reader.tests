@@ -220,6 +220,13 @@ fn Cook.scoop(edit self, text: Str, batch: Int, batches: Int) -> Lot {
   is_own_batch =
     extent.is_blank() and found.size == 1 and first.batch == batch and first.batches == batches
   expect is_own_batch or found.size == first.batches
+
+  // Nothing else has been tipped in with it.
+  vessels = found.filter_map(index => @lots[index].vessel)
+  for index, lot in @lots {
+    if lot.vessel is some(vessel) and vessels.has(vessel) { expect found.has(index) }
+  }
+
   expect (extent.contains("rest") or extent.contains("another")) == (first.left < 1.0)
 
   share = if extent.contains("rest") { first.left } else { fraction_in(extent) }
@@ -278,13 +285,17 @@ fn Cook.move(edit self, text: Str) {
   found = @resolve(phrase)
   destination = to.strip_prefix("the ").map(name => name.text())
   expect not @holding(from).is_empty()
+
+  // Steps are named to say what's being moved, so they're the ones that made what's there.
+  names_steps = phrase.contains("(from step")
+  if names_steps { expect found.all(index => @lots[index].vessel == from) }
   if destination is some(vessel) {
     expect not (@holding(vessel).is_empty() and @dirty.has(vessel) and @lots[found[0]].batches == 1)
   }
 
   for index, edit lot in @lots {
     if lot.vessel == from or (destination is not none and lot.vessel == destination) {
-      expect found.has(index) and lot.is_ready
+      expect (found.has(index) or (names_steps and lot.vessel != from)) and lot.is_ready
       expect lot.is_firm or to != "a wire rack"
       lot.vessel = destination
     }
