@@ -21,11 +21,15 @@ data Wait { job: Int, step: Int, due: Int }
 // What has happened to a mixture so far.
 data History { made_in: List<Int> = [], uses_left: Int = 0, is_opened: Bool = false }
 
+// What was last put in a vessel, and the steps that made those batches of it.
+data Filling { mixture: Int, made_in: List<Int> }
+
 type Writer {
   plan: read Plan,
   equipment: read Equipment,
   descriptions: Map<Int, Description> = Map(),  // Of the mixtures that are in the scene.
   histories: List<History>,
+  fillings: Map<Int, Filling> = Map(),  // By vessel.
   scene: Scene,
   waits: List<Wait> = [],
   previous: Step? = none,
@@ -35,11 +39,12 @@ type Writer {
 
 fn Writer.next_number(self) -> Int { @first_number + @method.step_count }
 
-fn Writer.mention(self, id: Int, is_reserved: Bool = false) -> Text {
+// `made_in` has the steps that made the batches that are meant.
+fn Writer.mention(self, id: Int, made_in: [Int], is_reserved: Bool = false) -> Text {
   phrase = @scene.phrase_for(id)
   var notes = List<Text>()
   if phrase.step is not none {
-    steps = @histories[id].made_in.map(number => "{number}")
+    steps = made_in.map(number => "{number}")
     notes.push("from {if steps.size == 1 { "step" } else { "steps" }} {english.series(steps)}")
   }
 
@@ -51,20 +56,15 @@ fn Writer.mention(self, id: Int, is_reserved: Bool = false) -> Text {
 fn Writer.use_mixture(edit self, job: Job, id: Int, share: Share) -> Text {
   was_opened = replace(edit @histories[id].is_opened, true)
   @histories[id].uses_left -= 1
+  made_in = @histories[id].made_in
   if @histories[id].uses_left > 0 {
     fraction = english.fraction(share.numerator, share.denominator, was_opened)
-    return "{fraction} of {@mention(id, is_reserved: job.batch == job.batches - 1)}"
+    return "{fraction} of {@mention(id, made_in, is_reserved: job.batch == job.batches - 1)}"
   }
 
-  extent = if was_opened {
-    "the rest of "
-  } else if @histories[id].made_in.size > 1 {
-    "all "
-  } else {
-    ""
-  }
+  extent = if was_opened { "the rest of " } else if made_in.size > 1 { "all " } else { "" }
 
-  "{extent}{@mention(id)}"
+  "{extent}{@mention(id, made_in)}"
 }
 
 // Words the inputs that have one role, as in " with 1 tsp salt and the chopped parsley".
@@ -169,13 +169,26 @@ fn Writer.chores(self, place: Placement) -> List<Text> {
       :serving_dish => "a serving dish"
     }
 
-    sentences.push(
-      "move {@mention(clearing.mixture)} from {@equipment.name(place.vessel)} to {destination}"
-    )
+    moved = @mention(clearing.mixture, @fillings[place.vessel].made_in)
+    sentences.push("move {moved} from {@equipment.name(place.vessel)} to {destination}")
   }
 
   if place.needs_washing { sentences.push("wash {@equipment.name(place.vessel)}") }
   sentences
+}
+
+// Records that a step made a mixture in a vessel, and where the vessel's old contents went.
+fn fill(edit fillings: Map<Int, Filling>, place: Placement, mixture: Int, step: Int) {
+  if place.clearing?.to is some(:vessel(to, _)) {
+    var moved = fillings[place.vessel]
+    if fillings.get(to) is some(there) and there.mixture == moved.mixture {
+      moved.made_in = (there.made_in + moved.made_in).sorted()
+    }
+
+    fillings[to] = moved
+  }
+
+  fillings[place.vessel] = Filling { mixture, made_in: [step] }
 }
 
 // Says when a step is done, if that isn't simply after the one before.
@@ -238,6 +251,7 @@ fn Writer.cook(edit self, step: Step, index: Int, placement: Placement?) {
   }
 
   @histories[job.makes].made_in.push(number)
+  if placement is some(place) { fill(edit @fillings, place, job.makes, number) }
   if job.wait_seconds() > 0 {
     @waits.push(Wait { job: index, step: number, due: step.end + job.wait_seconds() })
   }
