@@ -116,7 +116,7 @@ The proofs start from the recipe and the kitchen as they've been read, and stop 
 **Proved:**
 - The amounts in the steps add up exactly to the ingredient list, which has one line for each item and measure, and to the totals of the plan that was checked. The units that an amount is printed in come to exactly that amount, and it's checked as each weight or volume is worked out that two decimal places will do. Spelling its digits and its name, and joining the pieces of the page, are only tested.
 - Doubling an amount, or scaling it by any other whole number, doesn't round it. Otherwise a weight or a volume is within 5%, and a count or a number of spoonfuls within 12.5%, or else it's as near as it can be in hundredths of a gram or a millilitre, eighths of a teaspoon, quarters of an item or whole pinches, without being zero. That's for each amount in the recipe, in each round.
-- When an amount is split among batches, the parts add up to exactly that amount.
+- When an amount is split among batches, the parts add up to exactly that amount, and none is over a quarter more than another.
 - If a dish has to be made in several rounds, their servings add up to the number that was asked for. Every round that's printed has passed the checks below.
 - Choosing ovenware by size never gets a dish refused that could be made with everything in its usual kind.
 - The phrase that's chosen for a mixture fits it, and no other that's in the kitchen at that moment. A phrase fits a mixture if all of its words are true of it. Working out which words those are, and which mixtures are there, is only tested.
@@ -129,7 +129,7 @@ The proofs start from the recipe and the kitchen as they've been read, and stop 
 - No bowl or pan is overfilled, whether food is worked on in it or stored there, and no batch is larger than `in batches of` allows. The pan can take the heat, and is of any kind that the recipe names.
 - The cook does one thing at a time, and no wait is cut short. What's left on the hob or in the oven comes off it on the second, and no other work is under way then.
 
-Those checks go by the plan's own sizes and times. The room for an operation is proved, where it's worked out, to be that of all its inputs, each rounded down to 1/1200 ml, and doubled by whipping. Draining is proved to free no room in a target or a topping. The size of an egg or a spoonful and what's left of the drained food itself are only tested, and hands-on times are estimates unless the recipe gives them.
+Those checks go by the plan's own sizes and times. The room for an operation is proved, where it's worked out, to be that of all its inputs, each rounded down to 1/1200 ml, and doubled by whipping. Draining is proved to free no room in a target or a topping. The size of an egg or a spoonful and what's left of the drained food itself are only tested, and hands-on times are estimates unless the recipe gives them. One that it gives is proved to be allowed in full.
 
 **Only tested:** reading the files; that the plan has the recipe's operations, each with its own inputs, shares and times; which ovenware is chosen, and that food isn't split needlessly; the oven's temperature and heating; when cookware is washed; the equipment list; and the wording, including the pans, fractions and times that the steps name.
 

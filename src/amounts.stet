@@ -254,6 +254,11 @@ pub fn Amount.split(self, batches: Int) -> List<Amount>? {
     every part in parts { part.measure == @measure }
   }
 
+  // No batch gets over a quarter more than another.
+  claim if result is some(parts) {
+    every a in parts, b in parts { 4 * a.ticks <= 5 * b.ticks }
+  }
+
   if batches == 1 { return [self] }
   step = batch_grain(@measure, @ticks / batches).gcd(@ticks)
   grains = @ticks / step

@@ -51,6 +51,27 @@ test "an item's size is given, or else a usual one" {
   expect read("2 onions (80 ml each)").unit_volume == 80 * one
 }
 
+test "each usual size is about what the item weighs" {
+  (name, least, most) = each(
+    ("egg yolk", 15, 22),
+    ("egg white", 28, 40),
+    ("egg", 48, 65),
+    ("spring onion", 10, 25),
+    ("onion", 110, 200),
+    ("shallot", 25, 50),
+    ("garlic clove", 3, 7),
+    ("clove of garlic", 3, 7),
+    ("bay leaf", 1, 2),
+    ("carrot", 60, 120),
+    ("cherry tomato", 10, 20),
+    ("tomato", 80, 150),
+    ("potato", 150, 250),
+    ("lemon", 80, 130),
+    ("apple", 130, 200),
+  )
+  expect least * one <= read("1 {name}").unit_volume <= most * one
+}
+
 test "a bad ingredient is refused" {
   expect read(
     each(

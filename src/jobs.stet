@@ -53,6 +53,12 @@ pub fn Job.wait_seconds(self) -> Int {
 const cutting_lot = 400 * one
 
 pub fn Job.work_seconds(self) -> Int {
+  // The planner and the timetable's check both go by this. If it were less than the time that the
+  // step prints, a pan could burn with neither noticing.
+  claim if @instruction.seconds is some(told) and not @instruction.verb.style.waits {
+    result >= told
+  }
+
   verb = @instruction.verb
   if not verb.style.waits and @instruction.seconds is some(seconds) { return seconds }
   verb.minutes * 60 * if verb.style == :cutting { 1 + @load / cutting_lot } else { 1 }
