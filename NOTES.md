@@ -8,6 +8,12 @@
 - Two foods may need the same piece of ovenware. Keeping both whole is taken to matter more than the order of kinds, so one may get its second choice.
 - Rule 7 isn't taken to cover rounds. Batches are preferred to rounds, and where no food needs other than its usual ovenware, a second choice isn't tried just to avoid rounds or a refusal.
 - The spec doesn't say when two names are one ingredient. A counted one is the same in the singular and the plural. Any other has to be written alike, so that pepper isn't added to peppers, and "100 g carrot" and "200 g carrots" get a line each.
+- Should the page turn the oven off? It never does, so a second bake at the same temperature has no step to heat the oven, even a day later. The alternative is to turn it off and heat it again across a long gap.
+- Should a busy pan give way to another kind? With a saucepan, a frying pan and no bowl, melted butter can't be poured over simmered peas, since both want the saucepan. The recipe has to say "in frying pan". The alternative is to try other kinds before refusing, as is done for ovenware.
+- Should liquids be told from solids? They aren't, so roast tomatoes are blended with stock on their tray, and a custard that was baked in a tin may be moved to a rack. The recipe has to name other cookware.
+- Should the page give an item's size? "1 chicken (1800 g each)" is listed as "1 chicken", as in the owner's cases, and is added up with chickens of any other size.
+- Should the page say that a fraction is of the whole mixture? Only the word "another" tells the cook so.
+- Should there be a limit on the amounts in a method, as there is on its operations? 300 ingredients in each of 12,000 batches take 2 GB of memory. A page can also grow with the square of its batches, if a mixture that's named by its steps is both made and used in thousands of them.
 
 ## Rules that must always hold
 1. The amounts in the steps add up exactly to the ingredient list.
@@ -37,6 +43,9 @@
 - Work in cookware that would be finished long before it's needed is put off, and the step says when to start it.
 - Hands-on times that the recipe doesn't give are estimates, and the total time is rounded up to five minutes.
 - Servings go up to 1,000, a written amount to 100,000 of its smallest unit, a time to 366 days, the oven to 500°C, identical pieces of cookware to 100, nesting to 500 levels, and a method to 20,000 operations. Beyond those, the program refuses.
+- A dish is refused as too much to plan if the shares of one mixture have no common denominator below 2^56. That takes about a dozen uses of it, each in a different prime number of batches.
+- A counted name changes number at its last word, or the word before "of". So an editor has to write "2 cloves of garlic" or "2 garlic cloves", and not "2 cloves garlic".
+- Other units and containers, such as "lb" and "tin", are known from a list. One that isn't on it is taken for part of the name, so "1 bushel apples" is one apple.
 - A fraction has to be a whole number of 1200ths, so sevenths and ninths are refused. Grams and millilitres go down to hundredths.
 - Names are compared without regard to case, kinds of space, invisible characters or how an accent was typed. Only a reference such as "the sauce" has to match its name letter for letter.
 - A kitchen can't list both "bowl" and "large bowl", since "the bowl" would fit either.
