@@ -180,6 +180,10 @@ fn expect_good_timing(round: Plan) {
         oven = celsius
         hot_at = now + 600
       }
+      :turn_oven_off => {
+        expect due.all((job, _) => round.work.jobs[job].instruction.celsius is none)
+        oven = none
+      }
       :cook(index, _) => {
         told = round.work.jobs[index].instruction
         if told.celsius is not none { expect told.celsius == oven and step.start >= hot_at }
@@ -261,7 +265,7 @@ test "most dishes can be made, and between them they use every kind of sentence"
   expect pages.size >= 300
   for sign in [
     "(batch", "round 2", "reserve", "from step ", "from steps", "easure out", "ash the",
-    "wire rack", "serving dish", "Meanwhile", "About", "second",
+    "wire rack", "serving dish", "Meanwhile", "About", "second", "oven off",
   ] {
     expect pages.count(printed => printed.contains(sign)) >= 5
   }

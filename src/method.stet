@@ -297,6 +297,8 @@ pub fn write(plan: Plan, equipment: Equipment, first_number: Int) -> Method {
       :cook(index, placement) => writer.cook(step, index, placement)
       :end_wait(index, vessel) => writer.end_wait(index, vessel)
       :heat_oven(celsius) => writer.add_step(writer.timing(step), ["heat the oven to {celsius}°C"])
+      // This ends the step that took the last dish out.
+      :turn_oven_off => writer.method.prose.add_words(" Turn the oven off.")
     }
 
     writer.previous = step

@@ -34,7 +34,7 @@ spec fn finishes(jobs: [Job], step: Step, mixture: Int) -> Bool {
     :cook(index, _) =>
       jobs.get(index) is some(job) and job.makes == mixture and not job.instruction.verb.style.waits
     :end_wait(index, _) => jobs.get(index)?.makes == mixture
-    :heat_oven(_) => false
+    :heat_oven(_) | :turn_oven_off => false
   }
 }
 
@@ -215,7 +215,7 @@ fn add_step(edit events: List<Event>, jobs: [Job], wholes: [Whole], steps: [Step
       if placement is some(place) { events.push(:put(place.vessel, job.makes, false)) }
       if not job.instruction.verb.style.waits { events.push(:made(job.makes)) }
     }
-    :heat_oven(_) => {}
+    :heat_oven(_) | :turn_oven_off => {}
     :end_wait(index, _) => events.push(:made(jobs[index].makes))
   }
 }

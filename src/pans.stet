@@ -169,7 +169,7 @@ pub fn check(jobs: [Job], kitchen: [Vessel], steps: [Step]) -> Bool {
         }
       }
       :end_wait(_, vessel) => contents[vessel].is_waiting = false
-      :heat_oven(_) => {}
+      :heat_oven(_) | :turn_oven_off => {}
     }
   }
 

@@ -3,6 +3,7 @@ import ./amounts { Servings }
 import ./cookware { Kind, Vessel }
 import ./jobs { TooLarge, Work }
 import ./mixtures
+import ./oven
 import ./ovenware
 import ./pans
 import ./recipe { Recipe }
@@ -21,6 +22,7 @@ pub type Plan {
 spec fn follow_rules(work: Work, steps: [Step], kitchen: [Vessel]) -> Bool {
   opaque
   timetable.is_followed(work.jobs, steps)
+    and oven.is_used_well(work.jobs, steps)
     and pans.everything_fits(work.jobs, kitchen, steps)
     and mixtures.are_accounted_for(work.jobs, steps)
 }
@@ -46,6 +48,7 @@ fn is_sound(work: Work, steps: [Step], kitchen: [Vessel]) -> Bool {
   claim if succeeds and result { follow_rules(work, steps, kitchen) }
 
   timetable.check(work.jobs, steps)
+    and oven.check(work.jobs, steps)
     and pans.check(work.jobs, kitchen, steps)
     and mixtures.check(work, steps, kitchen.size)
 }

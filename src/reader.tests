@@ -35,6 +35,8 @@ type Cook {
   dirty: Set<Text> = Set(),
   used: Totals = Map(),
   settings: Set<Setting> = Set(),
+  oven: Text? = none,                // What it's heated to, such as "180°c".
+  is_oven_turned_off: Bool = false,  // That's only done between two dishes.
 }
 
 const irregular_participles: List<(Text, Text)> = [
@@ -404,10 +406,20 @@ fn Cook.work(edit self, step: Int, sentence: Str) {
     })
   }
 
+  if removal(verb) == "out of the oven" {
+    expect @oven is some(heat) and what.contains(" at {heat} ")
+  }
+
   lot.removal = removal(verb) else ""
   lot.is_ready =
     removal(verb) is none and not @page.contains("Wait until the time in step {step} is")
   if verb == "serve" { expect @lots.is_empty() } else { @lots.push(lot) }
+}
+
+fn Cook.set_oven(edit self, heat: Str?) {
+  expect @lots.all(lot => lot.is_ready or lot.removal != "out of the oven")
+  @oven = heat
+  @is_oven_turned_off = heat is none
 }
 
 fn Cook.follow(edit self, step: Int, written: Str) {
@@ -430,7 +442,12 @@ fn Cook.follow(edit self, step: Int, written: Str) {
     edit lot = @lots.first_where(lot => lot.step == text.cut(' ').0.to_int())
       else panic("nothing is waiting: {written}")
     lot.is_ready = true
-  } else if not sentence.starts_with("heat the oven") {
+  } else if sentence.strip_prefix("heat the oven to ") is some(heat) {
+    @set_oven(heat)
+  } else if sentence == "turn the oven off" {
+    expect @page.contains("out of the oven. Turn the oven off.\n{step + 1}. ")
+    @set_oven(none)
+  } else {
     @work(step, sentence)
   }
 }
@@ -456,13 +473,14 @@ pub fn cook_from(page: Str) -> Reading {
       for sentence in text.trim_suffix(".").split_text(". ") { cook.follow(step, sentence) }
     } else if not line.is_empty() {
       expect line is "Ingredients" | "Equipment" or line.starts_with("Method")
-      expect cook.lots.is_empty()
+      expect cook.lots.is_empty() and not cook.is_oven_turned_off
       section = line
+      cook.oven = none
       cook.dirty.clear()
     }
   }
 
-  expect cook.lots.is_empty()
+  expect cook.lots.is_empty() and not cook.is_oven_turned_off
   expect cook.used == listed
   Reading { listed, settings: cook.settings }
 }

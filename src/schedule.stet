@@ -8,6 +8,7 @@ pub type Action =
   | cook(job: Int, placement: Placement?)
   | end_wait(job: Int, vessel: Int)
   | heat_oven(celsius: Int)
+  | turn_oven_off
 
 // The cook is busy from `start` to `end`, in seconds. A job's wait begins at the end of its step.
 pub data Step { start: Int, end: Int, action: Action }

@@ -9,6 +9,7 @@ fn timeline(body: Str, kitchen_file: Str = cookware.home_kitchen) -> Text {
       what = match step.action {
         :cook(job, _) => "{work.jobs[job].instruction.verb.name}"
         :heat_oven(celsius) => "oven {celsius}"
+        :turn_oven_off => "oven off"
         :end_wait(job, _) => "end {work.jobs[job].instruction.verb.name}"
       }
 

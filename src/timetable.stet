@@ -114,7 +114,7 @@ fn does_each_job_once(jobs: [Job], steps: [Step]) -> Bool {
     match step.action {
       :cook(index, _) => begun[index] += 1
       :end_wait(index, _) => ended[index] += 1
-      :heat_oven(_) => {}
+      :heat_oven(_) | :turn_oven_off => {}
     }
   }
 
@@ -155,7 +155,7 @@ fn ends_waits_on_time(jobs: [Job], steps: [Step]) -> Bool {
         if place.vessel != vessel or overrun < 0 { return false }
         if overrun > 0 and instruction.verb.style.is_heated() { return false }
       }
-      :heat_oven(_) => {}
+      :heat_oven(_) | :turn_oven_off => {}
     }
   }
 
