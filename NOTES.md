@@ -8,7 +8,9 @@
 - Two foods may need the same piece of ovenware. Keeping both whole is taken to matter more than the order of kinds, so one may get its second choice.
 - Rule 7 isn't taken to cover rounds. Batches are preferred to rounds, and where no food needs other than its usual ovenware, a second choice isn't tried just to avoid rounds or a refusal.
 - The spec doesn't say when two names are one ingredient. A counted one is the same in the singular and the plural. Any other has to be written alike, so that pepper isn't added to peppers, and "100 g carrot" and "200 g carrots" get a line each.
-- Should the page turn the oven off? It never does, so a second bake at the same temperature has no step to heat the oven, even a day later. The alternative is to turn it off and heat it again across a long gap.
+- When does the oven stop standing empty? It's taken to be when the step that puts the next dish in begins, which is when it has to be hot. So a rest of 59 minutes, which takes a minute to start, is a gap of exactly an hour.
+- Should the oven be turned off between rounds? Each round is taken to be a method of its own, so it's left on after a round's last dish, however long the wait, and the next round heats it afresh.
+- Should the cook break off a long job to heat the oven? No step is interrupted, so if two hours of kneading fill the gap, the oven is turned off and then heated again before the kneading.
 - Should a busy pan give way to another kind? With a saucepan, a frying pan and no bowl, melted butter can't be poured over simmered peas, since both want the saucepan. The recipe has to say "in frying pan". The alternative is to try other kinds before refusing, as is done for ovenware.
 - Should liquids be told from solids? They aren't, so roast tomatoes are blended with stock on their tray, and a custard that was baked in a tin may be moved to a rack. The recipe has to name other cookware.
 - Should the page give an item's size? "1 chicken (1800 g each)" is listed as "1 chicken", as in the owner's cases, and is added up with chickens of any other size.
@@ -24,6 +26,7 @@
 6. Work that's moved into waiting time never keeps a pan on the heat past its time.
 7. Food for the oven isn't split into batches when a piece of ovenware that it may use holds it all, unless the recipe asks for that, or the dish can't otherwise be made.
 8. Choosing ovenware by size never loses a dish that could be made with everything in its usual kind.
+9. Nothing goes into the oven unless the page has heated it to that temperature and not turned it off since, and it's never turned off with food inside.
 
 ## Other rules
 - Scaled weights and volumes are rounded to within 5%, and spoons and counts to within 12.5%. An amount that's too small for that goes to the nearest 0.01 g, 0.01 ml, 1/8 tsp or quarter of an item, and pinches to the nearest whole one. Nothing is rounded to zero. Eggs can come out as halves.

@@ -96,6 +96,9 @@ After `title:` and `serves:` comes an outline. An operation's inputs are indente
 
 In the steps, a fraction is always of the whole mixture, as in "a third", "another third" and "the rest".
 
+## The oven
+The oven is heated at least ten minutes before it's needed. If it would stand empty for more than an hour between two dishes, the step that takes the first out ends with "Turn the oven off.", and it's heated again for the second. That makes no dish take longer. Turning it off after a method's last dish is left to the cook.
+
 ## Which ovenware is used
 If the recipe names no cookware, food that's roasted or baked is done in one go, in the first kind that has a piece big enough:
 
@@ -128,9 +131,10 @@ The proofs start from the recipe and the kitchen as they've been read, and stop 
 - Nothing goes into an occupied bowl or pan, except to store batches of one mixture together, and nothing is moved while it's still cooking or waiting. Grating or slicing something into a pan doesn't count as emptying it.
 - No bowl or pan is overfilled, whether food is worked on in it or stored there, and no batch is larger than `in batches of` allows. The pan can take the heat, and is of any kind that the recipe names.
 - The cook does one thing at a time, and no wait is cut short. What's left on the hob or in the oven comes off it on the second, and no other work is under way then.
+- Food goes into the oven only when it was set to that temperature at least ten minutes before, and hasn't been turned off since. It's never turned off, up or down with food inside. Between two dishes of a round, it's turned off just when it stands empty for more than an hour.
 
 Those checks go by the plan's own sizes and times. The room for an operation is proved, where it's worked out, to be that of all its inputs, each rounded down to 1/1200 ml, and doubled by whipping. Draining is proved to free no room in a target or a topping. The size of an egg or a spoonful and what's left of the drained food itself are only tested, and hands-on times are estimates unless the recipe gives them. One that it gives is proved to be allowed in full.
 
-**Only tested:** reading the files; that the plan has the recipe's operations, each with its own inputs, shares and times; which ovenware is chosen, and that food isn't split needlessly; the oven's temperature and heating; when cookware is washed; the equipment list; and the wording, including the pans, fractions and times that the steps name.
+**Only tested:** reading the files; that the plan has the recipe's operations, each with its own inputs, shares, times and temperatures; which ovenware is chosen, and that food isn't split needlessly; that turning the oven off delays nothing, and isn't done after the last dish; when cookware is washed; the equipment list; and the wording, including the pans, fractions and times that the steps name.
 
-One test follows the printed pages of random recipes as a cook would, adding up the amounts, tracking each pan and resolving each phrase. Those recipes use every verb and every way of marking an input, and their amounts, times and temperatures are compared with the page's. Other tests compare the ovenware for random roasts and bakes with what comes of naming each kind in the recipe. The planner isn't guaranteed to find the quickest method, or to find one whenever one exists.
+One test follows the printed pages of random recipes as a cook would, adding up the amounts, tracking each pan and the oven, and resolving each phrase. Those recipes use every verb and every way of marking an input, and their amounts, times and temperatures are compared with the page's. Other tests compare the ovenware for random roasts and bakes with what comes of naming each kind in the recipe. The planner isn't guaranteed to find the quickest method, or to find one whenever one exists.

@@ -20,6 +20,7 @@ type Approach = eager | orderly
 const washing_seconds = 60
 const clearing_seconds = 30
 const oven_heating_seconds = 600
+const most_idle_oven_seconds = 3600
 const least_delay_seconds = 300
 
 data Timer { job: Int, vessel: Int, due: Int }
@@ -156,6 +157,21 @@ fn Planner.finish(edit self, job: Job, vessel: Int?) {
   if @unfinished[job.run] == 0 { @open_runs.retain(run => run != job.run) }
 }
 
+// Goes back and turns the oven off as the last dish came out, if it's been empty too long since.
+fn Planner.turn_off_idle_oven(edit self) {
+  emptied = @oven.last_opened
+  if @oven.celsius is none or @oven.dishes > 0 or @now - emptied <= most_idle_oven_seconds {
+    return
+  }
+
+  taken_out = @steps.find_last_where(step => {
+    step.action is :end_wait(job, _) and @work.jobs[job].instruction.celsius is not none
+  }) else panic("an oven that's on and empty has had a dish taken out")
+
+  @steps.insert(taken_out + 1, Step { start: emptied, end: emptied, action: :turn_oven_off })
+  @oven.celsius = none
+}
+
 // Goes back and adds a step to heat the oven, as late as will have it hot by now.
 fn Planner.preheat(edit self, celsius: Int) {
   latest = @now - oven_heating_seconds
@@ -168,6 +184,7 @@ fn Planner.preheat(edit self, celsius: Int) {
 fn Planner.cook(edit self, index: Int, placement: Placement?, end: Int) {
   job = @work.jobs[index]
   if job.instruction.celsius is some(celsius) {
+    @turn_off_idle_oven()
     if @oven.celsius != celsius { @preheat(celsius) }
     @oven.dishes += 1
   }

@@ -66,6 +66,26 @@ test "dishes share the oven only at the same temperature" {
     == "0 oven 180, 10 bake, 31 end bake, 31 oven 220, 41 roast, 62 end roast, 62 serve"
 }
 
+test "the oven is turned off for a gap of over an hour, and the dish takes no longer" {
+  twice = "bake at 180 C for 9 min: rest for SECONDS s: bake at 180 C for 9 min: 1 apple"
+  expect timeline(twice.replace("SECONDS", "3540"))
+    == "0 oven 180, 10 bake, 20 end bake, 20 rest, 80 end rest, 80 bake, 90 end bake, 90 serve"
+  expect timeline(twice.replace("SECONDS", "3541"))
+    == "0 oven 180, 10 bake, 20 end bake, 20 oven off, 20 rest, 70 oven 180, 80 end rest, 80 bake, 90 end bake, 90 serve"
+}
+
+test "the oven is turned off only once it's empty, and not after the last dish" {
+  body = """
+    chill for 2 h
+      bake at 180 C for 9 min
+        chill for 2 h
+          bake at 180 C for 3 h: 1 apple
+          roast at 180 C for 178 min: 1 potato
+    """
+  expect timeline(body)
+    == "0 oven 180, 10 bake, 11 roast, 190 end roast, 191 end bake, 191 oven off, 191 chill, 302 oven 180, 312 end chill, 312 bake, 322 end bake, 322 chill, 443 end chill, 443 serve"
+}
+
 test "a short job isn't started hours before it's needed, and doesn't hold up the dish" {
   expect timeline("serve\n  boil for 10 min: 200 g pasta\n  simmer for 2 h: 500 g beef")
     == "0 simmer, 109 boil, 120 end boil, 121 end simmer, 121 serve"
