@@ -63,6 +63,7 @@ const all_instructions: List<Text> = [
   "beat until pale",
   "whip",
   "mash",
+  "blend",
   "blend in batches of 400 ml",
   "rub",
   "knead",

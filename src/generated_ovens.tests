@@ -183,3 +183,16 @@ test "tight kitchens often rule out the first choices of ovenware" {
   set_time_limit(120s)
   expect List.filled_by(400, seed => seed).count(seed => try_tight_kitchen(seed)) >= 10
 }
+
+// The page, or why there's none.
+fn outcome(dish: Recipe, kitchen: [Vessel], servings: Servings) -> Text {
+  page.compile(dish, kitchen, servings) catch Shortage(shortage) { "{shortage}" }
+}
+
+test "food from the oven is whisked just as if the recipe had named a bowl" (seed: u32) {
+  var rng = random.new(seed)
+  meal = draw_meal(edit rng, ["blend", "whisk", "beat", "whip"][rng.below(4)], rng.between(1, 3))
+  kitchen = meal.kitchen(["", "bowl, 1 l", "9 bowls, 20 l"][rng.below(3)])
+  expect outcome(meal.recipe(), kitchen, meal.servings)
+    == outcome(Meal { ..meal, verb: "{meal.verb} in bowl" }.recipe(), kitchen, meal.servings)
+}

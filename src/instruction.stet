@@ -15,6 +15,13 @@ pub data Instruction {
   until: Text? = none,
 }
 
+// Whether this cookware is too shallow to do it in, and the recipe doesn't insist.
+pub fn Instruction.avoids(self, kind: Kind) -> Bool {
+  @verb is :blend | :whisk | :beat | :whip
+    and @cookware is none
+    and kind is :baking_dish | :baking_tray | :cake_tin
+}
+
 const keywords: List<Text> = ["in", "for", "at", "as", "until"]
 const max_days = 366
 const max_celsius = 500

@@ -43,6 +43,7 @@ spec fn held(jobs: [Job], steps: [Step], vessel: Int) -> Held {
 
 // The job fits in the vessel and in any batch that the recipe asks for. The vessel is of the kind
 // that the recipe names, if it does, and can go on the hob or in the oven, if it has to.
+// Nothing is blended, whisked, beaten or whipped in ovenware unless the recipe names it.
 spec fn suits(vessel: Vessel, job: Job) -> Bool {
   told = job.instruction
   job.load <= vessel.capacity
@@ -50,6 +51,9 @@ spec fn suits(vessel: Vessel, job: Job) -> Bool {
     and vessel.kind == (told.cookware else vessel.kind)
     and (told.verb.style.station != :hob or vessel.kind.suits_hob)
     and (told.verb.style.station != :oven or vessel.kind.suits_oven)
+    and (told.verb is not :blend | :whisk | :beat | :whip
+      or told.cookware is not none
+      or vessel.kind is :bowl | :saucepan | :frying_pan)
 }
 
 // What's moved out of a vessel is really there, has finished cooking, and fits where it's going.
@@ -118,6 +122,7 @@ fn can_take(vessel: Vessel, job: Job) -> Bool {
     return false
   }
 
+  if instruction.avoids(vessel.kind) { return false }
   job.load <= vessel.capacity
 }
 

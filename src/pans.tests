@@ -34,6 +34,12 @@ test "a pan has to suit the heat, and be what the recipe names" {
   expect not passes_in("heat in saucepan: 1 l milk", "saucepan, 2 l", "frying pan, 2 l")
 }
 
+test "whisking is done in ovenware only if the recipe names it" {
+  (verb, ovenware) = (each("blend", "whisk", "beat", "whip"), each("baking tray", "cake tin"))
+  expect not passes_in("{verb}: 2 eggs", "bowl, 2 l", "{ovenware}, 2 l")
+  expect passes_in("{verb} in {ovenware}: 2 eggs", "{ovenware}, 2 l", "{ovenware}, 2 l")
+}
+
 // Boils two batches in one pan, with a bowl for the first. The steps are to boil, end, boil and so
 // on.
 fn two_batches() -> (List<Job>, List<Vessel>, List<Step>) {

@@ -77,6 +77,12 @@ fn is_on_hob(verb: Str) -> Bool {
 
 fn suits(verb: Str, vessel: Str) -> Bool {
   if is_on_hob(verb) { return vessel.ends_with("pan") }
+
+  // The random recipes never name ovenware for these.
+  if verb is "blend" | "whisk" | "beat" | "whip" {
+    return vessel.ends_with("bowl") or vessel.ends_with("pan")
+  }
+
   removal(verb) != "out of the oven" or not vessel.ends_with("bowl")
 }
 

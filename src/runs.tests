@@ -25,6 +25,32 @@ test "an editor can ask for other cookware, or for small batches" {
     == ["frying pan: brown", "saucepan: simmer"]
 }
 
+test "whisking leaves ovenware for a bowl, even if it's only baked in afterwards" {
+  verb = each("blend", "whisk", "beat", "whip")
+  expect runs_of("{verb}: layer: 2 eggs", home()) == ["baking dish: layer", "bowl: {verb}"]
+  expect runs_of("bake at 180 C for 9 min: {verb}: chill for 1 h: 2 eggs", home())
+    == ["bowl: chill {verb}", "baking dish: bake"]
+  expect runs_of("{verb}: chill for 1 h: 2 eggs", cookware.parse("cake tin, 1 l")) fails Shortage {
+    line: 3,
+    message: "the kitchen has no bowl to {verb} in",
+  }
+}
+
+test "whisking that leaves ovenware may join another input's bowl, but not its saucepan" {
+  body = "whisk\n  layer: 2 eggs\n  melt: 9 g butter"
+  expect runs_of(body, home()) == ["baking dish: layer", "saucepan: melt", "bowl: whisk"]
+  expect runs_of("{body}\n  mash: 1 apple", home())
+    == ["baking dish: layer", "saucepan: melt", "bowl: mash whisk"]
+}
+
+test "other verbs stay in ovenware, and whisking stays in a pan" {
+  expect runs_of("mash: layer: 2 eggs", home()) == ["baking dish: layer mash"]
+  expect runs_of("whisk\n  melt: 9 g butter\n  layer: 2 eggs", home())
+    == ["baking dish: layer", "saucepan: melt whisk"]
+  expect runs_of("blend: roast in frying pan at 200 C for 9 min: 1 apple", home())
+    == ["frying pan: roast blend"]
+}
+
 test "a mixture goes to its target, and not to its topping" {
   expect runs_of("fold\n  whip: 1 l cream\n  into melt: 1 kg chocolate", home())
     == ["bowl: whip", "saucepan: melt fold"]
