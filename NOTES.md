@@ -12,7 +12,6 @@
 - Should the oven be turned off between rounds? Each round is taken to be a method of its own, so it's left on after a round's last dish, however long the wait, and the next round heats it afresh.
 - Should the cook break off a long job to heat the oven? No step is interrupted, so if two hours of kneading fill the gap, the oven is turned off and then heated again before the kneading.
 - Should a busy pan give way to another kind? With a saucepan, a frying pan and no bowl, melted butter can't be poured over simmered peas, since both want the saucepan. The recipe has to say "in frying pan". The alternative is to try other kinds before refusing, as is done for ovenware.
-- Should liquids be told from solids? They aren't, so roast tomatoes are blended with stock on their tray, and a custard that was baked in a tin may be moved to a rack. The recipe has to name other cookware.
 - Should the page give an item's size? "1 chicken (1800 g each)" is listed as "1 chicken", as in the owner's cases, and is added up with chickens of any other size.
 - Should the page say that a fraction is of the whole mixture? Only the word "another" tells the cook so.
 - Should there be a limit on the amounts in a method, as there is on its operations? 300 ingredients in each of 12,000 batches take 2 GB of memory. A page can also grow with the square of its batches, if a mixture that's named by its steps is both made and used in thousands of them.
@@ -36,6 +35,8 @@
 - A step with more than one target, as in "onto the puree over the custard", says which bowl or pan it's done in. The result takes any name from the target that's printed first.
 - What's cut or measured into or onto food in cookware, as in "grate the cheese over the soup", is in cookware afterwards, as if it had been sprinkled.
 - For filling pans, a gram counts as a millilitre, and whipping doubles a volume. Nothing swells or boils down.
+- Liquids aren't told from solids, so stock may be stirred into food on a tray, and a custard that was baked in a tin may be moved to a rack. The recipe has to name other cookware.
+- Food that's chilled, whisked and then baked is chilled and whisked in a bowl, and only then goes into ovenware.
 - Operations that follow each other in one pan are split into batches together, and the pan is chosen for the fullest of them.
 - Food that's both roasted and baked in one piece takes the order of whichever comes last, among the kinds that suit both. A roast that no piece holds, and that's then chilled or layered where it is, has its batches in a baking dish if there is one.
 - When ovenware runs short, the choices with the fewest changes are tried, up to 20,000 operations' worth in all. That's every choice for five oven foods in a method of 80 operations. Beyond that, more may be split than has to be. If the method would be too long, everything goes back to its usual kind.

@@ -111,6 +111,8 @@ The piece has to hold the fullest of the operations that share it, such as a top
 
 If those choices would leave the dish impossible, because something else needs the same piece, other ovenware that holds the food is tried, and then batches for as few foods as will do. In a very large recipe not every choice is tried. NOTES.md has the details.
 
+If `blend`, `whisk`, `beat` or `whip` names no cookware, and would be done in a baking dish, cake tin or baking tray, it's done as if the recipe had said `in bowl`. So it doesn't count towards the ovenware's size, and the dish is refused if there's no bowl.
+
 Cookware that the recipe names is obeyed, even if that means batches. Work that never goes into the oven stays in its usual cookware, so a lot of frying is done in batches in the frying pan.
 
 ## What's proved, checked and tested
@@ -129,7 +131,7 @@ The proofs start from the recipe and the kitchen as they've been read, and stop 
 - Each operation in the plan is done once for each batch, and nothing is used before all of its batches are made.
 - The shares of each mixture come to exactly all of it.
 - Nothing goes into an occupied bowl or pan, except to store batches of one mixture together, and nothing is moved while it's still cooking or waiting. Grating or slicing something into a pan doesn't count as emptying it.
-- No bowl or pan is overfilled, whether food is worked on in it or stored there, and no batch is larger than `in batches of` allows. The pan can take the heat, and is of any kind that the recipe names.
+- No bowl or pan is overfilled, whether food is worked on in it or stored there, and no batch is larger than `in batches of` allows. The pan can take the heat, and is of any kind that the recipe names. Nothing is blended, whisked, beaten or whipped in ovenware unless the recipe names it.
 - The cook does one thing at a time, and no wait is cut short. What's left on the hob or in the oven comes off it on the second, and no other work is under way then.
 - Food goes into the oven only when it was set to that temperature at least ten minutes before, and hasn't been turned off since. It's never turned off, up or down with food inside. Between two dishes of a round, it's turned off just when it stands empty for more than an hour.
 

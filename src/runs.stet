@@ -59,7 +59,24 @@ fn joined_kinds(recipe: Recipe, run: Run, operation: Operation) -> List<Kind> {
   wanted_kinds(operation).filter(kind => run.kinds.has(kind))
 }
 
-// `earlier` has the runs so far, by their last operations.
+// The last operation of the run that this one joins. `earlier` has the runs so far, by those.
+fn host_of(recipe: Recipe, operation: Operation, earlier: Map<Int, Run>) -> Int? {
+  possible_hosts(operation)
+    .first_where(host => not joined_kinds(recipe, earlier[host], operation).is_empty())
+}
+
+// Soup isn't blended on a tray. A run that could still be in a bowl or in ovenware counts too,
+// since baking it later would put all of it in ovenware.
+fn needs_bowl(recipe: Recipe, operation: Operation, earlier: Map<Int, Run>) -> Bool {
+  host = host_of(recipe, operation, earlier) else return false
+  earlier[host].kinds.any(kind => operation.instruction.avoids(kind))
+}
+
+fn in_bowl(take operation: Operation) -> Operation {
+  operation.instruction.cookware = :bowl
+  operation
+}
+
 fn start_run(operation: Operation, kitchen: [Vessel], earlier: Map<Int, Run>) -> Run {
   needs_vessel = lands_on_target(operation) and operation.inputs.any(input => {
     input.role.is_target
@@ -83,10 +100,9 @@ fn start_run(operation: Operation, kitchen: [Vessel], earlier: Map<Int, Run>) ->
 // Each run comes after those whose results it uses.
 pub fn group(recipe: Recipe, kitchen: [Vessel]) -> List<Run> {
   var by_last = Map<Int, Run>()
-  for index, operation in recipe.operations {
-    host = possible_hosts(operation)
-      .first_where(host => not joined_kinds(recipe, by_last[host], operation).is_empty())
-    var run = if host is some(last) {
+  for index, written in recipe.operations {
+    operation = if needs_bowl(recipe, written, by_last) { in_bowl(written) } else { written }
+    var run = if host_of(recipe, operation, by_last) is some(last) {
       joined = by_last.swap_remove(last) else panic("a host ends a run")
       Run { ..joined, kinds: joined_kinds(recipe, joined, operation) }
     } else {

@@ -55,7 +55,7 @@ test "a cake is turned out onto a rack" {
 }
 
 test "a puree isn't turned out onto a rack" {
-  body = "heat\n  blend\n    bake for 1 h at 180 C: 2 kg tomatoes\n    500 ml stock"
+  body = "heat\n  blend in cake tin\n    bake for 1 h at 180 C: 2 kg tomatoes\n    500 ml stock"
   expect placements(body, "cake tin, 1.5 l\nsaucepan, 4 l\nbowl, 3 l")[1]
     == "empty into bowl, cake tin"
 }
