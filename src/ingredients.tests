@@ -11,6 +11,12 @@ test "an ingredient's name agrees with its amount" {
   expect read("2 pinch salt").text() == "2 pinches of salt"
 }
 
+test "it's the rashers and the sticks that are counted, and not the bacon or the celery" {
+  expect read("8 rashers bacon (25 g each)").text() == "8 rashers of bacon"
+  expect read("2 stick celery (40 g each)").text() == "2 sticks of celery"
+  expect read("1 cloves garlic (5 g each)").text() == "1 clove of garlic"
+}
+
 type Spelling = capitals | first_capital | no_break_spaces | separate_accents | soft_hyphen
 
 fn respelled(name: Str, spelling: Spelling) -> Text {

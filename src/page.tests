@@ -184,3 +184,38 @@ test "gravy is whisked in the baking dish if the recipe says so" {
 
     """
 }
+
+test "cloves garlic are cloves of garlic" {
+  file = """
+    title: Garlic mushrooms
+    serves: 2
+    top
+      fry for 6 min
+        250 g mushrooms
+        crush: 2 cloves garlic
+        in 30 g butter
+      with grate: 1 clove of garlic
+    """
+  expect page_of(file, 2) == """
+    Garlic mushrooms
+    Serves 2. Takes about 10 minutes.
+
+    Ingredients
+    - 3 cloves of garlic, divided
+    - 250 g mushrooms
+    - 30 g butter
+
+    Equipment
+    - frying pan (1.5 l)
+    - knife and board
+    - grater
+
+    Method
+    1. Crush 2 cloves of garlic.
+    2. Grate 1 clove of garlic.
+    3. In the frying pan, fry 250 g mushrooms and the crushed cloves of garlic in 30 g butter for 6 minutes.
+    4. Top the mushroom mixture with the grated clove of garlic.
+    5. Serve the mushroom mixture.
+
+    """
+}
