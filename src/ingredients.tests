@@ -50,6 +50,48 @@ test "how a name is typed doesn't change what it is, or its singular and plural"
   expect unicode.nfc(unicode.lower(found.noun())).replace("\u{ad}", "") == noun
 }
 
+const portions: List<Text> = [
+  "clove", "head", "rasher", "sheet", "slice", "sprig", "stalk", "stick",
+]
+
+// The words that names are drawn from.
+type Word = thin | garlic | lemon | sticky | of | portion(index: u8, is_plural: Bool)
+
+fn Word.spelled(self, spelling: Spelling?) -> Text {
+  word = match self {
+    :portion(index, is_plural) => "{portions[index % 8]}{if is_plural { "s" } else { "" }}"
+    else => "{self}"
+  }
+
+  if spelling is some(way) { respelled(word, way) } else { word }
+}
+
+fn reading(text: Str) -> Ingredient? {
+  read(text) catch _ { none }
+}
+
+test "a portion of something reads the same with or without its \"of\"" (
+  index: u8,
+  is_plural: Bool,
+  is_thin: Bool,
+  food: (Word, List<Word>),
+  spelling: Spelling?,
+) {
+  portion = "{if is_thin { "thin " } else { "" }}{Word.portion(index, is_plural).spelled(spelling)}"
+  rest = ([food.0] + food.1).filter(word => word != :of).map(word => word.spelled(spelling))
+  name = if rest.is_empty() { "garlic" } else { rest.join(" ") }
+  (count, size) = (each("1/2", "1", "3"), each("", " (5 g each)"))
+  expect reading("{count} {portion} {name}{size}") == reading("{count} {portion} of {name}{size}")
+}
+
+test "no other name gains an \"of\"" (before: List<Word>, last: Word, spelling: Spelling?) {
+  name = (["fresh".text()] + (before + [last]).map(word => word.spelled(spelling))).join(" ")
+  expect read("2 {each("g", "tsp", "pinches")} {name}").name == name
+  if before.has(:of) or last == :of or not before.any(word => word is :portion(_, _)) {
+    expect read("2 {name} (5 g each)").name == name
+  }
+}
+
 test "an item's size is given, or else a usual one" {
   expect read("2 leeks (200 g each)").unit_volume == 200 * one
   expect read("2 red onions").unit_volume == 150 * one
