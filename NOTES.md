@@ -48,7 +48,7 @@
 - Hands-on times that the recipe doesn't give are estimates, and the total time is rounded up to five minutes.
 - Servings go up to 1,000, a written amount to 100,000 of its smallest unit, a time to 366 days, the oven to 500°C, identical pieces of cookware to 100, nesting to 500 levels, and a method to 20,000 operations. Beyond those, the program refuses.
 - A dish is refused as too much to plan if the shares of one mixture have no common denominator below 2^56. That takes about a dozen uses of it, each in a different prime number of batches.
-- A counted name changes number at its last word, or the word before "of". So an editor has to write "2 cloves of garlic" or "2 garlic cloves", and not "2 cloves garlic".
+- A counted name changes number at its last word, or the word before "of", which may be implied. "Garlic cloves" and "cloves of garlic" are different names, and get a line each.
 - Other units and containers, such as "lb" and "tin", are known from a list. One that isn't on it is taken for part of the name, so "1 bushel apples" is one apple.
 - A fraction has to be a whole number of 1200ths, so sevenths and ninths are refused. Grams and millilitres go down to hundredths.
 - Names are compared without regard to case, kinds of space, invisible characters or how an accent was typed. Only a reference such as "the sauce" has to match its name letter for letter.

@@ -89,6 +89,7 @@ After `title:` and `serves:` comes an outline. An operation's inputs are indente
 
 **An input** is another operation, an ingredient, or a share of something made earlier.
 - An ingredient is an amount in `g`, `kg`, `ml`, `l`, `tsp`, `tbsp` or `pinch`, or a count: `1 1/2 tsp salt`, `0.5 kg flour`, `3 egg yolks`. Except for a few common items, a count needs a size, as in `2 leeks (200 g each)`. A line has one amount, so `2 to 3 eggs` and `1 kg 200 g flour` are refused, as are other units, such as `2 lb potatoes`.
+- In a counted name that has no "of", one is understood after the first clove, head, rasher, sheet, slice, sprig, stalk or stick, singular or plural, unless that's the last word. So `2 cloves garlic` is read and printed as `2 cloves of garlic`, and `2 celery sticks` is left as it is. Any other word needs its "of", as in `2 fillets of cod (150 g each)`.
 - To divide or reserve something, make it in a tree of its own with `as cream`. Later trees then use `the cream`, `half of the cream`, `3/4 of the cream` or `the rest of the cream`, and have to use all of it. The last tree is the dish.
 - `into`, `onto`, `over` or `to` before an input marks what the others go into. `in` marks oil or water to cook in, which `drain` removes from its unmarked inputs, and `with` marks a seasoning or a topping.
 

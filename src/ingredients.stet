@@ -32,6 +32,22 @@ const usual_sizes: List<(Text, Int)> = [
   ("apple", 180),
 ]
 
+const portions: List<Text> = [
+  "clove", "head", "rasher", "sheet", "slice", "sprig", "stalk", "stick",
+]
+
+// A counted name, with the "of" that's left out of "cloves garlic" but not of "celery sticks".
+fn with_implied_of(words: [Str]) -> Text {
+  keys = words.map(word => english.key(word))
+  if not keys.has("of")
+      and keys.find_where(key => portions.has(english.singular_word(key))) is some(at)
+      and at < words.size - 1 {
+    return "{words[..at + 1].join(" ")} of {words[at + 1..].join(" ")}"
+  }
+
+  words.join(" ")
+}
+
 // One onion is the same thing as two onions, but 5 g pepper isn't the same as 300 g peppers.
 fn key_of(name: Str, measure: Measure) -> Text {
   if measure == :count { english.singular(english.key(name)) } else { english.key(name) }
@@ -57,7 +73,7 @@ pub fn parse(line: Line, text: Str) -> Ingredient {
   words = unicode.words(described)
   (amount, used) = amounts.parse(words) catch e { fail line.mistake(e.message) }
   name_words = words[if words.get(used) == "of" { used + 1 } else { used }..]
-  name = instruction.parse_name(line, name_words)
+  var name = instruction.parse_name(line, name_words)
   if name.starts_with("the ") {
     // Otherwise "100 ml of the sauce" would put sauce on the list of things to buy.
     fail line.mistake("what's made earlier is divided by fractions, as in \"1/4 of {name}\"")
@@ -73,6 +89,7 @@ pub fn parse(line: Line, text: Str) -> Ingredient {
     fail line.mistake("only something that's counted takes a size in brackets")
   }
 
+  if amount.measure == :count { name = with_implied_of(name_words) }
   unit_volume = match amount.measure {
     :mass | :volume => one
     :spoons => 5 * one

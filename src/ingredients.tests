@@ -50,7 +50,7 @@ test "how a name is typed doesn't change what it is, or its singular and plural"
   expect unicode.nfc(unicode.lower(found.noun())).replace("\u{ad}", "") == noun
 }
 
-const portions: List<Text> = [
+const portion_words: List<Text> = [
   "clove", "head", "rasher", "sheet", "slice", "sprig", "stalk", "stick",
 ]
 
@@ -59,7 +59,7 @@ type Word = thin | garlic | lemon | sticky | of | portion(index: u8, is_plural: 
 
 fn Word.spelled(self, spelling: Spelling?) -> Text {
   word = match self {
-    :portion(index, is_plural) => "{portions[index % 8]}{if is_plural { "s" } else { "" }}"
+    :portion(index, is_plural) => "{portion_words[index % 8]}{if is_plural { "s" } else { "" }}"
     else => "{self}"
   }
 
