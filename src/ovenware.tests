@@ -20,7 +20,7 @@ test "a chicken that's too big for the tray is roasted whole in the dish" {
     Serves 4. Takes about 1 hour 35 minutes.
 
     Ingredients
-    - 1 chicken
+    - 1 chicken (1.8 kg)
     - 1 tsp salt
 
     Equipment

@@ -219,3 +219,62 @@ test "cloves garlic are cloves of garlic" {
 
     """
 }
+
+test "the list gives each size as it was written, however many are needed" {
+  file = """
+    title: Steak and bacon
+    serves: 2
+    fry for 6 min
+      2 fillet steaks (150 g each)
+      4 thin rashers bacon (25 g each)
+      1 stick celery (40 g each)
+    """
+  expect page_of(file, 4) == """
+    Steak and bacon
+    Serves 4. Takes about 10 minutes.
+
+    Ingredients
+    - 4 fillet steaks (150 g each)
+    - 8 thin rashers of bacon (25 g each)
+    - 2 sticks of celery (40 g each)
+
+    Equipment
+    - frying pan (1.5 l)
+
+    Method
+    1. In the frying pan, fry 4 fillet steaks, 8 thin rashers of bacon and 2 sticks of celery for 6 minutes.
+    2. Serve the fillet steak mixture.
+
+    """
+}
+
+test "tins of two sizes are listed apart, and the steps say which is which" {
+  file = """
+    title: Leeks in tomato
+    serves: 4
+    stir
+      1 tin of tomatoes (200 g each)
+      1 leek (200 g each)
+      into simmer for 20 min
+        1 leek (0.2 kg each)
+        2 tins of tomatoes (400 g each)
+    """
+  expect page_of(file, 4) == """
+    Leeks in tomato
+    Serves 4. Takes about 25 minutes.
+
+    Ingredients
+    - 2 leeks (200 g each), divided
+    - 2 tins of tomatoes (400 g each)
+    - 1 tin of tomatoes (200 g)
+
+    Equipment
+    - small saucepan (1.5 l)
+
+    Method
+    1. In the small saucepan, simmer 1 leek and 2 tins of tomatoes (400 g each) for 20 minutes. Then take the small saucepan off the heat.
+    2. Stir 1 tin of tomatoes (200 g) and 1 leek into the leek mixture.
+    3. Serve the leek mixture.
+
+    """
+}
