@@ -10,8 +10,24 @@ import ./runs { Shortage }
 import ./verbs { Verb }
 
 const pantry: List<Text> = [
-  "1 egg", "3 eggs", "1/2 onion", "2 onions", "125 g flour", "33.3 g sugar", "50 g brown sugar",
-  "250 ml milk", "1 tbsp oil", "1/3 tsp oil", "1 pinch of salt", "2 g pepper", "150 g peppers",
+  "1 egg",
+  "3 eggs",
+  "1/2 onion",
+  "2 onions",
+  "125 g flour",
+  "33.3 g sugar",
+  "50 g brown sugar",
+  "250 ml milk",
+  "1 tbsp oil",
+  "1/3 tsp oil",
+  "1 pinch of salt",
+  "2 g pepper",
+  "150 g peppers",
+  "1 onion (80 g each)",
+  "1 leek (200 g each)",
+  "2 leeks (0.2 kg each)",
+  "1/2 leek (200 ml each)",
+  "90 g leek",
 ]
 
 const few_instructions: List<Text> = [
@@ -266,7 +282,7 @@ test "most dishes can be made, and between them they use every kind of sentence"
   expect pages.size >= 300
   for sign in [
     "(batch", "round 2", "reserve", "from step ", "from steps", "easure out", "ash the",
-    "wire rack", "serving dish", "Meanwhile", "About", "second", "oven off",
+    "wire rack", "serving dish", "Meanwhile", "About", "second", "oven off", "each) and",
   ] {
     expect pages.count(printed => printed.contains(sign)) >= 5
   }

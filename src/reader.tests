@@ -1,7 +1,8 @@
 // A literal-minded cook, who follows a printed page and objects to anything that breaks a rule. It
 // sees only the text, and shares no code with the program. It knows the random recipes' words.
 
-// In 1200ths of a gram, a millilitre, a teaspoon, a pinch or an item, by name and kind of unit.
+// In 1200ths of a gram, a millilitre, a teaspoon, a pinch or an item, by name, size and kind of
+// unit.
 pub type Totals = Map<Text, Int>
 
 // A verb with its time in seconds and its temperature, each of which is 0 if it isn't given.
@@ -31,6 +32,7 @@ data Lot {
 type Cook {
   page: Str,
   capacities: Map<Text, F64> = Map(),
+  sizes: Map<Text, List<Text>> = Map(),  // What follows a name on each of its lines in the list.
   lots: List<Lot> = [],
   dirty: Set<Text> = Set(),
   used: Totals = Map(),
@@ -111,10 +113,19 @@ fn number_in(word: Str) -> F64? {
   word.to_float()
 }
 
+// Reads "0.2 kg each)" as 200 and "g".
+fn size_in(text: Str) -> (F64, Str) {
+  words = text.trim_suffix(")").words().list()
+  (_, factor, _) = unit_of(words[1]) else panic("not a size: {text}")
+  number = number_in(words[0]) else panic("not a size: {text}")
+  (number * F64(factor), if words[1].ends_with("g") { "g" } else { "ml" })
+}
+
 // Adds an amount such as "2 tbsp + 1 1/2 tsp oil" to the totals, and returns it as a lot.
 pub fn weigh(text: Str, edit totals: Totals) -> Lot {
   var number = 0.0, amount = 0.0, kind = "items", each_ml = 0.0, name = List<Str>()
-  for word in text.words() {
+  (described, bracketed) = text.cut('(')
+  for word in described.words() {
     if number_in(word) is some(value) {
       number += value
     } else if unit_of(word) is some((unit_kind, size, ml)) {
@@ -128,10 +139,16 @@ pub fn weigh(text: Str, edit totals: Totals) -> Lot {
 
   // Only a count makes a name plural. What's weighed has to be listed just as the steps call it.
   singular = name.map(word => word.trim_suffix("s"))
-  listed_as = (if kind == "items" { singular } else { name }).join(" ")
+  var listed_as = (if kind == "items" { singular } else { name }).join(" ")
   if kind == "items" {
     amount = number
     each_ml = if singular.has("egg") { 55.0 } else { 150.0 }
+  }
+
+  if bracketed is some(size_text) {
+    (size, unit) = size_in(size_text.trim())
+    each_ml = size
+    listed_as += " of {size} {unit}"
   }
 
   expect amount > 0.0 and (amount * 1200.0 - (amount * 1200.0).round()).abs() < 0.001
@@ -150,6 +167,25 @@ pub fn weigh(text: Str, edit totals: Totals) -> Lot {
     volume,
     solids: volume,
   }
+}
+
+// Splits an amount on the page into what it's of, and any size, which is "each" unless there's one.
+fn item_and_size(text: Str) -> (Text, Text) {
+  described = text.cut('(').0
+  var alone = Totals()
+  _ = weigh(described, edit alone)
+  item = alone.keys()[0]
+  size = text[described.size..].trim()
+  if not size.is_empty() { expect size.ends_with(" each)") == (alone[item] != 1200) }
+  (item, size)
+}
+
+// A step gives a size only if there's a choice, and otherwise means what the list says to buy.
+fn Cook.fetch(edit self, text: Str) -> Lot {
+  (item, size) = item_and_size(text)
+  if @sizes[item].size > 1 { return weigh(text, edit @used) }
+  expect size.is_empty()
+  weigh("{text}{@sizes[item][0]}", edit @used)
 }
 
 // Notes the time and temperature in an instruction, from either a recipe or a page, if it has them.
@@ -371,11 +407,7 @@ fn Cook.work(edit self, step: Int, sentence: Str) {
     inputs.push(
       (
         role,
-        if text.words().has("the") {
-          @scoop(text, numbers[0], numbers[1])
-        } else {
-          weigh(text, edit @used)
-        },
+        if text.words().has("the") { @scoop(text, numbers[0], numbers[1]) } else { @fetch(text) },
       )
     )
   }
@@ -463,7 +495,14 @@ pub fn cook_from(page: Str) -> Reading {
   var cook = Cook { page }, listed = Totals(), section = "", step = 0
   for line in page.lines()[2..] {
     if line.strip_prefix("- ") is some(item) {
-      if section == "Ingredients" { _ = weigh(item.trim_suffix(", divided"), edit listed) }
+      if section == "Ingredients" {
+        amount = item.trim_suffix(", divided")
+        _ = weigh(amount, edit listed)
+        (name, size) = item_and_size(amount)
+        cook.sizes.get_or_insert(name, []).push(size)
+        expect listed.size == cook.sizes.values().sum(sizes => sizes.size)  // No line is repeated.
+      }
+
       if section == "Equipment" and item.cut_text(" (") is (name, some(size)) {
         var unused = Totals()
         single = if name[0].is_digit() {
