@@ -12,12 +12,11 @@
 - Should the oven be turned off between rounds? Each round is taken to be a method of its own, so it's left on after a round's last dish, however long the wait, and the next round heats it afresh.
 - Should the cook break off a long job to heat the oven? No step is interrupted, so if two hours of kneading fill the gap, the oven is turned off and then heated again before the kneading.
 - Should a busy pan give way to another kind? With a saucepan, a frying pan and no bowl, melted butter can't be poured over simmered peas, since both want the saucepan. The recipe has to say "in frying pan". The alternative is to try other kinds before refusing, as is done for ovenware.
-- Should the page give an item's size? "1 chicken (1800 g each)" is listed as "1 chicken", as in the owner's cases, and is added up with chickens of any other size.
 - Should the page say that a fraction is of the whole mixture? Only the word "another" tells the cook so.
 - Should there be a limit on the amounts in a method, as there is on its operations? 300 ingredients in each of 12,000 batches take 2 GB of memory. A page can also grow with the square of its batches, if a mixture that's named by its steps is both made and used in thousands of them.
 
 ## Rules that must always hold
-1. The amounts in the steps add up exactly to the ingredient list.
+1. The amounts in the steps add up exactly to the ingredient list, size by size.
 2. A mixture that's divided, reserved or cooked in batches is all used, and no more than all.
 3. Nothing is used before it's made.
 4. No occupied bowl or pan is reused, and none is overfilled.
@@ -30,7 +29,7 @@
 ## Other rules
 - Scaled weights and volumes are rounded to within 5%, and spoons and counts to within 12.5%. An amount that's too small for that goes to the nearest 0.01 g, 0.01 ml, 1/8 tsp or quarter of an item, and pinches to the nearest whole one. Nothing is rounded to zero. Eggs can come out as halves.
 - An amount that's too small to split fairly among batches is measured out once, and shared by fractions.
-- An ingredient that's used by weight and by the spoon has a line for each. One that's used more than once is marked "divided".
+- An ingredient that's used by weight and by the spoon has a line for each. A line that's used more than once is marked "divided". A name that's both weighed and counted, in one size, shows no size in the steps.
 - A word such as "boiled" stays true of a mixture until it's cooked another way, so with cooled boiled eggs about, other boiled eggs are told apart by their step. Cutting, measuring, melting or draining something into a target doesn't make the target "grated" or "melted".
 - A step with more than one target, as in "onto the puree over the custard", says which bowl or pan it's done in. The result takes any name from the target that's printed first.
 - What's cut or measured into or onto food in cookware, as in "grate the cheese over the soup", is in cookware afterwards, as if it had been sprinkled.

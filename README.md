@@ -89,6 +89,7 @@ After `title:` and `serves:` comes an outline. An operation's inputs are indente
 
 **An input** is another operation, an ingredient, or a share of something made earlier.
 - An ingredient is an amount in `g`, `kg`, `ml`, `l`, `tsp`, `tbsp` or `pinch`, or a count: `1 1/2 tsp salt`, `0.5 kg flour`, `3 egg yolks`. Except for a few common items, a count needs a size, as in `2 leeks (200 g each)`. A line has one amount, so `2 to 3 eggs` and `1 kg 200 g flour` are refused, as are other units, such as `2 lb potatoes`.
+- A size that's given follows the name in the ingredient list, as in "1 chicken (1.8 kg)" or "2 leeks (200 g each)", and is never scaled or rounded. Items of one name add up only if they're given the same size, or neither is given one. 0.2 kg is the same as 200 g, but not as 200 ml. If that puts a counted name on several lines, the steps show its given sizes too.
 - In a counted name that has no "of", one is understood after the first clove, head, rasher, sheet, slice, sprig, stalk or stick, singular or plural, unless that's the last word. So `2 cloves garlic` is read and printed as `2 cloves of garlic`, and `2 celery sticks` is left as it is. Any other word needs its "of", as in `2 fillets of cod (150 g each)`.
 - To divide or reserve something, make it in a tree of its own with `as cream`. Later trees then use `the cream`, `half of the cream`, `3/4 of the cream` or `the rest of the cream`, and have to use all of it. The last tree is the dish.
 - `into`, `onto`, `over` or `to` before an input marks what the others go into. `in` marks oil or water to cook in, which `drain` removes from its unmarked inputs, and `with` marks a seasoning or a topping.
@@ -120,7 +121,7 @@ Cookware that the recipe names is obeyed, even if that means batches. Work that 
 The proofs start from the recipe and the kitchen as they've been read, and stop where the page is turned into characters. They don't say that the program never crashes.
 
 **Proved:**
-- The amounts in the steps add up exactly to the ingredient list, which has one line for each item and measure, and to the totals of the plan that was checked. The units that an amount is printed in come to exactly that amount, and it's checked as each weight or volume is worked out that two decimal places will do. Spelling its digits and its name, and joining the pieces of the page, are only tested.
+- The amounts in the steps add up exactly to the ingredient list, which has one line for each item, measure and given size, and to the totals of the plan that was checked. The units that an amount is printed in come to exactly that amount, and it's checked as each weight or volume is worked out that two decimal places will do. Spelling its digits, its name and its size, showing sizes in the steps, and joining the pieces of the page, are only tested.
 - Doubling an amount, or scaling it by any other whole number, doesn't round it. Otherwise a weight or a volume is within 5%, and a count or a number of spoonfuls within 12.5%, or else it's as near as it can be in hundredths of a gram or a millilitre, eighths of a teaspoon, quarters of an item or whole pinches, without being zero. That's for each amount in the recipe, in each round.
 - When an amount is split among batches, the parts add up to exactly that amount, and none is over a quarter more than another.
 - If a dish has to be made in several rounds, their servings add up to the number that was asked for. Every round that's printed has passed the checks below.
@@ -128,7 +129,7 @@ The proofs start from the recipe and the kitchen as they've been read, and stop 
 - The phrase that's chosen for a mixture fits it, and no other that's in the kitchen at that moment. A phrase fits a mixture if all of its words are true of it. Working out which words those are, and which mixtures are there, is only tested.
 
 **Checked on every run,** before anything is printed. Each check is proved to pass only if the plan's steps follow its rule. A plan that failed one would be a bug, and would stop the program with exit code 101. That the planner's plans pass is only tested.
-- For each ingredient, the steps use the recipe's total, scaled as above.
+- For each ingredient in each given size, the steps use the recipe's total, scaled as above.
 - Each operation in the plan is done once for each batch, and nothing is used before all of its batches are made.
 - The shares of each mixture come to exactly all of it.
 - Nothing goes into an occupied bowl or pan, except to store batches of one mixture together, and nothing is moved while it's still cooking or waiting. Grating or slicing something into a pan doesn't count as emptying it.

@@ -8,8 +8,9 @@ import ./source { Line }
 
 pub data Ingredient {
   name: Text,
-  key: Text,  // Two names with the same key are the same thing to buy.
+  key: Text,  // Two names with the same key are the same name.
   amount: Amount,
+  size: Amount?,     // Of one item, if the recipe gives it.
   unit_volume: Int,  // The room that a gram, a teaspoon or an item takes, in ticks of a millilitre.
 }
 
@@ -59,12 +60,12 @@ fn usual_size(name: Str) -> Int? {
 }
 
 // Reads the "150 g each)" that follows a bracket.
-fn parse_size(line: Line, text: Str) -> Int {
+fn parse_size(line: Line, text: Str) -> Amount {
   words = unicode.words(text.strip_suffix(" each)") else "")
   expected = line.mistake("expected a size such as (150 g each) at the end of the line")
   (size, used) = amounts.parse(words) catch _ { fail expected }
   if used != words.size or size.measure is not :mass | :volume { fail expected }
-  size.ticks
+  size
 }
 
 // Reads "200 g flour", "1 pinch of salt" or "2 leeks (200 g each)".
@@ -90,11 +91,12 @@ pub fn parse(line: Line, text: Str) -> Ingredient {
   }
 
   if amount.measure == :count { name = with_implied_of(name_words) }
+  size: Amount? = if size_text is some(written) { parse_size(line, written) } else { none }
   unit_volume = match amount.measure {
     :mass | :volume => one
     :spoons => 5 * one
     :pinches => one / 4
-    :count if size_text is some(size) => parse_size(line, size)
+    :count if size is some(given) => given.ticks
     :count if measures.have_quantity(name_words) => fail line.mistake(
       "use g, kg, ml, l, tsp, tbsp or pinch, or count with a size, as in \"2 tins of tomatoes (400 g each)\""
     )
@@ -103,7 +105,7 @@ pub fn parse(line: Line, text: Str) -> Ingredient {
     )
   }
 
-  Ingredient { name, key: key_of(name, amount.measure), amount, unit_volume }
+  Ingredient { name, key: key_of(name, amount.measure), amount, size, unit_volume }
 }
 
 // The name, in the singular or the plural as its amount needs.
@@ -114,4 +116,10 @@ pub fn Ingredient.noun(self) -> Text {
 
 pub fn Ingredient.text(self) -> Text {
   "{@amount.text()} {if @amount.measure == :pinches { "of " } else { "" }}{@noun()}"
+}
+
+// As in "1 chicken (1.8 kg)" or "2 leeks (200 g each)". A usual size isn't shown.
+pub fn Ingredient.text_with_size(self) -> Text {
+  size = @size else return @text()
+  "{@text()} ({size.text()}{if @amount.ticks == one { "" } else { " each" }})"
 }

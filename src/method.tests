@@ -5,7 +5,7 @@ fn steps_of(body: Str, kitchen_file: Str = cookware.home_kitchen) -> List<Text> 
   kitchen = cookware.parse(kitchen_file)
   made = plan.make(for_two(body), kitchen, 2)
   write(made, Equipment(kitchen, [made]), 1).prose
-    .text()
+    .text(Set())
     .trim_start()
     .lines()
     .map(line => line.text())

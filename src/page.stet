@@ -76,7 +76,7 @@ fn Page.text(self) -> Text {
   lines = @heading
     + bullets("Ingredients", @ingredients.map(entry => entry.text()))
     + bullets("Equipment", @equipment)
-  "{lines.join("\n")}{@steps.text()}\n"
+  "{lines.join("\n")}{@steps.text(shopping.keys_in_several_sizes(@ingredients))}\n"
 }
 
 pub fn compile(recipe: Recipe, kitchen: [Vessel], servings: Servings) -> Text {

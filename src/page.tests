@@ -278,3 +278,16 @@ test "tins of two sizes are listed apart, and the steps say which is which" {
 
     """
 }
+
+test "the steps give sizes only for a name that's counted on several lines" {
+  body = """
+    mix
+      1 onion
+      2 Onions (80 g each)
+      90 g onion
+      1 leek (200 g each)
+      90 g leek
+    """
+  expect compile(for_two(body), home(), 2)
+    .contains("mix 1 onion, 2 Onions (80 g each), 90 g onion, 1 leek and 90 g leek.")
+}

@@ -47,11 +47,13 @@ pub fn Prose.amounts(self) -> List<Ingredient> {
   found
 }
 
-pub fn Prose.text(self) -> Text {
+// Sizes are shown for the ingredients whose keys are in `sized`.
+pub fn Prose.text(self, sized: Set<Text>) -> Text {
   var text = ""
   for piece in @pieces {
     match piece {
       :words(words) => text.add(words)
+      :amount(ingredient) if sized.has(ingredient.key) => text.add(ingredient.text_with_size())
       :amount(ingredient) => text.add(ingredient.text())
     }
   }

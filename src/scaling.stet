@@ -38,6 +38,7 @@ spec fn is_scaled(
 ) -> Bool {
   scaled.size == original.size and every at, ingredient in original {
     scaled[at].key == ingredient.key
+      and scaled[at].size == ingredient.size
       and amounts.is_fair_rounding(ingredient.amount, from, to, scaled[at].amount)
       and (to % from != 0 or scaled[at].amount.ticks == ingredient.amount.ticks * (to / from))
   }

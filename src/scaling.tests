@@ -30,3 +30,10 @@ test "a plan for other amounts, ingredients or servings is caught" {
     )
   )
 }
+
+test "a plan for items of another size is caught" {
+  kitchen = cookware.parse("saucepan, 1 l")
+  work = jobs.expand(for_two("heat: 1 onion (150 g each)"), kitchen, 2)
+  other = for_two("heat: 1 onion{each("", " (150 ml each)", " (151 g each)")}")
+  expect not check(work.jobs, schedule.plan(work, kitchen), other, 2)
+}

@@ -3,10 +3,13 @@ import ./amounts { Amount, Measure }
 import ./ingredients { Ingredient }
 
 // Grams of butter and spoons of butter are listed apart, since no conversion between them is exact.
-pub data Item { key: Text, measure: Measure }
+// So are large tins and small ones.
+pub data Item { key: Text, measure: Measure, size: Amount? }
 
 pub spec fn is_item(ingredient: Ingredient, item: Item) -> Bool {
-  ingredient.key == item.key and ingredient.amount.measure == item.measure
+  ingredient.key == item.key
+    and ingredient.amount.measure == item.measure
+    and ingredient.size == item.size
 }
 
 pub spec fn ticks_of(ingredient: Ingredient, item: Item) -> Int {
@@ -18,7 +21,7 @@ pub spec fn total_of(all: [Ingredient], item: Item) -> Int {
 }
 
 fn item_of(ingredient: Ingredient) -> Item {
-  Item { key: ingredient.key, measure: ingredient.amount.measure }
+  Item { key: ingredient.key, measure: ingredient.amount.measure, size: ingredient.size }
 }
 
 // Each item comes where it's first used.
@@ -42,7 +45,7 @@ pub fn totals(used: [Ingredient]) -> Map<Item, Int> {
 pub data Entry { total: Ingredient, is_divided: Bool }
 
 pub fn Entry.text(self) -> Text {
-  "{@total.text()}{if @is_divided { ", divided" } else { "" }}"
+  "{@total.text_with_size()}{if @is_divided { ", divided" } else { "" }}"
 }
 
 // How much of an item the list says to buy.
@@ -68,4 +71,27 @@ pub fn list(used: [Ingredient]) -> List<Entry> {
   }
 
   entries
+}
+
+spec fn counted_lines(entries: [Entry], key: Text) -> Int {
+  entries.count(entry => entry.total.amount.measure == :count and entry.total.key == key)
+}
+
+// The keys of the counted names that are on several lines, which only their sizes tell apart.
+pub fn keys_in_several_sizes(entries: [Entry]) -> Set<Text> {
+  claim every key: Text { result.has(key) == (counted_lines(entries, key) > 1) }
+
+  var seen = Set<Text>(), repeated = Set<Text>()
+  for at, entry in entries {
+    invariant every key: Text {
+      seen.has(key) == (counted_lines(entries[..at], key) > 0)
+        and repeated.has(key) == (counted_lines(entries[..at], key) > 1)
+    }
+
+    if entry.total.amount.measure != :count { continue }
+    if seen.has(entry.total.key) { repeated.add(entry.total.key) }
+    seen.add(entry.total.key)
+  }
+
+  repeated
 }
