@@ -54,3 +54,19 @@ printf 'title: Twins\nserves: 1\nserve\n  boil for 5 min: 9 l water\n  boil for 
   > twins.recipe
 "$PROGRAM" twins.recipe --servings 1000 --kitchen one.kitchen > out
 [ "$(wc -c < out)" -lt 5000000 ]
+
+# The one dish is in the fridge for two hours between each batch and the next.
+echo 'baking dish, 1 l' > dish.kitchen
+printf 'title: Custard\nserves: 1\nchill for 2 h: bake at 180 C for 5 min: 9.999 l custard\n' \
+  > custard.recipe
+"$PROGRAM" custard.recipe --servings 1000 --kitchen dish.kitchen > out
+[ "$(grep -cF 'Turn the oven off.' out)" = 9998 ]
+[ "$(grep -cF 'eat the oven to 180' out)" = 9999 ]
+
+# Each leek has a size of its own, which is in the list and in its step.
+{
+  printf 'title: Leeks\nserves: 1\nserve\n'
+  seq 19999 | sed 's/.*/  chop: 1 leek (& g each)/'
+} > leeks.recipe
+"$PROGRAM" leeks.recipe > out
+[ "$(grep -cF '1 leek (' out)" = 39998 ]
