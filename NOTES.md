@@ -1,19 +1,9 @@
 # Notes
 
 ## Open questions
-- The spec gives no format for recipes or cookware, so this program defines its own.
-- The spec doesn't say whether scaled amounts are rounded. They are, to what a cook can measure, and the ingredient list is the sum of the rounded amounts.
-- The spec doesn't say what happens when the cookware isn't enough. No method is printed, and the message says what's short.
-- Ovenware has to be big enough "at the servings asked for". If the dish has to be made in rounds, that's taken to mean each round's servings, so that a round's food isn't split needlessly.
-- Two foods may need the same piece of ovenware. Keeping both whole is taken to matter more than the order of kinds, so one may get its second choice.
-- Rule 7 isn't taken to cover rounds. Batches are preferred to rounds, and where no food needs other than its usual ovenware, a second choice isn't tried just to avoid rounds or a refusal.
-- The spec doesn't say when two names are one ingredient. A counted one is the same in the singular and the plural. Any other has to be written alike, so that pepper isn't added to peppers, and "100 g carrot" and "200 g carrots" get a line each.
 - When does the oven stop standing empty? It's taken to be when the step that puts the next dish in begins, which is when it has to be hot. So a rest of 59 minutes, which takes a minute to start, is a gap of exactly an hour.
 - Should the oven be turned off between rounds? Each round is taken to be a method of its own, so it's left on after a round's last dish, however long the wait, and the next round heats it afresh.
 - Should the cook break off a long job to heat the oven? No step is interrupted, so if two hours of kneading fill the gap, the oven is turned off and then heated again before the kneading.
-- Should a busy pan give way to another kind? With a saucepan, a frying pan and no bowl, melted butter can't be poured over simmered peas, since both want the saucepan. The recipe has to say "in frying pan". The alternative is to try other kinds before refusing, as is done for ovenware.
-- Should the page say that a fraction is of the whole mixture? Only the word "another" tells the cook so.
-- Should there be a limit on the amounts in a method, as there is on its operations? 300 ingredients in each of 12,000 batches take 2 GB of memory. A page can also grow with the square of its batches, if a mixture that's named by its steps is both made and used in thousands of them.
 
 ## Rules that must always hold
 1. The amounts in the steps add up exactly to the ingredient list, size by size.
@@ -27,9 +17,11 @@
 9. Nothing goes into the oven unless the page has heated it to that temperature and not turned it off since, and it's never turned off with food inside.
 
 ## Other rules
-- Scaled weights and volumes are rounded to within 5%, and spoons and counts to within 12.5%. An amount that's too small for that goes to the nearest 0.01 g, 0.01 ml, 1/8 tsp or quarter of an item, and pinches to the nearest whole one. Nothing is rounded to zero. Eggs can come out as halves.
+- Scaled weights and volumes are rounded to within 5%, and spoons and counts to within 12.5%. An amount that's too small for that goes to the nearest 0.01 g, 0.01 ml, 1/8 tsp or quarter of an item, and pinches to the nearest whole one. Nothing is rounded to zero. Eggs can come out as halves. The ingredient list is the sum of the rounded amounts.
 - An amount that's too small to split fairly among batches is measured out once, and shared by fractions.
 - An ingredient that's used by weight and by the spoon has a line for each. A line that's used more than once is marked "divided". A name that's both weighed and counted, in one size, shows no size in the steps.
+- A counted name is the same in the singular and the plural. Any other has to be written alike, so that pepper isn't added to peppers, and "100 g carrot" and "200 g carrots" get a line each.
+- The page doesn't say that a fraction is of the whole mixture. Only the word "another" tells the cook so.
 - A word such as "boiled" stays true of a mixture until it's cooked another way, so with cooled boiled eggs about, other boiled eggs are told apart by their step. Cutting, measuring, melting or draining something into a target doesn't make the target "grated" or "melted".
 - A step with more than one target, as in "onto the puree over the custard", says which bowl or pan it's done in. The result takes any name from the target that's printed first.
 - What's cut or measured into or onto food in cookware, as in "grate the cheese over the soup", is in cookware afterwards, as if it had been sprinkled.
@@ -38,14 +30,19 @@
 - Food that's chilled, whisked and then baked is chilled and whisked in a bowl, and only then goes into ovenware.
 - Operations that follow each other in one pan are split into batches together, and the pan is chosen for the fullest of them.
 - Food that's both roasted and baked in one piece takes the order of whichever comes last, among the kinds that suit both. A roast that no piece holds, and that's then chilled or layered where it is, has its batches in a baking dish if there is one.
+- If a dish is made in rounds, ovenware has to be big enough for each round's servings.
+- If two foods need the same piece of ovenware, keeping both whole matters more than the order of kinds, so one may get its second choice.
+- Rule 7 doesn't cover rounds. Batches are preferred to rounds, and where no food needs other than its usual ovenware, a second choice isn't tried just to avoid rounds or a refusal.
 - When ovenware runs short, the choices with the fewest changes are tried, up to 20,000 operations' worth in all. That's every choice for five oven foods in a method of 80 operations. Beyond that, more may be split than has to be. If the method would be too long, everything goes back to its usual kind.
+- A busy pan on the hob doesn't give way to another kind. With a saucepan, a frying pan and no bowl, melted butter can't be poured over simmered peas, unless the recipe says "in frying pan".
 - If a pan is needed again, its finished contents move to a bowl, or failing that to a spare saucepan or baking dish. What's ready to serve moves to a serving dish, and what was baked in a tin or on a tray to a rack, unless it has since had more done to it than a wait or a topping. Serving dishes, racks, hob rings, and room on the worktop and in the fridge never run out.
 - Cookware is washed between uses, but not between batches. Washing knives and boards is left to the cook.
-- If batches have nowhere to go, the whole dish is made and served in rounds, each of which is scaled on its own.
+- If batches have nowhere to go, the whole dish is made and served in rounds, each of which is scaled on its own. If the cookware still isn't enough, no method is printed, and the message says what's short.
 - There's one cook and one oven. The oven takes ten minutes to reach a temperature, and holds any number of dishes at that temperature.
 - Work in cookware that would be finished long before it's needed is put off, and the step says when to start it.
 - Hands-on times that the recipe doesn't give are estimates, and the total time is rounded up to five minutes.
 - Servings go up to 1,000, a written amount to 100,000 of its smallest unit, a time to 366 days, the oven to 500°C, identical pieces of cookware to 100, nesting to 500 levels, and a method to 20,000 operations. Beyond those, the program refuses.
+- There's no limit on how many amounts a method has. 300 ingredients in each of 12,000 batches take 2.6 GB of memory. A page can also grow with the square of its batches, if a mixture that's named by its steps is both made and used in thousands of them.
 - A dish is refused as too much to plan if the shares of one mixture have no common denominator below 2^56. That takes about a dozen uses of it, each in a different prime number of batches.
 - A counted name changes number at its last word, or the word before "of", which may be implied. "Garlic cloves" and "cloves of garlic" are different names, and get a line each.
 - Other units and containers, such as "lb" and "tin", are known from a list. One that isn't on it is taken for part of the name, so "1 bushel apples" is one apple.
