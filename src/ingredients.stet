@@ -8,7 +8,7 @@ import ./source { Line }
 
 pub data Ingredient {
   name: Text,
-  key: Text,  // Two names with the same key are the same name.
+  key: Text,  // Names with the same key are the same food, though perhaps in other sizes.
   amount: Amount,
   size: Amount?,     // Of one item, if the recipe gives it.
   unit_volume: Int,  // The room that a gram, a teaspoon or an item takes, in ticks of a millilitre.
