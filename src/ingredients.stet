@@ -10,8 +10,9 @@ pub data Ingredient {
   name: Text,
   key: Text,  // Names with the same key are the same food, though perhaps in other sizes.
   amount: Amount,
-  size: Amount?,     // Of one item, if the recipe gives it.
+  size: Amount?,  // Of one item, if the recipe gives it.
   unit_volume: Int,  // The room that a gram, a teaspoon or an item takes, in ticks of a millilitre.
+  is_whole: Bool = false,  // It's counted, and the recipe says to keep it in one piece.
 }
 
 // The millilitres that a common item takes. The first ending that matches wins.
@@ -53,6 +54,9 @@ fn with_implied_of(words: [Str]) -> Text {
 fn key_of(name: Str, measure: Measure) -> Text {
   if measure == :count { english.singular(english.key(name)) } else { english.key(name) }
 }
+
+// The key that a name would have if it were counted.
+pub fn counted_key(name: Str) -> Text { key_of(with_implied_of(unicode.words(name)), :count) }
 
 fn usual_size(name: Str) -> Int? {
   spaced = " {key_of(name, :count)}"

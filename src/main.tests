@@ -71,3 +71,12 @@ test "a reader that goes away ends the tool with 141" with scenarios {
     expect process.wait_for_exit(1m) == 141
   })
 }
+
+test "half of a whole egg is a mistake in the recipe" with scenarios {
+  with_tool(() => {
+    body = "boil for 8 min\n  1 1/2 eggs\n  in 1 l water\n"
+    write_file("dish.recipe", "title: Boiled eggs\nserves: 2\nwhole: eggs\n{body}")
+    expect run_command("dish.recipe")
+      == refusal(1, "dish.recipe:5: \"eggs\" is listed as whole, so give a whole number")
+  })
+}

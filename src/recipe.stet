@@ -28,7 +28,14 @@ pub data Recipe { title: Text, servings: Servings, operations: List<Operation> }
 // A tree at the top level, whose result later trees refer to by name.
 data Component { operation: Int, taken: Int = 0, is_rest_taken: Bool = false }
 
-type Parser { operations: List<Operation> = [], components: Map<Text, Component> = Map() }
+// A name in the "whole:" line.
+data WholeName { written: Text, is_counted: Bool = false }
+
+type Parser {
+  whole_names: Map<Text, WholeName>,  // By key.
+  operations: List<Operation> = [],
+  components: Map<Text, Component> = Map(),
+}
 
 // Stands for "the rest of" until all the other shares are known.
 const unknown_share = 0
@@ -82,6 +89,18 @@ fn Parser.reference(edit self, line: Line, words: [Str]) -> Source? {
   :result(component.operation, share)
 }
 
+fn Parser.ingredient(edit self, line: Line, text: Str) -> Ingredient {
+  ingredient = ingredients.parse(line, text)
+  if ingredient.amount.measure != :count { return ingredient }
+  edit name = @whole_names.get(ingredient.key) else return ingredient
+  name.is_counted = true
+  if ingredient.amount.ticks % amounts.one != 0 {
+    fail line.mistake("\"{name.written}\" is listed as whole, so give a whole number")
+  }
+
+  Ingredient { ..ingredient, is_whole: true }
+}
+
 fn Parser.input(edit self, line: Line, text: Str, below: [Line]) -> Input {
   (word, after) = text.cut(' ')
   role = Role.all.first_where(role => role.word == word) else :main
@@ -92,7 +111,7 @@ fn Parser.input(edit self, line: Line, text: Str, below: [Line]) -> Input {
   }
 
   if below.first() is some(child) { fail child.mistake("only an operation has lines under it") }
-  Input { role, source: reference else :ingredient(ingredients.parse(line, described)) }
+  Input { role, source: reference else :ingredient(@ingredient(line, described)) }
 }
 
 // Reads an operation whose inputs are after its colon or on the lines below, and returns its index.
@@ -176,22 +195,42 @@ fn parse_heading(lines: [Line], index: Int, label: Str, example: Str) -> Str {
   fail Mistake { line: number, message: "expected a line such as \"{label} {example}\"" }
 }
 
+// Reads a line such as "whole: chicken, egg yolks". There are no names if it's any other line.
+fn parse_whole_names(line: Line) -> Map<Text, WholeName> {
+  var names = Map<Text, WholeName>()
+  listed = line.text.strip_prefix("whole:") else return names
+  for name in listed.split(',') {
+    key = ingredients.counted_key(name)
+    if key.is_empty() { fail line.mistake("a name is missing") }
+    names[key] = WholeName { written: name.trim() }
+  }
+
+  names
+}
+
 pub fn parse(file: Str) -> Recipe {
   lines = source.lines(file)
   title = parse_heading(lines, 0, "title:", "Tomato soup")
   servings = Servings.of(parse_heading(lines, 1, "serves:", "4").to_int() else 0)
     else fail lines[1].mistake("a recipe serves a whole number from 1 to 1000")
 
-  trees = branches(lines[2..])
+  whole_names = if lines.get(2) is some(line) { parse_whole_names(line) } else { Map() }
+  trees = branches(lines[if whole_names.is_empty() { 2 } else { 3 }..])
   if trees.is_empty() { fail lines[1].mistake("the recipe has no operations") }
 
-  var parser = Parser {}
+  var parser = Parser { whole_names }
   for index, tree in trees {
     operation = parser.operation(tree[0], tree[0].text, tree[1..]) catch TooDeep {} {
       fail tree[0].mistake("this is nested too deeply")
     }
 
     if index < trees.size - 1 { parser.add_component(tree[0], operation) }
+  }
+
+  for _, name in parser.whole_names {
+    if not name.is_counted {
+      fail lines[2].mistake("\"{name.written}\" isn't counted anywhere in the recipe")
+    }
   }
 
   parser.settle_shares()

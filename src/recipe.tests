@@ -96,3 +96,33 @@ test "a name is made once, before it's used" {
   expect mistake_in_body("chop as bits: 1 onion\nchop as bits: 1 apple\nserve: the bits")
     == "4: there's already something called the bits"
 }
+
+fn whole_among(names: Str, inputs: [Str]) -> List<Text> {
+  dish = parse("title: Test\nserves: 2\nwhole: {names}\nmix\n  {inputs.join("\n  ")}")
+  dish.operations[0].inputs.filter_map(input => {
+    if input.source is :ingredient(found) and found.is_whole { found.text() } else { none }
+  })
+}
+
+test "a whole name is compared as counted names are, and covers every size" {
+  eggs = ["1 egg", "2 Eggs (70 g each)", "1/2 egg yolk", "30.5 g egg"]
+  expect whole_among(each("egg", "EGGS", "eggs,egg", "e\u{ad}gg\u{a0}"), eggs)
+    == ["1 egg", "2 Eggs"]
+  expect whole_among("cloves garlic , egg  yolks", ["1 clove of garlic", "4/2 egg yolks", "1 egg"])
+    == ["1 clove of garlic", "2 egg yolks"]
+}
+
+test "a whole name has to be counted, in whole numbers" {
+  expect mistake_in_body("whole:{each("", " egg,", " , egg", " egg, \u{ad}")}\nmix: 1 egg")
+    == "3: a name is missing"
+  expect mistake_in_body("whole: egg, Hens\nmix\n  1 egg\n  {each("1 onion", "2 kg hen")}")
+    == "3: \"Hens\" isn't counted anywhere in the recipe"
+  expect mistake_in_body("whole: eggs\nmix\n  1 egg\n  {each("1 1/2 eggs", "0.5 egg (9 g each)")}")
+    == "6: \"eggs\" is listed as whole, so give a whole number"
+}
+
+test "there's at most one whole line, straight after the servings" {
+  expect mistake_in_body("whole: egg") == "2: the recipe has no operations"
+  expect mistake_in_body("whole: egg\nwhole: egg\nmix: 1 egg").starts_with("4: \"whole\" isn't")
+  expect mistake_in_body("mix as dough: 1 egg\nwhole: egg").starts_with("4: \"whole\" isn't")
+}
