@@ -229,6 +229,25 @@ pub fn Amount.scaled(self, from: Servings, to: Servings) -> Amount {
   Amount { ..self, ticks: max(nearest, 1) * step }  // No ingredient is rounded away.
 }
 
+// Whether `rounded` is the whole number nearest to the exactly scaled amount, with halves going up,
+// or else is 1 where that would be 0.
+pub spec fn is_nearest_whole(written: Amount, from: Int, to: Int, rounded: Amount) -> Bool {
+  excess = rounded.ticks * from - written.ticks * to  // Multiplied by `from`, as above.
+  rounded.measure == written.measure
+    and rounded.ticks % one == 0
+    and -one * from < 2 * excess
+    and (2 * excess <= one * from or rounded.ticks == one)
+}
+
+// Scales a count of things that can't be cut up.
+pub fn Amount.scaled_whole(self, from: Servings, to: Servings) -> Amount {
+  claim is_nearest_whole(self, from, to, result)
+  claim if to % from == 0 and @ticks % one == 0 { result.ticks == @ticks * (to / from) }
+
+  nearest = (2 * @ticks * to + one * from) / (2 * one * from)
+  Amount { ..self, ticks: max(nearest, 1) * one }
+}
+
 // A batch that gets this many grains isn't spoiled by getting one more than another batch does.
 const fair_grains = 4
 

@@ -69,6 +69,13 @@ test "the least amounts are rounded to the finest measure, which may be more tha
   expect amount("100 kg").scaled(999, 1000).text() == "100.1 kg"
 }
 
+test "whole items go to the nearest whole number, halves up, and never to none" {
+  expect [1, 4, 5, 6, 7].map(to => amount("3").scaled_whole(4, to).text())
+    == ["1", "3", "4", "5", "5"]
+  expect amount("1").scaled_whole(1000, 1).text() == "1"
+  expect amount("100000").scaled_whole(1, 1000).text() == "100000000"
+}
+
 type Hundredths = Int where 1 <= it <= 10_000_000
 
 test "a scaled amount is close to the exact one" (

@@ -1,6 +1,6 @@
 // An amount of something to buy, and the room that it takes in a pan.
 import unicode
-import ./amounts { Amount, Measure, one }
+import ./amounts { Amount, Measure, Servings, one }
 import ./english
 import ./instruction
 import ./measures
@@ -110,6 +110,11 @@ pub fn parse(line: Line, text: Str) -> Ingredient {
   }
 
   Ingredient { name, key: key_of(name, amount.measure), amount, size, unit_volume }
+}
+
+pub fn Ingredient.scaled(self, from: Servings, to: Servings) -> Ingredient {
+  amount = if @is_whole { @amount.scaled_whole(from, to) } else { @amount.scaled(from, to) }
+  Ingredient { ..self, amount }
 }
 
 // The name, in the singular or the plural as its amount needs.

@@ -167,13 +167,13 @@ fn shares_of(mixture: Int, share: Int, batches: Int) -> List<Part> {
 // Returns each batch's part of an ingredient. One that's too small to measure for each batch is
 // measured out once, and then shared by eye.
 fn Expander.divide(edit self, line: Int, written: Ingredient, batches: Int) -> List<Part> {
-  whole = Ingredient { ..written, amount: written.amount.scaled(@recipe.servings, @servings) }
-  if whole.amount.split(batches) is some(parts) {
-    return parts.map(amount => Part.ingredient(Ingredient { ..whole, amount }))
+  scaled = written.scaled(@recipe.servings, @servings)
+  if scaled.amount.split(batches) is some(parts) {
+    return parts.map(amount => Part.ingredient(Ingredient { ..scaled, amount }))
   }
 
   makes = @work.new_mixture(is_finished: true)
-  inputs: List<Use> = [Use { role: :main, part: :ingredient(whole) }]
+  inputs: List<Use> = [Use { role: :main, part: :ingredient(scaled) }]
   @work.add(Job { line, instruction: Instruction { verb: :measure }, run: makes, inputs, makes })
   shares_of(makes, one, batches)
 }

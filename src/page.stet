@@ -66,7 +66,12 @@ fn lay_out(recipe: Recipe, kitchen: [Vessel], servings: Servings) -> Page {
       recipe.title,
       "Serves {servings}. Takes about {english.duration(seconds.round_up(300))}.",
     ],
-    ingredients: shopping.list(steps.amounts()),
+    ingredients: shopping.note_rounding(
+      shopping.list(steps.amounts()),
+      scaling.ingredients_in(recipe),
+      recipe.servings,
+      servings,
+    ),
     equipment: equipment.list(),
     steps,
   }

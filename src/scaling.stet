@@ -1,6 +1,6 @@
 // The rule that a plan's steps use the recipe's ingredients, scaled for its servings. The check
 // knows nothing about runs or batches.
-import ./amounts { Servings }
+import ./amounts { Amount, Servings }
 import ./ingredients { Ingredient }
 import ./jobs { Job, Use }
 import ./recipe { Recipe }
@@ -29,6 +29,14 @@ pub spec fn written(recipe: Recipe) -> [Ingredient] {
   }))
 }
 
+spec fn is_rounded_well(original: Ingredient, from: Int, to: Int, rounded: Amount) -> Bool {
+  if original.is_whole {
+    amounts.is_nearest_whole(original.amount, from, to, rounded)
+  } else {
+    amounts.is_fair_rounding(original.amount, from, to, rounded)
+  }
+}
+
 // Each ingredient is in proportion to the servings, exactly if they're a multiple of the recipe's.
 spec fn is_scaled(
   original: [Ingredient],
@@ -39,7 +47,7 @@ spec fn is_scaled(
   scaled.size == original.size and every at, ingredient in original {
     scaled[at].key == ingredient.key
       and scaled[at].size == ingredient.size
-      and amounts.is_fair_rounding(ingredient.amount, from, to, scaled[at].amount)
+      and is_rounded_well(ingredient, from, to, scaled[at].amount)
       and (to % from != 0 or scaled[at].amount.ticks == ingredient.amount.ticks * (to / from))
   }
 }
@@ -53,7 +61,7 @@ pub spec fn uses_recipe(jobs: [Job], steps: [Step], recipe: Recipe, servings: Se
   }
 }
 
-fn ingredients_in(recipe: Recipe) -> List<Ingredient> {
+pub fn ingredients_in(recipe: Recipe) -> List<Ingredient> {
   claim result == written(recipe)
 
   recipe.operations.flat_map(operation => operation.inputs.filter_map(input => {
@@ -64,10 +72,7 @@ fn ingredients_in(recipe: Recipe) -> List<Ingredient> {
 fn scale(original: [Ingredient], from: Servings, to: Servings) -> List<Ingredient> {
   claim is_scaled(original, from, to, result)
 
-  original.map(ingredient => Ingredient {
-    ..ingredient,
-    amount: ingredient.amount.scaled(from, to),
-  })
+  original.map(ingredient => ingredient.scaled(from, to))
 }
 
 fn used_by(jobs: [Job], steps: [Step]) -> List<Ingredient> {

@@ -1,5 +1,5 @@
 // The ingredient list, which is added up from what the steps use.
-import ./amounts { Amount, Measure }
+import ./amounts { Amount, Measure, Servings }
 import ./ingredients { Ingredient }
 
 // Grams of butter and spoons of butter are listed apart, since no conversion between them is exact.
@@ -20,7 +20,7 @@ pub spec fn total_of(all: [Ingredient], item: Item) -> Int {
   all.sum(ingredient => ticks_of(ingredient, item))
 }
 
-fn item_of(ingredient: Ingredient) -> Item {
+pub fn item_of(ingredient: Ingredient) -> Item {
   Item { key: ingredient.key, measure: ingredient.amount.measure, size: ingredient.size }
 }
 
@@ -41,11 +41,17 @@ pub fn totals(used: [Ingredient]) -> Map<Item, Int> {
   sums
 }
 
+pub table Rounding | note: Str {
+  unremarked       | ""
+  up               | ", rounded up"
+  down             | ", rounded down"
+}
+
 // A line of the list. It's divided if it's used more than once.
-pub data Entry { total: Ingredient, is_divided: Bool }
+pub data Entry { total: Ingredient, is_divided: Bool, rounding: Rounding = :unremarked }
 
 pub fn Entry.text(self) -> Text {
-  "{@total.text_with_size()}{if @is_divided { ", divided" } else { "" }}"
+  "{@total.text_with_size()}{if @is_divided { ", divided" } else { "" }}{@rounding.note}"
 }
 
 // How much of an item the list says to buy.
@@ -71,6 +77,37 @@ pub fn list(used: [Ingredient]) -> List<Entry> {
   }
 
   entries
+}
+
+// Compares a total for `to` servings with the `written` one, which is for `from`.
+fn rounding_of(total: Int, written: Int, from: Servings, to: Servings) -> Rounding {
+  claim (result == :up) == (8 * total * from > 9 * written * to)
+  claim (result == :down) == (8 * total * from < 7 * written * to)
+  require written >= 0
+
+  exact = i128(written) * to
+  excess = i128(total) * from - exact
+  if 8 * excess.abs() <= exact { :unremarked } else if excess > 0 { :up } else { :down }
+}
+
+// Marks the whole items that are more than an eighth away from the recipe's, scaled exactly.
+pub fn note_rounding(
+  entries: [Entry],
+  written: [Ingredient],
+  from: Servings,
+  to: Servings,
+) -> List<Entry> {
+  claim every item: Item { listed(result, item) == listed(entries, item) }
+
+  originals = totals(written.filter(ingredient => ingredient.is_whole))
+  entries.map(entry => Entry {
+    ..entry,
+    rounding: if entry.total.is_whole {
+      rounding_of(entry.total.amount.ticks, originals[item_of(entry.total)], from, to)
+    } else {
+      :unremarked
+    },
+  })
 }
 
 spec fn counted_lines(entries: [Entry], key: Text) -> Int {
