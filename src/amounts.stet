@@ -252,7 +252,7 @@ pub fn Amount.scaled_whole(self, from: Servings, to: Servings) -> Amount {
 const fair_grains = 4
 
 // Nobody weighs out 4.8 g of butter for one pancake and 4.7 g for the next.
-fn batch_grain(measure: Measure, ticks: Int) -> Int {
+pub fn batch_grain(measure: Measure, ticks: Int) -> Int {
   claim result > 0
 
   usual = grain(measure, ticks)
@@ -279,7 +279,24 @@ pub fn Amount.split(self, batches: Int) -> List<Amount>? {
   }
 
   if batches == 1 { return [self] }
-  step = batch_grain(@measure, @ticks / batches).gcd(@ticks)
+  @split_in_grains(batches, batch_grain(@measure, @ticks / batches).gcd(@ticks))
+}
+
+// The same, in grains of `step` ticks.
+pub fn Amount.split_in_grains(self, batches: Int, step: Int) -> List<Amount>? {
+  require batches > 0 and step > 0 and @ticks % step == 0
+  claim if result is some(parts) {
+    parts.size == batches and parts.sum(part => part.ticks) == @ticks
+  }
+
+  claim if result is some(parts) {
+    every part in parts {
+      part.measure == @measure and parts[batches - 1].ticks <= part.ticks <= parts[0].ticks
+    }
+  }
+
+  claim if result is some(parts) { 4 * parts[0].ticks <= 5 * parts[batches - 1].ticks }
+
   grains = @ticks / step
   each_gets = grains / batches
   extra = grains % batches
