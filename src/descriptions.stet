@@ -1,8 +1,7 @@
 // Works out what each mixture could be called, and which words are true of it.
 import ./amounts
 import ./english
-import ./ingredients
-import ./jobs { Job, Use }
+import ./jobs { Job, Share, Use }
 import ./phrases { Phrase, Thing, keys_of }
 import ./recipe { Role }
 import ./verbs { Verb }
@@ -25,13 +24,15 @@ pub type Description {
   ingredients: Set<Text>,
 }
 
-fn describe_input(input: Use, batches: Int, earlier: Map<Int, Description>) -> Description {
+fn describe_input(input: Use, of_run: Share, earlier: Map<Int, Description>) -> Description {
   match input.part {
     :mixture(id, _) => earlier[id]
     :ingredient(ingredient) => {
       amount = ingredient.amount
-      all_batches = amounts.Amount { ..amount, ticks: amount.ticks * batches }
-      noun = ingredients.Ingredient { ..ingredient, amount: all_batches }.noun()
+
+      // The noun is for what goes into all the batches.
+      is_plural = i128(amount.ticks) * of_run.denominator > amounts.one * of_run.numerator
+      noun = ingredient.noun_for(is_plural)
       Description {
         features: [Feature { singular: english.singular(ingredient.name), noun }],
         is_seasoning: amount.measure is :spoons | :pinches,
@@ -56,7 +57,7 @@ fn states_after(verb: Verb, role: Role, input: Description) -> Set<Text> {
 
 // Describes what a job makes, given the descriptions of the mixtures that it uses.
 pub fn describe(job: Job, earlier: Map<Int, Description>) -> Description {
-  inputs = job.inputs.map(input => (input.role, describe_input(input, job.batches, earlier)))
+  inputs = job.inputs.map(input => (input.role, describe_input(input, job.share_of_run, earlier)))
   var all_ingredients = Set<Text>()
   for (_, input) in inputs { all_ingredients.add_all(input.ingredients) }
 

@@ -13,7 +13,7 @@ pub data Ingredient {
   size: Amount?,  // Of one item, if the recipe gives it.
   unit_volume: Int,  // The room that a gram, a teaspoon or an item takes, in ticks of a millilitre.
   is_whole: Bool = false,  // It's counted, and the recipe says to keep it in one piece.
-}
+} where not is_whole or (amount.measure == :count and amount.ticks % one == 0)
 
 // The millilitres that a common item takes. The first ending that matches wins.
 const usual_sizes: List<(Text, Int)> = [
@@ -118,9 +118,11 @@ pub fn Ingredient.scaled(self, from: Servings, to: Servings) -> Ingredient {
 }
 
 // The name, in the singular or the plural as its amount needs.
-pub fn Ingredient.noun(self) -> Text {
+pub fn Ingredient.noun(self) -> Text { @noun_for(is_plural: @amount.ticks > one) }
+
+pub fn Ingredient.noun_for(self, is_plural: Bool) -> Text {
   if @amount.measure != :count { return @name }
-  if @amount.ticks > one { english.plural(@name) } else { english.singular(@name) }
+  if is_plural { english.plural(@name) } else { english.singular(@name) }
 }
 
 pub fn Ingredient.text(self) -> Text {

@@ -1,10 +1,15 @@
 // Scales a recipe and splits its runs into batches. A job is one operation on one batch.
-import ./amounts { Servings, one }
+import ./amounts { Amount, Servings, one }
 import ./cookware { Kind, Vessel }
+import ./english
 import ./ingredients { Ingredient }
 import ./instruction { Instruction }
+import ./portions { Batching }
 import ./recipe { Operation, Recipe, Role }
-import ./runs { Run }
+import ./runs { Run, Shortage }
+import ./scaling
+import ./shopping { Item }
+import ./verbs
 
 // Nobody would follow a longer method, and without a limit a tiny pan could use up all memory.
 pub const max_jobs = 20_000
@@ -12,7 +17,12 @@ const max_volume = 1_000_000_000_000 * one
 
 pub data TooLarge {}
 
-pub data Share { numerator: Int, denominator: Int } where 0 < numerator <= denominator
+// `written` is the share that the recipe asks for, in ticks, of which this is one batch's part.
+pub data Share { numerator: Int, denominator: Int, written: Int = one }
+  where 0 < numerator <= denominator
+
+const all_of_it = Share { numerator: 1, denominator: 1 }
+
 pub type Part = ingredient(Ingredient) | mixture(id: Int, share: Share)
 pub data Use { role: Role, part: Part }
 
@@ -30,6 +40,7 @@ pub data Job {
   run: Int,  // A run is known by its finished mixture.
   batch: Int = 0,
   batches: Int = 1,
+  share_of_run: Share = all_of_it,
   site: Site = :worktop,
   inputs: List<Use>,
   load: Int = 0,         // The room that it takes while it's being done.
@@ -39,7 +50,12 @@ pub data Job {
 
 // What jobs make. Partway through a run each batch is a mixture of its own, and at the end of the
 // run they're one finished mixture.
-pub data Mixture { jobs: List<Int> = [], bulk: Bulk = Bulk {}, is_finished: Bool }
+pub data Mixture {
+  jobs: List<Int> = [],
+  bulk: Bulk = Bulk {},
+  whole_items: Map<Item, Int> = Map(),  // How many of each it holds that aren't broken up.
+  is_finished: Bool,
+}
 
 // Each job comes after those whose mixtures it uses.
 pub data Work { jobs: List<Job> = [], mixtures: List<Mixture> = [] }
@@ -69,8 +85,8 @@ pub fn Job.mixtures(self) -> List<Int> {
   @inputs.filter_map(input => if input.part is :mixture(id, _) { id } else { none })
 }
 
-fn fraction_of(volume: Int, numerator: Int, denominator: Int) -> Int {
-  Int(i128(volume) * numerator / denominator)
+fn fraction_of(total: Int, numerator: Int, denominator: Int) -> Int {
+  Int(i128(total) * numerator / denominator)
 }
 
 fn Work.bulk_of(self, input: Use) -> Bulk {
@@ -86,6 +102,21 @@ fn Work.bulk_of(self, input: Use) -> Bulk {
   }
 
   if input.role == :medium { Bulk { ..bulk, solids: 0 } } else { bulk }
+}
+
+// How many of each whole item a part has. If the recipe's share cuts any, they're all broken up.
+pub fn Work.whole_items_in(self, part: Part) -> List<(Item, Int)> {
+  match part {
+    :ingredient(ingredient) => {
+      if not ingredient.is_whole { return [] }
+      [(shopping.item_of(ingredient), ingredient.amount.ticks / one)]
+    }
+    :mixture(id, share) => {
+      held = @mixtures[id].whole_items
+      if held.any((_, count) => count * share.written % one != 0) { return [] }
+      held.map((item, count) => (item, fraction_of(count, share.numerator, share.denominator)))
+    }
+  }
 }
 
 fn Bulk.add(edit self, other: Bulk) {
@@ -121,6 +152,16 @@ spec fn is_sized(job: Job, mixtures: [Mixture]) -> Bool {
     and job.bulk.volume >= job.inputs.sum(input => undrained_volume(input, mixtures))
 }
 
+// Adds the whole items that a job doesn't break up to those that its mixture holds.
+fn Work.pass_on_whole_items(edit self, job: Job) {
+  for input in job.inputs {
+    if verbs.breaks_up(job.instruction.verb, input.role.is_target) { continue }
+    for (item, count) in @whole_items_in(input.part) {
+      @mixtures[job.makes].whole_items.get_or_insert(item, 0) += count
+    }
+  }
+}
+
 // Adds a job, working out the room that it takes.
 fn Work.add(edit self, take job: Job) {
   require job.bulk.volume == 0
@@ -147,6 +188,7 @@ fn Work.add(edit self, take job: Job) {
 
   @mixtures[job.makes].jobs.push(@jobs.size)
   @mixtures[job.makes].bulk.add(job.bulk)
+  @pass_on_whole_items(job)
   @jobs.push(job)
 }
 
@@ -157,35 +199,44 @@ type Expander {
   results: Map<Int, Int> = Map(),  // The finished mixture of each run, by its last operation.
 }
 
-fn shares_of(mixture: Int, share: Int, batches: Int) -> List<Part> {
-  List.filled(batches, Part.mixture(mixture, Share {
-    numerator: share,
-    denominator: one * batches,
-  }))
+fn share_of_run(batching: Batching, batch: Int) -> Share {
+  if batching.is_even() { return Share { numerator: 1, denominator: batching.batches } }
+  Share { numerator: batching.portions_in(batch), denominator: batching.portions }
+}
+
+fn shares_of(mixture: Int, written: Int, batching: Batching) -> List<Part> {
+  List.filled_by(batching.batches, batch => {
+    Share { numerator, denominator, .. } = share_of_run(batching, batch)
+    Part.mixture(mixture, Share {
+      numerator: written * numerator,
+      denominator: one * denominator,
+      written,
+    })
+  })
 }
 
 // Returns each batch's part of an ingredient. One that's too small to measure for each batch is
 // measured out once, and then shared by eye.
-fn Expander.divide(edit self, line: Int, written: Ingredient, batches: Int) -> List<Part> {
+fn Expander.divide(edit self, line: Int, written: Ingredient, batching: Batching) -> List<Part> {
   scaled = written.scaled(@recipe.servings, @servings)
-  if scaled.amount.split(batches) is some(parts) {
+  if batching.split(scaled.amount) is some(parts) {
     return parts.map(amount => Part.ingredient(Ingredient { ..scaled, amount }))
   }
 
   makes = @work.new_mixture(is_finished: true)
   inputs: List<Use> = [Use { role: :main, part: :ingredient(scaled) }]
   @work.add(Job { line, instruction: Instruction { verb: :measure }, run: makes, inputs, makes })
-  shares_of(makes, one, batches)
+  shares_of(makes, one, batching)
 }
 
 // Returns each batch's part of each of an operation's inputs, or none for an input that's already
 // in the pan.
-fn Expander.supplies(edit self, operation: Operation, batches: Int) -> List<List<Part>?> {
+fn Expander.supplies(edit self, operation: Operation, batching: Batching) -> List<List<Part>?> {
   var supplies = List<List<Part>?>()
   for input in operation.inputs {
     supplies.push(match input.source {
-      :ingredient(written) => @divide(operation.line, written, batches)
-      :result(index, share) => @results.get(index).map(id => shares_of(id, share, batches))
+      :ingredient(written) => @divide(operation.line, written, batching)
+      :result(index, share) => @results.get(index).map(id => shares_of(id, share, batching))
     })
   }
 
@@ -193,10 +244,13 @@ fn Expander.supplies(edit self, operation: Operation, batches: Int) -> List<List
 }
 
 // Adds a run's jobs, and returns its finished mixture and the room that its fullest batch takes.
-fn Expander.add_batches(edit self, run: Run, batches: Int) -> (Int, Int) {
+fn Expander.add_batches(edit self, run: Run, batching: Batching) -> (Int, Int) {
+  batches = batching.batches
   if batches > (max_jobs - @work.jobs.size) / run.operations.size { fail TooLarge {} }
   var supplies = List<List<List<Part>?>>()
-  for index in run.operations { supplies.push(@supplies(@recipe.operations[index], batches)) }
+  for index in run.operations {
+    supplies.push(@supplies(@recipe.operations[index], batching))
+  }
 
   finished = @work.new_mixture(is_finished: true)
   var fullest = 0
@@ -209,7 +263,7 @@ fn Expander.add_batches(edit self, run: Run, batches: Int) -> (Int, Int) {
         part = if supplies[stage][at] is some(parts) {
           parts[batch]
         } else {
-          Part.mixture(@work.jobs[first + stage - 1].makes, Share { numerator: 1, denominator: 1 })
+          Part.mixture(@work.jobs[first + stage - 1].makes, all_of_it)
         }
 
         inputs.push(Use { role: input.role, part })
@@ -228,6 +282,7 @@ fn Expander.add_batches(edit self, run: Run, batches: Int) -> (Int, Int) {
         run: finished,
         batch,
         batches,
+        share_of_run: share_of_run(batching, batch),
         site,
         inputs,
         makes,
@@ -250,19 +305,49 @@ fn batch_limit(recipe: Recipe, run: Run, kitchen: [Vessel]) -> Int? {
   min(largest, run.batch_limit(recipe) else largest)
 }
 
+// The whole items that go into a run, with a count for each input that they come from.
+fn Expander.whole_inputs(self, run: Run) -> List<(Item, Int)> {
+  run.operations.flat_map(index => @recipe.operations[index].inputs.flat_map(input => {
+    part = match input.source {
+      :ingredient(written) => {
+        if not written.is_whole { return [] }
+        Part.ingredient(written.scaled(@recipe.servings, @servings))
+      }
+      :result(made_by, share) => {
+        id = @results.get(made_by) else return []  // It's made in this run.
+        shares_of(id, share, portions.equal_batches(1))[0]
+      }
+    }
+
+    @work.whole_items_in(part)
+  }))
+}
+
+// The most equal portions that have a whole number of each, or none if there are no whole items.
+fn most_portions(whole_inputs: [(Item, Int)]) -> Int? {
+  var most = 0
+  for (_, count) in whole_inputs { most = most.gcd(count) }
+  if most == 0 { none } else { most }
+}
+
 // Adds a run in as many batches as it takes. Amounts don't always split evenly, so each number of
 // batches is tried for real, and undone if one of them is too full. Returns the room that the
-// fullest takes.
-fn Expander.add_run(edit self, run: Run, limit: Int?) -> Int {
+// fullest takes, or adds nothing and returns none if one portion is over the limit.
+fn Expander.add_run(edit self, run: Run, limit: Int?) -> Int? {
   job_count = @work.jobs.size
   mixture_count = @work.mixtures.size
-  var batches = 1
+  portion_count = most_portions(@whole_inputs(run))
+  var batching = Batching { portions: portion_count else 1, batches: 1 }
   loop {
-    (finished, fullest) = @add_batches(run, batches)
+    (finished, fullest) = @add_batches(run, batching)
     if limit is some(most) and fullest > most {
       @work.jobs.truncate(job_count)
       @work.mixtures.truncate(mixture_count)
-      batches = (fullest * batches).ceil_div(most)
+      batching = if portion_count is none {
+        portions.equal_batches((fullest * batching.batches).ceil_div(most))
+      } else {
+        try batching.next_to_try(fullest, most)
+      }
     } else {
       @results[run.operations[run.operations.size - 1]] = finished
       return fullest
@@ -270,10 +355,36 @@ fn Expander.add_run(edit self, run: Run, limit: Int?) -> Int {
   }
 }
 
+// Words the whole items in one portion of a run, as in "2 quails (250 g each) and 3 figs".
+fn Expander.portion_text(self, run: Run) -> Text {
+  inputs = @whole_inputs(run)
+  portion_count = most_portions(inputs) else panic("only work with whole items has portions")
+  written = scaling.ingredients_in(@recipe).group_by(ingredient => shopping.item_of(ingredient))
+  in_portion = inputs.map(((item, count)) => Ingredient {
+    ..written[item][0],
+    amount: Amount { measure: :count, ticks: count / portion_count * one },
+  })
+
+  english.series(shopping.list(in_portion).map(entry => entry.total.text_with_size()))
+}
+
+// Says that no cookware holds a portion of a run.
+fn Expander.oversized(self, run: Run, kitchen: [Vessel]) -> Shortage {
+  first = @recipe.operations[run.operations[0]]
+  is_limited = run.batch_limit(@recipe) is some(limit)
+    and kitchen.any(vessel => run.kinds.has(vessel.kind) and vessel.capacity > limit)
+  nouns = run.kinds.map(kind => kind.noun).join(" or ")
+  holder = if is_limited { "batch of this size" } else { nouns }
+  Shortage {
+    line: first.line,
+    message: "no {holder} holds a portion that keeps {@portion_text(run)} whole",
+  }
+}
+
 // The room that each run would take at its fullest, if nothing were split into batches.
 pub fn whole_loads(recipe: Recipe, grouped: [Run], servings: Servings) -> List<Int> {
   var expander = Expander { recipe, servings }
-  grouped.map(run => expander.add_run(run, none))
+  grouped.map(run => expander.add_run(run, none) else panic("with no limit, everything fits"))
 }
 
 // `chosen` has the kind of cookware for some runs, by their positions in `runs.group`. Each of the
@@ -286,7 +397,10 @@ pub fn expand(
 ) -> Work {
   var expander = Expander { recipe, servings }, grouped = runs.group(recipe, kitchen)
   for index, kind in chosen { grouped[index].kinds = [kind] }
-  for run in grouped { _ = expander.add_run(run, batch_limit(recipe, run, kitchen)) }
+  for run in grouped {
+    _ = expander.add_run(run, batch_limit(recipe, run, kitchen))
+      else fail expander.oversized(run, kitchen)
+  }
 
   take expander.work
 }

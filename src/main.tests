@@ -80,3 +80,12 @@ test "half of a whole egg is a mistake in the recipe" with scenarios {
       == refusal(1, "dish.recipe:5: \"eggs\" is listed as whole, so give a whole number")
   })
 }
+
+test "a turkey that fits nowhere is refused by name" with scenarios {
+  with_tool(() => {
+    body = "roast at 180 C for 3 h: 1 turkey (5 kg each)\n"
+    write_file("dish.recipe", "title: Christmas roast\nserves: 8\nwhole: turkey\n{body}")
+    reason = "no baking tray or baking dish holds a portion that keeps 1 turkey (5 kg) whole"
+    expect run_command("dish.recipe") == refusal(3, "dish.recipe:4: {reason}")
+  })
+}

@@ -12,6 +12,15 @@ pub fn Batching.portions_in(self, batch: Int) -> Int {
   @portions / @batches + if batch < @portions % @batches { 1 } else { 0 }
 }
 
+// The fewest batches that might fit, now that one of these took `fullest`, which is over `most`.
+// Returns none if a single portion is too large.
+pub fn Batching.next_to_try(self, fullest: Int, most: Int) -> Batching? {
+  largest = @portions_in(0)
+  if largest == 1 { return none }
+  batches = if @batches == 1 { fullest.ceil_div(most) } else { @portions.ceil_div(largest - 1) }
+  if batches > @portions { none } else { Batching { ..self, batches } }
+}
+
 // What an amount is counted out in: one portion's part if that can be measured, so that the batches
 // are in exact proportion, or else what suits the smallest batch.
 fn grain_for(amount: Amount, batching: Batching) -> Int {

@@ -96,6 +96,14 @@ pub table Verb | participle: Str | style: Style | minutes: Int | tool: Str {
 // Whisking milk into a sauce whisks the sauce, but grating cheese over it doesn't grate it.
 pub fn Verb.spares_target(self) -> Bool { @style is :cutting | :handling or self is :melt | :drain }
 
+// Whether the whole items in an input are no longer whole afterwards.
+pub table breaks_up(verb: Verb, is_target: Bool) -> Bool {
+  :chop or :slice or :dice or :crush or :grate or :melt | false => true
+  :mix or :stir or :fold or :whisk or :beat or :whip | _ => true
+  :mash or :blend or :knead or :roll or :shape | _ => true
+  _ | _ => false
+}
+
 // Whether a cake could still be turned out onto a rack afterwards.
 pub fn Verb.keeps_shape(self) -> Bool {
   @style is :cutting | :handling | :baking | :roasting

@@ -73,3 +73,59 @@ test "each round is rounded on its own, and their sum is judged" {
   expect list_of(4, omelette, 4, "bowl, 300 ml\nfrying pan, 200 ml")
     == ["2 eggs, divided, rounded up", "400 ml milk, divided"]
 }
+
+test "six quails with nine figs make three portions" {
+  file = """
+    title: Quails with figs
+    serves: 3
+    whole: quails, figs
+    fry for 12 min
+      6 quails (250 g each)
+      9 figs (50 g each)
+      in 30 g butter
+    """
+  expect page_of(file, 3) == """
+    Quails with figs
+    Serves 3. Takes about 30 minutes.
+
+    Ingredients
+    - 6 quails (250 g each), divided
+    - 9 figs (50 g each), divided
+    - 30 g butter, divided
+
+    Equipment
+    - frying pan (1.5 l)
+    - serving dishes
+
+    Method
+    1. In the frying pan, fry 4 quails and 6 figs in 20 g butter for 12 minutes (batch 1 of 2).
+    2. Move the quail mixture from the frying pan to a serving dish. In the frying pan, fry 2 quails and 3 figs in 10 g butter for 12 minutes (batch 2 of 2).
+    3. Serve all the quail mixture.
+
+    """
+}
+
+test "what's too small to split by portions is measured once and shared by fractions" {
+  body = "fry for 6 min\n  7 steaks (400 g each)\n  with 1 pinch of salt"
+  printed = page_of("title: Test\nserves: 1\nwhole: steak\n{body}", 1)
+  expect printed.contains("1. Measure out 1 pinch of salt.")
+  expect printed.contains("fry 3 steaks with three sevenths of the measured salt for")
+  expect printed.contains("fry 2 steaks with another two sevenths of the measured salt for")
+  expect printed.contains("fry 2 steaks with the rest of the measured salt for")
+}
+
+test "a mixture's name goes by what's in all of its batches, however uneven they are" {
+  (onions, noun) = each(("3/4 onion", "onion"), ("1 1/2 onions", "onions"))
+  body = "top\n  fry for 6 min: {onions}\n  with 3 steaks (400 g each)"
+  file = "title: Test\nserves: 1\nwhole: steak\n{body}"
+  printed = page_of(file, 1, "frying pan, 1 l")
+  expect printed.contains("Top the fried {noun} with 2 steaks (batch 1 of 2).")
+  expect printed.contains("Top the fried {noun} (from step 3) with 1 steak (batch 2 of 2).")
+}
+
+test "a portion that fits nowhere is tried in rounds, though they take more whole items" {
+  body = "fry for 6 min\n  4 steaks (400 g each)\n  1 onion"
+  printed = page_of("title: Test\nserves: 4\nwhole: steak, onion\n{body}", 4, "frying pan, 1 l")
+  expect printed.contains("- 4 steaks (400 g each), divided\n- 2 onions, divided, rounded up\n")
+  expect printed.count("fry 2 steaks and 1 onion for") == 2
+}
