@@ -244,7 +244,7 @@ fn Expander.supplies(edit self, operation: Operation, batching: Batching) -> Lis
 }
 
 // Adds a run's jobs, and returns its finished mixture and the room that its fullest batch takes.
-fn Expander.add_batches(edit self, run: Run, batching: Batching) -> (Int, Int) {
+fn Expander.add_batches(edit self, run: Run, kind: Kind?, batching: Batching) -> (Int, Int) {
   batches = batching.batches
   if batches > (max_jobs - @work.jobs.size) / run.operations.size { fail TooLarge {} }
   var supplies = List<List<List<Part>?>>()
@@ -290,16 +290,15 @@ fn Expander.add_batches(edit self, run: Run, batching: Batching) -> (Int, Int) {
     }
 
     room = @work.jobs[first..].map(job => job.load).max() else panic("a run has an operation")
-    if run.kinds.first() is some(kind) { @work.jobs[first].site = :new_vessel(kind, room) }
+    if kind is some(needed) { @work.jobs[first].site = :new_vessel(needed, room) }
     fullest = max(fullest, room)
   }
 
   (finished, fullest)
 }
 
-// The most that one batch of a run can be, or none on the worktop.
-fn batch_limit(recipe: Recipe, run: Run, kitchen: [Vessel]) -> Int? {
-  kind = try run.kinds.first()
+// The most that one batch of a run can be in a kind of cookware.
+fn batch_limit(recipe: Recipe, run: Run, kind: Kind, kitchen: [Vessel]) -> Int {
   largest = kitchen.filter(vessel => vessel.kind == kind).map(vessel => vessel.capacity).max()
     else panic("a run's cookware is in the kitchen")
   min(largest, run.batch_limit(recipe) else largest)
@@ -333,13 +332,13 @@ fn most_portions(whole_inputs: [(Item, Int)]) -> Int? {
 // Adds a run in as many batches as it takes. Amounts don't always split evenly, so each number of
 // batches is tried for real, and undone if one of them is too full. Returns the room that the
 // fullest takes, or adds nothing and returns none if one portion is over the limit.
-fn Expander.add_run(edit self, run: Run, limit: Int?) -> Int? {
+fn Expander.add_run(edit self, run: Run, kind: Kind? = none, limit: Int? = none) -> Int? {
   job_count = @work.jobs.size
   mixture_count = @work.mixtures.size
   portion_count = most_portions(@whole_inputs(run))
   var batching = Batching { portions: portion_count else 1, batches: 1 }
   loop {
-    (finished, fullest) = @add_batches(run, batching)
+    (finished, fullest) = @add_batches(run, kind, batching)
     if limit is some(most) and fullest > most {
       @work.jobs.truncate(job_count)
       @work.mixtures.truncate(mixture_count)
@@ -381,14 +380,28 @@ fn Expander.oversized(self, run: Run, kitchen: [Vessel]) -> Shortage {
   }
 }
 
+// Adds a run in the first of its kinds that holds a portion.
+fn Expander.fit_run(edit self, run: Run, kitchen: [Vessel]) {
+  if run.kinds.is_empty() {
+    _ = @add_run(run)
+    return
+  }
+
+  for kind in run.kinds {
+    if @add_run(run, kind, batch_limit(@recipe, run, kind, kitchen)) is not none { return }
+  }
+
+  fail @oversized(run, kitchen)
+}
+
 // The room that each run would take at its fullest, if nothing were split into batches.
 pub fn whole_loads(recipe: Recipe, grouped: [Run], servings: Servings) -> List<Int> {
   var expander = Expander { recipe, servings }
-  grouped.map(run => expander.add_run(run, none) else panic("with no limit, everything fits"))
+  grouped.map(run => expander.add_run(run) else panic("with no limit, everything fits"))
 }
 
-// `chosen` has the kind of cookware for some runs, by their positions in `runs.group`. Each of the
-// others is done in the first kind that suits it.
+// Each run is done in the first kind of cookware that suits it. `chosen` has a kind to put first
+// for some runs, by their positions in `runs.group`.
 pub fn expand(
   recipe: Recipe,
   kitchen: [Vessel],
@@ -396,11 +409,11 @@ pub fn expand(
   chosen: Map<Int, Kind> = Map(),
 ) -> Work {
   var expander = Expander { recipe, servings }, grouped = runs.group(recipe, kitchen)
-  for index, kind in chosen { grouped[index].kinds = [kind] }
-  for run in grouped {
-    _ = expander.add_run(run, batch_limit(recipe, run, kitchen))
-      else fail expander.oversized(run, kitchen)
+  for index, kind in chosen {
+    grouped[index].kinds = [kind] + grouped[index].kinds.filter(other => other != kind)
   }
+
+  for run in grouped { expander.fit_run(run, kitchen) }
 
   take expander.work
 }

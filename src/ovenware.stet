@@ -10,7 +10,8 @@ import ./runs { Run }
 import ./verbs
 
 // A run, by its position in `runs.group`, and the kinds that have a piece big enough for all of it,
-// best first. `usual` is the kind that it's done in if nothing is chosen, perhaps in batches.
+// best first. `usual` is the kind that it's done in if nothing is chosen, perhaps in batches. If
+// that can't hold a portion, choosing it comes to choosing the first that can.
 data Choice { run: Int, whole: List<Kind>, usual: Kind } where not whole.is_empty()
 
 // The kinds that suit a run, in the order of its last operation in the oven, if it has one. Where

@@ -101,7 +101,9 @@ pub fn make(
   claim if succeeds and not chooses_ovenware { usual_works(recipe, kitchen, servings) }
 
   if chooses_ovenware {
-    for chosen in ovenware.proposals(recipe, kitchen, servings) {
+    // If even the best ovenware falls short, the usual kinds have the last word.
+    proposals = ovenware.proposals(recipe, kitchen, servings) catch Shortage(_) { [] }
+    for chosen in proposals {
       return make_with(recipe, kitchen, servings, chosen) catch _ { continue }
     }
   }

@@ -2,7 +2,10 @@
 import ./amounts { Servings }
 import ./cookware
 import ./page
+import ./plan
 import ./recipe
+import ./runs { Shortage }
+import ./samples { for_two }
 
 fn page_of(file: Str, servings: Servings, kitchen: Str = cookware.home_kitchen) -> Text {
   page.compile(recipe.parse(file), cookware.parse(kitchen), servings)
@@ -128,4 +131,122 @@ test "a portion that fits nowhere is tried in rounds, though they take more whol
   printed = page_of("title: Test\nserves: 4\nwhole: steak, onion\n{body}", 4, "frying pan, 1 l")
   expect printed.contains("- 4 steaks (400 g each), divided\n- 2 onions, divided, rounded up\n")
   expect printed.count("fry 2 steaks and 1 onion for") == 2
+}
+
+test "chickens that are too big for the tray are roasted one by one in the dish" {
+  file = """
+    title: Roast chicken
+    serves: 4
+    whole: chicken
+    rest for 15 min
+      roast at 200 C for 80 min
+        1 chicken (1800 g each)
+        with 1 tsp salt
+    """
+  expect page_of(file, 6) == """
+    Roast chicken
+    Serves 6. Takes about 3 hours 30 minutes.
+
+    Ingredients
+    - 2 chickens (1.8 kg each), divided, rounded up
+    - 1 1/2 tsp salt, divided
+
+    Equipment
+    - baking dish (2.5 l)
+    - serving dishes
+
+    Method
+    1. Heat the oven to 200°C.
+    2. Once the oven is hot, in the baking dish, roast 1 chicken with 3/4 tsp salt at 200°C for 1 hour 20 minutes (batch 1 of 2). Then take the baking dish out of the oven.
+    3. Rest the roasted chickens for 15 minutes (batch 1 of 2).
+    4. Move the rested chickens from the baking dish to a serving dish. In the baking dish, roast 1 chicken with 3/4 tsp salt at 200°C for 1 hour 20 minutes (batch 2 of 2). Then take the baking dish out of the oven.
+    5. Rest the roasted chickens (from step 4) for 15 minutes (batch 2 of 2).
+    6. Serve all the rested chickens.
+
+    """
+}
+
+test "a chicken that's too big for the frying pan goes in a saucepan, and may be halved" {
+  file = """
+    title: Chicken two ways
+    serves: 4
+    whole: chicken
+    brown for 30 min as chicken
+      1 chicken (1800 g each)
+      in 30 g butter
+    serve
+      slice: half of the chicken
+      the rest of the chicken
+    """
+  expect page_of(file, 4) == """
+    Chicken two ways
+    Serves 4. Takes about 35 minutes.
+
+    Ingredients
+    - 1 chicken (1.8 kg)
+    - 30 g butter
+
+    Equipment
+    - large saucepan (4 l)
+    - knife and board
+
+    Method
+    1. In the large saucepan, brown 1 chicken in 30 g butter for 30 minutes, to make the chicken.
+    2. Slice half of the chicken (reserve the rest).
+    3. Serve the sliced chicken and the rest of the chicken (from step 1).
+
+    """
+}
+
+// The cookware that each batch of an operation is done in.
+fn cookware_for(verb: Str, body: Str, kitchen: Str = cookware.home_kitchen) -> List<Text> {
+  vessels = cookware.parse(kitchen)
+  made = plan.make(for_two("whole: hen\n{body}"), vessels, 2)
+  made.steps.filter_map(step => {
+    :cook(index, some(place)) = step.action else return none
+    if made.work.jobs[index].instruction.verb.name == verb {
+      vessels[place.vessel].name
+    } else {
+      none
+    }
+  })
+}
+
+test "the first kind that holds a portion is used, though a later one would take fewer batches" {
+  expect cookware_for("fry", "fry for 9 min: 2 hens (1500 g each)") == ["frying pan", "frying pan"]
+  expect cookware_for("fry", "fry for 9 min: 2 hens (1501 g each)") == ["large saucepan"]
+  expect cookware_for("roast", "roast at 200 C for 1 h: 3 hens (1 kg each)")
+    == ["baking tray", "baking tray", "baking tray"]
+}
+
+test "a portion has to fit with all that's added to it" {
+  body = "top\n  roast at 200 C for 1 h: 2 hens (1400 g each)\n  with 202 g gravy"
+  expect cookware_for("roast", body) == ["baking dish", "baking dish"]
+}
+
+test "a kind is passed over for any work that has a choice" {
+  kitchen = "bowl, 1 l\nbaking dish, 1 l\ncake tin, 2 l"
+  expect cookware_for("marinate", "marinate for 1 h: 1 hen (2 kg each)", kitchen) == ["cake tin"]
+  expect cookware_for("season", "season: 1 hen (2 kg each)", kitchen) fails Shortage { .. }
+}
+
+test "named cookware and batch limits are obeyed, even if a portion then fits nowhere" {
+  clause = each("in baking tray", "in batches of 1799 ml")
+  expect cookware_for(
+    "roast",
+    "roast {clause} at 200 C for 1 h: 2 hens (1800 g each)",
+  ) fails Shortage { line: 4, .. }
+}
+
+test "a piece that can't be spared leaves hens in the first kind that holds one" {
+  body = """
+    serve
+      pour
+        toss: bake at 200 C for 1 h: 2 hens (1500 g each)
+        over bake at 200 C for 1 h in baking tray: 500 g cod
+      bake at 200 C for 1 h: 3500 g batter
+    """
+  kitchen = "baking dish, 1 l\n2 cake tins, 2 l\nbaking tray, 4 l"
+  expect cookware_for("bake", body, kitchen).sorted()
+    == ["baking tray", "baking tray", "cake tin", "cake tin"]
 }
