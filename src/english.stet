@@ -83,6 +83,14 @@ pub fn singular(name: Str) -> Text { inflect(name, singular_word) }
 
 pub fn plural(name: Str) -> Text { inflect(name, plural_word) }
 
+// Whether a phrase's last words are the plural of a name, which is given as a key in the singular.
+pub fn ends_in_plural(phrase: Str, name: Str) -> Bool {
+  ending = key(phrase).words().list().last_items(name.words().count()).join(" ")
+
+  // "Mangos" is a plural too, though it isn't the one that we'd write.
+  ending == plural(name) or (ending != name and singular(ending) == name)
+}
+
 // What comes before an item in a series such as "a, b and c".
 pub fn separator(position: Int, count: Int) -> Str {
   if position == 0 { "" } else if position == count - 1 { " and " } else { ", " }
@@ -140,6 +148,14 @@ expect ["tomato", "anchovy", "turkey", "baking dish", "eggs", "slice of ham"].ma
   == ["tomatoes", "anchovies", "turkeys", "baking dishes", "eggs", "slices of ham"]
 
 expect singular("couscous") == "couscous" and singular("watercress") == "watercress"
+
+expect ["eggs", "hard-boiled EGGS", "boiled egg", "egg mixture", "nutmeggs"].map(
+  p => ends_in_plural(p, "egg")
+) == [true, true, false, false, false]
+
+expect ends_in_plural("peeled cloves of garlic", "clove of garlic")
+expect ends_in_plural("fried trout", "trout") and ends_in_plural("ripe mangos", "mango")
+expect not ends_in_plural("yolks", "egg yolk")
 expect series(["a"]) == "a" and series(["a", "b", "c"]) == "a, b and c"
 expect [2, 11, 21, 22, 100].map(ordinal) == ["second", "11th", "21st", "22nd", "100th"]
 

@@ -52,14 +52,25 @@ fn Writer.mention(self, id: Int, made_in: [Int], is_reserved: Bool = false) -> T
   if notes.is_empty() { "the {phrase.text}" } else { "the {phrase.text} ({notes.join("; ")})" }
 }
 
+// How many a share is, if it's whole items of one sort and the mixture is called by their name.
+fn Writer.number_taken(self, id: Int, share: Share) -> Int? {
+  [(item, count)] = @plan.work.whole_items_in(:mixture(id, share)) else return none
+  if english.ends_in_plural(@scene.phrase_for(id).text, item.key) { count } else { none }
+}
+
 // A fraction is always of the whole mixture, and not of what's left.
 fn Writer.use_mixture(edit self, job: Job, id: Int, share: Share) -> Text {
   was_opened = replace(edit @histories[id].is_opened, true)
   @histories[id].uses_left -= 1
   made_in = @histories[id].made_in
   if @histories[id].uses_left > 0 {
-    fraction = english.fraction(share.numerator, share.denominator, was_opened)
-    return "{fraction} of {@mention(id, made_in, is_reserved: job.batch == job.batches - 1)}"
+    how_much = if @number_taken(id, share) is some(count) {
+      "{count}"
+    } else {
+      english.fraction(share.numerator, share.denominator, was_opened)
+    }
+
+    return "{how_much} of {@mention(id, made_in, is_reserved: job.batch == job.batches - 1)}"
   }
 
   extent = if was_opened { "the rest of " } else if made_in.size > 1 { "all " } else { "" }

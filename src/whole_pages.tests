@@ -250,3 +250,114 @@ test "a piece that can't be spared leaves hens in the first kind that holds one"
   expect cookware_for("bake", body, kitchen).sorted()
     == ["baking tray", "baking tray", "cake tin", "cake tin"]
 }
+
+test "seven steaks are fried as three, two and two" {
+  file = """
+    title: Soy steaks
+    serves: 1
+    whole: steak
+    fry for 6 min
+      marinate for 30 min
+        1 steak (400 g each)
+        with 10 ml soy sauce
+      in 5 g butter
+    """
+  expect page_of(file, 7) == """
+    Soy steaks
+    Serves 7. Takes about 55 minutes.
+
+    Ingredients
+    - 7 steaks (400 g each)
+    - 70 ml soy sauce
+    - 35 g butter, divided
+
+    Equipment
+    - large bowl (3 l)
+    - frying pan (1.5 l)
+    - serving dishes
+
+    Method
+    1. In the large bowl, marinate 7 steaks with 70 ml soy sauce for 30 minutes. Then take the large bowl out of the fridge.
+    2. In the frying pan, fry 3 of the marinated steaks in 15 g butter for 6 minutes (batch 1 of 3).
+    3. Move the fried steaks from the frying pan to a serving dish. In the frying pan, fry 2 of the marinated steaks in 10 g butter for 6 minutes (batch 2 of 3).
+    4. Move the fried steaks from the frying pan to a serving dish. In the frying pan, fry the rest of the marinated steaks in 10 g butter for 6 minutes (batch 3 of 3).
+    5. Serve all the fried steaks.
+
+    """
+}
+
+test "half of four whole eggs is two of them" {
+  file = """
+    title: Egg salad
+    serves: 4
+    whole: eggs
+    drain as hard-boiled eggs
+      boil for 8 min
+        4 eggs
+        in 1 l water
+    serve
+      toss
+        chop: half of the hard-boiled eggs
+        200 g lettuce
+      with the rest of the hard-boiled eggs
+    """
+  expect page_of(file, 4) == """
+    Egg salad
+    Serves 4. Takes about 15 minutes.
+
+    Ingredients
+    - 4 eggs
+    - 1 l water
+    - 200 g lettuce
+
+    Equipment
+    - small saucepan (1.5 l)
+    - small bowl (1 l)
+    - colander
+    - knife and board
+
+    Method
+    1. In the small saucepan, boil 4 eggs in 1 l water for 8 minutes. Then take the small saucepan off the heat.
+    2. Drain the boiled eggs, to make the hard-boiled eggs.
+    3. Chop 2 of the hard-boiled eggs (reserve the rest).
+    4. In the small bowl, toss the chopped hard-boiled eggs and 200 g lettuce.
+    5. Serve the lettuce mixture with the rest of the hard-boiled eggs.
+
+    """
+}
+
+// What the first two of three equal batches take, of some foods that have been tossed together.
+fn shares_taken(foods: Str, clause: Str = "") -> List<Text> {
+  body = "fry for 6 min\n  toss {clause}\n    {foods.replace(", ", "\n    ")}"
+  page_of("title: Test\nserves: 1\nwhole: steak\n{body}", 1, "frying pan, 1 l\nbowl, 3 l")
+    .lines()
+    .filter_map(line => line.cut_text("pan, fry ").1?.cut_text(" of the ").0.text())
+    .first_items(2)
+    .map(text => text.text())
+}
+
+test "a number is given only for one name and size, in a phrase that ends in its plural" {
+  steaks = "6 steaks (400 g each)"
+  thirds: List<Text> = ["a third", "another third"]
+  expect shares_taken(steaks) == ["2", "2"]
+  expect shares_taken("3 steaks (800 g each)") == ["1", "1"]
+  expect shares_taken("{steaks}, 90 g onion", "as Swiss Steaks") == ["2", "2"]
+  expect shares_taken("{steaks}, 90 g onion") == thirds
+  expect shares_taken(steaks, each("as beef", "as steak", "as beefsteaks")) == thirds
+  expect shares_taken("3 steaks (400 g each), 3 steaks (300 g each)") == thirds
+}
+
+test "a share that's broken up keeps its fraction, even where a batch of it is a whole number" {
+  file = """
+    title: Test
+    serves: 1
+    whole: eggs, buns
+    boil for 8 min as boiled eggs: 3 eggs
+    serve
+      fry for 2 min
+        half of the boiled eggs
+        3 buns (600 g each)
+      the rest of the boiled eggs
+    """
+  expect page_of(file, 1).contains("fry a third of the boiled eggs and 2 buns for")
+}
