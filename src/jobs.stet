@@ -10,6 +10,7 @@ import ./runs { Run, Shortage }
 import ./scaling
 import ./shopping { Item }
 import ./verbs
+import ./whole_items
 
 // Nobody would follow a longer method, and without a limit a tiny pan could use up all memory.
 pub const max_jobs = 20_000
@@ -104,8 +105,16 @@ fn Work.bulk_of(self, input: Use) -> Bulk {
   if input.role == :medium { Bulk { ..bulk, solids: 0 } } else { bulk }
 }
 
+pub spec fn number_of(counts: [(Item, Int)], item: Item) -> Int {
+  counts.sum(((sort, count)) => if sort == item { count } else { 0 })
+}
+
 // How many of each whole item a part has. If the recipe's share cuts any, they're all broken up.
 pub fn Work.whole_items_in(self, part: Part) -> List<(Item, Int)> {
+  claim every item: Item {
+    number_of(result, item) == whole_items.brought(@mixtures, part, item)
+  }
+
   match part {
     :ingredient(ingredient) => {
       if not ingredient.is_whole { return [] }

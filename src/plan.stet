@@ -11,6 +11,7 @@ import ./runs { Shortage }
 import ./scaling
 import ./schedule { Step }
 import ./timetable
+import ./whole_items
 
 // Only this module can make one, so no method is printed without being checked.
 pub type Plan {
@@ -25,6 +26,7 @@ spec fn follow_rules(work: Work, steps: [Step], kitchen: [Vessel]) -> Bool {
     and oven.is_used_well(work.jobs, steps)
     and pans.everything_fits(work.jobs, kitchen, steps)
     and mixtures.are_accounted_for(work.jobs, steps)
+    and whole_items.are_kept_whole(work)
 }
 
 // It follows every rule in this kitchen, and uses just what the recipe calls for.
@@ -51,6 +53,7 @@ fn is_sound(work: Work, steps: [Step], kitchen: [Vessel]) -> Bool {
     and oven.check(work.jobs, steps)
     and pans.check(work.jobs, kitchen, steps)
     and mixtures.check(work, steps, kitchen.size)
+    and whole_items.check(work)
 }
 
 fn make_with(

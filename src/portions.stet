@@ -59,6 +59,20 @@ fn is_within_quarter(part: Amount, portions: Int, other: Amount, other_portions:
   4 * i128(part.ticks) * other_portions <= 5 * i128(other.ticks) * portions
 }
 
+// It's enough to compare the most that one size of batch gets with the least that another does.
+proof fn between_extremes(
+  part: Int,
+  most: Int,
+  portions: Int,
+  other: Int,
+  least: Int,
+  other_portions: Int,
+) {
+  require part <= most and least <= other and portions > 0 and other_portions > 0
+  require 4 * most * other_portions <= 5 * least * portions
+  claim 4 * part * other_portions <= 5 * other * portions
+}
+
 // Divides an amount among the batches, in proportion to their portions. Returns none if it's too
 // small to be measured out fairly for each.
 pub fn Batching.split(self, amount: Amount) -> List<Amount>? {
@@ -86,7 +100,18 @@ pub fn Batching.split(self, amount: Amount) -> List<Amount>? {
   large = try Amount { ..amount, ticks }.split_in_grains(larger, step)
   small =
     try Amount { ..amount, ticks: amount.ticks - ticks }.split_in_grains(@batches - larger, step)
-  is_fair = is_within_quarter(large[0], size + 1, small[small.size - 1], size)
-    and is_within_quarter(small[0], size, large[large.size - 1], size + 1)
-  if is_fair { large + small } else { none }
+  parts = large + small
+  is_fair = is_within_quarter(parts[0], size + 1, parts[@batches - 1], size)
+    and is_within_quarter(parts[larger], size, parts[larger - 1], size + 1)
+  if not is_fair { return none }
+
+  prove every a in 0..@batches, b in 0..@batches {
+    4 * parts[a].ticks * @portions_in(b) <= 5 * parts[b].ticks * @portions_in(a)
+  } by {
+    spec most = parts[if a < larger { 0 } else { larger }].ticks
+    spec least = parts[if b < larger { larger - 1 } else { @batches - 1 }].ticks
+    between_extremes(parts[a].ticks, most, @portions_in(a), parts[b].ticks, least, @portions_in(b))
+  }
+
+  parts
 }

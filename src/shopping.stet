@@ -79,11 +79,19 @@ pub fn list(used: [Ingredient]) -> List<Entry> {
   entries
 }
 
+// A whole item is marked just if it's over 9/8 or under 7/8 of the `written` total, scaled exactly.
+spec fn is_marked(entry: Entry, written: Int, from: Int, to: Int) -> Bool {
+  total = entry.total
+  (entry.rounding == :up) == (total.is_whole and 8 * total.amount.ticks * from > 9 * written * to)
+    and (entry.rounding == :down)
+      == (total.is_whole and 8 * total.amount.ticks * from < 7 * written * to)
+}
+
 // Compares a total for `to` servings with the `written` one, which is for `from`.
 fn rounding_of(total: Int, written: Int, from: Servings, to: Servings) -> Rounding {
+  require written >= 0
   claim (result == :up) == (8 * total * from > 9 * written * to)
   claim (result == :down) == (8 * total * from < 7 * written * to)
-  require written >= 0
 
   exact = i128(written) * to
   excess = i128(total) * from - exact
@@ -98,8 +106,11 @@ pub fn note_rounding(
   to: Servings,
 ) -> List<Entry> {
   claim every item: Item { listed(result, item) == listed(entries, item) }
+  claim every entry in result {
+    is_marked(entry, total_of(written, item_of(entry.total)), from, to)
+  }
 
-  originals = totals(written.filter(ingredient => ingredient.is_whole))
+  originals = totals(written)
   entries.map(entry => Entry {
     ..entry,
     rounding: if entry.total.is_whole {
