@@ -30,6 +30,19 @@ const pantry: List<Text> = [
   "90 g leek",
 ]
 
+// These are whole, in the recipes that say so.
+const whole_names: List<Text> = ["egg", "steak"]
+
+const whole_pantry: List<Text> = [
+  "1 egg",
+  "6 eggs",
+  "1 steak (150 g each)",
+  "3 steaks (150 g each)",
+  "7 steaks (150 g each)",
+  "2 steaks (300 g each)",
+  "5 steaks (300 g each)",
+]
+
 const few_instructions: List<Text> = [
   "chop",
   "chop",
@@ -122,6 +135,7 @@ const divisions: List<Text> = [
 type Author {
   rng: Rng,
   vocabulary: Vocabulary,
+  keeps_whole: Bool,
   text: Text = "",
   written: List<Text> = [],
   settings: Set<reader.Setting> = Set(),
@@ -147,11 +161,16 @@ fn Author.inputs(edit self, depth: Int) {
     @text += "{"  ".repeat(depth)}{role}"
     if @rng.chance(0.2) and @unused.pop() is some(share) {
       @text += "{share}\n"
+    } else if @keeps_whole and @rng.chance(0.25) {
+      // A mixture of just one item is what's counted out by number.
+      ingredient = @pick(whole_pantry)
+      @written.push(ingredient)
+      @text += "{@pick(["peel", "measure", "season", "toss"])}: {ingredient}\n"
     } else if @rng.below(4) >= depth {
       @text += "{@instruction()}\n"
       @inputs(depth + 1)
     } else {
-      ingredient = @pick(pantry)
+      ingredient = @pick(if @keeps_whole and @rng.chance(0.2) { whole_pantry } else { pantry })
       @written.push(ingredient)
       @text += "{ingredient}\n"
     }
@@ -164,7 +183,10 @@ fn Author.recipe(edit self) {
     (head, until) = @instruction().cut_text(" until ")
     @text += "{head} as {name}{if until is some(words) { " until {words}" } else { "" }}\n"
     @inputs(1)
-    for share in @pick(divisions).split(',') { @unused.push("{share} {name}") }
+
+    // Peeling has no batches, so a cook can tell the recipe's own shares from those of a batch.
+    prefix = if @keeps_whole { "peel: " } else { "" }
+    for share in @pick(divisions).split(',') { @unused.push("{prefix}{share} {name}") }
   }
 
   @text += "{@instruction(["serve", "serve", "serve"])}\n"
@@ -229,8 +251,15 @@ fn leeway(item: Str, exact: F64) -> F64 {
 
 // The list has just what the recipe does, scaled for each round. It's exact unless some round isn't
 // a multiple of the recipe.
-fn expect_scaled(listed: reader.Totals, written: [Text], serves: Int, rounds: [Plan]) {
-  var exact = Map<Text, F64>(), allowed = Map<Text, F64>()
+fn expect_scaled(
+  reading: reader.Reading,
+  written: [Text],
+  whole: [Text],
+  serves: Int,
+  rounds: [Plan],
+) {
+  listed = reading.listed
+  var exact = Map<Text, F64>(), allowed = Map<Text, F64>(), rounded = Map<Text, F64>()
   for ingredient in written {
     var alone = reader.Totals()
     _ = reader.weigh(ingredient, edit alone)
@@ -238,6 +267,10 @@ fn expect_scaled(listed: reader.Totals, written: [Text], serves: Int, rounds: [P
       for round in rounds {
         scaled = F64(amount * round.servings) / F64(serves)
         exact.get_or_insert(item, 0.0) += scaled
+        if whole.has(item.cut(' ').0) {
+          rounded.get_or_insert(item, 0.0) += max((scaled / 1200.0).round(), 1.0) * 1200.0
+        }
+
         allowed.get_or_insert(item, 0.0) += if round.servings % serves == 0 {
           0.0
         } else {
@@ -249,26 +282,36 @@ fn expect_scaled(listed: reader.Totals, written: [Text], serves: Int, rounds: [P
 
   expect listed.size == exact.size
   for item, amount in exact {
-    expect (F64(listed[item]) - amount).abs() <= allowed[item] + 0.001
+    excess = F64(listed[item]) - amount
+    is_far_out = rounded.has(item) and excess.abs() > amount / 8.0 + 0.001
+    expect (reading.roundings.get(item) else "")
+      == if not is_far_out { "" } else if excess > 0.0 { "up" } else { "down" }
+    if rounded.get(item) is some(total) {
+      expect F64(listed[item]) == total
+    } else {
+      expect excess.abs() <= allowed[item] + 0.001
+    }
   }
 }
 
 // Returns the page, or none if the kitchen can't make the dish.
-fn try_dish(seed: Int, vocabulary: Vocabulary) -> Text? {
-  var author = Author { rng: random.new(seed), vocabulary }
+fn try_dish(seed: Int, vocabulary: Vocabulary, keeps_whole: Bool = false) -> Text? {
+  var author = Author { rng: random.new(seed), vocabulary, keeps_whole }
   serves = [1, 1, 3, 4][author.rng.below(4)]
   servings: Servings = author.rng.between(1, 7)
   author.recipe()
-  dish = recipe.parse("title: Test\nserves: {serves}\n{author.text}")
+  whole = whole_names.filter(name => keeps_whole and author.text.contains(name))
+  whole_line = if whole.is_empty() { "" } else { "whole: {whole.join(", ")}" }
+  dish = recipe.parse("title: Test\nserves: {serves}\n{whole_line}\n{author.text}")
   kitchen = cookware.parse(author.kitchen())
   rounds = plan.in_rounds(dish, kitchen, servings) catch Shortage(_) { return none }
   for round in rounds { expect_good_timing(round) }
 
   printed = page.compile(dish, kitchen, servings)
   expect rounds.sum(round => round.servings) == servings
-  reading = reader.cook_from(printed)
+  reading = reader.cook_from(printed, whole)
   expect reading.settings == author.settings
-  expect_scaled(reading.listed, author.written, serves, rounds)
+  expect_scaled(reading, author.written, whole, serves, rounds)
   printed
 }
 
@@ -297,5 +340,19 @@ test "between them, the dishes use every verb and every role" {
   expect pages.size >= 250
   for word in Verb.all.map(verb => "{verb.name}") + Role.all[1..].map(role => "{role.word} the") {
     expect pages.count(printed => printed.contains(" {word} ")) >= 5
+  }
+}
+
+test "a cook who follows a page never has to cut a whole item" (seed: u32) {
+  _ = try_dish(seed, each(Vocabulary.all), keeps_whole: true)
+}
+
+test "dishes with whole items are often rounded, counted out and batched unevenly" {
+  set_time_limit(120s)
+  pages =
+    List.filled_by(400, seed => seed).filter_map(seed => try_dish(seed, :full, keeps_whole: true))
+  expect pages.size >= 200
+  for sign in ["rounded up", "rounded down", " 1 of the ", " 2 of the ", "sevenths", "round 2"] {
+    expect pages.count(printed => printed.contains(sign)) >= 5
   }
 }

@@ -9,7 +9,8 @@ pub type Totals = Map<Text, Int>
 pub data Setting { verb: Text, seconds: Int, celsius: Int }
 
 // What a page turned out to say.
-pub data Reading { listed: Totals, settings: Set<Setting> }
+// `roundings` has "up" or "down" for each item that's marked as rounded.
+pub data Reading { listed: Totals, roundings: Map<Text, Text>, settings: Set<Setting> }
 
 // What one step made. `left` is the fraction that's still unused.
 data Lot {
@@ -22,6 +23,7 @@ data Lot {
   is_seasoning: Bool,
   volume: F64,
   solids: F64,
+  whole: Map<Text, F64> = Map(),  // How many it has of each item that's still whole.
   vessel: Text? = none,
   is_firm: Bool = false,  // It has been baked, and not wetted or broken up since.
   is_ready: Bool = true,
@@ -31,6 +33,7 @@ data Lot {
 
 type Cook {
   page: Str,
+  whole_names: [Text],  // In the singular.
   capacities: Map<Text, F64> = Map(),
   sizes: Map<Text, List<Text>> = Map(),  // What follows a name on each of its lines in the list.
   lots: List<Lot> = [],
@@ -92,6 +95,14 @@ fn loosens(verb: Str) -> Bool {
   verb is "add" | "mix" | "stir" | "toss" | "pour" | "drain" | "fold" | "whisk" | "beat" | "whip"
     | "mash" | "blend" | "rub" | "knead" | "layer" | "marinate" | "soak"
 }
+
+fn breaks_up(verb: Str, role: Str) -> Bool {
+  if verb is "chop" | "slice" | "dice" | "crush" | "grate" | "melt" { return not is_target(role) }
+  verb is "mix" | "stir" | "fold" | "whisk" | "beat" | "whip" | "mash" | "blend" | "knead" | "roll"
+    | "shape"
+}
+
+fn is_whole_number(number: F64) -> Bool { (number - number.round()).abs() < 0.000001 }
 
 fn is_target(role: Str) -> Bool { role is "into" | "onto" | "over" | "to" }
 
@@ -183,9 +194,20 @@ fn item_and_size(text: Str) -> (Text, Text) {
 // A step gives a size only if there's a choice, and otherwise means what the list says to buy.
 fn Cook.fetch(edit self, text: Str) -> Lot {
   (item, size) = item_and_size(text)
-  if @sizes[item].size > 1 { return weigh(text, edit @used) }
-  expect size.is_empty()
-  weigh("{text}{@sizes[item][0]}", edit @used)
+  has_choice = @sizes[item].size > 1
+  expect has_choice or size.is_empty()
+  meant = if has_choice { text.text() } else { "{text}{@sizes[item][0]}" }
+  var lot = weigh(meant, edit @used)
+  if @whole_names.any(name => item == "{name} in items") {
+    var alone = Totals()
+    _ = weigh(meant, edit alone)
+    for sort, amount in alone {
+      expect amount % 1200 == 0
+      lot.whole[sort] = F64(amount / 1200)
+    }
+  }
+
+  lot
 }
 
 // Notes the time and temperature in an instruction, from either a recipe or a page, if it has them.
@@ -271,11 +293,40 @@ fn Cook.scoop(edit self, text: Str, batch: Int, batches: Int) -> Lot {
     if lot.vessel is some(vessel) and vessels.has(vessel) { expect found.has(index) }
   }
 
-  expect (extent.contains("rest") or extent.contains("another")) == (first.left < 1.0)
+  var held = Map<Text, F64>()
+  for index in found {
+    for sort, count in @lots[index].whole { held.get_or_insert(sort, 0.0) += count }
+  }
 
-  share = if extent.contains("rest") { first.left } else { fraction_in(extent) }
+  number = extent.trim().trim_suffix(" of").to_int()
+  if number is none {
+    expect (extent.contains("rest") or extent.contains("another")) == (first.left < 1.0)
+  }
+
+  share = if number is some(count) {
+    F64(count) / held.values().sum()
+  } else if extent.contains("rest") {
+    first.left
+  } else {
+    fraction_in(extent)
+  }
+
   expect 0.000001 < share <= first.left
-  var taken = Lot { ..first, volume: 0.0, solids: 0.0 }
+
+  // The random recipes ask for shares of whole items only in steps that have no batches.
+  takes_whole_ones = held.all((_, count) => is_whole_number(count * share))
+  expect takes_whole_ones or batches == 1
+
+  is_countable = takes_whole_ones
+    and held.keys() is [sort]
+    and " {phrase.cut('(').0.trim()}".text().ends_with(" {sort.cut(' ').0}s")
+  expect (number is not none) == (is_countable and share < first.left)
+
+  var taken = Lot { ..first, volume: 0.0, solids: 0.0, whole: Map() }
+  if takes_whole_ones {
+    for sort, count in held { taken.whole[sort] = count * share }
+  }
+
   for index in found {
     edit lot = @lots[index]
     expect lot.is_ready
@@ -371,7 +422,13 @@ fn combine(verb: Str, inputs: [(Text, Lot)]) -> Lot {
     volume: inputs.sum(input => input.1.volume) * growth,
     solids: inputs.sum(input => if input.0 == "in" { 0.0 } else { input.1.solids }) * growth,
     is_firm: verb == "bake" or (inputs.any(input => input.1.is_firm) and not loosens(verb)),
+    whole: Map(),
     left: 1.0,
+  }
+
+  for (role, input) in inputs {
+    if breaks_up(verb, role) { continue }
+    for sort, count in input.whole { lot.whole.get_or_insert(sort, 0.0) += count }
   }
 
   for input in inputs { lot.ingredients.add_all(input.1.ingredients) }
@@ -491,13 +548,16 @@ fn Cook.follow(edit self, step: Int, written: Str) {
 }
 
 // Follows the whole page.
-pub fn cook_from(page: Str) -> Reading {
-  var cook = Cook { page }, listed = Totals(), section = "", step = 0
+pub fn cook_from(page: Str, whole_names: List<Text> = []) -> Reading {
+  var cook = Cook { page, whole_names }, listed = Totals(), section = "", step = 0
+  var roundings = Map<Text, Text>()
   for line in page.lines()[2..] {
     if line.strip_prefix("- ") is some(item) {
       if section == "Ingredients" {
-        amount = item.trim_suffix(", divided")
+        (unmarked, rounding) = item.cut_text(", rounded ")
+        amount = unmarked.trim_suffix(", divided")
         _ = weigh(amount, edit listed)
+        if rounding is some(way) { roundings[listed.keys()[listed.size - 1]] = way }
         (name, size) = item_and_size(amount)
         cook.sizes.get_or_insert(name, []).push(size)
         expect listed.size == cook.sizes.values().sum(sizes => sizes.size)  // No line is repeated.
@@ -527,5 +587,5 @@ pub fn cook_from(page: Str) -> Reading {
 
   expect cook.lots.is_empty() and not cook.is_oven_turned_off
   expect cook.used == listed
-  Reading { listed, settings: cook.settings }
+  Reading { listed, roundings, settings: cook.settings }
 }
