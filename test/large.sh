@@ -70,3 +70,17 @@ printf 'title: Custard\nserves: 1\nchill for 2 h: bake at 180 C for 5 min: 9.999
 } > leeks.recipe
 "$PROGRAM" leeks.recipe > out
 [ "$(grep -cF '1 leek (' out)" = 39998 ]
+
+# The pan holds two steaks, so the last of 19,501 batches has a single steak.
+printf 'title: Steaks\nserves: 1\nwhole: steak\nfry for 1 min\n  peel: 39001 steaks (600 g each)\n' \
+  > steaks.recipe
+echo '  in 100 kg butter' >> steaks.recipe
+"$PROGRAM" steaks.recipe > out
+[ "$(grep -cF 'fry 2 of the peeled steaks in' out)" = 19500 ]
+grep -qF 'fry the rest of the peeled steaks in 2.5 g butter for 1 minute (batch 19501 of' out
+
+# The most portions that one amount can make, at the most servings.
+printf 'title: Seeds\nserves: 1\nwhole: seed\ntoast for 1 min: 100000 seeds (0.15 g each)\n' \
+  > seeds.recipe
+"$PROGRAM" seeds.recipe --servings 1000 > out
+[ "$(grep -cF 'toast 10000 seeds for' out)" = 10000 ]
