@@ -26,7 +26,7 @@
 - A name in the `whole:` line covers only what's counted, so "200 g chicken" is scaled and split as usual beside a whole chicken. A name may be given twice.
 - The exactly scaled total, which decides "rounded up" and "rounded down", is for all the servings, and is compared with the sum of all the rounds.
 - A phrase ends in an item's name only if that's a word or words of its own, so "the beefsteaks" are shared by fractions.
-- When a portion fits nowhere, the message lists the whole items in a portion of a round for one.
+- A refusal says what stops a round for one. If that's a portion that fits nowhere, the message lists all of its whole items.
 - An ingredient that's used by weight and by the spoon has a line for each. A line that's used more than once is marked "divided". A name that's both weighed and counted, in one size, shows no size in the steps.
 - A counted name is the same in the singular and the plural. Any other has to be written alike, so that pepper isn't added to peppers, and "100 g carrot" and "200 g carrots" get a line each.
 - The page doesn't say that a fraction is of the whole mixture. Only the word "another" tells the cook so.
@@ -53,7 +53,7 @@
 - Work in cookware that would be finished long before it's needed is put off, and the step says when to start it.
 - Hands-on times that the recipe doesn't give are estimates, and the total time is rounded up to five minutes.
 - Servings go up to 1,000, a written amount to 100,000 of its smallest unit, a time to 366 days, the oven to 500°C, identical pieces of cookware to 100, nesting to 500 levels, and a method to 20,000 operations. Beyond those, the program refuses.
-- There's no limit on how many amounts a method has. 300 ingredients in each of 12,000 batches take 2.6 GB of memory. A page can also grow with the square of its batches, if a mixture that's named by its steps is both made and used in thousands of them.
+- There's no limit on how many amounts a method has. 300 ingredients in each of 12,000 batches take 2.6 GB of memory, and 3,000 different whole items that are added one by one to a single mixture take 1.1 GB, which grows with their square. A page can also grow with the square of its batches, if a mixture that's named by its steps is both made and used in thousands of them.
 - A dish is refused as too much to plan if the shares of one mixture have no common denominator below 2^56. That takes about a dozen uses of it, each in a different prime number of batches, or as few as two if they're in uneven batches of millions of portions.
 - A counted name changes number at its last word, or the word before "of", which may be implied. "Garlic cloves" and "cloves of garlic" are different names, and get a line each.
 - Other units and containers, such as "lb" and "tin", are known from a list. One that isn't on it is taken for part of the name, so "1 bushel apples" is one apple.

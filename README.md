@@ -66,7 +66,7 @@ Method
 Without `--servings` the recipe is made as written, and without `--kitchen` it's made in examples/home.kitchen. A recipe named `-` is read from standard input. The exit code is 1 for a mistake in a file, 2 for a bad option or a file that can't be read, 3 if the dish can't be made in that kitchen, and 4 if output was lost.
 
 ## Writing a recipe
-After `title:` and `serves:` comes an outline. An operation's inputs are indented under it with spaces, or a single input follows a colon. `#` starts a comment.
+After `title:`, `serves:` and any `whole:` line comes an outline. An operation's inputs are indented under it with spaces, or a single input follows a colon. `#` starts a comment.
 
 **An operation** is a verb, which may have an adverb before it, and any of these after it:
 
@@ -98,6 +98,22 @@ After `title:` and `serves:` comes an outline. An operation's inputs are indente
 
 In the steps, a fraction is always of the whole mixture, as in "a third", "another third" and "the rest".
 
+## Whole items
+Straight after `serves:`, a recipe may have one line such as `whole: chicken, egg yolks`. Its names are compared as counted names are, and cover every size. Each has to be counted somewhere in the recipe, and always in whole numbers.
+
+**Scaling.** Each amount of a whole item goes to the nearest whole number, halves up, and at least 1, in each round. If its line in the list is then more than an eighth away from the exactly scaled total, it ends with ", rounded up" or ", rounded down".
+
+**What stays whole.** A mixture holds the whole items of all its inputs, until they're broken up. After that they're shared like anything else.
+- Chop, slice, dice, crush, grate and melt break up every input but a target.
+- Mix, stir, fold, whisk, beat, whip, mash, blend, knead, roll and shape break up every input.
+- A share that the recipe writes is obeyed. Unless it comes to a whole number of each item, the items in that share count as broken up.
+
+**Batches.** Work that has whole items going in is divided into the most equal portions that give each a whole number of every whole item from each input. So 7 steaks make seven portions, and 6 quails with 9 figs make three. The portions go into as few batches as fit, as evenly as possible, larger batches first. Everything else follows in proportion: 7 steaks in 35 g butter become 3 in 15 g, 2 in 10 g and 2 in 10 g.
+
+**Cookware.** A kind suits such work only if it has a piece that holds one portion. So a chicken that's too big for the tray goes in the baking dish, and one that's too big for the frying pan goes in a saucepan. Named cookware and `in batches of` are still obeyed. If a portion fits nowhere, rounds are tried, even if they take more whole items, and failing that the dish is refused.
+
+**Wording.** If a mixture holds whole items of just one name and size, and its phrase ends in their plural, a step that takes whole ones gives their number in place of a fraction, as in "2 of the marinated steaks".
+
 ## The oven
 The oven is heated at least ten minutes before it's needed. If it would stand empty for more than an hour between two dishes, the step that takes the first out ends with "Turn the oven off.", and it's heated again for the second. That makes no dish take longer. Turning it off after a method's last dish is left to the cook.
 
@@ -109,7 +125,7 @@ If the recipe names no cookware, food that's roasted or baked is done in one go,
 | `roast` | baking tray, baking dish |
 | `bake` | baking dish, cake tin, baking tray |
 
-The piece has to hold the fullest of the operations that share it, such as a topping that's added afterwards, at the servings being made. Exactly full is enough. If no piece holds it all, or `in batches of` splits it anyway, it's done in batches in its usual kind: the first that the kitchen has and that suits all of those operations.
+The piece has to hold the fullest of the operations that share it, such as a topping that's added afterwards, at the servings being made. Exactly full is enough. If no piece holds it all, or `in batches of` splits it anyway, it's done in batches in its usual kind: the first that the kitchen has, that suits all of those operations, and that holds a portion of any whole items.
 
 If those choices would leave the dish impossible, because something else needs the same piece, other ovenware that holds the food is tried, and then batches for as few foods as will do. In a very large recipe not every choice is tried. NOTES.md has the details.
 
@@ -122,8 +138,9 @@ The proofs start from the recipe and the kitchen as they've been read, and stop 
 
 **Proved:**
 - The amounts in the steps add up exactly to the ingredient list, which has one line for each item, measure and given size, and to the totals of the plan that was checked. The units that an amount is printed in come to exactly that amount, and it's checked as each weight or volume is worked out that two decimal places will do. Spelling its digits, its name and its size, showing sizes in the steps, and joining the pieces of the page, are only tested.
-- Doubling an amount, or scaling it by any other whole number, doesn't round it. Otherwise a weight or a volume is within 5%, and a count or a number of spoonfuls within 12.5%, or else it's as near as it can be in hundredths of a gram or a millilitre, eighths of a teaspoon, quarters of an item or whole pinches, without being zero. That's for each amount in the recipe, in each round.
-- When an amount is split among batches, the parts add up to exactly that amount, and none is over a quarter more than another.
+- Doubling an amount, or scaling it by any other whole number, doesn't round it. Otherwise a weight or a volume is within 5%, and a count or a number of spoonfuls within 12.5%, or else it's as near as it can be in hundredths of a gram or a millilitre, eighths of a teaspoon, quarters of an item or whole pinches, without being zero. A whole item goes instead to the nearest whole number, halves up, and at least 1. That's for each amount in the recipe, in each round.
+- A line of the list is marked as rounded up or down just if it's a whole item, and is more than an eighth above or below the recipe's total, scaled exactly. Which items are whole, and printing the mark, are only tested.
+- When an amount is split among batches, the parts add up to exactly that amount, and none is over a quarter more than another, portion for portion. Dealing the portions into batches is only tested.
 - If a dish has to be made in several rounds, their servings add up to the number that was asked for. Every round that's printed has passed the checks below.
 - Choosing ovenware by size never gets a dish refused that could be made with everything in its usual kind.
 - The phrase that's chosen for a mixture fits it, and no other that's in the kitchen at that moment. A phrase fits a mixture if all of its words are true of it. Working out which words those are, and which mixtures are there, is only tested.
@@ -134,11 +151,12 @@ The proofs start from the recipe and the kitchen as they've been read, and stop 
 - The shares of each mixture come to exactly all of it.
 - Nothing goes into an occupied bowl or pan, except to store batches of one mixture together, and nothing is moved while it's still cooking or waiting. Grating or slicing something into a pan doesn't count as emptying it.
 - No bowl or pan is overfilled, whether food is worked on in it or stored there, and no batch is larger than `in batches of` allows. The pan can take the heat, and is of any kind that the recipe names. Nothing is blended, whisked, beaten or whipped in ovenware unless the recipe names it.
+- No step takes part of a whole item, unless the recipe has broken it up or itself asks for that share. The check counts each mixture's whole items afresh, but goes by the plan's record of which ingredients are whole and which shares the recipe wrote.
 - The cook does one thing at a time, and no wait is cut short. What's left on the hob or in the oven comes off it on the second, and no other work is under way then.
 - Food goes into the oven only when it was set to that temperature at least ten minutes before, and hasn't been turned off since. It's never turned off, up or down with food inside. Between two dishes of a round, it's turned off just when it stands empty for more than an hour.
 
 Those checks go by the plan's own sizes and times. The room for an operation is proved, where it's worked out, to be that of all its inputs, each rounded down to 1/1200 ml, and doubled by whipping. Draining is proved to free no room in a target or a topping. The size of an egg or a spoonful and what's left of the drained food itself are only tested, and hands-on times are estimates unless the recipe gives them. One that it gives is proved to be allowed in full.
 
-**Only tested:** reading the files; that the plan has the recipe's operations, each with its own inputs, shares, times and temperatures; which ovenware is chosen, and that food isn't split needlessly; that turning the oven off delays nothing, and isn't done after the last dish; when cookware is washed; the equipment list; and the wording, including the pans, fractions and times that the steps name.
+**Only tested:** reading the files; that the plan has the recipe's operations, each with its own inputs, shares, times and temperatures; which cookware is chosen, and that food isn't split needlessly; how many portions there are, and when one is too large or an amount too small; that turning the oven off delays nothing, and isn't done after the last dish; when cookware is washed; the equipment list; and the wording, including the pans, fractions, numbers of whole items and times that the steps name.
 
-One test follows the printed pages of random recipes as a cook would, adding up the amounts, tracking each pan and the oven, and resolving each phrase. Those recipes use every verb and every way of marking an input, and their amounts, times and temperatures are compared with the page's. Other tests compare the ovenware for random roasts and bakes with what comes of naming each kind in the recipe. The planner isn't guaranteed to find the quickest method, or to find one whenever one exists.
+One test follows the printed pages of random recipes as a cook would, adding up the amounts, tracking each pan and the oven, and resolving each phrase. Those recipes use every verb and every way of marking an input, and their amounts, times and temperatures are compared with the page's. Some have whole items, which that cook counts and refuses to cut. Other tests compare the ovenware for random roasts and bakes with what comes of naming each kind in the recipe. The planner isn't guaranteed to find the quickest method, or to find one whenever one exists.

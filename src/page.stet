@@ -57,6 +57,18 @@ fn lay_out(recipe: Recipe, kitchen: [Vessel], servings: Servings) -> Page {
     }
   }
 
+  // Its marks for rounding go by the recipe's own totals.
+  claim if succeeds {
+    every entry in result.ingredients {
+      shopping.is_marked(
+        entry,
+        shopping.total_of(scaling.written(recipe), shopping.item_of(entry.total)),
+        recipe.servings,
+        servings,
+      )
+    }
+  }
+
   rounds = plan.in_rounds(recipe, kitchen, servings)
   equipment = Equipment(kitchen, rounds)
   steps = write_rounds(rounds, equipment)

@@ -80,7 +80,7 @@ pub fn list(used: [Ingredient]) -> List<Entry> {
 }
 
 // A whole item is marked just if it's over 9/8 or under 7/8 of the `written` total, scaled exactly.
-spec fn is_marked(entry: Entry, written: Int, from: Int, to: Int) -> Bool {
+pub spec fn is_marked(entry: Entry, written: Int, from: Int, to: Int) -> Bool {
   total = entry.total
   (entry.rounding == :up) == (total.is_whole and 8 * total.amount.ticks * from > 9 * written * to)
     and (entry.rounding == :down)
