@@ -1,7 +1,7 @@
 # Notes
 
 ## Open questions
-- Should food leave its pan to keep a portion small enough? Operations share a pan as they do without a `whole:` line, and a portion is sized for the fullest of them. So a 1.8 kg chicken that's roasted and then topped with 1 kg of potatoes fits no 2.5 l dish, and is refused unless the recipe says "top in bowl".
+- Should food leave its pan to keep a portion small enough? Operations share a pan as they do without a `whole:` line, and a portion is sized for the fullest of them. So a 1.8 kg chicken that's roasted and then topped with 1 kg of potatoes fits no 2.5 l dish. For four, it's made in two rounds with a chicken each, unless the recipe says "top in bowl".
 - Does draining remove whole items that are marked `in`? It isn't among the verbs that break things up, so the drained food still counts as holding them.
 - What if a mixture has both whole and chopped eggs? Only the whole ones are counted, so "2 of the eggs" takes the same share of the chopped ones with them.
 
