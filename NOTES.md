@@ -1,12 +1,11 @@
 # Notes
 
 ## Open questions
-- Should food leave its pan to keep a portion small enough? Operations share a pan as they do without a `whole:` line, and a portion is sized for the fullest of them. So a 1.8 kg chicken that's roasted and then topped with 1 kg of potatoes fits no 2.5 l dish. For four, it's made in two rounds with a chicken each, unless the recipe says "top in bowl".
-- Does draining remove whole items that are marked `in`? It isn't among the verbs that break things up, so the drained food still counts as holding them.
-- What if a mixture has both whole and chopped eggs? Only the whole ones are counted, so "2 of the eggs" takes the same share of the chopped ones with them.
+- What should "Repeat" do when a run's batches aren't all alike? The ticket replaces every step after the second, but that would break rules 1, 2 and 4, which come first. Seventeen steaks are fried 3, 3, 3, 3, 3 and 2 at a time, so repeating the second step to the end would take 18. Repeating "Move the beef to the large bowl" would overfill the bowl where the plan starts another, and repeating "Wash the large bowl" would wash it with the first batch in it. So a step is replaced only if it has the same amounts, shares, moving and washing as the one that it repeats. Any other is printed in full, and may be in a further run. Would the owner rather have the "Repeat" step spell out the difference?
+- Do steps that name no cookware, such as "Drain the pasta (batch 2 of 4)", count as being "in none"? They're taken to be in the pans that hold their batches, so four of them in four pans aren't a run.
 
 ## Rules that must always hold
-1. The amounts in the steps add up exactly to the ingredient list, size by size.
+1. The amounts in the steps add up exactly to the ingredient list, size by size. A "Repeat" step counts as the step that it points to, once for each of its batches.
 2. A mixture that's divided, reserved or cooked in batches is all used, and no more than all.
 3. Nothing is used before it's made.
 4. No occupied bowl or pan is reused, and none is overfilled.
@@ -16,12 +15,21 @@
 8. Choosing ovenware by size never loses a dish that could be made with everything in its usual kind.
 9. Nothing goes into the oven unless the page has heated it to that temperature and not turned it off since, and it's never turned off with food inside.
 10. No step takes part of a whole item, unless the recipe has broken it up or itself asks for that share.
+11. Every step number that a page mentions leads to the right step.
+12. Only a run of batches is shortened, so a page that has none gives every step in full.
 
 ## Other rules
+- A run is four or more steps in a row that do successive batches of one operation, in the same piece of cookware or in none. A step that says to reserve something, or whose time a later step mentions, is no part of one. The steps after its second become one "Repeat" step, whose number stands for them all. The lists, the total time and the order of the work are those of the full method.
+- Where batches differ, runs are taken from the top of the page, each as long as it can be. A run's first step may differ from the rest, since it's printed.
+- If the oven is turned off after a run's last batch, the "Repeat" step ends with "Turn the oven off."
+- A step that's repeated may say "Move the boiled water (from step 7) from the saucepan". Each time, that means the batch before, which is the one in the pan.
 - Scaled weights and volumes are rounded to within 5%, and spoons and counts to within 12.5%. An amount that's too small for that goes to the nearest 0.01 g, 0.01 ml, 1/8 tsp or quarter of an item, and pinches to the nearest whole one. Nothing is rounded to zero. Eggs can come out as halves, unless the recipe says that they're whole. The ingredient list is the sum of the rounded amounts.
 - An amount that's too small to split fairly among batches, portion for portion, is measured out once, and shared by fractions.
 - Among batches of different sizes, an amount is split in exact proportion if one portion's part can be measured. Otherwise it's rounded as finely as suits the smallest batch, and what's left over goes to the batches that lost most by that.
 - Whether a batch of portions fits goes by its amounts as they're printed. If rounding them overfills it, the largest batches get one portion fewer, and if they have only one, that kind of cookware doesn't suit.
+- Food doesn't leave its pan to keep a portion small enough. Operations share a pan as they do without a `whole:` line, and a portion is sized for the fullest of them. So a 1.8 kg chicken that's roasted and then topped with 1 kg of potatoes fits no 2.5 l dish. For four, it's made in two rounds with a chicken each, unless the recipe says "top in bowl".
+- Draining doesn't remove whole items that are marked `in`, so the drained food still counts as holding them.
+- If a mixture has both whole and chopped eggs, only the whole ones are counted, so "2 of the eggs" takes the same share of the chopped ones with them.
 - Whole items of one name and size add up within a mixture, so half of 1 egg boiled with 3 eggs is two whole ones. Each size is an item of its own.
 - A name in the `whole:` line covers only what's counted, so "200 g chicken" is scaled and split as usual beside a whole chicken. A name may be given twice.
 - The exactly scaled total, which decides "rounded up" and "rounded down", is for all the servings, and is compared with the sum of all the rounds.
