@@ -42,6 +42,7 @@ type Cook {
   settings: Set<Setting> = Set(),
   oven: Text? = none,                // What it's heated to, such as "180°c".
   is_oven_turned_off: Bool = false,  // That's only done between two dishes.
+  is_repeating: Bool = false,
 }
 
 const irregular_participles: List<(Text, Text)> = [
@@ -248,6 +249,8 @@ fn Cook.resolve(self, phrase: Str) -> List<Int> {
   })
 
   expect not found.is_empty()
+  expect Set.of(steps).size == steps.size
+  expect steps.all(step => found.any(index => @lots[index].step == step))
   first = @lots[found[0]]
   expect found.all(
     index => @lots[index].batches == first.batches and @lots[index].ingredients == first.ingredients
@@ -303,12 +306,19 @@ fn Cook.scoop(edit self, text: Str, batch: Int, batches: Int) -> Lot {
     expect (extent.contains("rest") or extent.contains("another")) == (first.left < 1.0)
   }
 
-  share = if number is some(count) {
+  asked = if number is some(count) {
     F64(count) / held.values().sum()
   } else if extent.contains("rest") {
     first.left
   } else {
     fraction_in(extent)
+  }
+
+  // Only a step that's repeated can take the last of a mixture without calling it the rest.
+  share = if @is_repeating and (asked - first.left).abs() < 0.000000001 {
+    first.left
+  } else {
+    asked
   }
 
   expect 0.000001 < share <= first.left
@@ -320,7 +330,7 @@ fn Cook.scoop(edit self, text: Str, batch: Int, batches: Int) -> Lot {
   is_countable = takes_whole_ones
     and held.keys() is [sort]
     and " {phrase.cut('(').0.trim()}".text().ends_with(" {sort.cut(' ').0}s")
-  expect (number is not none) == (is_countable and share < first.left)
+  expect (number is not none) == (is_countable and (share < first.left or @is_repeating))
 
   var taken = Lot { ..first, volume: 0.0, solids: 0.0, whole: Map() }
   if takes_whole_ones {
@@ -381,9 +391,13 @@ fn Cook.move(edit self, text: Str) {
   destination = to.strip_prefix("the ").map(name => name.text())
   expect not @holding(from).is_empty()
 
-  // Steps are named to say what's being moved, so they're the ones that made what's there.
+  // Steps are named to say what's being moved, so they're the ones that made what's there. A
+  // "Repeat" step may have made other batches too.
   names_steps = phrase.contains("(from step")
-  if names_steps { expect found.all(index => @lots[index].vessel == from) }
+  if names_steps {
+    expect found.all(index => @holding(from).any(lot => lot.step == @lots[index].step))
+  }
+
   if destination is some(vessel) {
     expect not (@holding(vessel).is_empty() and @dirty.has(vessel) and @lots[found[0]].batches == 1)
   }
@@ -517,6 +531,31 @@ fn Cook.set_oven(edit self, heat: Str?) {
   @is_oven_turned_off = heat is none
 }
 
+// Reads "3 for batches 3 to 9", and does all of step 3 again for each of those.
+fn Cook.repeat(edit self, step: Int, text: Str) {
+  [original, first, last] =
+    text.words().filter_map(word => word.to_int()) else panic("not a repeat: {text}")
+  expect text
+    == "{step - 1} for batches {first} {if last == first + 1 { "and" } else { "to" }} {last}"
+  expect first < last
+  line = @page.lines().filter_map(line => line.strip_prefix("{original}. "))[0].text()
+  expect line.contains("(batch {first - 1} of ")
+
+  @is_repeating = true
+  for batch in first..=last {
+    // What's moved out of the pan is always the batch before.
+    again = line
+      .replace("(batch {first - 1} of ", "(batch {batch} of ")
+      .replace(
+        "(from step {original - 1}) from the",
+        "(from step {if batch == first { original } else { step }}) from the",
+      )
+    @follow_step(step, again)
+  }
+
+  @is_repeating = false
+}
+
 fn Cook.follow(edit self, step: Int, written: Str) {
   lower = written.lower_ascii()
   has_timing = ["meanwhile", "about", "when", "once"].any(word => lower.starts_with(word))
@@ -540,11 +579,19 @@ fn Cook.follow(edit self, step: Int, written: Str) {
   } else if sentence.strip_prefix("heat the oven to ") is some(heat) {
     @set_oven(heat)
   } else if sentence == "turn the oven off" {
-    expect @page.contains("out of the oven. Turn the oven off.\n{step + 1}. ")
+    ending = "Turn the oven off.\n{step + 1}. "
+    expect @page.contains("out of the oven. {ending}")
+      or (@page.contains("out of the oven.\n{step}. Repeat ") and @page.contains(ending))
     @set_oven(none)
+  } else if sentence.strip_prefix("repeat step ") is some(text) {
+    @repeat(step, text)
   } else {
     @work(step, sentence)
   }
+}
+
+fn Cook.follow_step(edit self, step: Int, text: Str) {
+  for sentence in text.trim_suffix(".").split_text(". ") { @follow(step, sentence) }
 }
 
 // Follows the whole page.
@@ -575,7 +622,7 @@ pub fn cook_from(page: Str, whole_names: List<Text> = []) -> Reading {
       }
     } else if line.strip_prefix("{step + 1}. ") is some(text) {
       step += 1
-      for sentence in text.trim_suffix(".").split_text(". ") { cook.follow(step, sentence) }
+      cook.follow_step(step, text)
     } else if not line.is_empty() {
       expect line is "Ingredients" | "Equipment" or line.starts_with("Method")
       expect cook.lots.is_empty() and not cook.is_oven_turned_off
@@ -588,4 +635,27 @@ pub fn cook_from(page: Str, whole_names: List<Text> = []) -> Reading {
   expect cook.lots.is_empty() and not cook.is_oven_turned_off
   expect cook.used == listed
   Reading { listed, roundings, settings: cook.settings }
+}
+
+test "the cook does a repeated step once for each batch" {
+  page = """
+    Eggs
+    Serves 5. Takes about 20 minutes.
+
+    Ingredients
+    - 5 eggs
+    - 25 g butter, divided
+
+    Equipment
+    - bowl (1 l)
+    - frying pan (1 l)
+
+    Method
+    1. In the bowl, whisk 5 eggs.
+    2. In the frying pan, fry a fifth of the whisked eggs in 5 g butter for 3 minutes (batch 1 of 5).
+    3. Move the fried eggs (from step 2) from the frying pan to a serving dish. In the frying pan, fry another fifth of the whisked eggs in 5 g butter for 3 minutes (batch 2 of 5).
+    4. Repeat step 3 for batches 3 to 5.
+    5. Serve all the fried eggs (from steps 2, 3 and 4).
+    """
+  expect cook_from(page).listed["butter in metric"] == 25 * 1200
 }
