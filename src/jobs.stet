@@ -86,6 +86,9 @@ pub fn Job.mixtures(self) -> List<Int> {
   @inputs.filter_map(input => if input.part is :mixture(id, _) { id } else { none })
 }
 
+// Whether its step says to reserve a mixture that it takes from, and that has this many uses left.
+pub fn Job.reserves(self, uses_left: Int) -> Bool { uses_left > 0 and @batch == @batches - 1 }
+
 fn fraction_of(total: Int, numerator: Int, denominator: Int) -> Int {
   Int(i128(total) * numerator / denominator)
 }

@@ -70,7 +70,8 @@ fn Writer.use_mixture(edit self, job: Job, id: Int, share: Share) -> Text {
       english.fraction(share.numerator, share.denominator, was_opened)
     }
 
-    return "{how_much} of {@mention(id, made_in, is_reserved: job.batch == job.batches - 1)}"
+    is_reserved = job.reserves(@histories[id].uses_left)
+    return "{how_much} of {@mention(id, made_in, is_reserved)}"
   }
 
   extent = if was_opened { "the rest of " } else if made_in.size > 1 { "all " } else { "" }

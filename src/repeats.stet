@@ -1,0 +1,113 @@
+// Finds the long runs of batches in a plan, whose later steps a page replaces with "Repeat".
+import ./jobs { Job, Work }
+import ./schedule { Step }
+import ./shelf { Placement }
+
+const shortest_run = 4
+const printed_in_full = 2
+
+// One step that says to do the `original` job again, for batches that are counted from 0.
+pub data Repeat { original: Int, first_batch: Int, last_batch: Int }
+
+// A step that could be part of a run.
+data Turn { job: Int, placement: Placement? }
+
+// Each job that's replaced makes the same food as its original, from the same amounts and shares.
+pub spec fn are_faithful(repeats: Map<Int, Repeat>, jobs: [Job]) -> Bool {
+  every index, repeat in repeats {
+    0 <= index < jobs.size
+      and 0 <= repeat.original < jobs.size
+      and jobs[index].inputs == jobs[repeat.original].inputs
+      and jobs[index].makes == jobs[repeat.original].makes
+  }
+}
+
+// The steps in order, with none for each that can't be in a run. A wait that's ended straight away
+// is part of the step that began it, and any other has its time mentioned later.
+fn turns_in(work: Work, steps: [Step]) -> List<Turn?> {
+  var uses_left = List.filled(work.mixtures.size, 0)
+  for job in work.jobs {
+    for id in job.mixtures() { uses_left[id] += 1 }
+  }
+
+  var turns = List<Turn?>()
+  for at, step in steps {
+    if at > 0 and is_ended_by(steps[at - 1], step) { continue }
+    :cook(index, placement) = step.action else {
+      turns.push(none)
+      continue
+    }
+
+    job = work.jobs[index]
+    var reserves = false
+    for id in job.mixtures() {
+      uses_left[id] -= 1
+      if job.reserves(uses_left[id]) { reserves = true }
+    }
+
+    is_timed = job.wait_seconds() > 0 and not is_ended_by(step, steps[at + 1])
+    turns.push(if reserves or is_timed { none } else { Turn { job: index, placement } })
+  }
+
+  turns
+}
+
+fn is_ended_by(step: Step, next: Step) -> Bool {
+  step.action is :cook(begun, _) and next.action is :end_wait(ended, _) and begun == ended
+}
+
+// Whether `next` does the next batch of the same operation, in the same place. Only the last
+// operation in a pan can follow itself there, and all of its batches make one mixture.
+fn follows(jobs: [Job], turn: Turn, next: Turn) -> Bool {
+  jobs[next.job].makes == jobs[turn.job].makes
+    and jobs[next.job].batch == jobs[turn.job].batch + 1
+    and next.placement?.vessel == turn.placement?.vessel
+}
+
+// Whether a cook who repeated `original` would use, move and wash just what `turn` does. Otherwise
+// the amounts wouldn't add up, or a bowl would be overfilled, or washed with food in it.
+fn is_alike(jobs: [Job], original: Turn, turn: Turn) -> Bool {
+  jobs[turn.job].inputs == jobs[original.job].inputs and turn.placement == original.placement
+}
+
+// The longest row of batches at the start of `turns` that are all like the second, but the first.
+fn leading_run(jobs: [Job], turns: [Turn?]) -> List<Turn> {
+  var run = List<Turn>()
+  for candidate in turns {
+    turn = candidate else break
+    if run.last() is some(last) and not follows(jobs, last, turn) { break }
+    if run.get(printed_in_full - 1) is some(original) and not is_alike(jobs, original, turn) {
+      break
+    }
+
+    run.push(turn)
+  }
+
+  run
+}
+
+// Returns the "Repeat" step for each job that one replaces.
+pub fn find(work: Work, steps: [Step]) -> Map<Int, Repeat> {
+  claim are_faithful(result, work.jobs)
+
+  turns = turns_in(work, steps)
+  var repeats = Map<Int, Repeat>(), at = 0
+  while at < turns.size {
+    run = leading_run(work.jobs, turns[at..])
+    if run.size < shortest_run {
+      at += 1
+      continue
+    }
+
+    repeat = Repeat {
+      original: run[printed_in_full - 1].job,
+      first_batch: work.jobs[run[printed_in_full].job].batch,
+      last_batch: work.jobs[run[run.size - 1].job].batch,
+    }
+
+    for turn in run[printed_in_full..] { repeats[turn.job] = repeat }
+    at += run.size
+  }
+
+  repeats
+}
