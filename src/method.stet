@@ -7,6 +7,7 @@ import ./phrases { Scene }
 import ./plan { Plan }
 import ./prose { Prose }
 import ./recipe { Role }
+import ./repeats { Repeat, are_faithful }
 import ./scaling { ticks_in }
 import ./schedule { Step }
 import ./shelf { Placement }
@@ -27,6 +28,7 @@ data Filling { mixture: Int, made_in: List<Int> }
 type Writer {
   plan: read Plan,
   equipment: read Equipment,
+  repeats: read Map<Int, Repeat>,  // By job, for those that a "Repeat" step stands for.
   descriptions: Map<Int, Description> = Map(),  // Of the mixtures that are in the scene.
   histories: List<History>,
   fillings: Map<Int, Filling> = Map(),  // By vessel.
@@ -195,6 +197,7 @@ fn fill(edit fillings: Map<Int, Filling>, place: Placement, mixture: Int, step: 
     var moved = fillings[place.vessel]
     if fillings.get(to) is some(there) and there.mixture == moved.mixture {
       moved.made_in = (there.made_in + moved.made_in).sorted()
+      moved.made_in.dedup()
     }
 
     fillings[to] = moved
@@ -252,6 +255,37 @@ fn Writer.cook(edit self, step: Step, index: Int, placement: Placement?) {
   @add_step(@timing(step), sentences, ending)
 
   // Only now does the scene change, so that no input is named as if another were already gone.
+  @record(step, index, placement, number)
+}
+
+// The first batch that's replaced writes the "Repeat" step, and the others share its number.
+fn Writer.repeat(edit self, step: Step, index: Int, placement: Placement?, repeat: Repeat) {
+  claim every item: Item {
+    @method.prose.total(item)
+      == (old @method.prose).total(item)
+        + @plan.work.jobs[repeat.original].inputs.sum(input => ticks_in(input, item))
+  }
+
+  if @plan.work.jobs[index].batch == repeat.first_batch {
+    link = if repeat.last_batch == repeat.first_batch + 1 { "and" } else { "to" }
+    batches = "{repeat.first_batch + 1} {link} {repeat.last_batch + 1}"
+    @add_step("", ["repeat step {@next_number() - 1} for batches {batches}"])
+  }
+
+  // The list is added up from what the cook is told, which is to use the original's amounts.
+  for input in @plan.work.jobs[repeat.original].inputs {
+    match input.part {
+      :ingredient(ingredient) => @method.prose.imply_amount(ingredient)
+      :mixture(id, _) => @histories[id].uses_left -= 1
+    }
+  }
+
+  @record(step, index, placement, @next_number() - 1)
+}
+
+// Records what a job has used up, made and left waiting, in the step that has this number.
+fn Writer.record(edit self, step: Step, index: Int, placement: Placement?, number: Int) {
+  job = @plan.work.jobs[index]
   for id in Set.of(job.mixtures()) {
     if @histories[id].uses_left > 0 { continue }
     @scene.remove(id)
@@ -262,7 +296,7 @@ fn Writer.cook(edit self, step: Step, index: Int, placement: Placement?) {
     @scene.add(@descriptions[job.makes].thing(job.makes, number))
   }
 
-  @histories[job.makes].made_in.push(number)
+  if @histories[job.makes].made_in.last() != number { @histories[job.makes].made_in.push(number) }
   if placement is some(place) { fill(edit @fillings, place, job.makes, number) }
   if job.wait_seconds() > 0 {
     @waits.push(Wait { job: index, step: number, due: step.end + job.wait_seconds() })
@@ -272,6 +306,8 @@ fn Writer.cook(edit self, step: Step, index: Int, placement: Placement?) {
 fn Writer.end_wait(edit self, index: Int, vessel: Int) {
   wait =
     @waits.remove(@waits.find_where(wait => wait.job == index) else panic("the wait has begun"))
+  if @repeats.has(index) { return }  // The step that's repeated says how its wait ends.
+
   name = @equipment.name(vessel)
   action: Text? = match @plan.work.jobs[index].instruction.verb.style.station {
     :hob => "take {name} off the heat"
@@ -289,7 +325,14 @@ fn Writer.end_wait(edit self, index: Int, vessel: Int) {
   }
 }
 
-pub fn write(plan: Plan, equipment: Equipment, first_number: Int) -> Method {
+pub fn write(
+  plan: Plan,
+  equipment: Equipment,
+  repeats: Map<Int, Repeat>,
+  first_number: Int,
+) -> Method {
+  proved require are_faithful(repeats, plan.work.jobs)
+
   // The sentences call for exactly the amounts that the plan's steps use.
   claim every item: Item {
     result.prose.total(item) == scaling.total_used(plan.work.jobs, plan.steps, item)
@@ -300,12 +343,14 @@ pub fn write(plan: Plan, equipment: Equipment, first_number: Int) -> Method {
     for id in job.mixtures() { histories[id].uses_left += 1 }
   }
 
-  var writer = Writer { plan, equipment, histories, scene: Scene(), first_number }
+  var writer = Writer { plan, equipment, repeats, histories, scene: Scene(), first_number }
 
   for step in plan.steps {
     invariant identical(writer.plan, plan)
 
     match step.action {
+      :cook(index, placement) if repeats.get(index) is some(repeat) =>
+        writer.repeat(step, index, placement, repeat)
       :cook(index, placement) => writer.cook(step, index, placement)
       :end_wait(index, vessel) => writer.end_wait(index, vessel)
       :heat_oven(celsius) => writer.add_step(writer.timing(step), ["heat the oven to {celsius}°C"])

@@ -1,10 +1,11 @@
 import ./samples { for_two }
 import ./cookware
+import ./repeats
 
 fn steps_of(body: Str, kitchen_file: Str = cookware.home_kitchen) -> List<Text> {
   kitchen = cookware.parse(kitchen_file)
   made = plan.make(for_two(body), kitchen, 2)
-  write(made, Equipment(kitchen, [made]), 1).prose
+  write(made, Equipment(kitchen, [made]), repeats.find(made.work, made.steps), 1).prose
     .text(Set())
     .trim_start()
     .lines()

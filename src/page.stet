@@ -7,6 +7,7 @@ import ./method
 import ./plan { Plan }
 import ./prose { Prose }
 import ./recipe { Recipe }
+import ./repeats
 import ./scaling
 import ./shopping { Entry, Item }
 
@@ -38,7 +39,7 @@ fn write_rounds(rounds: [Plan], equipment: Equipment) -> Prose {
 
   var prose = Prose(), next_number = 1
   for index, round in rounds {
-    written = method.write(round, equipment, next_number)
+    written = method.write(round, equipment, repeats.find(round.work, round.steps), next_number)
     next_number += written.step_count
     prose.add_words("\n\n{method_heading(rounds, index)}")
     prose.append(take written.prose)

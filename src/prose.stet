@@ -3,7 +3,8 @@
 import ./ingredients { Ingredient }
 import ./shopping { Item, ticks_of, total_of }
 
-type Piece = words(Text) | amount(Ingredient)
+// An implied amount isn't printed. A "Repeat" step calls for it, by pointing to a step that has it.
+type Piece = words(Text) | amount(Ingredient) | implied(Ingredient)
 
 pub type Prose { pieces: List<Piece> = [] }
 
@@ -11,7 +12,11 @@ pub fn Prose.new() -> Prose { Prose {} }
 
 // How much of an item the text calls for.
 pub spec fn Prose.total(self, item: Item) -> Int {
-  @pieces.sum(piece => if piece is :amount(ingredient) { ticks_of(ingredient, item) } else { 0 })
+  @pieces.sum(piece => if piece is :amount(ingredient) | :implied(ingredient) {
+    ticks_of(ingredient, item)
+  } else {
+    0
+  })
 }
 
 pub fn Prose.add_words(edit self, take words: Text) {
@@ -28,6 +33,14 @@ pub fn Prose.add_amount(edit self, take ingredient: Ingredient) {
   @pieces.push(:amount(ingredient))
 }
 
+pub fn Prose.imply_amount(edit self, take ingredient: Ingredient) {
+  claim every item: Item {
+    @total(item) == (old self).total(item) + ticks_of(old ingredient, item)
+  }
+
+  @pieces.push(:implied(ingredient))
+}
+
 pub fn Prose.append(edit self, take other: Prose) {
   claim every item: Item {
     @total(item) == (old self).total(item) + (old other).total(item)
@@ -41,7 +54,7 @@ pub fn Prose.amounts(self) -> List<Ingredient> {
 
   var found = List<Ingredient>()
   for piece in @pieces {
-    if piece is :amount(ingredient) { found.push(ingredient) }
+    if piece is :amount(ingredient) | :implied(ingredient) { found.push(ingredient) }
   }
 
   found
@@ -55,6 +68,7 @@ pub fn Prose.text(self, sized: Set<Text>) -> Text {
       :words(words) => text.add(words)
       :amount(ingredient) if sized.has(ingredient.key) => text.add(ingredient.text_with_size())
       :amount(ingredient) => text.add(ingredient.text())
+      :implied(_) => {}
     }
   }
 

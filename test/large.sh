@@ -12,7 +12,13 @@ echo 'saucepan, 1 l' > one.kitchen
 printf 'title: Water\nserves: 1\nboil for 5 min: 19.999 l water\n' > most.recipe
 "$PROGRAM" most.recipe --servings 1000 --kitchen one.kitchen > out
 grep -qxF -- '- 19999 l water, divided' out
-grep -qxF '20000. Serve all the boiled water.' out
+grep -qxF '3. Repeat step 2 for batches 3 to 19999.' out
+grep -qxF '4. Serve all the boiled water.' out
+
+# In two pans they take turns, so every one is printed.
+echo '2 saucepans, 1 l' > two.kitchen
+"$PROGRAM" most.recipe --servings 1000 --kitchen two.kitchen > out
+grep -qxF '39999. Serve all the boiled water.' out
 
 printf 'title: Water\nserves: 1\nboil for 5 min: 21 l water\n' > more.recipe
 code=0
@@ -71,16 +77,21 @@ printf 'title: Custard\nserves: 1\nchill for 2 h: bake at 180 C for 5 min: 9.999
 "$PROGRAM" leeks.recipe > out
 [ "$(grep -cF '1 leek (' out)" = 39998 ]
 
-# The pan holds two steaks, so the last of 19,501 batches has a single steak.
+# The pan holds two steaks, so the last of 19,501 batches has a single steak. The butter comes to
+# 4,995 lots of 5.5 g, 14,505 of 5 g and one of 2.5 g.
 printf 'title: Steaks\nserves: 1\nwhole: steak\nfry for 1 min\n  peel: 39001 steaks (600 g each)\n' \
   > steaks.recipe
 echo '  in 100 kg butter' >> steaks.recipe
 "$PROGRAM" steaks.recipe > out
-[ "$(grep -cF 'fry 2 of the peeled steaks in' out)" = 19500 ]
+[ "$(grep -cF 'fry 2 of the peeled steaks in 5.5 g butter' out)" = 2 ]
+grep -qxF '4. Repeat step 3 for batches 3 to 4995.' out
+[ "$(grep -cF 'fry 2 of the peeled steaks in 5 g butter' out)" = 2 ]
+grep -qxF '7. Repeat step 6 for batches 4998 to 19500.' out
 grep -qF 'fry the rest of the peeled steaks in 2.5 g butter for 1 minute (batch 19501 of' out
 
 # The most portions that one amount can make, at the most servings.
 printf 'title: Seeds\nserves: 1\nwhole: seed\ntoast for 1 min: 100000 seeds (0.15 g each)\n' \
   > seeds.recipe
 "$PROGRAM" seeds.recipe --servings 1000 > out
-[ "$(grep -cF 'toast 10000 seeds for' out)" = 10000 ]
+[ "$(grep -cF 'toast 10000 seeds for' out)" = 2 ]
+grep -qxF '3. Repeat step 2 for batches 3 to 10000.' out
