@@ -2,6 +2,7 @@
 import random { Rng }
 import ./amounts { Servings }
 import ./cookware
+import ./editor
 import ./page
 import ./plan { Plan }
 import ./reader
@@ -118,11 +119,24 @@ const all_instructions: List<Text> = [
   "soak for 8 h",
 ]
 
+// These are done a little at a time, with a few long waits to fall among their batches.
+const batched_instructions: List<Text> = [
+  "chop",
+  "whisk",
+  "fry in batches of 50 ml for 2 min",
+  "fry in batches of 150 ml for 2 min",
+  "boil in batches of 150 ml for 4 min",
+  "cool in batches of 150 ml for 2 min",
+  "bake in baking tray in batches of 150 ml at 180 C for 8 min",
+  "simmer for 40 min",
+  "chill for 2 h",
+]
+
 const few_roles: List<Text> = ["", "", "into ", "in ", "with "]
 const all_roles: List<Text> = ["", "", "into ", "onto ", "over ", "to ", "in ", "with "]
 
 // Few words make mixtures that are alike, and so are hard to name.
-type Vocabulary = few | full
+type Vocabulary = few | full | batched
 
 const divisions: List<Text> = [
   "the",
@@ -145,7 +159,13 @@ type Author {
 fn Author.pick(edit self, choices: [Text]) -> Text { choices[@rng.below(choices.size)] }
 
 fn Author.instruction(edit self, others: List<Text> = []) -> Text {
-  picked = @pick((if @vocabulary == :few { few_instructions } else { all_instructions }) + others)
+  instructions = match @vocabulary {
+    :few => few_instructions
+    :full => all_instructions
+    :batched => batched_instructions
+  }
+
+  picked = @pick(instructions + others)
   reader.note_setting(picked, edit @settings)
   picked
 }
@@ -309,6 +329,8 @@ fn try_dish(seed: Int, vocabulary: Vocabulary, keeps_whole: Bool = false) -> Tex
 
   printed = page.compile(dish, kitchen, servings)
   expect rounds.sum(round => round.servings) == servings
+  expect printed.lines().filter(line => line.get(0) is some('1'..='9')).map(line => line.text())
+    == editor.cut_down(rounds, kitchen)
   reading = reader.cook_from(printed, whole)
   expect reading.settings == author.settings
   expect_scaled(reading, author.written, whole, serves, rounds)
@@ -354,5 +376,15 @@ test "dishes with whole items are often rounded, counted out and batched unevenl
   expect pages.size >= 200
   for sign in ["rounded up", "rounded down", " 1 of the ", " 2 of the ", "sevenths", "round 2"] {
     expect pages.count(printed => printed.contains(sign)) >= 5
+  }
+}
+
+test "dishes with small batches often say \"Repeat\", in every setting" {
+  set_time_limit(120s)
+  pages = List.filled_by(200, seed => seed).filter_map(seed => try_dish(seed, :batched))
+  shortened = pages.filter(printed => printed.contains("Repeat"))
+  expect shortened.size >= 50
+  for sign in ["3 and 4.", "round 2", "reserve", "from steps", "time in step", "oven off"] {
+    expect shortened.count(printed => printed.contains(sign)) >= 3
   }
 }
