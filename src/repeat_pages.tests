@@ -2,7 +2,9 @@
 import ./amounts { Servings }
 import ./cookware
 import ./page
+import ./reader
 import ./recipe
+import ./samples { for_two }
 
 fn page_of(file: Str, servings: Servings) -> Text {
   page.compile(recipe.parse(file), cookware.parse(cookware.home_kitchen), servings)
@@ -313,4 +315,70 @@ test "batches that take turns in two pans are all printed" {
     16. Serve all the dumplings with the chopped chives.
 
     """
+}
+
+// The steps for two, which the test cook has to be able to follow.
+fn steps_of(body: Str, kitchen: Str = cookware.home_kitchen, whole: List<Text> = []) -> List<Text> {
+  printed = page.compile(for_two(body), cookware.parse(kitchen), 2)
+  _ = reader.cook_from(printed, whole)
+  printed.lines().filter(line => line.get(0) is some('1'..='9')).map(line => line.text())
+}
+
+test "the numbers go on through the rounds" {
+  body = "fry in batches of 50 ml for 3 min: whisk: 400 ml milk"
+  steps = steps_of(body, "bowl, 200 ml\nfrying pan, 1 l")
+  expect steps[3..6] == [
+    "4. Repeat step 3 for batches 3 and 4.",
+    "5. Serve all the fried milk.",
+    "6. In the bowl, whisk 200 ml milk.",
+  ]
+
+  expect steps[8..] == ["9. Repeat step 8 for batches 3 and 4.", "10. Serve all the fried milk."]
+}
+
+test "the oven is still turned off after a run's last batch" {
+  body = """
+    bake at 180 C for 5 min
+      chill for 2 h
+        bake in baking tray in batches of 200 ml at 180 C for 5 min: 1 kg dough
+    """
+  expect steps_of(body)[3..6] == [
+    "4. Repeat step 3 for batches 3 to 5. Turn the oven off.",
+    "5. In the baking dish, chill all the baked dough for 2 hours.",
+    "6. About 10 minutes before the time in step 5 is up, heat the oven to 180°C.",
+  ]
+}
+
+test "a step that names the batch that it moves is repeated" {
+  body = "serve\n  brown for 2 min: 300 g beef\n  brown in batches of 200 ml for 5 min: 1 kg beef"
+  steps = steps_of(body)
+  expect steps[2].starts_with("3. Move the browned beef (from step 2) from the frying pan")
+  expect steps[3..] == [
+    "4. Repeat step 3 for batches 3 to 5.",
+    "5. Serve the browned beef (from step 1) and all the browned beef (from steps 2, 3 and 4).",
+  ]
+}
+
+test "seventeen steaks don't become eighteen" {
+  body = "whole: steak\nfry for 6 min: 17 steaks (400 g each)"
+  expect steps_of(body, whole: ["steak"])[2..] == [
+    "3. Repeat step 2 for batches 3 to 5.",
+    "4. Move the fried steaks from the frying pan to a serving dish. In the frying pan, fry 2 steaks for 6 minutes (batch 6 of 6).",
+    "5. Serve all the fried steaks.",
+  ]
+}
+
+test "repeating doesn't overfill a bowl" {
+  steps = steps_of("slice: brown in batches of 500 ml for 5 min: 6 kg beef")
+  expect steps[1].contains("to the first large bowl")
+    and steps[3].contains("to the second large bowl")
+  expect steps[2] == "3. Repeat step 2 for batches 3 to 7."
+  expect steps[5] == "6. Repeat step 5 for batches 10 to 12."
+}
+
+test "repeating doesn't wash a bowl with food in it" {
+  steps = steps_of("slice: brown in batches of 200 ml for 5 min: shape: mix: 1200 g beef")
+  expect steps[3].starts_with("4. Wash the large bowl. Move the browned beef")
+  expect steps[4].starts_with("5. Move the browned beef")
+  expect steps[5] == "6. Repeat step 5 for batches 4 to 6."
 }
