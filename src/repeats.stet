@@ -12,14 +12,16 @@ pub data Repeat { original: Int, first_batch: Int, last_batch: Int }
 // A step that could be part of a run.
 data Turn { job: Int, placement: Placement? }
 
-// Each job that's replaced makes the same food as its original, from the same amounts and shares.
+// Both jobs make the same food, from the same amounts and shares.
+spec fn is_same_work(jobs: [Job], original: Int, index: Int) -> Bool {
+  0 <= index < jobs.size
+    and 0 <= original < jobs.size
+    and jobs[index].inputs == jobs[original].inputs
+    and jobs[index].makes == jobs[original].makes
+}
+
 pub spec fn are_faithful(repeats: Map<Int, Repeat>, jobs: [Job]) -> Bool {
-  every index, repeat in repeats {
-    0 <= index < jobs.size
-      and 0 <= repeat.original < jobs.size
-      and jobs[index].inputs == jobs[repeat.original].inputs
-      and jobs[index].makes == jobs[repeat.original].makes
-  }
+  every index, repeat in repeats { is_same_work(jobs, repeat.original, index) }
 }
 
 // The steps in order, with none for each that can't be in a run. A wait that's ended straight away
@@ -72,8 +74,12 @@ fn is_alike(jobs: [Job], original: Turn, turn: Turn) -> Bool {
 
 // The longest row of batches at the start of `turns` that are all like the second, but the first.
 fn leading_run(jobs: [Job], turns: [Turn?]) -> List<Turn> {
+  claim every at in 2..result.size { is_same_work(jobs, result[1].job, result[at].job) }
+
   var run = List<Turn>()
   for candidate in turns {
+    invariant every at in 2..run.size { is_same_work(jobs, run[1].job, run[at].job) }
+
     turn = candidate else break
     if run.last() is some(last) and not follows(jobs, last, turn) { break }
     if run.get(printed_in_full - 1) is some(original) and not is_alike(jobs, original, turn) {
@@ -93,6 +99,8 @@ pub fn find(work: Work, steps: [Step]) -> Map<Int, Repeat> {
   turns = turns_in(work, steps)
   var repeats = Map<Int, Repeat>(), at = 0
   while at < turns.size {
+    invariant are_faithful(repeats, work.jobs)
+
     run = leading_run(work.jobs, turns[at..])
     if run.size < shortest_run {
       at += 1
@@ -105,7 +113,12 @@ pub fn find(work: Work, steps: [Step]) -> Map<Int, Repeat> {
       last_batch: work.jobs[run[run.size - 1].job].batch,
     }
 
-    for turn in run[printed_in_full..] { repeats[turn.job] = repeat }
+    for turn in run[printed_in_full..] {
+      invariant are_faithful(repeats, work.jobs)
+
+      repeats[turn.job] = repeat
+    }
+
     at += run.size
   }
 
