@@ -98,6 +98,19 @@ After `title:`, `serves:` and any `whole:` line comes an outline. An operation's
 
 In the steps, a fraction is always of the whole mixture, as in "a third", "another third" and "the rest".
 
+## Long runs of batches
+A run is four or more steps in a row that do successive batches of one operation in the same piece of cookware. Its first two steps are printed, and one step stands for the others:
+
+```
+3. Move the pancakes from the frying pan to a serving dish. In the frying pan, fry another ninth of the batter in 5 g butter for 3 minutes (batch 2 of 9).
+4. Repeat step 3 for batches 3 to 9.
+5. Serve all the pancakes.
+```
+
+Steps are numbered as they're printed, and a mention of replaced steps gives their "Repeat" step, once. A step is no part of a run if it says to reserve something, or if a later step mentions its time.
+
+A batch is replaced only if repeating does just what it needs. One that has other amounts or another share, or whose step moves or washes something differently, is printed in full, and may be in a further run. So 17 steaks, three at a time, have "Repeat step 2 for batches 3 to 5", and then a step for the last two.
+
 ## Whole items
 Straight after `serves:`, a recipe may have one line such as `whole: chicken, egg yolks`. Its names are compared as counted names are, and cover every size. Each has to be counted somewhere in the recipe, and always in whole numbers.
 
@@ -137,7 +150,8 @@ Cookware that the recipe names is obeyed, even if that means batches. Work that 
 The proofs start from the recipe and the kitchen as they've been read, and stop where the page is turned into characters. They don't say that the program never crashes.
 
 **Proved:**
-- The amounts in the steps add up exactly to the ingredient list, which has one line for each item, measure and given size, and to the totals of the plan that was checked. The units that an amount is printed in come to exactly that amount, and it's checked as each weight or volume is worked out that two decimal places will do. Spelling its digits, its name and its size, showing sizes in the steps, and joining the pieces of the page, are only tested.
+- The amounts in the steps add up exactly to the ingredient list, which has one line for each item, measure and given size, and to the totals of the plan that was checked. A "Repeat" step counts as the step that it repeats, once for each batch that it replaces. The units that an amount is printed in come to exactly that amount, and it's checked as each weight or volume is worked out that two decimal places will do. Spelling its digits, its name and its size, showing sizes in the steps, and joining the pieces of the page, are only tested.
+- A batch that's replaced by "Repeat" makes the same food as the one that's repeated, from the same amounts and shares. That it has the same moving and washing, that every run is found, and the step and batch numbers that are printed, are only tested.
 - Doubling an amount, or scaling it by any other whole number, doesn't round it. Otherwise a weight or a volume is within 5%, and a count or a number of spoonfuls within 12.5%, or else it's as near as it can be in hundredths of a gram or a millilitre, eighths of a teaspoon, quarters of an item or whole pinches, without being zero. A whole item goes instead to the nearest whole number, halves up, and at least 1. That's for each amount in the recipe, in each round.
 - A line of the list is marked as rounded up or down just if it's a whole item, and is more than an eighth above or below the recipe's total, scaled exactly. Which items are whole, and printing the mark, are only tested.
 - When an amount is split among batches, the parts add up to exactly that amount, and none is over a quarter more than another, portion for portion. Dealing the portions into batches is only tested.
@@ -157,6 +171,6 @@ The proofs start from the recipe and the kitchen as they've been read, and stop 
 
 Those checks go by the plan's own sizes and times. The room for an operation is proved, where it's worked out, to be that of all its inputs, each rounded down to 1/1200 ml, and doubled by whipping. Draining is proved to free no room in a target or a topping. The size of an egg or a spoonful and what's left of the drained food itself are only tested, and hands-on times are estimates unless the recipe gives them. One that it gives is proved to be allowed in full.
 
-**Only tested:** reading the files; that the plan has the recipe's operations, each with its own inputs, shares, times and temperatures; which cookware is chosen, and that food isn't split needlessly; how many portions there are, and when one is too large or an amount too small; that turning the oven off delays nothing, and isn't done after the last dish; when cookware is washed; the equipment list; and the wording, including the pans, fractions, numbers of whole items and times that the steps name.
+**Only tested:** reading the files; that the plan has the recipe's operations, each with its own inputs, shares, times and temperatures; which cookware is chosen, and that food isn't split needlessly; how many portions there are, and when one is too large or an amount too small; that turning the oven off delays nothing, and isn't done after the last dish; when cookware is washed; the equipment list; and the wording, including the pans, fractions, numbers of whole items, times and other steps that the steps name.
 
-One test follows the printed pages of random recipes as a cook would, adding up the amounts, tracking each pan and the oven, and resolving each phrase. Those recipes use every verb and every way of marking an input, and their amounts, times and temperatures are compared with the page's. Some have whole items, which that cook counts and refuses to cut. Other tests compare the ovenware for random roasts and bakes with what comes of naming each kind in the recipe. The planner isn't guaranteed to find the quickest method, or to find one whenever one exists.
+One test follows the printed pages of random recipes as a cook would, adding up the amounts, tracking each pan and the oven, and resolving each phrase. Those recipes use every verb and every way of marking an input, and their amounts, times and temperatures are compared with the page's. Some have whole items, which that cook counts and refuses to cut. That cook does a repeated step again for each batch, and each page is also compared with the full method as an editor would cut it down and renumber it. Other tests compare the ovenware for random roasts and bakes with what comes of naming each kind in the recipe. The planner isn't guaranteed to find the quickest method, or to find one whenever one exists.
