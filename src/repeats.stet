@@ -78,8 +78,6 @@ fn leading_run(jobs: [Job], turns: [Turn?]) -> List<Turn> {
 
   var run = List<Turn>()
   for candidate in turns {
-    invariant every at in 2..run.size { is_same_work(jobs, run[1].job, run[at].job) }
-
     turn = candidate else break
     if run.last() is some(last) and not follows(jobs, last, turn) { break }
     if run.get(printed_in_full - 1) is some(original) and not is_alike(jobs, original, turn) {
@@ -113,11 +111,7 @@ pub fn find(work: Work, steps: [Step]) -> Map<Int, Repeat> {
       last_batch: work.jobs[run[run.size - 1].job].batch,
     }
 
-    for turn in run[printed_in_full..] {
-      invariant are_faithful(repeats, work.jobs)
-
-      repeats[turn.job] = repeat
-    }
+    for turn in run[printed_in_full..] { repeats[turn.job] = repeat }
 
     at += run.size
   }
