@@ -147,30 +147,39 @@ If `blend`, `whisk`, `beat` or `whip` names no cookware, and would be done in a 
 Cookware that the recipe names is obeyed, even if that means batches. Work that never goes into the oven stays in its usual cookware, so a lot of frying is done in batches in the frying pan.
 
 ## What's proved, checked and tested
-The proofs start from the recipe and the kitchen as they've been read, and stop where the page is turned into characters. They don't say that the program never crashes.
+The program reads a recipe, makes a plan, and words the plan as a page. The proofs and checks are about the plan and its amounts. Reading the files and wording the page are only tested, so a line can be misread, or a sentence can mislead, with every rule below still true. REVIEWS.md has cases of both. Nor is it proved that the program never crashes.
 
 **Proved:**
-- The amounts in the steps add up exactly to the ingredient list, which has one line for each item, measure and given size, and to the totals of the plan that was checked. A "Repeat" step counts as the step that it repeats, once for each batch that it replaces. The units that an amount is printed in come to exactly that amount, and it's checked as each weight or volume is worked out that two decimal places will do. Spelling its digits, its name and its size, showing sizes in the steps, and joining the pieces of the page, are only tested.
-- A batch that's replaced by "Repeat" makes the same food as the one that's repeated, from the same amounts and shares. That it has the same moving and washing, that every run is found, and the step and batch numbers that are printed, are only tested.
-- Doubling an amount, or scaling it by any other whole number, doesn't round it. Otherwise a weight or a volume is within 5%, and a count or a number of spoonfuls within 12.5%, or else it's as near as it can be in hundredths of a gram or a millilitre, eighths of a teaspoon, quarters of an item or whole pinches, without being zero. A whole item goes instead to the nearest whole number, halves up, and at least 1. That's for each amount in the recipe, in each round.
-- A line of the list is marked as rounded up or down just if it's a whole item, and is more than an eighth above or below the recipe's total, scaled exactly. Which items are whole, and printing the mark, are only tested.
-- When an amount is split among batches, the parts add up to exactly that amount, and none is over a quarter more than another, portion for portion. Dealing the portions into batches is only tested.
-- If a dish has to be made in several rounds, their servings add up to the number that was asked for. Every round that's printed has passed the checks below.
-- Choosing ovenware by size never gets a dish refused that could be made with everything in its usual kind.
-- The phrase that's chosen for a mixture fits it, and no other that's in the kitchen at that moment. A phrase fits a mixture if all of its words are true of it. Working out which words those are, and which mixtures are there, is only tested.
+- The amounts in the steps add up exactly to the ingredient list, and are those of the plan that was checked. A "Repeat" step counts once for each batch that it replaces. The list has one line for each item, measure and given size.
+- Choosing units, such as kg or tbsp, never changes an amount. That two decimal places will do for a weight or a volume is checked as each is worked out.
+- "Repeat" replaces only batches that make the same food as the repeated one, from the same amounts and shares. That they need the same moving and washing, and that every run is found, are only tested.
+- Scaling an amount by a whole number, as in doubling, doesn't round it. Otherwise a weight or a volume is within 5%, and a count or a number of spoonfuls within 12.5%. Pinches, and amounts too small for that, go to the nearest 0.01 g, 0.01 ml, 1/8 tsp, quarter of an item or whole pinch, but never to zero. A whole item goes to the nearest whole number, halves up, and at least 1.
+- If a dish is made in rounds, their servings add up to the number asked for. Each round is scaled on its own, so the limits above hold for a round and not for the list: 1 pinch for four becomes 4 pinches in four rounds of one.
+- A line of the list is marked "rounded up" or "rounded down" just when it's a whole item that's more than an eighth above or below the exactly scaled total.
+- When an ingredient is measured out for each batch, the parts add up to exactly its amount, and none is over a quarter more than another, portion for portion. For batches of different sizes, that quarter is checked on each split, and an ingredient that misses it is shared by fractions. That fractions are fair, and that each batch gets the right part, are only tested.
+- If the program can plan a dish with everything in its usual cookware, choosing ovenware by size never gets it refused.
+- The phrase that's chosen for a mixture fits it, and no other mixture that's in the kitchen at that moment. A phrase fits if all of its words are true of the mixture, and so is any step that it names. Working out which words are true, and which mixtures are there, is only tested.
 
-**Checked on every run,** before anything is printed. Each check is proved to pass only if the plan's steps follow its rule. A plan that failed one would be a bug, and would stop the program with exit code 101. That the planner's plans pass is only tested.
-- For each ingredient in each given size, the steps use the recipe's total, scaled as above.
-- Each operation in the plan is done once for each batch, and nothing is used before all of its batches are made.
+**Checked on every run,** for every round, before anything is printed. Each check is proved to pass only if the plan follows its rule. That plans do pass is only tested: one that failed would be a bug, and would stop the program with exit code 101.
+- The steps use the recipe's total of each ingredient in each size, scaled as above.
+- Each piece of work in the plan is done once, and nothing is used before all of its batches are made.
 - The shares of each mixture come to exactly all of it.
-- Nothing goes into an occupied bowl or pan, except to store batches of one mixture together, and nothing is moved while it's still cooking or waiting. Grating or slicing something into a pan doesn't count as emptying it.
-- No bowl or pan is overfilled, whether food is worked on in it or stored there, and no batch is larger than `in batches of` allows. The pan can take the heat, and is of any kind that the recipe names. Nothing is blended, whisked, beaten or whipped in ovenware unless the recipe names it.
-- No step takes part of a whole item, unless the recipe has broken it up or itself asks for that share. The check counts each mixture's whole items afresh, but goes by the plan's record of which ingredients are whole and which shares the recipe wrote.
-- The cook does one thing at a time, and no wait is cut short. What's left on the hob or in the oven comes off it on the second, and no other work is under way then.
-- Food goes into the oven only when it was set to that temperature at least ten minutes before, and hasn't been turned off since. It's never turned off, up or down with food inside. Between two dishes of a round, it's turned off just when it stands empty for more than an hour.
+- Nothing goes into an occupied bowl or pan, unless the step uses up what's there or stores batches of one mixture together. Nothing is moved while it's still cooking or waiting. Food in a bowl or pan still needs one after something is grated or sliced onto it.
+- No bowl or pan is overfilled, whether food is worked on or stored in it, and no batch is larger than `in batches of` allows.
+- Each pan can take the heat, and is of the kind that the recipe names, if it names one. Nothing is blended, whisked, beaten or whipped in ovenware unless the recipe asks for that.
+- No step takes part of a whole item, unless the recipe has broken it up or itself asks for that share.
+- The cook does one thing at a time, and no wait is cut short. What's left on the hob or in the oven comes off just when its time is up, and no other work is under way then.
+- Food goes into the oven only if it was set to that temperature at least ten minutes before, and hasn't been turned off since. It's never turned off, up or down with food inside. Between two dishes of a round, it's turned off just when it stands empty for more than an hour.
 
-Those checks go by the plan's own sizes and times. The room for an operation is proved, where it's worked out, to be that of all its inputs, each rounded down to 1/1200 ml, and doubled by whipping. Draining is proved to free no room in a target or a topping. The size of an egg or a spoonful and what's left of the drained food itself are only tested, and hands-on times are estimates unless the recipe gives them. One that it gives is proved to be allowed in full.
+**The checks rely on the plan's own sizes and times.**
+- An operation is proved to be given room for all of its inputs, or twice that if they're whipped, and draining is proved to free no room in a target or a topping. But a gram counts as a millilitre, and nothing swells, so a real pan may be fuller. The size of an egg or a spoonful, and of drained food, is only tested.
+- A hands-on time that the recipe gives with `for` is proved to be allowed in full. Any other is an estimate.
 
-**Only tested:** reading the files; that the plan has the recipe's operations, each with its own inputs, shares, times and temperatures; which cookware is chosen, and that food isn't split needlessly; how many portions there are, and when one is too large or an amount too small; that turning the oven off delays nothing, and isn't done after the last dish; when cookware is washed; the equipment list; and the wording, including the pans, fractions, numbers of whole items, times and other steps that the steps name.
+**Only tested:**
+- Reading the files, including which ingredients are whole.
+- That the plan has the recipe's operations, each with its own inputs, shares, times and temperatures.
+- Which cookware is chosen and when it's washed, that food isn't split needlessly, how many portions there are, and when a portion is too large or an amount too small.
+- That turning the oven off delays nothing, and isn't done after the last dish.
+- The equipment list, and all of the wording: digits, names, sizes and marks, which pan a step tells the cook to use, fractions, numbers of whole items, times, and step and batch numbers.
 
 One test follows the printed pages of random recipes as a cook would, adding up the amounts, tracking each pan and the oven, and resolving each phrase. Those recipes use every verb and every way of marking an input, and their amounts, times and temperatures are compared with the page's. Some have whole items, which that cook counts and refuses to cut. That cook does a repeated step again for each batch, and each page is also compared with the full method as an editor would cut it down and renumber it. Other tests compare the ovenware for random roasts and bakes with what comes of naming each kind in the recipe. The planner isn't guaranteed to find the quickest method, or to find one whenever one exists.
