@@ -1,8 +1,7 @@
 # Notes
 
 ## Open questions
-- What should "Repeat" do when a run's batches aren't all alike? The ticket replaces every step after the second, but that would break rules 1, 2 and 4, which come first. Seventeen steaks are fried 3, 3, 3, 3, 3 and 2 at a time, so repeating the second step to the end would take 18. Repeating "Move the beef to the large bowl" would overfill the bowl where the plan starts another, and repeating "Wash the large bowl" would wash it with the first batch in it. So a step is replaced only if it has the same amounts, shares, moving and washing as the one that it repeats. Any other is printed in full, and may be in a further run. Would the owner rather have the "Repeat" step spell out the difference?
-- Do steps that name no cookware, such as "Drain the pasta (batch 2 of 4)", count as being "in none"? They're taken to be in the pans that hold their batches, so four of them in four pans aren't a run.
+- Should a side dish also wait for a dish that can't go in the oven until another, at a different temperature, has come out? For now it's put off only for the oven's heating. So beside four hours at 150°C and then three at 220°C, rice is boiled at the end of the four.
 
 ## Rules that must always hold
 1. The amounts in the steps add up exactly to the ingredient list, size by size. A "Repeat" step counts as the step that it points to, once for each of its batches.
@@ -17,9 +16,10 @@
 10. No step takes part of a whole item, unless the recipe has broken it up or itself asks for that share.
 11. Every step number that a page mentions leads to the right step.
 12. Only a run of batches is shortened, so a page that has none gives every step in full.
+13. Waiting for the oven to heat never brings forward cooking that would otherwise be put off.
 
 ## Other rules
-- A run is four or more steps in a row that do successive batches of one operation, in the same piece of cookware or in none. A step that says to reserve something, or whose time a later step mentions, is no part of one. The steps after its second become one "Repeat" step, whose number stands for them all. The lists, the total time and the order of the work are those of the full method.
+- A run is four or more steps in a row that do successive batches of one operation, in the same piece of cookware or in none. A step such as "Drain the pasta (batch 2 of 4)" is in the pan that holds its batch, though it names none. A step that says to reserve something, or whose time a later step mentions, is no part of one. The steps after its second become one "Repeat" step, whose number stands for them all. The lists, the total time and the order of the work are those of the full method.
 - Where batches differ, runs are taken from the top of the page, each as long as it can be. A run's first step may differ from the rest, since it's printed.
 - If the oven is turned off after a run's last batch, the "Repeat" step ends with "Turn the oven off."
 - A step that's repeated may say "Move the boiled water (from step 7) from the saucepan". Each time, that means the batch before, which is the one in the pan.
@@ -58,7 +58,8 @@
 - The oven stands empty until the step that puts the next dish in begins. So a rest of 59 minutes, which takes a minute to start, is a gap of exactly an hour.
 - Each round is a method of its own, so the oven is left on after a round's last dish, however long the wait, and the next round heats it afresh.
 - No step is interrupted to heat the oven. If two hours of kneading fill a gap, the oven is turned off and then heated again before the kneading.
-- Work in cookware that would be finished long before it's needed is put off, and the step says when to start it.
+- Work in cookware that would be finished long before it's needed is put off, and the step says when to start it. While a dish waits for the oven to heat, that's judged as if it had gone straight in. Chopping, work that the dish or its other batches need, and work that would be put off by less than five minutes still fill the heating time.
+- Rule 13 costs no dish. If putting work off for the oven would leave some step without a pan, nothing is put off for a dish until it's in the oven.
 - Hands-on times that the recipe doesn't give are estimates, and the total time is rounded up to five minutes.
 - Servings go up to 1,000, a written amount to 100,000 of its smallest unit, a time to 366 days, the oven to 500°C, identical pieces of cookware to 100, nesting to 500 levels, and a method to 20,000 operations. Beyond those, the program refuses.
 - There's no limit on how many amounts a method has. 300 ingredients in each of 12,000 batches take 2.6 GB of memory, and 3,000 different whole items that are added one by one to a single mixture take 1.1 GB, which grows with their square. A page can also grow with the square of its batches, if a mixture that's named by its steps is both made and used in thousands of them.

@@ -130,6 +130,8 @@ Straight after `serves:`, a recipe may have one line such as `whole: chicken, eg
 ## The oven
 The oven is heated at least ten minutes before it's needed. If it would stand empty for more than an hour between two dishes, the step that takes the first out ends with "Turn the oven off.", and it's heated again for the second. That makes no dish take longer. Turning it off after a method's last dish is left to the cook.
 
+Chopping, and work that the oven dish needs, fill the heating time. Other work in cookware is put off just as it would be if the oven were hot, so rice for a long roast is boiled "About 12 minutes before the time in step 2 is up". The exception is a kitchen so small that the work would then have no pan.
+
 ## Which ovenware is used
 If the recipe names no cookware, food that's roasted or baked is done in one go, in the first kind that has a piece big enough:
 
@@ -180,6 +182,7 @@ The program reads a recipe, makes a plan, and words the plan as a page. The proo
 - That the plan has the recipe's operations, each with its own inputs, shares, times and temperatures.
 - Which cookware is chosen and when it's washed, that food isn't split needlessly, how many portions there are, and when a portion is too large or an amount too small.
 - That turning the oven off delays nothing, and isn't done after the last dish.
+- Which work is put off, and that waiting for the oven to heat brings none forward.
 - The equipment list, and all of the wording: digits, names, sizes and marks, which pan a step tells the cook to use, fractions, numbers of whole items, times, and step and batch numbers.
 
-One test follows the printed pages of random recipes as a cook would, adding up the amounts, tracking each pan and the oven, and resolving each phrase. Those recipes use every verb and every way of marking an input, and their amounts, times and temperatures are compared with the page's. Some have whole items, which that cook counts and refuses to cut. That cook does a repeated step again for each batch, and each page is also compared with the full method as an editor would cut it down and renumber it. Other tests compare the ovenware for random roasts and bakes with what comes of naming each kind in the recipe. The planner isn't guaranteed to find the quickest method, or to find one whenever one exists.
+One test follows the printed pages of random recipes as a cook would, adding up the amounts, tracking each pan and the oven, and resolving each phrase. Those recipes use every verb and every way of marking an input, and their amounts, times and temperatures are compared with the page's. Some have whole items, which that cook counts and refuses to cut. That cook does a repeated step again for each batch, and each page is also compared with the full method as an editor would cut it down and renumber it. Other tests compare the ovenware for random roasts and bakes with what comes of naming each kind in the recipe, and the side dishes beside a roast with those beside a simmer. The planner isn't guaranteed to find the quickest method, or to find one whenever one exists.

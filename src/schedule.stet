@@ -13,9 +13,10 @@ pub type Action =
 // The cook is busy from `start` to `end`, in seconds. A job's wait begins at the end of its step.
 pub data Step { start: Int, end: Int, action: Action }
 
-// An eager plan starts whatever it can, which may tie up a pan that something else needs first. An
-// orderly one finishes each run before it starts the next, but still chops while it waits.
-type Approach = eager | orderly
+// An eager plan starts whatever it can, which may tie up a pan that something else needs first. A
+// hasty one does too, and puts nothing off for a dish until that's in the oven. An orderly one
+// finishes each run before it starts the next, but still chops while it waits.
+type Approach = eager | hasty | orderly
 
 const washing_seconds = 60
 const clearing_seconds = 30
@@ -27,6 +28,10 @@ data Timer { job: Int, vessel: Int, due: Int }
 
 // There's one oven, which takes any number of dishes that need the same temperature.
 data Oven { celsius: Int? = none, dishes: Int = 0, last_opened: Int = 0 }
+
+// A job that's held up only by the oven's heating. Had the oven been hot, the waits to come would
+// have left the cook `spare_seconds` after all the hands-on work.
+data Holdup { job: Int, spare_seconds: Int }
 
 type Planner {
   work: read Work,
@@ -41,6 +46,7 @@ type Planner {
   open_runs: List<Int>,        // The runs that use cookware and aren't done, in the recipe's order.
   timers: List<Timer> = [],    // Soonest first.
   oven: Oven = Oven {},
+  holdup: Holdup? = none,
   now: Int = 0,
   steps: List<Step> = [],
 }
@@ -77,7 +83,7 @@ fn Planner.new(work: Work, kitchen: [Vessel], approach: Approach) -> Planner {
   Planner {
     work,
     approach,
-    shelf: Shelf(kitchen, work, if approach == :eager { :reuse } else { :smallest }),
+    shelf: Shelf(kitchen, work, if approach == :orderly { :smallest } else { :reuse }),
     pending: List
       .filled_by(work.jobs.size, index => index)
       .sorted_by(index => urgency(work.jobs[index], ahead[index])),
@@ -130,6 +136,37 @@ fn Planner.start_time(self, index: Int) -> Int? {
   if celsius is none or celsius == @oven.celsius { return @just_in_time(index) }
   if @oven.dishes > 0 { return none }
   max(@just_in_time(index), @oven.last_opened + oven_heating_seconds)
+}
+
+// Whether a ready job that's been passed over is due to start, and has a vessel to start in.
+fn Planner.is_held_up(self, index: Int) -> Bool {
+  job = @work.jobs[index]
+  if @approach == :hasty or @just_in_time(index) > @now { return false }
+  :new_vessel(kind, room) = job.site else return true
+  @shelf.find(job, kind, room) is not none
+}
+
+// The time to spare is worked out once, so that it doesn't grow as other work fills the heating.
+fn Planner.note_holdup(edit self, position: Int) {
+  job = @pending[position]
+  if @holdup?.job == job { return }
+  var work_left = @work_left, spare_seconds = 0
+  for index in @pending[position..] {
+    work_left -= @work.jobs[index].work_seconds()
+    spare_seconds = max(spare_seconds, @waiting_ahead[index] - work_left)
+  }
+
+  @holdup = Holdup { job, spare_seconds }
+}
+
+// Whether `just_in_time` would put a job off, if what's held up were in the oven. That dish's other
+// batches are still made ready.
+fn Planner.waits_for_holdup(self, index: Int) -> Bool {
+  holdup = @holdup else panic("the holdup has been noted")
+  job = @work.jobs[index]
+  job.site is :new_vessel(_, _)
+    and job.run != @work.jobs[holdup.job].run
+    and holdup.spare_seconds - @waiting_ahead[index] >= least_delay_seconds
 }
 
 // Returns where a ready job could be done now and when it would end, or none if it has no vessel or
@@ -187,6 +224,7 @@ fn Planner.cook(edit self, index: Int, placement: Placement?, end: Int) {
     @turn_off_idle_oven()
     if @oven.celsius != celsius { @preheat(celsius) }
     @oven.dishes += 1
+    @holdup = none
   }
 
   @steps.push(Step { start: @now, end, action: :cook(index, placement) })
@@ -215,16 +253,24 @@ fn Planner.end_first_wait(edit self) {
 
 // Starts the most urgent job that can be done now, or else waits until something changes.
 fn Planner.advance(edit self) {
-  var wake = @timers.first()?.due
+  var wake = @timers.first()?.due, has_holdup = false
   for position in 0..@pending.size {
     index = @pending[position]
     if not @is_ready(index) { continue }
     start = @start_time(index) else continue
     if start > @now {
       wake = min(start, wake else start)
+    } else if has_holdup and @waits_for_holdup(index) {
+      continue
     } else if @slot_for(index) is some((placement, end)) {
       _ = @pending.remove(position)
       return @cook(index, placement, end)
+    }
+
+    // A holdup lasts until the dish is in, even if a pan has to come off the heat first.
+    if not has_holdup and (start > @now or @holdup?.job == index) and @is_held_up(index) {
+      @note_holdup(position)
+      has_holdup = true
     }
   }
 
@@ -256,5 +302,12 @@ fn plan_with(work: Work, kitchen: [Vessel], approach: Approach) -> List<Step> {
 }
 
 pub fn plan(work: Work, kitchen: [Vessel]) -> List<Step> {
-  plan_with(work, kitchen, :eager) catch _ { plan_with(work, kitchen, :orderly) }
+  // Work that's put off until a dish is in the oven may find that the dish has its only pan.
+  uses_oven = work.jobs.any(job => job.instruction.celsius is not none)
+  approaches: List<Approach> = if uses_oven { [:eager, :hasty] } else { [:eager] }
+  for approach in approaches {
+    return plan_with(work, kitchen, approach) catch _ { continue }
+  }
+
+  plan_with(work, kitchen, :orderly)
 }
