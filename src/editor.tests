@@ -39,6 +39,9 @@ fn can_be_in_run(lines: [Line], at: Int) -> Bool {
     and not lines[at + 1..].any(later => later.text.contains("the time in step {at + 1} is"))
 }
 
+// Whether a step says to keep what it moves in the fridge, and what it chills.
+fn Line.keeps(self) -> (Bool, Bool) { (@text.contains("Keep the"), @text.contains("keep the")) }
+
 // Whether the lines from `start` to `end` are successive batches, and alike after the first.
 fn is_run(lines: [Line], start: Int, end: Int) -> Bool {
   first = lines[start].job else return false
@@ -49,7 +52,8 @@ fn is_run(lines: [Line], start: Int, end: Int) -> Bool {
       and lines[at].placement?.vessel == lines[start].placement?.vessel
     is_alike = at == start
       or (job.inputs == lines[start + 1].job?.inputs
-        and lines[at].placement == lines[start + 1].placement)
+        and lines[at].placement == lines[start + 1].placement
+        and lines[at].keeps() == lines[start + 1].keeps())
     if not (is_next and is_alike and can_be_in_run(lines, at)) { return false }
   }
 

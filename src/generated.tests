@@ -132,11 +132,24 @@ const batched_instructions: List<Text> = [
   "chill for 2 h",
 ]
 
+// Food from the fridge may be needed at once, in about an hour, or the next day.
+const chilled_instructions: List<Text> = [
+  "chop",
+  "stir",
+  "fry in batches of 150 ml for 20 min",
+  "simmer for 58 min",
+  "bake at 180 C for 25 min",
+  "chill for 1 h",
+  "chill in batches of 100 ml for 19 min",
+  "chill in cake tin in batches of 150 ml for 30 min",
+  "marinate for 12 h",
+]
+
 const few_roles: List<Text> = ["", "", "into ", "in ", "with "]
 const all_roles: List<Text> = ["", "", "into ", "onto ", "over ", "to ", "in ", "with "]
 
 // Few words make mixtures that are alike, and so are hard to name.
-type Vocabulary = few | full | batched
+type Vocabulary = few | full | batched | chilled
 
 const divisions: List<Text> = [
   "the",
@@ -163,6 +176,7 @@ fn Author.instruction(edit self, others: List<Text> = []) -> Text {
     :few => few_instructions
     :full => all_instructions
     :batched => batched_instructions
+    :chilled => chilled_instructions
   }
 
   picked = @pick(instructions + others)
@@ -257,6 +271,24 @@ fn expect_good_timing(round: Plan) {
   expect due.is_empty()
 }
 
+// For each wait in the fridge, in the order that they end, whether some step takes the food more
+// than an hour after its time was up.
+fn long_stands(round: Plan) -> List<Bool> {
+  jobs = round.work.jobs
+  round.steps.filter_map(ending => {
+    :end_wait(index, _) = ending.action else return none
+    job = jobs[index]
+    if job.instruction.verb is not :chill | :marinate { return none }
+    begun = round.steps.first_where(step => step.action is :cook(other, _) and other == index)
+      else panic("a wait is begun")
+    round.steps.any(step => {
+      step.action is :cook(user, _)
+        and jobs[user].mixtures().has(job.makes)
+        and step.start - begun.end - (job.instruction.seconds else 0) > 3600
+    })
+  })
+}
+
 // How far NOTES.md lets a scaled amount of an item be from the exact one, in 1200ths of its unit.
 fn leeway(item: Str, exact: F64) -> F64 {
   (share, finest) = match item.cut_last(' ').1 else "" {
@@ -333,6 +365,7 @@ fn try_dish(seed: Int, vocabulary: Vocabulary, keeps_whole: Bool = false) -> Tex
     == editor.cut_down(rounds, kitchen)
   reading = reader.cook_from(printed, whole)
   expect reading.settings == author.settings
+  expect reading.stays_cold == rounds.flat_map(round => long_stands(round))
   expect_scaled(reading, author.written, whole, serves, rounds)
   printed
 }
@@ -386,5 +419,22 @@ test "dishes with small batches often say \"Repeat\", in every setting" {
   expect shortened.size >= 50
   for sign in ["3 and 4.", "round 2", "reserve", "from steps", "time in step", "oven off"] {
     expect shortened.count(printed => printed.contains(sign)) >= 3
+  }
+}
+
+test "chilled food is often kept cold, wherever it's moved to" {
+  set_time_limit(120s)
+  pages = List.filled_by(300, seed => seed).filter_map(seed => try_dish(seed, :chilled))
+  cold = pages.filter(printed => printed.contains("until it's needed"))
+  for sign in [
+    "Then keep",
+    "is up, keep",
+    "out of the fridge",
+    "Keep the serving dish",
+    "Keep the large bowl",
+    "Repeat",
+    "round 2",
+  ] {
+    expect cold.count(printed => printed.contains(sign)) >= 3
   }
 }

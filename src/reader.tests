@@ -10,7 +10,13 @@ pub data Setting { verb: Text, seconds: Int, celsius: Int }
 
 // What a page turned out to say.
 // `roundings` has "up" or "down" for each item that's marked as rounded.
-pub data Reading { listed: Totals, roundings: Map<Text, Text>, settings: Set<Setting> }
+// `stays_cold` says of each wait in the fridge, as it ends, whether the food is left there.
+pub data Reading {
+  listed: Totals,
+  roundings: Map<Text, Text>,
+  settings: Set<Setting>,
+  stays_cold: List<Bool>,
+}
 
 // What one step made. `left` is the fraction that's still unused.
 data Lot {
@@ -28,6 +34,7 @@ data Lot {
   is_firm: Bool = false,  // It has been baked, and not wetted or broken up since.
   is_ready: Bool = true,
   removal: Text = "",
+  is_kept_cold: Bool = false,
   left: F64 = 1.0,
 }
 
@@ -43,6 +50,8 @@ type Cook {
   oven: Text? = none,                // What it's heated to, such as "180°c".
   is_oven_turned_off: Bool = false,  // That's only done between two dishes.
   is_repeating: Bool = false,
+  stays_cold: List<Bool> = [],
+  left_out: Text? = none,  // Where food that's being kept cold has just been moved to.
 }
 
 const irregular_participles: List<(Text, Text)> = [
@@ -406,6 +415,7 @@ fn Cook.move(edit self, text: Str) {
     if lot.vessel == from or (destination is not none and lot.vessel == destination) {
       expect (found.has(index) or (names_steps and lot.vessel != from)) and lot.is_ready
       expect lot.is_firm or to != "a wire rack"
+      if lot.is_kept_cold and lot.vessel == from { @left_out = to.cut(' ').1 }
       lot.vessel = destination
     }
   }
@@ -437,6 +447,7 @@ fn combine(verb: Str, inputs: [(Text, Lot)]) -> Lot {
     solids: inputs.sum(input => if input.0 == "in" { 0.0 } else { input.1.solids }) * growth,
     is_firm: verb == "bake" or (inputs.any(input => input.1.is_firm) and not loosens(verb)),
     whole: Map(),
+    is_kept_cold: false,
     left: 1.0,
   }
 
@@ -556,7 +567,27 @@ fn Cook.repeat(edit self, step: Int, text: Str) {
   @is_repeating = false
 }
 
+const until_needed = " in the fridge until it's needed"
+
+// Ends the wait that `text` describes, as in "saucepan off the heat".
+fn Cook.end_wait(edit self, step: Int, sentence: Str, text: Str, is_kept_cold: Bool) {
+  edit lot = @lots.first_where(
+    lot => lot.vessel is some(vessel) and text == "{vessel} {lot.removal}" and not lot.is_ready
+  ) else panic("nothing is waiting: {sentence}")
+  expect sentence.starts_with(
+    if lot.step == step { "then " } else { "when the time in step {lot.step} is up" }
+  )
+  lot.is_ready = true
+  lot.is_kept_cold = is_kept_cold
+  if lot.removal == "out of the fridge" { @stays_cold.push(is_kept_cold) }
+}
+
 fn Cook.follow(edit self, step: Int, written: Str) {
+  if @left_out.take() is some(place) {
+    expect written == "Keep the {place}{until_needed}"
+    return
+  }
+
   lower = written.lower_ascii()
   has_timing = ["meanwhile", "about", "when", "once"].any(word => lower.starts_with(word))
   sentence = if has_timing { lower.cut_text(", ").1 else "" } else { lower.trim_prefix("then ") }
@@ -565,13 +596,9 @@ fn Cook.follow(edit self, step: Int, written: Str) {
   } else if sentence.strip_prefix("move the ") is some(text) {
     @move(text)
   } else if sentence.strip_prefix("take the ") is some(text) {
-    edit lot = @lots.first_where(
-      lot => lot.vessel is some(vessel) and text == "{vessel} {lot.removal}" and not lot.is_ready
-    ) else panic("nothing is waiting: {written}")
-    expect lower.starts_with(
-      if lot.step == step { "then " } else { "when the time in step {lot.step} is up" }
-    )
-    lot.is_ready = true
+    @end_wait(step, lower, text, is_kept_cold: false)
+  } else if sentence.strip_prefix("keep the ")?.strip_suffix(until_needed) is some(vessel) {
+    @end_wait(step, lower, "{vessel} out of the fridge", is_kept_cold: true)
   } else if sentence.strip_prefix("wait until the time in step ") is some(text) {
     edit lot = @lots.first_where(lot => lot.step == text.cut(' ').0.to_int())
       else panic("nothing is waiting: {written}")
@@ -634,7 +661,7 @@ pub fn cook_from(page: Str, whole_names: List<Text> = []) -> Reading {
 
   expect cook.lots.is_empty() and not cook.is_oven_turned_off
   expect cook.used == listed
-  Reading { listed, roundings, settings: cook.settings }
+  Reading { listed, roundings, settings: cook.settings, stays_cold: cook.stays_cold }
 }
 
 test "the cook does a repeated step once for each batch" {
