@@ -17,6 +17,7 @@
 11. Every step number that a page mentions leads to the right step.
 12. Only a run of batches is shortened, so a page that has none gives every step in full.
 13. Waiting for the oven to heat never brings forward cooking that would otherwise be put off.
+14. Food that comes straight from chilling or marinating never waits out of the fridge for more than an hour.
 
 ## Other rules
 - A run is four or more steps in a row that do successive batches of one operation, in the same piece of cookware or in none. A step such as "Drain the pasta (batch 2 of 4)" is in the pan that holds its batch, though it names none. A step that says to reserve something, or whose time a later step mentions, is no part of one. The steps after its second become one "Repeat" step, whose number stands for them all. The lists, the total time and the order of the work are those of the full method.
@@ -60,6 +61,7 @@
 - No step is interrupted to heat the oven. If two hours of kneading fill a gap, the oven is turned off and then heated again before the kneading.
 - Work in cookware that would be finished long before it's needed is put off, and the step says when to start it. While a dish waits for the oven to heat, that's judged as if it had gone straight in. Chopping, work that the dish or its other batches need, and work that would be put off by less than five minutes still fill the heating time.
 - Rule 13 costs no dish. If putting work off for the oven would leave some step without a pan, nothing is put off for a dish until it's in the oven.
+- Any step that uses a chilled mixture may take its share from any batch, so each batch's hour is counted to the last of those steps. A bowl that has gathered several batches is kept cold when it's moved, if any of them is. Food that has had more done to it since it was chilled, even slicing or resting, isn't put back.
 - Hands-on times that the recipe doesn't give are estimates, and the total time is rounded up to five minutes.
 - Servings go up to 1,000, a written amount to 100,000 of its smallest unit, a time to 366 days, the oven to 500°C, identical pieces of cookware to 100, nesting to 500 levels, and a method to 20,000 operations. Beyond those, the program refuses.
 - There's no limit on how many amounts a method has. 300 ingredients in each of 12,000 batches take 2.6 GB of memory, and 3,000 different whole items that are added one by one to a single mixture take 1.1 GB, which grows with their square. A page can also grow with the square of its batches, if a mixture that's named by its steps is both made and used in thousands of them.

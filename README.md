@@ -109,7 +109,7 @@ A run is four or more steps in a row that do successive batches of one operation
 
 Steps are numbered as they're printed, and a mention of replaced steps gives their "Repeat" step, once. A step is no part of a run if it says to reserve something, or if a later step mentions its time.
 
-A batch is replaced only if repeating does just what it needs. One that has other amounts or another share, or whose step moves or washes something differently, is printed in full, and may be in a further run. So 17 steaks, three at a time, have "Repeat step 2 for batches 3 to 5", and then a step for the last two.
+A batch is replaced only if repeating does just what it needs. One that has other amounts or another share, or whose step moves, washes or keeps something cold differently, is printed in full, and may be in a further run. So 17 steaks, three at a time, have "Repeat step 2 for batches 3 to 5", and then a step for the last two.
 
 ## Whole items
 Straight after `serves:`, a recipe may have one line such as `whole: chicken, egg yolks`. Its names are compared as counted names are, and cover every size. Each has to be counted somewhere in the recipe, and always in whole numbers.
@@ -131,6 +131,9 @@ Straight after `serves:`, a recipe may have one line such as `whole: chicken, eg
 The oven is heated at least ten minutes before it's needed. If it would stand empty for more than an hour between two dishes, the step that takes the first out ends with "Turn the oven off.", and it's heated again for the second. That makes no dish take longer. Turning it off after a method's last dish is left to the cook.
 
 Chopping, and work that the oven dish needs, fill the heating time. Other work in cookware is put off just as it would be if the oven were hot, so rice for a long roast is boiled "About 12 minutes before the time in step 2 is up". The exception is a kitchen so small that the work would then have no pan.
+
+## The fridge
+A batch that's chilled or marinated stays cold if the last step that uses it begins more than an hour after its time is up. The page then says "keep the mixing bowl in the fridge until it's needed" in place of taking it out, and follows each move of that batch with the same words for wherever it went, even a serving dish or the wire rack. That changes no order, time or cookware.
 
 ## Which ovenware is used
 If the recipe names no cookware, food that's roasted or baked is done in one go, in the first kind that has a piece big enough:
@@ -154,12 +157,13 @@ The program reads a recipe, makes a plan, and words the plan as a page. The proo
 **Proved:**
 - The amounts in the steps add up exactly to the ingredient list, and are those of the plan that was checked. A "Repeat" step counts once for each batch that it replaces. The list has one line for each item, measure and given size.
 - Choosing units, such as kg or tbsp, never changes an amount. That two decimal places will do for a weight or a volume is checked as each is worked out.
-- "Repeat" replaces only batches that make the same food as the repeated one, from the same amounts and shares. That they need the same moving and washing, and that every run is found, are only tested.
+- "Repeat" replaces only batches that make the same food as the repeated one, from the same amounts and shares. That they need the same moving, washing and keeping cold, and that every run is found, are only tested.
 - Scaling an amount by a whole number, as in doubling, doesn't round it. Otherwise a weight or a volume is within 5%, and a count or a number of spoonfuls within 12.5%. Pinches, and amounts too small for that, go to the nearest 0.01 g, 0.01 ml, 1/8 tsp, quarter of an item or whole pinch, but never to zero. A whole item goes to the nearest whole number, halves up, and at least 1.
 - If a dish is made in rounds, their servings add up to the number asked for. Each round is scaled on its own, so the limits above hold for a round and not for the list: 1 pinch for four becomes 4 pinches in four rounds of one.
 - A line of the list is marked "rounded up" or "rounded down" just when it's a whole item that's more than an eighth above or below the exactly scaled total.
 - When an ingredient is measured out for each batch, the parts add up to exactly its amount, and none is over a quarter more than another, portion for portion. For batches of different sizes, that quarter is checked on each split, and an ingredient that misses it is shared by fractions. That fractions are fair, and that each batch gets the right part, are only tested.
 - If the program can plan a dish with everything in its usual cookware, choosing ovenware by size never gets it refused.
+- A chilled or marinated batch is picked to stay cold just when, by the plan's times, some step that uses it begins more than an hour after its time is up. Following it through its moves, and saying so on the page, are only tested.
 - The phrase that's chosen for a mixture fits it, and no other mixture that's in the kitchen at that moment. A phrase fits if all of its words are true of the mixture, and so is any step that it names. Working out which words are true, and which mixtures are there, is only tested.
 
 **Checked on every run,** for every round, before anything is printed. Each check is proved to pass only if the plan follows its rule. That plans do pass is only tested: one that failed would be a bug, and would stop the program with exit code 101.
@@ -185,4 +189,4 @@ The program reads a recipe, makes a plan, and words the plan as a page. The proo
 - Which work is put off, and that waiting for the oven to heat brings none forward.
 - The equipment list, and all of the wording: digits, names, sizes and marks, which pan a step tells the cook to use, fractions, numbers of whole items, times, and step and batch numbers.
 
-One test follows the printed pages of random recipes as a cook would, adding up the amounts, tracking each pan and the oven, and resolving each phrase. Those recipes use every verb and every way of marking an input, and their amounts, times and temperatures are compared with the page's. Some have whole items, which that cook counts and refuses to cut. That cook does a repeated step again for each batch, and each page is also compared with the full method as an editor would cut it down and renumber it. Other tests compare the ovenware for random roasts and bakes with what comes of naming each kind in the recipe, and the side dishes beside a roast with those beside a simmer. The planner isn't guaranteed to find the quickest method, or to find one whenever one exists.
+One test follows the printed pages of random recipes as a cook would, adding up the amounts, tracking each pan, the oven and the fridge, and resolving each phrase. Those recipes use every verb and every way of marking an input, and their amounts, times and temperatures are compared with the page's. Some have whole items, which that cook counts and refuses to cut. That cook does a repeated step again for each batch, and each page is also compared with the full method as an editor would cut it down and renumber it. Other tests compare the ovenware for random roasts and bakes with what comes of naming each kind in the recipe, and the side dishes beside a roast with those beside a simmer. The planner isn't guaranteed to find the quickest method, or to find one whenever one exists.

@@ -2,7 +2,9 @@
 import ./amounts { Servings }
 import ./cookware
 import ./page
+import ./reader
 import ./recipe
+import ./samples { for_two }
 
 const bedsit: Str = embed "../examples/bedsit.kitchen"
 
@@ -71,4 +73,51 @@ test "only the batch that waits over an hour stays cold, even on a serving dish"
     7. Serve all the chilled prawns.
 
     """
+}
+
+// The steps for two, which the test cook has to be able to follow.
+fn steps_of(body: Str, kitchen: Str) -> List<Text> {
+  printed = page.compile(for_two(body), cookware.parse(kitchen), 2)
+  _ = reader.cook_from(printed)
+  printed.lines().filter(line => line.get(0) is some('1'..='9')).map(line => line.text())
+}
+
+test "a batch may stand for an hour, and not a second more" {
+  // The second batch takes 30 seconds to make room for, and a minute to start.
+  (seconds, ending) = each(
+    (3510, "Then take the bowl out of the fridge."),
+    (3511, "Then keep the bowl in the fridge until it's needed."),
+  )
+  expect steps_of("chill for {seconds} s: 2 kg prawns", "bowl, 1 l")[0].ends_with(ending)
+}
+
+test "the hour runs from when the time is up, though the cook is busy then" {
+  body = "serve\n  chill for 5 min: 200 g prawns\n  chop for 66 min: 2 onions"
+  expect steps_of(body, "bowl, 1 l")[2]
+    == "3. When the time in step 1 is up, keep the bowl in the fridge until it's needed."
+}
+
+test "food stays cold for its last use, though its first is at once" {
+  body = "fry in batches of 500 ml for 61 min: marinate for 2 h: 1 kg chicken"
+  expect steps_of(body, "bowl, 1 l\nfrying pan, 1 l")[0]
+    .ends_with("Then keep the bowl in the fridge until it's needed.")
+}
+
+test "a cake that's turned out stays cold on the rack, before the tin is washed" {
+  cake = "chill for 1 h: bake for 20 min at 180 C: 500 g dough"
+  body = "slice\n  chill for 3 h: bake for 20 min at 180 C: 500 g flour\n  {cake}"
+  expect steps_of(body, "cake tin, 1 l").any(
+    step => step.contains(
+      "to a wire rack. Keep the wire rack in the fridge until it's needed. Wash the cake tin."
+    )
+  )
+}
+
+test "\"Repeat\" stops at the first batch that needn't stay cold" {
+  steps = steps_of("chill for 25 min: 9 kg prawns", "bowl, 1 l")
+  keep_dish = "Keep the serving dish in the fridge until it's needed."
+  expect steps[1].contains(keep_dish) and steps[1].contains("(batch 2 of 9). Then keep")
+  expect steps[2] == "3. Repeat step 2 for batches 3 to 6."
+  expect steps[3].contains(keep_dish) and steps[3].contains("(batch 7 of 9). Then take")
+  expect not steps[4].contains(keep_dish) and steps[4].contains("(batch 8 of 9). Then take")
 }

@@ -2,6 +2,7 @@
 import ./descriptions { Description }
 import ./english
 import ./equipment { Equipment }
+import ./fridge { Keeping }
 import ./jobs { Job, Share }
 import ./phrases { Scene }
 import ./plan { Plan }
@@ -29,6 +30,7 @@ type Writer {
   plan: read Plan,
   equipment: read Equipment,
   repeats: read Map<Int, Repeat>,  // By job, for those that a "Repeat" step stands for.
+  keepings: List<Keeping>,  // By job.
   descriptions: Map<Int, Description> = Map(),  // Of the mixtures that are in the scene.
   histories: List<History>,
   fillings: Map<Int, Filling> = Map(),  // By vessel.
@@ -172,19 +174,22 @@ fn Writer.closing(self, job: Job) -> Text {
   sentence
 }
 
-// The emptying and washing that make a vessel ready.
-fn Writer.chores(self, place: Placement) -> List<Text> {
+fn keep_cold(what: Str) -> Text { "keep {what} in the fridge until it's needed" }
+
+// The emptying and washing that make a vessel ready for a job.
+fn Writer.chores(self, index: Int, place: Placement) -> List<Text> {
   var sentences = List<Text>()
   if place.clearing is some(clearing) {
     if clearing.to is :vessel(to, true) { sentences.push("wash {@equipment.name(to)}") }
-    destination = match clearing.to {
-      :vessel(to, _) => @equipment.name(to)
-      :rack => "a wire rack"
-      :serving_dish => "a serving dish"
+    (destination, once_there): (Text, Text) = match clearing.to {
+      :vessel(to, _) => (@equipment.name(to), @equipment.name(to))
+      :rack => ("a wire rack", "the wire rack")
+      :serving_dish => ("a serving dish", "the serving dish")
     }
 
     moved = @mention(clearing.mixture, @fillings[place.vessel].made_in)
     sentences.push("move {moved} from {@equipment.name(place.vessel)} to {destination}")
+    if @keepings[index].moved { sentences.push(keep_cold(once_there)) }
   }
 
   if place.needs_washing { sentences.push("wash {@equipment.name(place.vessel)}") }
@@ -247,7 +252,7 @@ fn Writer.cook(edit self, step: Step, index: Int, placement: Placement?) {
     @descriptions[job.makes] = descriptions.describe(job, @descriptions)
   }
 
-  var sentences = if placement is some(place) { @chores(place) } else { [] }
+  var sentences = if placement is some(place) { @chores(index, place) } else { [] }
   sentences.push(@opening(index, placement))
   var ending = @use_inputs(job)
   ending.add_words(@closing(job))
@@ -312,6 +317,7 @@ fn Writer.end_wait(edit self, index: Int, vessel: Int) {
   action: Text? = match @plan.work.jobs[index].instruction.verb.style.station {
     :hob => "take {name} off the heat"
     :oven => "take {name} out of the oven"
+    :fridge if @keepings[index].made => keep_cold(name)
     :fridge => "take {name} out of the fridge"
     :worktop => none
   }
@@ -343,7 +349,16 @@ pub fn write(
     for id in job.mixtures() { histories[id].uses_left += 1 }
   }
 
-  var writer = Writer { plan, equipment, repeats, histories, scene: Scene(), first_number }
+  keepings = fridge.keepings(plan.work, plan.steps)
+  var writer = Writer {
+    plan,
+    equipment,
+    repeats,
+    keepings,
+    histories,
+    scene: Scene(),
+    first_number,
+  }
 
   for step in plan.steps {
     invariant identical(writer.plan, plan)

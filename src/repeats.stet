@@ -1,4 +1,5 @@
 // Finds the long runs of batches in a plan, whose later steps a page replaces with "Repeat".
+import ./fridge { Keeping }
 import ./jobs { Job, Work }
 import ./schedule { Step }
 import ./shelf { Placement }
@@ -10,7 +11,7 @@ const printed_in_full = 2
 pub data Repeat { original: Int, first_batch: Int, last_batch: Int }
 
 // A step that could be part of a run.
-data Turn { job: Int, placement: Placement? }
+data Turn { job: Int, placement: Placement?, keeping: Keeping }
 
 // Both jobs make the same food, from the same amounts and shares.
 spec fn is_same_work(jobs: [Job], original: Int, index: Int) -> Bool {
@@ -32,6 +33,7 @@ fn turns_in(work: Work, steps: [Step]) -> List<Turn?> {
     for id in job.mixtures() { uses_left[id] += 1 }
   }
 
+  keepings = fridge.keepings(work, steps)
   var turns = List<Turn?>()
   for at, step in steps {
     if at > 0 and is_ended_by(steps[at - 1], step) { continue }
@@ -48,7 +50,8 @@ fn turns_in(work: Work, steps: [Step]) -> List<Turn?> {
     }
 
     is_timed = job.wait_seconds() > 0 and not is_ended_by(step, steps[at + 1])
-    turns.push(if reserves or is_timed { none } else { Turn { job: index, placement } })
+    turn = Turn { job: index, placement, keeping: keepings[index] }
+    turns.push(if reserves or is_timed { none } else { turn })
   }
 
   turns
@@ -66,10 +69,12 @@ fn follows(jobs: [Job], turn: Turn, next: Turn) -> Bool {
     and next.placement?.vessel == turn.placement?.vessel
 }
 
-// Whether a cook who repeated `original` would use, move and wash just what `turn` does. Otherwise
-// the amounts wouldn't add up, or a bowl would be overfilled, or washed with food in it.
+// Whether a cook who repeated `original` would use, move, wash and keep cold just what `turn` does.
+// Otherwise the amounts wouldn't add up, or a bowl would be overfilled, or washed with food in it.
 fn is_alike(jobs: [Job], original: Turn, turn: Turn) -> Bool {
-  jobs[turn.job].inputs == jobs[original.job].inputs and turn.placement == original.placement
+  jobs[turn.job].inputs == jobs[original.job].inputs
+    and turn.placement == original.placement
+    and turn.keeping == original.keeping
 }
 
 // The longest row of batches at the start of `turns` that are all like the second, but the first.
