@@ -89,3 +89,15 @@ test "a turkey that fits nowhere is refused by name" with scenarios {
     expect run_command("dish.recipe") == refusal(3, "dish.recipe:4: {reason}")
   })
 }
+
+test "a second amount on a line is a mistake in the recipe" with scenarios {
+  with_tool(() => {
+    (title, line, servings) = each(
+      ("Egg wash", "whisk for 4 min: 200 ml milk and 2 eggs", 16),
+      ("Steaks", "fry for 5 min: 4 steaks in 2 tbsp oil (250 g each)", 12),
+    )
+    write_file("dish.recipe", "title: {title}\nserves: 4\n\n{line}\n")
+    reason = "give just one amount, as in \"1 1/2 onions\" or \"1.2 kg flour\""
+    expect run_command("dish.recipe --servings {servings}") == refusal(1, "dish.recipe:4: {reason}")
+  })
+}
