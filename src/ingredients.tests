@@ -221,3 +221,44 @@ test "a name may still have a number or a measure in it" {
   )
   expect read(text).text() == text.cut_text(" (").0
 }
+
+const joints: List<Text> = [" and ", " or ", " plus ", " in ", " with ", " & ", " + ", " and/or "]
+
+fn with_size(text: Str) -> Text {
+  "{text}{if text.contains("steaks") { " (250 g each)" } else { "" }}"
+}
+
+test "a number that's joined on to a name is refused, however it's typed" {
+  joint = each(joints + ["+", " +", "&", " AND ", " With ", "\u{a0}in\u{a0}", " pl\u{ad}us "])
+  number = each("2", "1/2", "½", "1½", "1 1/2", "0.5", ".5", "2-3", "2 to 3", "2x", "２")
+  food = each("eggs", "tbsp oil", "70% bars")
+  for first in ["200 ml milk", "1 pinch of salt", "2 onions", "4 steaks"] {
+    message = read(with_size("{first}{joint}{number} {food}")).text() catch Mistake(e) { e.message }
+    expect message.starts_with("give just one amount")
+  }
+}
+
+test "a name may join on a percentage, or anything but a number" {
+  ending = each(
+    "70% cocoa",
+    "70 % cocoa",
+    "3.5% fat",
+    "1 1/2% fat",
+    "70-85% cocoa",
+    "70 to 85% cocoa",
+    "2 per cent fat",
+    "2 Percent fat",
+    "pepper",
+    "two eggs",
+    "vitamin B12",
+    "type 00 flour",
+  )
+  first = each("200 ml milk", "1 pinch of salt", "4 steaks")
+  expect reading(with_size("{first}{each(joints)}{ending}")) is not none
+}
+
+test "a word that only ends like a joining word doesn't join" {
+  name =
+    each("type 00 flour", "plain 00 flour", "island 5 spice", "stir-in 5 spice", "3-in-1 coffee")
+  expect read("200 g {name}").name == name
+}
