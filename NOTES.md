@@ -68,6 +68,7 @@
 - A dish is refused as too much to plan if the shares of one mixture have no common denominator below 2^56. That takes about a dozen uses of it, each in a different prime number of batches, or as few as two if they're in uneven batches of millions of portions.
 - A counted name changes number at its last word, or the word before "of", which may be implied. "Garlic cloves" and "cloves of garlic" are different names, and get a line each.
 - Other units and containers, such as "lb" and "tin", are known from a list. One that isn't on it is taken for part of the name, so "1 bushel apples" is one apple.
+- A word that joins a second amount on to a name has to stand alone, so "stir-in 5 spice" is accepted, but "and/or" counts, and "&" and "+" need no spaces. A percentage may be a range, or be written "per cent".
 - A fraction has to be a whole number of 1200ths, so sevenths and ninths are refused. Grams and millilitres go down to hundredths.
 - Names are compared without regard to case, kinds of space, invisible characters or how an accent was typed. Only a reference such as "the sauce" has to match its name letter for letter.
 - A kitchen can't list both "bowl" and "large bowl", since "the bowl" would fit either.

@@ -89,6 +89,7 @@ After `title:`, `serves:` and any `whole:` line comes an outline. An operation's
 
 **An input** is another operation, an ingredient, or a share of something made earlier.
 - An ingredient is an amount in `g`, `kg`, `ml`, `l`, `tsp`, `tbsp` or `pinch`, or a count: `1 1/2 tsp salt`, `0.5 kg flour`, `3 egg yolks`. Except for a few common items, a count needs a size, as in `2 leeks (200 g each)`. A line has one amount, so `2 to 3 eggs` and `1 kg 200 g flour` are refused, as are other units, such as `2 lb potatoes`.
+- A name is also refused if it has "and", "or", "plus", "in", "with", "&" or "+" followed by a number in figures, other than a percentage. That rules out `200 ml milk and 2 eggs` and `500 g potatoes in 2 cm cubes`, but not `200 g type 00 flour` or `100 g chocolate with 70% cocoa`. A second amount that's written another way, as in `200 ml milk and two eggs`, may pass as part of the name, and then isn't scaled.
 - A size that's given follows the name in the ingredient list, as in "1 chicken (1.8 kg)" or "2 leeks (200 g each)", and is never scaled or rounded. Items of one name add up only if they're given the same size, or neither is given one. 0.2 kg is the same as 200 g, but not as 200 ml. If that puts a counted name on several lines, the steps show its given sizes too.
 - In a counted name that has no "of", one is understood after the first clove, head, rasher, sheet, slice, sprig, stalk or stick, singular or plural, unless that's the last word. So `2 cloves garlic` is read and printed as `2 cloves of garlic`, and `2 celery sticks` is left as it is. Any other word needs its "of", as in `2 fillets of cod (150 g each)`.
 - To divide or reserve something, make it in a tree of its own with `as cream`. Later trees then use `the cream`, `half of the cream`, `3/4 of the cream` or `the rest of the cream`, and have to use all of it. The last tree is the dish.

@@ -86,6 +86,7 @@ pub fn parse(line: Line, text: Str) -> Ingredient {
 
   // A name isn't scaled, so it can't hold any of the amount. "2 400 g tins" is still two tins.
   if measures.continue_number(name_words)
+      or measures.add_quantity(name_words)
       or (amount.measure != :count and measures.have_amount(name_words)) {
     fail line.mistake("give just one amount, as in \"1 1/2 onions\" or \"1.2 kg flour\"")
   }

@@ -211,7 +211,7 @@ test "a name may still have a number or a measure in it" {
     "1 tsp Chinese 5 spice",
     "200 g pound cake",
     "50 g 'nduja",
-    "500 g potatoes in 2 cm cubes",
+    "500 g 2 cm potato cubes",
     "2 free-range eggs",
     "2 Maris Piper potatoes",
     "2 cloves of garlic",
@@ -255,6 +255,10 @@ test "a name may join on a percentage, or anything but a number" {
   )
   first = each("200 ml milk", "1 pinch of salt", "4 steaks")
   expect reading(with_size("{first}{each(joints)}{ending}")) is not none
+}
+
+test "a size that's joined on is refused too" {
+  expect read("500 g potatoes in 2 cm cubes") fails Mistake { line: 1, .. }
 }
 
 test "a word that only ends like a joining word doesn't join" {

@@ -20,13 +20,48 @@ const dimensions: List<Text> = ["mm", "cm", "centimetre", "centimeter", "in", "i
 
 const joining_words: List<Text> = ["and", "&", "plus", "or", "to", "dozen"]
 
+// What brings a second food into a name.
+const adding_words: List<Text> = ["and", "or", "and/or", "plus", "in", "with", "&", "+"]
+
 fn is_among(word: Str, choices: [Text]) -> Bool {
   letters = unicode.trim_where(word, c => not unicode.is_letter(c))
   choices.has(english.singular_word(english.key(letters)))
 }
 
-fn has_number(word: Str) -> Bool {
-  word.chars.any(c => unicode.category(c) is :decimal_number | :other_number)
+fn is_figure(c: Char) -> Bool { unicode.category(c) is :decimal_number | :other_number }
+
+fn has_number(word: Str) -> Bool { word.chars.any(is_figure) }
+
+// What follows the "3.5", "1/2" or "70-85" that a text begins with.
+fn after_figures(text: Str) -> Str {
+  unicode
+    .split_prefix_where(text, c => {
+      is_figure(c) or c is '.' | '/' | '\u{2044}' or unicode.category(c) is :dash_punctuation
+    }).1
+    .trim_start()
+}
+
+// Whether they begin with a number in figures, other than a percentage such as "1 1/2%", "2 per
+// cent" or "70 to 85%".
+fn begin_with_quantity(words: [Str]) -> Bool {
+  first = words.first() else return false
+  if not has_number(first.trim_prefix(".").first_chars(1)) { return false }
+
+  // A fraction or a range goes on for another word or two.
+  text = words.first_items(5).join(" ").replace(" to ", "-").replace(" - ", "-")
+  rest = after_figures(text)
+  next = rest.cut(' ').0
+  unit = if next.has('/') or continue_number([next]) { after_figures(rest) } else { rest }
+  not ["%", "percent", "per cent"].any(sign => unit.starts_with(sign))
+}
+
+// Whether they add a number of something else, as in "milk and 2 eggs" or "milk+2 eggs".
+pub fn add_quantity(words: [Str]) -> Bool {
+  spaced = english.key(words.join(" ")).replace("&", " & ").replace("+", " + ")
+  keys = spaced.words().list()
+  any at, key in keys {
+    adding_words.has(key) and begin_with_quantity(keys[at + 1..])
+  }
 }
 
 // Whether words that follow a number carry it on, as in "2 to 3 eggs" or "1 ½ onions".
