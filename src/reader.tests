@@ -18,7 +18,7 @@ pub data Reading {
   stays_cold: List<Bool>,
 }
 
-// What one step made. `left` is the fraction that's still unused.
+// What one step made, or with a step of 0, an ingredient. `left` is the fraction that's still unused.
 data Lot {
   step: Int,
   batch: Int,
@@ -464,8 +464,9 @@ fn combine(verb: Str, inputs: [(Text, Lot)]) -> Lot {
 }
 
 // A sentence that doesn't say where is done where its target is, or else its main input. So there
-// can only be one of those.
+// can only be one of those, and nothing made earlier that it's done "in", which is a place too.
 fn implied_vessel(inputs: [(Text, Lot)]) -> Text {
+  expect not inputs.any(((role, lot)) => role == "in" and lot.step > 0)
   has_target = inputs.any(input => is_target(input.0))
   hosts = inputs.filter(input => if has_target { is_target(input.0) } else { input.0 == "" })
   expect hosts.size == 1
