@@ -41,6 +41,7 @@
 - The page doesn't say that a fraction is of the whole mixture. Only the word "another" tells the cook so.
 - A word such as "boiled" stays true of a mixture until it's cooked another way, so with cooled boiled eggs about, other boiled eggs are told apart by their step. Cutting, measuring, melting or draining something into a target doesn't make the target "grated" or "melted".
 - A step with more than one target, as in "onto the puree over the custard", says which bowl or pan it's done in. The result takes any name from the target that's printed first.
+- A step that's done in cookware says where if something made earlier is marked `in`, as in "In the large saucepan, simmer the meatballs in the sauce". That includes an ingredient that was measured out to be shared among batches.
 - What's cut or measured into or onto food in cookware, as in "grate the cheese over the soup", is in cookware afterwards, as if it had been sprinkled.
 - For filling pans, a gram counts as a millilitre, and whipping doubles a volume. Nothing swells or boils down.
 - Liquids aren't told from solids, so stock may be stirred into food on a tray, and a custard that was baked in a tin may be moved to a rack. The recipe has to name other cookware.

@@ -131,6 +131,12 @@ fn Writer.use_inputs(edit self, job: Job) -> Prose {
 fn Writer.is_place_obvious(self, index: Int) -> Bool {
   job = @plan.work.jobs[index]
   if job.site is not :same_vessel { return false }
+
+  // "Simmer the meatballs in the sauce" would send the cook to the sauce's pan.
+  if job.inputs.any(input => input.role == :medium and input.part is :mixture(_, _)) {
+    return false
+  }
+
   host = job.inputs.first_where(
     input => input.part is :mixture(id, _) and id == @plan.work.jobs[index - 1].makes
   ) else panic("a job in the same vessel uses what's there")

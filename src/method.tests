@@ -139,3 +139,10 @@ test "emptying a pan names just the batch that's in it" {
   expect steps_of(body, "saucepan, 1 l")[7]
     .starts_with("8. Move the boiled water (from step 7) from the saucepan to a serving dish.")
 }
+
+test "a step needn't say where because of an ingredient that's marked \"in\"" {
+  body = "simmer for 30 min\n  brown for 8 min: 800 g meatballs\n  in 500 ml stock"
+  expect steps_of(body)[1].starts_with("2. Simmer the browned meatballs in 500 ml stock")
+  expect steps_of(body.replace("in 500 ml stock", "in chop: 2 tomatoes"))[2]
+    .starts_with("3. In the small saucepan, simmer the browned meatballs in the chopped tomatoes")
+}

@@ -18,7 +18,8 @@ pub data Reading {
   stays_cold: List<Bool>,
 }
 
-// What one step made, or with a step of 0, an ingredient. `left` is the fraction that's still unused.
+// What one step made, or with a step of 0, an ingredient. `left` is the fraction that's still
+// unused.
 data Lot {
   step: Int,
   batch: Int,
