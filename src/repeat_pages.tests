@@ -317,6 +317,38 @@ test "batches that take turns in two pans are all printed" {
     """
 }
 
+test "a repeated step moves the batch before, and still cites where its food came from" {
+  file = """
+    title: Twice-fried onions
+    serves: 4
+    fry in batches of 150 ml for 4 min
+      fry for 10 min
+        slice: 5 onions
+    """
+  expect page_of(file, 4) == """
+    Twice-fried onions
+    Serves 4. Takes about 40 minutes.
+
+    Ingredients
+    - 5 onions
+
+    Equipment
+    - frying pan (1.5 l)
+    - small bowl (1 l)
+    - knife and board
+    - serving dishes
+
+    Method
+    1. Slice 5 onions.
+    2. In the frying pan, fry the sliced onions for 10 minutes.
+    3. Move the fried onions from the frying pan to the small bowl. Wash the frying pan. In the frying pan, fry a fifth of the fried onions for 4 minutes (batch 1 of 5).
+    4. Move the fried onions (from the batch before) from the frying pan to a serving dish. In the frying pan, fry another fifth of the fried onions (from step 2) for 4 minutes (batch 2 of 5).
+    5. Repeat step 4 for batches 3 to 5.
+    6. Serve all the fried onions.
+
+    """
+}
+
 // The steps for two, which the test cook has to be able to follow.
 fn steps_of(body: Str, kitchen: Str = cookware.home_kitchen, whole: List<Text> = []) -> List<Text> {
   printed = page.compile(for_two(body), cookware.parse(kitchen), 2)
