@@ -94,6 +94,10 @@ pub fn cut_down(rounds: [Plan], kitchen: [Vessel]) -> List<Text> {
     }
 
     if end - start < 4 { continue }
+    kept[kept.size - 1] = kept[kept.size - 1].replace(
+      "(from step {kept.size - 1}) from the",
+      "(from the batch before) from the",
+    )
     batches = lines[start + 2..end].filter_map(line => line.job).map(job => job.batch + 1)
     span = "{batches[0]} {if batches.size == 2 { "and" } else { "to" }} {batches[batches.size - 1]}"
     oven = if lines[end - 1].text.ends_with("oven off.") { " Turn the oven off." } else { "" }

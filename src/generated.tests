@@ -417,7 +417,9 @@ test "dishes with small batches often say \"Repeat\", in every setting" {
   pages = List.filled_by(200, seed => seed).filter_map(seed => try_dish(seed, :batched))
   shortened = pages.filter(printed => printed.contains("Repeat"))
   expect shortened.size >= 50
-  for sign in ["3 and 4.", "round 2", "reserve", "from steps", "time in step", "oven off"] {
+  for sign in [
+    "3 and 4.", "round 2", "reserve", "from steps", "time in step", "oven off", "batch before",
+  ] {
     expect shortened.count(printed => printed.contains(sign)) >= 3
   }
 }

@@ -556,17 +556,17 @@ fn Cook.repeat(edit self, step: Int, text: Str) {
 
   @is_repeating = true
   for batch in first..=last {
-    // What's moved out of the pan is always the batch before.
-    again = line
-      .replace("(batch {first - 1} of ", "(batch {batch} of ")
-      .replace(
-        "(from step {original - 1}) from the",
-        "(from step {if batch == first { original } else { step }}) from the",
-      )
-    @follow_step(step, again)
+    @follow_step(step, line.replace("(batch {first - 1} of ", "(batch {batch} of "))
   }
 
   @is_repeating = false
+}
+
+// Gives "the batch before" its step. Only a step that's repeated says that, of what was made last.
+fn Cook.with_batch_before(self, step: Int, text: Str) -> Text {
+  if not text.contains("(from the batch before)") { return text }
+  expect @is_repeating or @page.contains("Repeat step {step} for")
+  text.replace("the batch before", "step {@lots[@lots.size - 1].step}")
 }
 
 const until_needed = " in the fridge until it's needed"
@@ -596,7 +596,7 @@ fn Cook.follow(edit self, step: Int, written: Str) {
   if sentence.strip_prefix("wash the ") is some(vessel) {
     expect @holding(vessel).is_empty() and @dirty.swap_remove(vessel)
   } else if sentence.strip_prefix("move the ") is some(text) {
-    @move(text)
+    @move(@with_batch_before(step, text))
   } else if sentence.strip_prefix("take the ") is some(text) {
     @end_wait(step, lower, text, is_kept_cold: false)
   } else if sentence.strip_prefix("keep the ")?.strip_suffix(until_needed) is some(vessel) {
@@ -682,7 +682,7 @@ test "the cook does a repeated step once for each batch" {
     Method
     1. In the bowl, whisk 5 eggs.
     2. In the frying pan, fry a fifth of the whisked eggs in 5 g butter for 3 minutes (batch 1 of 5).
-    3. Move the fried eggs (from step 2) from the frying pan to a serving dish. In the frying pan, fry another fifth of the whisked eggs in 5 g butter for 3 minutes (batch 2 of 5).
+    3. Move the fried eggs (from the batch before) from the frying pan to a serving dish. In the frying pan, fry another fifth of the whisked eggs in 5 g butter for 3 minutes (batch 2 of 5).
     4. Repeat step 3 for batches 3 to 5.
     5. Serve all the fried eggs (from steps 2, 3 and 4).
     """

@@ -384,7 +384,9 @@ test "the oven is still turned off after a run's last batch" {
 test "a step that names the batch that it moves is repeated" {
   body = "serve\n  brown for 2 min: 300 g beef\n  brown in batches of 200 ml for 5 min: 1 kg beef"
   steps = steps_of(body)
-  expect steps[2].starts_with("3. Move the browned beef (from step 2) from the frying pan")
+  expect steps[2].starts_with(
+    "3. Move the browned beef (from the batch before) from the frying pan"
+  )
   expect steps[3..] == [
     "4. Repeat step 3 for batches 3 to 5.",
     "5. Serve the browned beef (from step 1) and all the browned beef (from steps 2, 3 and 4).",
