@@ -108,7 +108,7 @@ A run is four or more steps in a row that do successive batches of one operation
 5. Serve all the pancakes.
 ```
 
-Steps are numbered as they're printed, and a mention of replaced steps gives their "Repeat" step, once. A step is no part of a run if it says to reserve something, or if a later step mentions its time.
+Steps are numbered as they're printed, and a mention of replaced steps gives their "Repeat" step, once. In the step that's repeated, a move that would cite a step says "(from the batch before)". A step is no part of a run if it says to reserve something, or if a later step mentions its time.
 
 A batch is replaced only if repeating does just what it needs. One that has other amounts or another share, or whose step moves, washes or keeps something cold differently, is printed in full, and may be in a further run. So 17 steaks, three at a time, have "Repeat step 2 for batches 3 to 5", and then a step for the last two.
 

@@ -30,6 +30,7 @@ type Writer {
   plan: read Plan,
   equipment: read Equipment,
   repeats: read Map<Int, Repeat>,  // By job, for those that a "Repeat" step stands for.
+  repeated: Set<Int>,  // The jobs that a "Repeat" step points to.
   keepings: List<Keeping>,  // By job.
   descriptions: Map<Int, Description> = Map(),  // Of the mixtures that are in the scene.
   histories: List<History>,
@@ -43,15 +44,19 @@ type Writer {
 
 fn Writer.next_number(self) -> Int { @first_number + @method.step_count }
 
-// `made_in` has the steps that made the batches that are meant.
-fn Writer.mention(self, id: Int, made_in: [Int], is_reserved: Bool = false) -> Text {
+// What a mention says, if it has to, of where its batches come from.
+type Origin = steps([Int]) | batch_before
+
+fn Origin.text(self) -> Text {
+  :steps(numbers) = self else return "the batch before"
+  steps = numbers.map(number => "{number}")
+  "{if steps.size == 1 { "step" } else { "steps" }} {english.series(steps)}"
+}
+
+fn Writer.mention(self, id: Int, origin: Origin, is_reserved: Bool = false) -> Text {
   phrase = @scene.phrase_for(id)
   var notes = List<Text>()
-  if phrase.step is not none {
-    steps = made_in.map(number => "{number}")
-    notes.push("from {if steps.size == 1 { "step" } else { "steps" }} {english.series(steps)}")
-  }
-
+  if phrase.step is not none { notes.push("from {origin.text()}") }
   if is_reserved { notes.push("reserve the rest") }
   if notes.is_empty() { "the {phrase.text}" } else { "the {phrase.text} ({notes.join("; ")})" }
 }
@@ -75,12 +80,12 @@ fn Writer.use_mixture(edit self, job: Job, id: Int, share: Share) -> Text {
     }
 
     is_reserved = job.reserves(@histories[id].uses_left)
-    return "{how_much} of {@mention(id, made_in, is_reserved)}"
+    return "{how_much} of {@mention(id, :steps(made_in), is_reserved)}"
   }
 
   extent = if was_opened { "the rest of " } else if made_in.size > 1 { "all " } else { "" }
 
-  "{extent}{@mention(id, made_in)}"
+  "{extent}{@mention(id, :steps(made_in))}"
 }
 
 // Words the inputs that have one role, as in " with 1 tsp salt and the chopped parsley".
@@ -193,7 +198,14 @@ fn Writer.chores(self, index: Int, place: Placement) -> List<Text> {
       :serving_dish => ("a serving dish", "the serving dish")
     }
 
-    moved = @mention(clearing.mixture, @fillings[place.vessel].made_in)
+    // Each time that a step is repeated, another step has filled the pan.
+    origin: Origin = if @repeated.has(index) {
+      :batch_before
+    } else {
+      :steps(@fillings[place.vessel].made_in)
+    }
+
+    moved = @mention(clearing.mixture, origin)
     sentences.push("move {moved} from {@equipment.name(place.vessel)} to {destination}")
     if @keepings[index].moved { sentences.push(keep_cold(once_there)) }
   }
@@ -360,6 +372,7 @@ pub fn write(
     plan,
     equipment,
     repeats,
+    repeated: Set.of(repeats.map((_, repeat) => repeat.original)),
     keepings,
     histories,
     scene: Scene(),
