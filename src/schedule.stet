@@ -46,7 +46,8 @@ type Planner {
   open_runs: List<Int>,        // The runs that use cookware and aren't done, in the recipe's order.
   timers: List<Timer> = [],    // Soonest first.
   oven: Oven = Oven {},
-  holdup: Holdup? = none,
+  holdup: Holdup? = none,             // The latest, since a dish last went in.
+  has_waited_for_oven: Bool = false,  // Whether a holdup has put any work off.
   now: Int = 0,
   steps: List<Step> = [],
 }
@@ -147,22 +148,21 @@ fn Planner.is_held_up(self, index: Int) -> Bool {
 }
 
 // The time to spare is worked out once, so that it doesn't grow as other work fills the heating.
-fn Planner.note_holdup(edit self, position: Int) {
+fn Planner.holdup_at(self, position: Int) -> Holdup {
   job = @pending[position]
-  if @holdup?.job == job { return }
+  if @holdup is some(known) and known.job == job { return known }
   var work_left = @work_left, spare_seconds = 0
   for index in @pending[position..] {
     work_left -= @work.jobs[index].work_seconds()
     spare_seconds = max(spare_seconds, @waiting_ahead[index] - work_left)
   }
 
-  @holdup = Holdup { job, spare_seconds }
+  Holdup { job, spare_seconds }
 }
 
 // Whether `just_in_time` would put a job off, if what's held up were in the oven. That dish's other
 // batches are still made ready.
-fn Planner.waits_for_holdup(self, index: Int) -> Bool {
-  holdup = @holdup else panic("the holdup has been noted")
+fn Planner.waits_for(self, index: Int, holdup: Holdup) -> Bool {
   job = @work.jobs[index]
   job.site is :new_vessel(_, _)
     and job.run != @work.jobs[holdup.job].run
@@ -253,27 +253,28 @@ fn Planner.end_first_wait(edit self) {
 
 // Starts the most urgent job that can be done now, or else waits until something changes.
 fn Planner.advance(edit self) {
-  var wake = @timers.first()?.due, has_holdup = false
+  var wake = @timers.first()?.due, holdup: Holdup? = none
   for position in 0..@pending.size {
     index = @pending[position]
     if not @is_ready(index) { continue }
     start = @start_time(index) else continue
     if start > @now {
       wake = min(start, wake else start)
-    } else if has_holdup and @waits_for_holdup(index) {
-      continue
+    } else if holdup is some(dish) and @waits_for(index, dish) {
+      @has_waited_for_oven = true
     } else if @slot_for(index) is some((placement, end)) {
+      @holdup = holdup else @holdup
       _ = @pending.remove(position)
       return @cook(index, placement, end)
     }
 
     // A holdup lasts until the dish is in, even if a pan has to come off the heat first.
-    if not has_holdup and (start > @now or @holdup?.job == index) and @is_held_up(index) {
-      @note_holdup(position)
-      has_holdup = true
+    if holdup is none and (start > @now or @holdup?.job == index) and @is_held_up(index) {
+      holdup = @holdup_at(position)
     }
   }
 
+  @holdup = holdup else @holdup
   @now = wake else fail @shortage()
 }
 
@@ -288,26 +289,27 @@ fn Planner.shortage(self) -> Shortage {
   }
 }
 
-fn plan_with(work: Work, kitchen: [Vessel], approach: Approach) -> List<Step> {
-  var planner = Planner(work, kitchen, approach)
-  while not planner.pending.is_empty() {
-    if planner.timers.first() is some(timer) and timer.due <= planner.now {
-      planner.end_first_wait()
+fn Planner.run(edit self) -> List<Step> {
+  while not @pending.is_empty() {
+    if @timers.first() is some(timer) and timer.due <= @now {
+      @end_first_wait()
     } else {
-      planner.advance()
+      @advance()
     }
   }
 
-  take planner.steps
+  replace(edit @steps, [])
 }
 
 pub fn plan(work: Work, kitchen: [Vessel]) -> List<Step> {
-  // Work that's put off until a dish is in the oven may find that the dish has its only pan.
-  uses_oven = work.jobs.any(job => job.instruction.celsius is not none)
-  approaches: List<Approach> = if uses_oven { [:eager, :hasty] } else { [:eager] }
-  for approach in approaches {
-    return plan_with(work, kitchen, approach) catch _ { continue }
-  }
+  var planner = Planner(work, kitchen, :eager)
+  loop {
+    return planner.run() catch shortage {
+      if planner.approach == :orderly { fail shortage }
 
-  plan_with(work, kitchen, :orderly)
+      // Work that waited until a dish was in the oven may have lost its only pan to that dish.
+      planner = Planner(work, kitchen, if planner.has_waited_for_oven { :hasty } else { :orderly })
+      continue
+    }
+  }
 }
