@@ -95,3 +95,10 @@ printf 'title: Seeds\nserves: 1\nwhole: seed\ntoast for 1 min: 100000 seeds (0.1
 "$PROGRAM" seeds.recipe --servings 1000 > out
 [ "$(grep -cF 'toast 10000 seeds for' out)" = 2 ]
 grep -qxF '3. Repeat step 2 for batches 3 to 10000.' out
+
+# All but the last three batches are needed over an hour after their time is up.
+echo 'bowl, 1 l' > bowl.kitchen
+printf 'title: Prawns\nserves: 1\nchill for 25 min: 19.999 kg prawns\n' > prawns.recipe
+"$PROGRAM" prawns.recipe --servings 1000 --kitchen bowl.kitchen > out
+grep -qxF '3. Repeat step 2 for batches 3 to 19996.' out
+[ "$(grep -cF 'out of the fridge' out)" = 3 ]
