@@ -1,5 +1,7 @@
 # Reviews
 
+Since fixed: bugs 1 and 3 of the first review, its point about a repeated step's number, and bugs 1 and 2 of the second. The rest is still open.
+
 ## 2027-01-09, after "Repeat" (308ec50)
 
 ### What was tried
