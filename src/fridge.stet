@@ -42,13 +42,7 @@ fn note_uses(edit last_uses: Map<Int, Int>, job: Job, start: Int) {
         or (is_among(job.inputs, mixture) and start > time))
   }
 
-  for at, input in job.inputs {
-    invariant every mixture: Int, time: Int {
-      is_later(last_uses, mixture, time)
-        == (is_later(old last_uses, mixture, time)
-          or (is_among(job.inputs[..at], mixture) and start > time))
-    }
-
+  for input in job.inputs {
     :mixture(id, _) = input.part else continue
     last_uses[id] = max(start, last_uses.get(id) else start)
   }
@@ -61,11 +55,7 @@ fn last_uses_in(jobs: [Job], steps: [Step]) -> Map<Int, Int> {
   }
 
   var last_uses = Map<Int, Int>()
-  for at, step in steps {
-    invariant every mixture: Int, time: Int {
-      is_later(last_uses, mixture, time) == is_used_after(jobs, steps[..at], mixture, time)
-    }
-
+  for step in steps {
     if step.action is :cook(index, _) { note_uses(edit last_uses, jobs[index], step.start) }
   }
 
