@@ -16,7 +16,7 @@
 10. No step takes part of a whole item, unless the recipe has broken it up or itself asks for that share.
 11. Every step number that a page mentions leads to the right step, each time that a step is repeated.
 12. Only a run of batches is shortened, so a page that has none gives every step in full.
-13. Waiting for the oven to heat never brings forward cooking that would otherwise be put off.
+13. Waiting for the oven to heat never brings forward cooking that would otherwise be put off, unless putting it off would leave some step without a pan.
 14. Food that comes straight from chilling or marinating never waits out of the fridge for more than an hour.
 
 ## Other rules
@@ -60,7 +60,7 @@
 - Each round is a method of its own, so the oven is left on after a round's last dish, however long the wait, and the next round heats it afresh.
 - No step is interrupted to heat the oven. If two hours of kneading fill a gap, the oven is turned off and then heated again before the kneading.
 - Work in cookware that would be finished long before it's needed is put off, and the step says when to start it. While a dish waits for the oven to heat, that's judged as if it had gone straight in. Chopping, work that the dish or its other batches need, and work that would be put off by less than five minutes still fill the heating time.
-- Rule 13 costs no dish. If putting work off for the oven would leave some step without a pan, nothing is put off for a dish until it's in the oven.
+- If putting work off for the oven would leave some step without a pan, nothing in that round is put off for a dish until it's in the oven. So rule 13 costs no dish.
 - Any step that uses a chilled mixture may take its share from any batch, so each batch's hour is counted to the last of those steps. A bowl that has gathered several batches is kept cold when it's moved, if any of them is. Food that has had more done to it since it was chilled, even slicing or resting, isn't put back.
 - Hands-on times that the recipe doesn't give are estimates, and the total time is rounded up to five minutes.
 - Servings go up to 1,000, a written amount to 100,000 of its smallest unit, a time to 366 days, the oven to 500°C, identical pieces of cookware to 100, nesting to 500 levels, and a method to 20,000 operations. Beyond those, the program refuses.
