@@ -1,8 +1,5 @@
 # Notes
 
-## Open questions
-- Should a side dish also wait for a dish that can't go in the oven until another, at a different temperature, has come out? For now it's put off only for the oven's heating. So beside four hours at 150°C and then three at 220°C, rice is boiled at the end of the four.
-
 ## Rules that must always hold
 1. The amounts in the steps add up exactly to the ingredient list, size by size. A "Repeat" step counts as the step that it points to, once for each of its batches.
 2. A mixture that's divided, reserved or cooked in batches is all used, and no more than all.

@@ -152,8 +152,27 @@ If `blend`, `whisk`, `beat` or `whip` names no cookware, and would be done in a 
 
 Cookware that the recipe names is obeyed, even if that means batches. Work that never goes into the oven stays in its usual cookware, so a lot of frying is done in batches in the frying pan.
 
+## Known limits
+Some recipes are misread or misprinted, with no warning:
+- An operation that's indented with no-break spaces, as pasted text can be, can go to the wrong parent.
+- A time after `until` is printed, but isn't planned for. Write `knead for 20 min until smooth`.
+- `1 of the eggs` in a recipe means all of them, and not one egg.
+- A number in a pan's name can be taken for a count, so `5 ply saucepan` is five pans. A count in words, as in `two large bowls`, is taken for part of the name.
+- Cherry tomatoes beside whole tomatoes can be counted as if they were the whole ones, as in "fry 1 of the seasoned cherry tomatoes".
+- Thirds of a spoon can be split into amounts such as 11/24 tsp.
+- Some plurals are misspelt, such as "geeses", and so are some singulars.
+
+Some methods follow every rule, but aren't what a cook would do:
+- Cut food, even raw meat, can stand for hours, and nothing says to chill it.
+- Work that's put off can still be early, so oil may be heated 40 minutes before it's used. No step takes it off the heat.
+- A side dish isn't put off for a dish that's queued for the oven at another temperature. Beside four hours at 150°C and then three at 220°C, rice is boiled at the end of the four.
+- A short dish can take the oven before a long one, and then stand for hours.
+- Food that's marinated and then roasted in batches is marinated in batches too, one after another, however long that takes.
+- Stock can't be strained, since `drain` keeps the solids.
+- Food that's crushed or cut is taken to be on the worktop, even if it's a sauce.
+
 ## What's proved, checked and tested
-The program reads a recipe, makes a plan, and words the plan as a page. The proofs and checks are about the plan and its amounts. Reading the files and wording the page are only tested, so a line can be misread, or a sentence can mislead, with every rule below still true. REVIEWS.md has cases of both. Nor is it proved that the program never crashes.
+The program reads a recipe, makes a plan, and words the plan as a page. The proofs and checks are about the plan and its amounts. Reading the files and wording the page are only tested, so a line can be misread, or a sentence can mislead, with every rule below still true. The known limits above have cases of both. Nor is it proved that the program never crashes.
 
 **Proved:**
 - The amounts in the steps add up exactly to the ingredient list, and are those of the plan that was checked. A "Repeat" step counts once for each batch that it replaces. The list has one line for each item, measure and given size.
