@@ -1,5 +1,6 @@
 // Puts the jobs in order for one cook, who gets on with other work while things cook or chill.
 import ./cookware { Vessel }
+import ./delays { Delays, Timer }
 import ./jobs { Job, Work }
 import ./runs { Shortage }
 import ./shelf { Placement, Shelf }
@@ -22,23 +23,15 @@ const washing_seconds = 60
 const clearing_seconds = 30
 const oven_heating_seconds = 600
 const most_idle_oven_seconds = 3600
-const least_delay_seconds = 300
-
-data Timer { job: Int, vessel: Int, due: Int }
 
 // There's one oven, which takes any number of dishes that need the same temperature.
 data Oven { celsius: Int? = none, dishes: Int = 0, last_opened: Int = 0 }
-
-// A job that's held up only by the oven's heating. Had the oven been hot, the waits to come would
-// have left the cook `spare_seconds` after all the hands-on work.
-data Holdup { job: Int, spare_seconds: Int }
 
 type Planner {
   work: read Work,
   approach: Approach,
   shelf: Shelf,
-  waiting_ahead: List<Int>,    // By job.
-  work_left: Int,              // The hands-on seconds of the pending jobs.
+  delays: Delays,
   pending: List<Int>,          // The jobs that haven't started, most urgent first.
   vessel_of: List<Int?>,       // By job.
   unfinished: List<Int>,       // For each mixture, how many of its jobs aren't done.
@@ -46,29 +39,9 @@ type Planner {
   open_runs: List<Int>,        // The runs that use cookware and aren't done, in the recipe's order.
   timers: List<Timer> = [],    // Soonest first.
   oven: Oven = Oven {},
-  holdup: Holdup? = none,             // The latest, since a dish last went in.
-  has_waited_for_oven: Bool = false,  // Whether a holdup has put any work off.
+  has_waited_for_oven: Bool = false,  // Whether any work has been put off for a dish to go in.
   now: Int = 0,
   steps: List<Step> = [],
-}
-
-// For each job, the longest chain of waits from its start to the serving of the dish.
-fn waiting_ahead(work: Work, kitchen: [Vessel]) -> List<Int> {
-  var ahead = List.filled(work.jobs.size, 0), after_mixture = List.filled(work.mixtures.size, 0)
-  for index, job in reverse work.jobs {
-    ahead[index] = max(ahead[index], after_mixture[job.makes]) + job.wait_seconds()
-    for id in job.mixtures() { after_mixture[id] = max(after_mixture[id], ahead[index]) }
-
-    // When there are more batches than pans, this batch has to wait for an earlier one to finish.
-    if job.site is :new_vessel(kind, room) {
-      pans = kitchen.count(vessel => vessel.kind == kind and vessel.capacity >= room)
-      if job.batch >= pans {
-        ahead[work.mixtures[job.run].jobs[job.batch - pans]] = ahead[index]
-      }
-    }
-  }
-
-  ahead
 }
 
 // What leads to the most waiting goes first, so other work, such as chopping, falls into those
@@ -78,7 +51,7 @@ fn urgency(job: Job, waiting: Int) -> (Int, Bool, Bool, Bool) {
 }
 
 fn Planner.new(work: Work, kitchen: [Vessel], approach: Approach) -> Planner {
-  ahead = waiting_ahead(work, kitchen)
+  delays = Delays(work, kitchen)
   var open_runs = work.jobs.filter_map(job => if job.site is :worktop { none } else { job.run })
   open_runs.dedup()
   Planner {
@@ -87,9 +60,8 @@ fn Planner.new(work: Work, kitchen: [Vessel], approach: Approach) -> Planner {
     shelf: Shelf(kitchen, work, if approach == :orderly { :smallest } else { :reuse }),
     pending: List
       .filled_by(work.jobs.size, index => index)
-      .sorted_by(index => urgency(work.jobs[index], ahead[index])),
-    waiting_ahead: ahead,
-    work_left: work.jobs.sum(job => job.work_seconds()),
+      .sorted_by(index => urgency(work.jobs[index], delays.waiting_ahead[index])),
+    delays,
     vessel_of: List.filled(work.jobs.size, none),
     unfinished: work.mixtures.map(mixture => mixture.jobs.size),
     batches_started: List.filled(work.mixtures.size, 0),
@@ -118,55 +90,18 @@ fn Planner.is_ready(self, index: Int) -> Bool {
   job.inputs.all(input => not (input.part is :mixture(id, _) and @unfinished[id] > 0))
 }
 
-// Puts off the start of a run that would otherwise be done long before it's needed, so that pasta
-// isn't boiled at the start of a sauce's two hours. It leaves time for all the work that remains.
-fn Planner.just_in_time(self, index: Int) -> Int {
-  if @work.jobs[index].site is not :new_vessel(_, _) { return @now }
-  var start = @now
-  for timer in @timers {
-    waits_end = timer.due - @work.jobs[timer.job].wait_seconds() + @waiting_ahead[timer.job]
-    start = max(start, waits_end - @waiting_ahead[index] - @work_left)
-  }
-
-  if start < @now + least_delay_seconds { @now } else { start }
-}
-
-// When a ready job should start, or none if the oven is in use at another temperature.
-fn Planner.start_time(self, index: Int) -> Int? {
+// The earliest that the oven lets a job start, or none if it's in use at another temperature.
+fn Planner.earliest_start(self, index: Int) -> Int? {
   celsius = @work.jobs[index].instruction.celsius
-  if celsius is none or celsius == @oven.celsius { return @just_in_time(index) }
+  if celsius is none or celsius == @oven.celsius { return @now }
   if @oven.dishes > 0 { return none }
-  max(@just_in_time(index), @oven.last_opened + oven_heating_seconds)
+  @oven.last_opened + oven_heating_seconds
 }
 
-// Whether a ready job that's been passed over is due to start, and has a vessel to start in.
-fn Planner.is_held_up(self, index: Int) -> Bool {
+fn Planner.has_vessel(self, index: Int) -> Bool {
   job = @work.jobs[index]
-  if @approach == :hasty or @just_in_time(index) > @now { return false }
   :new_vessel(kind, room) = job.site else return true
   @shelf.find(job, kind, room) is not none
-}
-
-// The time to spare is worked out once, so that it doesn't grow as other work fills the heating.
-fn Planner.holdup_at(self, position: Int) -> Holdup {
-  job = @pending[position]
-  if @holdup is some(known) and known.job == job { return known }
-  var work_left = @work_left, spare_seconds = 0
-  for index in @pending[position..] {
-    work_left -= @work.jobs[index].work_seconds()
-    spare_seconds = max(spare_seconds, @waiting_ahead[index] - work_left)
-  }
-
-  Holdup { job, spare_seconds }
-}
-
-// Whether `just_in_time` would put a job off, if what's held up were in the oven. That dish's other
-// batches are still made ready.
-fn Planner.waits_for(self, index: Int, holdup: Holdup) -> Bool {
-  job = @work.jobs[index]
-  job.site is :new_vessel(_, _)
-    and job.run != @work.jobs[holdup.job].run
-    and holdup.spare_seconds - @waiting_ahead[index] >= least_delay_seconds
 }
 
 // Returns where a ready job could be done now and when it would end, or none if it has no vessel or
@@ -224,12 +159,11 @@ fn Planner.cook(edit self, index: Int, placement: Placement?, end: Int) {
     @turn_off_idle_oven()
     if @oven.celsius != celsius { @preheat(celsius) }
     @oven.dishes += 1
-    @holdup = none
   }
 
   @steps.push(Step { start: @now, end, action: :cook(index, placement) })
   @now = end
-  @work_left -= job.work_seconds()
+  @delays.start(index)
   @shelf.start(job, placement)
   @vessel_of[index] = placement?.vessel
   if job.site is :new_vessel(_, _) { @batches_started[job.run] += 1 }
@@ -253,28 +187,26 @@ fn Planner.end_first_wait(edit self) {
 
 // Starts the most urgent job that can be done now, or else waits until something changes.
 fn Planner.advance(edit self) {
-  var wake = @timers.first()?.due, holdup: Holdup? = none
+  @delays.look_ahead(@now, @timers)
+  var wake = @timers.first()?.due
   for position in 0..@pending.size {
     index = @pending[position]
     if not @is_ready(index) { continue }
-    start = @start_time(index) else continue
-    if start > @now {
-      wake = min(start, wake else start)
-    } else if holdup is some(dish) and @waits_for(index, dish) {
-      @has_waited_for_oven = true
-    } else if @slot_for(index) is some((placement, end)) {
-      @holdup = holdup else @holdup
-      _ = @pending.remove(position)
-      return @cook(index, placement, end)
+    earliest = @earliest_start(index) else continue
+    match @delays.start_of(index, earliest) {
+      :at(start) => wake = min(start, wake else start)
+      :after_dish => @has_waited_for_oven = true
+      :now => if @slot_for(index) is some((placement, end)) {
+        _ = @pending.remove(position)
+        return @cook(index, placement, end)
+      }
     }
 
-    // A holdup lasts until the dish is in, even if a pan has to come off the heat first.
-    if holdup is none and (start > @now or @holdup?.job == index) and @is_held_up(index) {
-      holdup = @holdup_at(position)
+    if @approach != :hasty and @delays.is_held_up(index, earliest) and @has_vessel(index) {
+      @delays.hold_up(@pending[position..])
     }
   }
 
-  @holdup = holdup else @holdup
   @now = wake else fail @shortage()
 }
 
