@@ -3,7 +3,7 @@ import ./cookware { Vessel }
 import ./delays { Delays, Timer }
 import ./jobs { Job, Work }
 import ./runs { Shortage }
-import ./shelf { Placement, Shelf }
+import ./shelf { Placement, Preference, Shelf }
 
 pub type Action =
   | cook(job: Int, placement: Placement?)
@@ -14,10 +14,18 @@ pub type Action =
 // The cook is busy from `start` to `end`, in seconds. A job's wait begins at the end of its step.
 pub data Step { start: Int, end: Int, action: Action }
 
-// An eager plan starts whatever it can, which may tie up a pan that something else needs first. A
-// hasty one does too, and puts nothing off for a dish until that's in the oven. An orderly one
-// finishes each run before it starts the next, but still chops while it waits.
-type Approach = eager | hasty | orderly
+// A way to plan. `plan` tries them in this order, since the earlier ones give better methods, but
+// can tie up a pan that something else needs first.
+// - `waits_for_oven`: work is put off for a dish that's waiting for the oven to heat.
+// - `overlaps_runs`: a run may start before earlier ones are done. Chopping fills waits either way.
+table Approach         | waits_for_oven: Bool | overlaps_runs: Bool | preference: Preference {
+  just_in_time         | true                 | true                | :reuse
+  filling_heating_time | false                | true                | :reuse
+  one_run_at_a_time    | true                 | false               | :smallest
+}
+
+// What comes of trying an approach.
+type Outcome = planned(List<Step>) | stuck(Shortage) | stuck_after_waiting_for_oven(Shortage)
 
 const washing_seconds = 60
 const clearing_seconds = 30
@@ -57,7 +65,7 @@ fn Planner.new(work: Work, kitchen: [Vessel], approach: Approach) -> Planner {
   Planner {
     work,
     approach,
-    shelf: Shelf(kitchen, work, if approach == :orderly { :smallest } else { :reuse }),
+    shelf: Shelf(kitchen, work, approach.preference),
     pending: List
       .filled_by(work.jobs.size, index => index)
       .sorted_by(index => urgency(work.jobs[index], delays.waiting_ahead[index])),
@@ -84,7 +92,7 @@ fn Planner.is_ready(self, index: Int) -> Bool {
   job = @work.jobs[index]
   if job.site is :new_vessel(_, _) {
     if job.batch != @batches_started[job.run] { return false }
-    if @approach == :orderly and @open_runs.first() != job.run { return false }
+    if not @approach.overlaps_runs and @open_runs.first() != job.run { return false }
   }
 
   job.inputs.all(input => not (input.part is :mixture(id, _) and @unfinished[id] > 0))
@@ -202,7 +210,7 @@ fn Planner.advance(edit self) {
       }
     }
 
-    if @approach != :hasty and @delays.is_held_up(index, earliest) and @has_vessel(index) {
+    if @approach.waits_for_oven and @delays.is_held_up(index, earliest) and @has_vessel(index) {
       @delays.hold_up(@pending[position..])
     }
   }
@@ -221,27 +229,35 @@ fn Planner.shortage(self) -> Shortage {
   }
 }
 
-fn Planner.run(edit self) -> List<Step> {
-  while not @pending.is_empty() {
-    if @timers.first() is some(timer) and timer.due <= @now {
-      @end_first_wait()
+fn attempt(work: Work, kitchen: [Vessel], approach: Approach) -> Outcome {
+  var planner = Planner(work, kitchen, approach)
+  while not planner.pending.is_empty() {
+    if planner.timers.first() is some(timer) and timer.due <= planner.now {
+      planner.end_first_wait()
     } else {
-      @advance()
+      planner.advance() catch shortage {
+        if planner.has_waited_for_oven { return :stuck_after_waiting_for_oven(shortage) }
+        return :stuck(shortage)
+      }
     }
   }
 
-  replace(edit @steps, [])
+  :planned(take planner.steps)
 }
 
 pub fn plan(work: Work, kitchen: [Vessel]) -> List<Step> {
-  var planner = Planner(work, kitchen, :eager)
-  loop {
-    return planner.run() catch shortage {
-      if planner.approach == :orderly { fail shortage }
+  var outcome = attempt(work, kitchen, :just_in_time)
 
-      // Work that waited until a dish was in the oven may have lost its only pan to that dish.
-      planner = Planner(work, kitchen, if planner.has_waited_for_oven { :hasty } else { :orderly })
-      continue
-    }
+  // Work that waited until a dish was in the oven may have lost its only pan to that dish. If none
+  // waited, this approach would only repeat the first.
+  if outcome is :stuck_after_waiting_for_oven(_) {
+    outcome = attempt(work, kitchen, :filling_heating_time)
+  }
+
+  if outcome is not :planned(_) { outcome = attempt(work, kitchen, :one_run_at_a_time) }
+
+  match take outcome {
+    :planned(steps) => steps
+    :stuck(shortage) | :stuck_after_waiting_for_oven(shortage) => fail shortage
   }
 }
