@@ -6,6 +6,7 @@ import ./method
 import ./plan { Plan }
 import ./shelf { Placement }
 import ./shopping
+import ./step_facts
 
 // A step of the full method, without its number. It has a job if it does one of several batches.
 data Line { text: Text, job: Job?, placement: Placement? }
@@ -23,7 +24,8 @@ fn full_method(rounds: [Plan], kitchen: [Vessel]) -> List<Line> {
       if round.work.jobs[index].batches > 1 { (round.work.jobs[index], placement) } else { none }
     })
 
-    written = method.write(round, Equipment(kitchen, rounds), Map(), lines.size + 1)
+    facts = step_facts.by_job(round.work, round.steps)
+    written = method.write(round, Equipment(kitchen, rounds), facts, Map(), lines.size + 1)
     for numbered in written.prose.text(sized).trim_start().lines() {
       text = numbered.trim_prefix("{lines.size + 1}. ")
       batch = if text.contains("(batch ") { some(batches.remove(0)) } else { none }

@@ -86,8 +86,15 @@ pub fn Job.mixtures(self) -> List<Int> {
   @inputs.filter_map(input => if input.part is :mixture(id, _) { id } else { none })
 }
 
-// Whether its step says to reserve a mixture that it takes from, and that has this many uses left.
-pub fn Job.reserves(self, uses_left: Int) -> Bool { uses_left > 0 and @batch == @batches - 1 }
+// How many times each mixture is used.
+pub fn Work.use_counts(self) -> List<Int> {
+  var counts = List.filled(@mixtures.size, 0)
+  for job in @jobs {
+    for id in job.mixtures() { counts[id] += 1 }
+  }
+
+  counts
+}
 
 fn fraction_of(total: Int, numerator: Int, denominator: Int) -> Int {
   Int(i128(total) * numerator / denominator)

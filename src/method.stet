@@ -2,7 +2,6 @@
 import ./descriptions { Description }
 import ./english
 import ./equipment { Equipment }
-import ./fridge { Keeping }
 import ./jobs { Job, Share }
 import ./phrases { Scene }
 import ./plan { Plan }
@@ -13,15 +12,13 @@ import ./scaling { ticks_in }
 import ./schedule { Step }
 import ./shelf { Placement }
 import ./shopping { Item }
+import ./step_facts { StepFacts, Taking }
 
 // Each step begins with a line break.
 pub data Method { prose: Prose = Prose(), step_count: Int = 0 }
 
 // A wait that's in progress, and the number of the step that began it.
 data Wait { job: Int, step: Int, due: Int }
-
-// What has happened to a mixture so far.
-data History { made_in: List<Int> = [], uses_left: Int = 0, is_opened: Bool = false }
 
 // What was last put in a vessel, and the steps that made those batches of it.
 data Filling { mixture: Int, made_in: List<Int> }
@@ -31,9 +28,9 @@ type Writer {
   equipment: read Equipment,
   repeats: read Map<Int, Repeat>,  // By job, for those that a "Repeat" step stands for.
   repeated: Set<Int>,  // The jobs that a "Repeat" step points to.
-  keepings: List<Keeping>,  // By job.
+  facts: [StepFacts],  // By job.
   descriptions: Map<Int, Description> = Map(),  // Of the mixtures that are in the scene.
-  histories: List<History>,
+  made_in: List<List<Int>>,  // For each mixture, the steps that have made it so far.
   fillings: Map<Int, Filling> = Map(),  // By vessel.
   scene: Scene,
   waits: List<Wait> = [],
@@ -68,53 +65,55 @@ fn Writer.number_taken(self, id: Int, share: Share) -> Int? {
 }
 
 // A fraction is always of the whole mixture, and not of what's left.
-fn Writer.use_mixture(edit self, job: Job, id: Int, share: Share) -> Text {
-  was_opened = replace(edit @histories[id].is_opened, true)
-  @histories[id].uses_left -= 1
-  made_in = @histories[id].made_in
-  if @histories[id].uses_left > 0 {
+fn Writer.use_mixture(self, taking: Taking, share: Share) -> Text {
+  id = taking.mixture
+  made_in = @made_in[id]
+  if not taking.is_last {
     how_much = if @number_taken(id, share) is some(count) {
       "{count}"
     } else {
-      english.fraction(share.numerator, share.denominator, was_opened)
+      english.fraction(share.numerator, share.denominator, not taking.is_first)
     }
 
-    is_reserved = job.reserves(@histories[id].uses_left)
-    return "{how_much} of {@mention(id, :steps(made_in), is_reserved)}"
+    return "{how_much} of {@mention(id, :steps(made_in), taking.is_reserved)}"
   }
 
-  extent = if was_opened { "the rest of " } else if made_in.size > 1 { "all " } else { "" }
+  extent = if not taking.is_first { "the rest of " } else if made_in.size > 1 { "all " } else { "" }
 
   "{extent}{@mention(id, :steps(made_in))}"
 }
 
 // Words the inputs that have one role, as in " with 1 tsp salt and the chopped parsley".
-fn Writer.use_role(edit self, job: Job, role: Role, edit prose: Prose) {
+fn Writer.use_role(self, job: Job, facts: StepFacts, role: Role, edit prose: Prose) {
   claim every item: Item {
     prose.total(item)
       == (old prose).total(item)
         + job.inputs.sum(input => if input.role == role { ticks_in(input, item) } else { 0 })
   }
 
-  inputs = job.inputs.filter(input => input.role == role)
-  if inputs.is_empty() { return }
+  count = job.inputs.count(input => input.role == role)
+  if count == 0 { return }
   prose.add_words(if role == :main { " " } else { " {role.word} " })
-  for position, input in inputs {
+  var worded = 0
+  for at, input in job.inputs {
     invariant every item: Item {
       prose.total(item)
-        == (old prose).total(item) + inputs[..position].sum(done => ticks_in(done, item))
+        == (old prose).total(item)
+          + job.inputs[..at].sum(done => if done.role == role { ticks_in(done, item) } else { 0 })
     }
 
-    prose.add_words(english.separator(position, inputs.size))
+    if input.role != role { continue }
+    prose.add_words(english.separator(worded, count))
+    worded += 1
     match input.part {
       :ingredient(ingredient) => prose.add_amount(ingredient)
-      :mixture(id, share) => prose.add_words(@use_mixture(job, id, share))
+      :mixture(_, share) => prose.add_words(@use_mixture(facts.takings[at], share))
     }
   }
 }
 
 // Words what goes into a job, as in " the whipped cream into the chocolate mixture".
-fn Writer.use_inputs(edit self, job: Job) -> Prose {
+fn Writer.use_inputs(self, job: Job, facts: StepFacts) -> Prose {
   claim every item: Item {
     result.total(item) == job.inputs.sum(input => ticks_in(input, item))
   }
@@ -126,7 +125,7 @@ fn Writer.use_inputs(edit self, job: Job) -> Prose {
         == job.inputs.sum(input => if Int(input.role) < at { ticks_in(input, item) } else { 0 })
     }
 
-    @use_role(job, role, edit prose)
+    @use_role(job, facts, role, edit prose)
   }
 
   prose
@@ -207,7 +206,7 @@ fn Writer.chores(self, index: Int, place: Placement) -> List<Text> {
 
     moved = @mention(clearing.mixture, origin)
     sentences.push("move {moved} from {@equipment.name(place.vessel)} to {destination}")
-    if @keepings[index].moved { sentences.push(keep_cold(once_there)) }
+    if @facts[index].keeping.moved { sentences.push(keep_cold(once_there)) }
   }
 
   if place.needs_washing { sentences.push("wash {@equipment.name(place.vessel)}") }
@@ -272,7 +271,7 @@ fn Writer.cook(edit self, step: Step, index: Int, placement: Placement?) {
 
   var sentences = if placement is some(place) { @chores(index, place) } else { [] }
   sentences.push(@opening(index, placement))
-  var ending = @use_inputs(job)
+  var ending = @use_inputs(job, @facts[index])
   ending.add_words(@closing(job))
   number = @next_number()
   @add_step(@timing(step), sentences, ending)
@@ -297,10 +296,7 @@ fn Writer.repeat(edit self, step: Step, index: Int, placement: Placement?, repea
 
   // The list is added up from what the cook is told, which is to use the original's amounts.
   for input in @plan.work.jobs[repeat.original].inputs {
-    match input.part {
-      :ingredient(ingredient) => @method.prose.imply_amount(ingredient)
-      :mixture(id, _) => @histories[id].uses_left -= 1
-    }
+    if input.part is :ingredient(ingredient) { @method.prose.imply_amount(ingredient) }
   }
 
   @record(step, index, placement, @next_number() - 1)
@@ -309,17 +305,17 @@ fn Writer.repeat(edit self, step: Step, index: Int, placement: Placement?, repea
 // Records what a job has used up, made and left waiting, in the step that has this number.
 fn Writer.record(edit self, step: Step, index: Int, placement: Placement?, number: Int) {
   job = @plan.work.jobs[index]
-  for id in Set.of(job.mixtures()) {
-    if @histories[id].uses_left > 0 { continue }
-    @scene.remove(id)
-    _ = @descriptions.swap_remove(id)
+  for _, taking in @facts[index].takings {
+    if not taking.is_last { continue }
+    @scene.remove(taking.mixture)
+    _ = @descriptions.swap_remove(taking.mixture)
   }
 
-  if @histories[job.makes].made_in.is_empty() {
+  if @made_in[job.makes].is_empty() {
     @scene.add(@descriptions[job.makes].thing(job.makes, number))
   }
 
-  if @histories[job.makes].made_in.last() != number { @histories[job.makes].made_in.push(number) }
+  if @made_in[job.makes].last() != number { @made_in[job.makes].push(number) }
   if placement is some(place) { fill(edit @fillings, place, job.makes, number) }
   if job.wait_seconds() > 0 {
     @waits.push(Wait { job: index, step: number, due: step.end + job.wait_seconds() })
@@ -335,12 +331,12 @@ fn Writer.end_wait(edit self, index: Int, vessel: Int) {
   action: Text? = match @plan.work.jobs[index].instruction.verb.style.station {
     :hob => "take {name} off the heat"
     :oven => "take {name} out of the oven"
-    :fridge if @keepings[index].made => keep_cold(name)
+    :fridge if @facts[index].keeping.made => keep_cold(name)
     :fridge => "take {name} out of the fridge"
     :worktop => none
   }
 
-  if @previous?.action is some(:cook(job, _)) and job == index {
+  if @facts[index].ends_own_wait {
     if action is some(text) { @method.prose.add_words(" Then {text}.") }
   } else if action is some(text) {
     @add_step("when the time in step {wait.step} is up, ", [text])
@@ -352,6 +348,7 @@ fn Writer.end_wait(edit self, index: Int, vessel: Int) {
 pub fn write(
   plan: Plan,
   equipment: Equipment,
+  facts: [StepFacts],
   repeats: Map<Int, Repeat>,
   first_number: Int,
 ) -> Method {
@@ -362,19 +359,13 @@ pub fn write(
     result.prose.total(item) == scaling.total_used(plan.work.jobs, plan.steps, item)
   }
 
-  var histories = List.filled(plan.work.mixtures.size, History {})
-  for job in plan.work.jobs {
-    for id in job.mixtures() { histories[id].uses_left += 1 }
-  }
-
-  keepings = fridge.keepings(plan.work, plan.steps)
   var writer = Writer {
     plan,
     equipment,
     repeats,
     repeated: Set.of(repeats.map((_, repeat) => repeat.original)),
-    keepings,
-    histories,
+    facts,
+    made_in: List.filled(plan.work.mixtures.size, []),
     scene: Scene(),
     first_number,
   }

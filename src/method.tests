@@ -5,7 +5,14 @@ import ./repeats
 fn steps_of(body: Str, kitchen_file: Str = cookware.home_kitchen) -> List<Text> {
   kitchen = cookware.parse(kitchen_file)
   made = plan.make(for_two(body), kitchen, 2)
-  write(made, Equipment(kitchen, [made]), repeats.find(made.work, made.steps), 1).prose
+  facts = step_facts.by_job(made.work, made.steps)
+  write(
+    made,
+    Equipment(kitchen, [made]),
+    facts,
+    repeats.find(made.work, made.steps, facts),
+    1,
+  ).prose
     .text(Set())
     .trim_start()
     .lines()

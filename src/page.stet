@@ -10,6 +10,7 @@ import ./recipe { Recipe }
 import ./repeats
 import ./scaling
 import ./shopping { Entry, Item }
+import ./step_facts
 
 type Page { heading: List<Text>, ingredients: List<Entry>, equipment: List<Text>, steps: Prose }
   // The amounts in the steps add up exactly to the ingredient list.
@@ -39,7 +40,9 @@ fn write_rounds(rounds: [Plan], equipment: Equipment) -> Prose {
 
   var prose = Prose(), next_number = 1
   for index, round in rounds {
-    written = method.write(round, equipment, repeats.find(round.work, round.steps), next_number)
+    facts = step_facts.by_job(round.work, round.steps)
+    repeated = repeats.find(round.work, round.steps, facts)
+    written = method.write(round, equipment, facts, repeated, next_number)
     next_number += written.step_count
     prose.add_words("\n\n{method_heading(rounds, index)}")
     prose.append(take written.prose)

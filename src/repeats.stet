@@ -3,6 +3,7 @@ import ./fridge { Keeping }
 import ./jobs { Job, Work }
 import ./schedule { Step }
 import ./shelf { Placement }
+import ./step_facts { StepFacts }
 
 const shortest_run = 4
 const printed_in_full = 2
@@ -25,40 +26,23 @@ pub spec fn are_faithful(repeats: Map<Int, Repeat>, jobs: [Job]) -> Bool {
   every index, repeat in repeats { is_same_work(jobs, repeat.original, index) }
 }
 
-// The steps in order, with none for each that can't be in a run. A wait that's ended straight away
-// is part of the step that began it, and any other has its time mentioned later.
-fn turns_in(work: Work, steps: [Step]) -> List<Turn?> {
-  var uses_left = List.filled(work.mixtures.size, 0)
-  for job in work.jobs {
-    for id in job.mixtures() { uses_left[id] += 1 }
-  }
-
-  keepings = fridge.keepings(work, steps)
+// The page's steps in order, with none for each that can't be in a run.
+fn turns_in(jobs: [Job], steps: [Step], facts: [StepFacts]) -> List<Turn?> {
   var turns = List<Turn?>()
-  for at, step in steps {
-    if at > 0 and is_ended_by(steps[at - 1], step) { continue }
-    :cook(index, placement) = step.action else {
-      turns.push(none)
-      continue
+  for step in steps {
+    match step.action {
+      :cook(index, placement) => {
+        reserves = facts[index].takings.any((_, taking) => taking.is_reserved)
+        is_timed = jobs[index].wait_seconds() > 0 and not facts[index].ends_own_wait
+        turn = Turn { job: index, placement, keeping: facts[index].keeping }
+        turns.push(if reserves or is_timed { none } else { turn })
+      }
+      :end_wait(index, _) => if not facts[index].ends_own_wait { turns.push(none) }
+      :heat_oven(_) | :turn_oven_off => turns.push(none)
     }
-
-    job = work.jobs[index]
-    var reserves = false
-    for id in job.mixtures() {
-      uses_left[id] -= 1
-      if job.reserves(uses_left[id]) { reserves = true }
-    }
-
-    is_timed = job.wait_seconds() > 0 and not is_ended_by(step, steps[at + 1])
-    turn = Turn { job: index, placement, keeping: keepings[index] }
-    turns.push(if reserves or is_timed { none } else { turn })
   }
 
   turns
-}
-
-fn is_ended_by(step: Step, next: Step) -> Bool {
-  step.action is :cook(begun, _) and next.action is :end_wait(ended, _) and begun == ended
 }
 
 // Whether `next` does the next batch of the same operation, in the same place. Only the last
@@ -96,10 +80,10 @@ fn leading_run(jobs: [Job], turns: [Turn?]) -> List<Turn> {
 }
 
 // Returns the "Repeat" step for each job that one replaces.
-pub fn find(work: Work, steps: [Step]) -> Map<Int, Repeat> {
+pub fn find(work: Work, steps: [Step], facts: [StepFacts]) -> Map<Int, Repeat> {
   claim are_faithful(result, work.jobs)
 
-  turns = turns_in(work, steps)
+  turns = turns_in(work.jobs, steps, facts)
   var repeats = Map<Int, Repeat>(), at = 0
   while at < turns.size {
     invariant are_faithful(repeats, work.jobs)

@@ -5,7 +5,7 @@ import ./samples { for_two }
 // The batches that each "Repeat" step stands for, counted from 1 as they are on the page.
 fn replaced_in(body: Str, kitchen: Str = cookware.home_kitchen) -> List<(Int, Int)> {
   made = plan.make(for_two(body), cookware.parse(kitchen), 2)
-  var found = find(made.work, made.steps).values()
+  var found = find(made.work, made.steps, step_facts.by_job(made.work, made.steps)).values()
   found.dedup()
   found.map(repeat => (repeat.first_batch + 1, repeat.last_batch + 1))
 }

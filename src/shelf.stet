@@ -29,13 +29,10 @@ pub type Shelf {
 }
 
 pub fn Shelf.new(kitchen: [Vessel], work: Work, preference: Preference) -> Shelf {
-  var uses_left = List.filled(work.mixtures.size, 0)
   var is_only_served = List.filled(work.mixtures.size, true)
   for job in work.jobs {
-    for id in job.mixtures() {
-      uses_left[id] += 1
-      if job.instruction.verb != :serve { is_only_served[id] = false }
-    }
+    if job.instruction.verb == :serve { continue }
+    for id in job.mixtures() { is_only_served[id] = false }
   }
 
   Shelf {
@@ -43,7 +40,7 @@ pub fn Shelf.new(kitchen: [Vessel], work: Work, preference: Preference) -> Shelf
     work,
     preference,
     states: List.filled(kitchen.size, State {}),
-    uses_left,
+    uses_left: work.use_counts(),
     is_only_served,
   }
 }
