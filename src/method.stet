@@ -26,8 +26,7 @@ data Filling { mixture: Int, made_in: List<Int> }
 type Writer {
   plan: read Plan,
   equipment: read Equipment,
-  repeats: read Map<Int, Repeat>,  // By job, for those that a "Repeat" step stands for.
-  repeated: Set<Int>,  // The jobs that a "Repeat" step points to.
+  repeats: read Map<Int, Repeat>,  // By job, for those that a "Repeat" step points to or replaces.
   facts: [StepFacts],  // By job.
   descriptions: Map<Int, Description> = Map(),  // Of the mixtures that are in the scene.
   made_in: List<List<Int>>,  // For each mixture, the steps that have made it so far.
@@ -198,7 +197,7 @@ fn Writer.chores(self, index: Int, place: Placement) -> List<Text> {
     }
 
     // Each time that a step is repeated, another step has filled the pan.
-    origin: Origin = if @repeated.has(index) {
+    origin: Origin = if @repeats.get(index)?.original == index {
       :batch_before
     } else {
       :steps(@fillings[place.vessel].made_in)
@@ -325,7 +324,9 @@ fn Writer.record(edit self, step: Step, index: Int, placement: Placement?, numbe
 fn Writer.end_wait(edit self, index: Int, vessel: Int) {
   wait =
     @waits.remove(@waits.find_where(wait => wait.job == index) else panic("the wait has begun"))
-  if @repeats.has(index) { return }  // The step that's repeated says how its wait ends.
+
+  // The step that's repeated says how its wait ends.
+  if @repeats.get(index) is some(repeat) and repeat.replaces(index) { return }
 
   name = @equipment.name(vessel)
   action: Text? = match @plan.work.jobs[index].instruction.verb.style.station {
@@ -363,7 +364,6 @@ pub fn write(
     plan,
     equipment,
     repeats,
-    repeated: Set.of(repeats.map((_, repeat) => repeat.original)),
     facts,
     made_in: List.filled(plan.work.mixtures.size, []),
     scene: Scene(),
@@ -374,7 +374,7 @@ pub fn write(
     invariant identical(writer.plan, plan)
 
     match step.action {
-      :cook(index, placement) if repeats.get(index) is some(repeat) =>
+      :cook(index, placement) if repeats.get(index) is some(repeat) and repeat.replaces(index) =>
         writer.repeat(step, index, placement, repeat)
       :cook(index, placement) => writer.cook(step, index, placement)
       :end_wait(index, vessel) => writer.end_wait(index, vessel)

@@ -41,8 +41,8 @@ fn write_rounds(rounds: [Plan], equipment: Equipment) -> Prose {
   var prose = Prose(), next_number = 1
   for index, round in rounds {
     facts = step_facts.by_job(round.work, round.steps)
-    repeated = repeats.find(round.work, round.steps, facts)
-    written = method.write(round, equipment, facts, repeated, next_number)
+    found = repeats.find(round.work, round.steps, facts)
+    written = method.write(round, equipment, facts, found, next_number)
     next_number += written.step_count
     prose.add_words("\n\n{method_heading(rounds, index)}")
     prose.append(take written.prose)

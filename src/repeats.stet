@@ -11,6 +11,8 @@ const printed_in_full = 2
 // One step that says to do the `original` job again, for batches that are counted from 0.
 pub data Repeat { original: Int, first_batch: Int, last_batch: Int }
 
+pub fn Repeat.replaces(self, job: Int) -> Bool { job != @original }
+
 // A step that could be part of a run.
 data Turn { job: Int, placement: Placement?, keeping: Keeping }
 
@@ -63,7 +65,7 @@ fn is_alike(jobs: [Job], original: Turn, turn: Turn) -> Bool {
 
 // The longest row of batches at the start of `turns` that are all like the second, but the first.
 fn leading_run(jobs: [Job], turns: [Turn?]) -> List<Turn> {
-  claim every at in 2..result.size { is_same_work(jobs, result[1].job, result[at].job) }
+  claim every at in 1..result.size { is_same_work(jobs, result[1].job, result[at].job) }
 
   var run = List<Turn>()
   for candidate in turns {
@@ -79,7 +81,7 @@ fn leading_run(jobs: [Job], turns: [Turn?]) -> List<Turn> {
   run
 }
 
-// Returns the "Repeat" step for each job that one replaces.
+// Returns the "Repeat" step for each job that one points to or replaces.
 pub fn find(work: Work, steps: [Step], facts: [StepFacts]) -> Map<Int, Repeat> {
   claim are_faithful(result, work.jobs)
 
@@ -100,7 +102,7 @@ pub fn find(work: Work, steps: [Step], facts: [StepFacts]) -> Map<Int, Repeat> {
       last_batch: work.jobs[run[run.size - 1].job].batch,
     }
 
-    for turn in run[printed_in_full..] { repeats[turn.job] = repeat }
+    for turn in run[printed_in_full - 1..] { repeats[turn.job] = repeat }
 
     at += run.size
   }
