@@ -30,15 +30,15 @@ pub type Delays {
 }
 
 // For each job, the longest chain of waits from its start to the serving of the dish.
-fn waiting_ahead(work: Work, kitchen: [Vessel]) -> List<Int> {
+fn waiting_ahead(work: Work, rooms: [Int], kitchen: [Vessel]) -> List<Int> {
   var ahead = List.filled(work.jobs.size, 0), after_mixture = List.filled(work.mixtures.size, 0)
   for index, job in reverse work.jobs {
     ahead[index] = max(ahead[index], after_mixture[job.makes]) + job.wait_seconds()
     for id in job.mixtures() { after_mixture[id] = max(after_mixture[id], ahead[index]) }
 
     // When there are more batches than pans, this batch has to wait for an earlier one to finish.
-    if job.site is :new_vessel(kind, room) {
-      pans = kitchen.count(vessel => vessel.kind == kind and vessel.capacity >= room)
+    if job.site is :new_vessel(kind) {
+      pans = kitchen.count(vessel => vessel.kind == kind and vessel.capacity >= rooms[index])
       if job.batch >= pans {
         ahead[work.mixtures[job.run].jobs[job.batch - pans]] = ahead[index]
       }
@@ -48,10 +48,10 @@ fn waiting_ahead(work: Work, kitchen: [Vessel]) -> List<Int> {
   ahead
 }
 
-pub fn Delays.new(work: Work, kitchen: [Vessel]) -> Delays {
+pub fn Delays.new(work: Work, rooms: [Int], kitchen: [Vessel]) -> Delays {
   Delays {
     work,
-    waiting_ahead: waiting_ahead(work, kitchen),
+    waiting_ahead: waiting_ahead(work, rooms, kitchen),
     work_left: work.jobs.sum(job => job.work_seconds()),
   }
 }
@@ -59,7 +59,7 @@ pub fn Delays.new(work: Work, kitchen: [Vessel]) -> Delays {
 // How long a job is put off when there's this much time to spare. Work on the worktop, such as
 // chopping, never is, and nor is the rest of a run that has started.
 fn Delays.delay(self, index: Int, spare_seconds: Int) -> Int {
-  if @work.jobs[index].site is not :new_vessel(_, _) { return 0 }
+  if @work.jobs[index].site is not :new_vessel(_) { return 0 }
   seconds = spare_seconds - @waiting_ahead[index]
   if seconds < least_delay_seconds { 0 } else { seconds }
 }

@@ -32,8 +32,8 @@ pub data Bulk { volume: Size = 0, solids: Size = 0 }
 
 pub type Site =
   | worktop
-  | new_vessel(kind: Kind, room: Int)  // The room is for the fullest job of the run.
-  | same_vessel                        // Where the job before it in the list was done.
+  | new_vessel(Kind)
+  | same_vessel  // Where the job before it in the list was done.
 
 pub data Job {
   line: Int,
@@ -94,6 +94,16 @@ pub fn Work.use_counts(self) -> List<Int> {
   }
 
   counts
+}
+
+// For each job, the room that its vessel needs for it and for the rest of its batch.
+pub fn Work.rooms(self) -> List<Int> {
+  var rooms = @jobs.map(job => job.load)
+  for index in reverse 1..@jobs.size {
+    if @jobs[index].site is :same_vessel { rooms[index - 1] = max(rooms[index - 1], rooms[index]) }
+  }
+
+  rooms
 }
 
 fn fraction_of(total: Int, numerator: Int, denominator: Int) -> Int {
@@ -218,6 +228,12 @@ type Expander {
   results: Map<Int, Int> = Map(),  // The finished mixture of each run, by its last operation.
 }
 
+// Where each batch gets one of an operation's inputs.
+type Supply = divided(parts: List<Part>) | left_in_vessel
+
+// An operation of a run, with a supply for each of its inputs.
+data Stage { operation: Int, supplies: List<Supply> }
+
 fn share_of_run(batching: Batching, batch: Int) -> Share {
   if batching.is_even() { return Share { numerator: 1, denominator: batching.batches } }
   Share { numerator: batching.portions_in(batch), denominator: batching.portions }
@@ -248,53 +264,48 @@ fn Expander.divide(edit self, line: Int, written: Ingredient, batching: Batching
   shares_of(makes, one, batching)
 }
 
-// Returns each batch's part of each of an operation's inputs, or none for an input that's already
-// in the pan.
-fn Expander.supplies(edit self, operation: Operation, batching: Batching) -> List<List<Part>?> {
-  var supplies = List<List<Part>?>()
+fn Expander.stage_for(edit self, index: Int, batching: Batching) -> Stage {
+  operation = @recipe.operations[index]
+  var supplies = List<Supply>()
   for input in operation.inputs {
     supplies.push(match input.source {
-      :ingredient(written) => @divide(operation.line, written, batching)
-      :result(index, share) => @results.get(index).map(id => shares_of(id, share, batching))
+      :ingredient(written) => :divided(@divide(operation.line, written, batching))
+      :result(made_by, share) if @results.get(made_by) is some(id) =>
+        :divided(shares_of(id, share, batching))
+      :result(_, _) => :left_in_vessel
     })
   }
 
-  supplies
+  Stage { operation: index, supplies }
+}
+
+// What goes into one batch at a stage, once the job for the stage before has been added.
+fn Expander.inputs_at(self, stage: Stage, batch: Int) -> List<Use> {
+  inputs = @recipe.operations[stage.operation].inputs
+  List.filled_by(inputs.size, at => {
+    part = match stage.supplies[at] {
+      :divided(parts) => parts[batch]
+      :left_in_vessel => Part.mixture(@work.jobs[@work.jobs.size - 1].makes, all_of_it)
+    }
+
+    Use { role: inputs[at].role, part }
+  })
 }
 
 // Adds a run's jobs, and returns its finished mixture and the room that its fullest batch takes.
 fn Expander.add_batches(edit self, run: Run, kind: Kind?, batching: Batching) -> (Int, Int) {
   batches = batching.batches
   if batches > (max_jobs - @work.jobs.size) / run.operations.size { fail TooLarge {} }
-  var supplies = List<List<List<Part>?>>()
-  for index in run.operations {
-    supplies.push(@supplies(@recipe.operations[index], batching))
-  }
+  var stages = List<Stage>()
+  for index in run.operations { stages.push(@stage_for(index, batching)) }
 
+  first_site: Site = if kind is some(needed) { :new_vessel(needed) } else { :worktop }
+  first_job = @work.jobs.size
   finished = @work.new_mixture(is_finished: true)
-  var fullest = 0
   for batch in 0..batches {
-    first = @work.jobs.size
-    for stage, index in run.operations {
-      operation = @recipe.operations[index]
-      var inputs = List<Use>()
-      for at, input in operation.inputs {
-        part = if supplies[stage][at] is some(parts) {
-          parts[batch]
-        } else {
-          Part.mixture(@work.jobs[first + stage - 1].makes, all_of_it)
-        }
-
-        inputs.push(Use { role: input.role, part })
-      }
-
-      makes = if stage == run.operations.size - 1 {
-        finished
-      } else {
-        @work.new_mixture(is_finished: false)
-      }
-
-      site: Site = if stage == 0 { :worktop } else { :same_vessel }
+    for at, stage in stages {
+      operation = @recipe.operations[stage.operation]
+      makes = if at == stages.size - 1 { finished } else { @work.new_mixture(is_finished: false) }
       @work.add(Job {
         line: operation.line,
         instruction: operation.instruction,
@@ -302,17 +313,14 @@ fn Expander.add_batches(edit self, run: Run, kind: Kind?, batching: Batching) ->
         batch,
         batches,
         share_of_run: share_of_run(batching, batch),
-        site,
-        inputs,
+        site: if at == 0 { first_site } else { :same_vessel },
+        inputs: @inputs_at(stage, batch),
         makes,
       })
     }
-
-    room = @work.jobs[first..].map(job => job.load).max() else panic("a run has an operation")
-    if kind is some(needed) { @work.jobs[first].site = :new_vessel(needed, room) }
-    fullest = max(fullest, room)
   }
 
+  fullest = @work.jobs[first_job..].map(job => job.load).max() else panic("a run has an operation")
   (finished, fullest)
 }
 

@@ -31,6 +31,12 @@ test "a whole run is split, and so is what goes into it" {
   ]
 }
 
+test "a batch needs room for its fullest job" {
+  soup = "drain\n  simmer for 9 min\n    fry for 5 min: chop: 1 onion\n    in 500 ml stock"
+  expect expand(for_two(soup), home(), 2).rooms().map(room => room / one)
+    == [150, 650, 650, 650, 150]
+}
+
 test "an uneven split that would overfill takes another batch" {
   // 715 ml would fit in two pans, but the first would get seven eggs, which is 385 ml.
   expect jobs_of("heat: 13 eggs", "saucepan, 360 ml", 2).size == 3

@@ -40,6 +40,7 @@ type Planner {
   approach: Approach,
   shelf: Shelf,
   delays: Delays,
+  rooms: List<Int>,            // By job.
   pending: List<Int>,          // The jobs that haven't started, most urgent first.
   vessel_of: List<Int?>,       // By job.
   unfinished: List<Int>,       // For each mixture, how many of its jobs aren't done.
@@ -59,7 +60,8 @@ fn urgency(job: Job, waiting: Int) -> (Int, Bool, Bool, Bool) {
 }
 
 fn Planner.new(work: Work, kitchen: [Vessel], approach: Approach) -> Planner {
-  delays = Delays(work, kitchen)
+  rooms = work.rooms()
+  delays = Delays(work, rooms, kitchen)
   var open_runs = work.jobs.filter_map(job => if job.site is :worktop { none } else { job.run })
   open_runs.dedup()
   Planner {
@@ -70,6 +72,7 @@ fn Planner.new(work: Work, kitchen: [Vessel], approach: Approach) -> Planner {
       .filled_by(work.jobs.size, index => index)
       .sorted_by(index => urgency(work.jobs[index], delays.waiting_ahead[index])),
     delays,
+    rooms,
     vessel_of: List.filled(work.jobs.size, none),
     unfinished: work.mixtures.map(mixture => mixture.jobs.size),
     batches_started: List.filled(work.mixtures.size, 0),
@@ -90,7 +93,7 @@ pub fn chore_seconds(placement: Placement) -> Int {
 // Whether it's this job's turn, and all that it uses has been made.
 fn Planner.is_ready(self, index: Int) -> Bool {
   job = @work.jobs[index]
-  if job.site is :new_vessel(_, _) {
+  if job.site is :new_vessel(_) {
     if job.batch != @batches_started[job.run] { return false }
     if not @approach.overlaps_runs and @open_runs.first() != job.run { return false }
   }
@@ -108,8 +111,8 @@ fn Planner.earliest_start(self, index: Int) -> Int? {
 
 fn Planner.has_vessel(self, index: Int) -> Bool {
   job = @work.jobs[index]
-  :new_vessel(kind, room) = job.site else return true
-  @shelf.find(job, kind, room) is not none
+  :new_vessel(kind) = job.site else return true
+  @shelf.find(job, kind, @rooms[index]) is not none
 }
 
 // Returns where a ready job could be done now and when it would end, or none if it has no vessel or
@@ -119,7 +122,7 @@ fn Planner.slot_for(self, index: Int) -> (Placement?, Int)? {
   placement: Placement? = match job.site {
     :worktop => none
     :same_vessel => Placement { vessel: @vessel_of[index - 1] else panic("its run has started") }
-    :new_vessel(kind, room) => try @shelf.find(job, kind, room)
+    :new_vessel(kind) => try @shelf.find(job, kind, @rooms[index])
   }
 
   end = @now + job.work_seconds() + (placement.map(chore_seconds) else 0)
@@ -174,7 +177,7 @@ fn Planner.cook(edit self, index: Int, placement: Placement?, end: Int) {
   @delays.start(index)
   @shelf.start(job, placement)
   @vessel_of[index] = placement?.vessel
-  if job.site is :new_vessel(_, _) { @batches_started[job.run] += 1 }
+  if job.site is :new_vessel(_) { @batches_started[job.run] += 1 }
   if job.wait_seconds() == 0 { return @finish(job, placement?.vessel) }
 
   vessel = placement?.vessel else panic("food waits in a vessel")
@@ -222,7 +225,7 @@ fn Planner.advance(edit self) {
 fn Planner.shortage(self) -> Shortage {
   index = @pending.filter(index => @is_ready(index)).min() else panic("the first job left is ready")
   job = @work.jobs[index]
-  :new_vessel(kind, _) = job.site else panic("only the start of a run can lack a vessel")
+  :new_vessel(kind) = job.site else panic("only the start of a run can lack a vessel")
   Shortage {
     line: job.line,
     message: "no {kind.noun} that's big enough is free to {job.instruction.verb.name} in, and there's no spare bowl to empty one into",

@@ -5,15 +5,15 @@ fn placements(body: Str, kitchen_file: Str, preference: Preference = :reuse) -> 
   kitchen = cookware.parse(kitchen_file)
   work = jobs.expand(for_two(body), kitchen, 2)
   var shelf = Shelf(kitchen, work, preference), found = List<Text>(), vessel = 0
-  for job in work.jobs {
+  for at, job in work.jobs {
     if job.site is :worktop {
       shelf.start(job, none)
       continue
     }
 
     var place = Placement { vessel }
-    if job.site is :new_vessel(kind, room) {
-      place = shelf.find(job, kind, room) else return found + ["stuck"]
+    if job.site is :new_vessel(kind) {
+      place = shelf.find(job, kind, work.rooms()[at]) else return found + ["stuck"]
       moved = match place.clearing?.to {
         none => ""
         some(:vessel(index, _)) => "empty into {kitchen[index].name}, "
