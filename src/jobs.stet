@@ -6,21 +6,22 @@ import ./ingredients { Ingredient }
 import ./instruction { Instruction }
 import ./portions { Batching }
 import ./recipe { Operation, Recipe, Role }
+import ./room
 import ./runs { Run, Shortage }
 import ./scaling
 import ./shopping { Item }
-import ./verbs
-import ./whole_items
+import ./whole_counts
 
 // Nobody would follow a longer method, and without a limit a tiny pan could use up all memory.
 pub const max_jobs = 20_000
-const max_volume = 1_000_000_000_000 * one
 
 pub data TooLarge {}
 
 // `written` is the share that the recipe asks for, in ticks, of which this is one batch's part.
 pub data Share { numerator: Int, denominator: Int, written: Int = one }
   where 0 < numerator <= denominator
+
+pub fn Share.part_of(self, total: Int) -> Int { Int(i128(total) * @numerator / @denominator) }
 
 const all_of_it = Share { numerator: 1, denominator: 1 }
 
@@ -106,89 +107,9 @@ pub fn Work.rooms(self) -> List<Int> {
   rooms
 }
 
-fn fraction_of(total: Int, numerator: Int, denominator: Int) -> Int {
-  Int(i128(total) * numerator / denominator)
-}
-
-fn Work.bulk_of(self, input: Use) -> Bulk {
-  bulk = match input.part {
-    :ingredient(ingredient) => {
-      volume = fraction_of(ingredient.amount.ticks, ingredient.unit_volume, one)
-      Bulk { volume, solids: volume }
-    }
-    :mixture(id, share) => Bulk {
-      volume: fraction_of(@mixtures[id].bulk.volume, share.numerator, share.denominator),
-      solids: fraction_of(@mixtures[id].bulk.solids, share.numerator, share.denominator),
-    }
-  }
-
-  if input.role == :medium { Bulk { ..bulk, solids: 0 } } else { bulk }
-}
-
-pub spec fn number_of(counts: [(Item, Int)], item: Item) -> Int {
-  counts.sum(((sort, count)) => if sort == item { count } else { 0 })
-}
-
-// How many of each whole item a part has. If the recipe's share cuts any, they're all broken up.
-pub fn Work.whole_items_in(self, part: Part) -> List<(Item, Int)> {
-  claim every item: Item {
-    number_of(result, item) == whole_items.brought(@mixtures, part, item)
-  }
-
-  match part {
-    :ingredient(ingredient) => {
-      if not ingredient.is_whole { return [] }
-      [(shopping.item_of(ingredient), ingredient.amount.ticks / one)]
-    }
-    :mixture(id, share) => {
-      held = @mixtures[id].whole_items
-      if held.any((_, count) => count * share.written % one != 0) { return [] }
-      held.map((item, count) => (item, fraction_of(count, share.numerator, share.denominator)))
-    }
-  }
-}
-
-fn Bulk.add(edit self, other: Bulk) {
-  @volume += other.volume
-  @solids += other.solids
-  if @volume > max_volume { fail TooLarge {} }
-}
-
 fn Work.new_mixture(edit self, is_finished: Bool) -> Int {
   @mixtures.push(Mixture { is_finished })
   @mixtures.size - 1
-}
-
-// The room that an input takes. A share of a mixture is a share of all of its batches.
-spec fn volume_of(input: Use, mixtures: [Mixture]) -> Int {
-  match input.part {
-    :ingredient(ingredient) => ingredient.amount.ticks * ingredient.unit_volume / one
-    :mixture(id, share) =>
-      (mixtures.get(id)?.bulk.volume else 0) * share.numerator / share.denominator
-  }
-}
-
-spec fn undrained_volume(input: Use, mixtures: [Mixture]) -> Int {
-  if input.role is :main | :medium { 0 } else { volume_of(input, mixtures) }
-}
-
-// A job needs room for all that goes into it, or twice that if it's whipped. Only draining frees
-// any, and none of it comes out of what the food is drained into, or out of a topping.
-spec fn is_sized(job: Job, mixtures: [Mixture]) -> Bool {
-  growth = if job.instruction.verb == :whip { 2 } else { 1 }
-  job.load == growth * job.inputs.sum(input => volume_of(input, mixtures))
-    and (job.bulk.volume == job.load or job.instruction.verb == :drain)
-    and job.bulk.volume >= job.inputs.sum(input => undrained_volume(input, mixtures))
-}
-
-// Adds the whole items that a job doesn't break up to those that its mixture holds.
-fn Work.pass_on_whole_items(edit self, job: Job) {
-  for input in job.inputs {
-    if verbs.breaks_up(job.instruction.verb, input.role.is_target) { continue }
-    for (item, count) in @whole_items_in(input.part) {
-      @mixtures[job.makes].whole_items.get_or_insert(item, 0) += count
-    }
-  }
 }
 
 // Adds a job, working out the room that it takes.
@@ -197,27 +118,15 @@ fn Work.add(edit self, take job: Job) {
   claim if succeeds {
     @jobs.last() is some(added)
       and added == Job { ..old job, load: added.load, bulk: added.bulk }
-      and is_sized(added, old @mixtures)
+      and room.is_sized(added, old @mixtures)
       and @mixtures[added.makes].bulk.volume
         == (old @mixtures)[added.makes].bulk.volume + added.bulk.volume
   }
 
-  var after_draining: Size = 0
-  for at, input in job.inputs {
-    invariant job.bulk.volume == job.inputs[..at].sum(done => volume_of(done, @mixtures))
-
-    bulk = @bulk_of(input)
-    job.bulk.add(bulk)
-    after_draining += if input.role is :main | :medium { bulk.solids } else { bulk.volume }
-  }
-
-  if job.instruction.verb == :whip { job.bulk.add(job.bulk) }
-  job.load = job.bulk.volume
-  if job.instruction.verb == :drain { job.bulk.volume = after_draining }
-
+  room.measure(edit job, @mixtures)
   @mixtures[job.makes].jobs.push(@jobs.size)
-  @mixtures[job.makes].bulk.add(job.bulk)
-  @pass_on_whole_items(job)
+  room.add(edit @mixtures[job.makes].bulk, job.bulk)
+  whole_counts.pass_on(job, edit @mixtures)
   @jobs.push(job)
 }
 
@@ -345,15 +254,8 @@ fn Expander.whole_inputs(self, run: Run) -> List<(Item, Int)> {
       }
     }
 
-    @work.whole_items_in(part)
+    whole_counts.in_part(part, @work.mixtures)
   }))
-}
-
-// The most equal portions that have a whole number of each, or none if there are no whole items.
-fn most_portions(whole_inputs: [(Item, Int)]) -> Int? {
-  var most = 0
-  for (_, count) in whole_inputs { most = most.gcd(count) }
-  if most == 0 { none } else { most }
 }
 
 // Adds a run in as many batches as it takes. Amounts don't always split evenly, so each number of
@@ -362,7 +264,7 @@ fn most_portions(whole_inputs: [(Item, Int)]) -> Int? {
 fn Expander.add_run(edit self, run: Run, kind: Kind? = none, limit: Int? = none) -> Int? {
   job_count = @work.jobs.size
   mixture_count = @work.mixtures.size
-  portion_count = most_portions(@whole_inputs(run))
+  portion_count = whole_counts.most_portions(@whole_inputs(run))
   var batching = Batching { portions: portion_count else 1, batches: 1 }
   loop {
     (finished, fullest) = @add_batches(run, kind, batching)
@@ -384,7 +286,8 @@ fn Expander.add_run(edit self, run: Run, kind: Kind? = none, limit: Int? = none)
 // Words the whole items in one portion of a run, as in "2 quails (250 g each) and 3 figs".
 fn Expander.portion_text(self, run: Run) -> Text {
   inputs = @whole_inputs(run)
-  portion_count = most_portions(inputs) else panic("only work with whole items has portions")
+  portion_count =
+    whole_counts.most_portions(inputs) else panic("only work with whole items has portions")
   written = scaling.ingredients_in(@recipe).group_by(ingredient => shopping.item_of(ingredient))
   in_portion = inputs.map(((item, count)) => Ingredient {
     ..written[item][0],

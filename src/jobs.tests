@@ -1,4 +1,5 @@
 import ./samples { for_two, home }
+import ./verbs
 
 // Writes each job but the serving on one line, with mixtures as their ids.
 fn jobs_of(body: Str, kitchen: Str, servings: Servings) -> List<Text> {
@@ -90,7 +91,7 @@ fn fried_counts(
 ) -> List<Int> {
   work = expand(for_two(body), cookware.parse(kitchen), 2)
   work.jobs.filter(job => job.instruction.verb == :fry).map(job => {
-    job.inputs.flat_map(input => work.whole_items_in(input.part)).first()?.1 else 0
+    job.inputs.flat_map(input => whole_counts.in_part(input.part, work.mixtures)).first()?.1 else 0
   })
 }
 

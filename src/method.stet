@@ -13,6 +13,7 @@ import ./schedule { Step }
 import ./shelf { Placement }
 import ./shopping { Item }
 import ./step_facts { StepFacts, Taking }
+import ./whole_counts
 
 // Each step begins with a line break.
 pub data Method { prose: Prose = Prose(), step_count: Int = 0 }
@@ -59,7 +60,7 @@ fn Writer.mention(self, id: Int, origin: Origin, is_reserved: Bool = false) -> T
 
 // How many a share is, if it's whole items of one sort and the mixture is called by their name.
 fn Writer.number_taken(self, id: Int, share: Share) -> Int? {
-  [(item, count)] = @plan.work.whole_items_in(:mixture(id, share)) else return none
+  [(item, count)] = whole_counts.in_part(:mixture(id, share), @plan.work.mixtures) else return none
   if english.ends_in_plural(@scene.phrase_for(id).text, item.key) { count } else { none }
 }
 

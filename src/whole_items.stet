@@ -4,6 +4,7 @@ import ./amounts { one }
 import ./jobs { Job, Mixture, Part, Share, Use, Work }
 import ./shopping { Item }
 import ./verbs { Verb }
+import ./whole_counts
 
 spec fn held(mixtures: [Mixture], id: Int, item: Item) -> Int {
   mixture = mixtures.get(id) else return 0
@@ -85,10 +86,11 @@ fn count_part(work: Work, part: Part, edit counts: Map<Item, Int>) {
     count_in(counts, item) == count_in(old counts, item) + brought(work.mixtures, part, item)
   }
 
-  found = work.whole_items_in(part)
+  found = whole_counts.in_part(part, work.mixtures)
   for at, (sort, count) in found {
     invariant every item: Item {
-      count_in(counts, item) == count_in(old counts, item) + jobs.number_of(found[..at], item)
+      count_in(counts, item)
+        == count_in(old counts, item) + whole_counts.number_of(found[..at], item)
     }
 
     counts.get_or_insert(sort, 0) += count
