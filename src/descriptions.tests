@@ -1,8 +1,9 @@
+import ./expansion
 import ./samples { for_two, home }
 
 // What the dish could be called just before it's served.
 fn wordings_of(body: Str) -> List<Text> {
-  work = jobs.expand(for_two(body), home(), 2)
+  work = expansion.expand(for_two(body), home(), 2)
   var described = Map<Int, Description>()
   for job in work.jobs { described[job.makes] = describe(job, described) }
   var wordings = described[work.jobs[work.jobs.size - 2].makes].wordings()

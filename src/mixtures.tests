@@ -1,3 +1,4 @@
+import ./expansion
 import ./jobs { Share }
 import ./samples { for_two, home }
 import ./shelf { Clearing, Placement }
@@ -10,7 +11,7 @@ const divided_egg = """
   """
 
 fn planned(body: Str) -> (Work, List<Step>) {
-  work = jobs.expand(for_two(body), home(), 2)
+  work = expansion.expand(for_two(body), home(), 2)
   steps = schedule.plan(work, home())
   expect check(work, steps, home().size)
   (work, steps)

@@ -1,10 +1,11 @@
+import ./expansion
 import ./samples { for_two, home }
 
 // Checks steps such as "0 heat 180, 600 in 0, 900 out 0, 900 off", each of which has its second.
 // Dishes 0 and 1 are for 180°C, and dish 2 is for 200°C.
 fn passes(script: Str) -> Bool {
   bakes = [180, 180, 200].map(celsius => "  bake at {celsius} C for 5 min: 1 apple")
-  work = jobs.expand(for_two("serve\n{bakes.join("\n")}"), home(), 2)
+  work = expansion.expand(for_two("serve\n{bakes.join("\n")}"), home(), 2)
   steps = script.split(',').map(text => {
     words = text.words().list()
     numbers = words.filter_map(word => word.to_int())

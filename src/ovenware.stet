@@ -4,6 +4,7 @@
 // without, which only planning will show, so there are other proposals to fall back on.
 import ./amounts { Servings }
 import ./cookware { Kind, Vessel }
+import ./expansion
 import ./jobs
 import ./recipe { Recipe }
 import ./runs { Run }
@@ -26,7 +27,7 @@ fn choices_in(recipe: Recipe, kitchen: [Vessel], servings: Servings) -> List<Cho
   grouped = runs.group(recipe, kitchen)
   if grouped.all(run => candidates(recipe, run).size < 2) { return [] }
 
-  loads = jobs.whole_loads(recipe, grouped, servings)
+  loads = expansion.whole_loads(recipe, grouped, servings)
   var found = List<Choice>()
   for index, run in grouped {
     if run.batch_limit(recipe) is some(limit) and loads[index] > limit { continue }
@@ -69,7 +70,7 @@ fn variations(take best: Proposal, choices: [Choice], most: Int) -> List<Proposa
   found
 }
 
-// The kinds to try for `jobs.expand`, with those that split least first. There are none if the
+// The kinds to try for `expansion.expand`, with those that split least first. There are none if the
 // usual kinds are the best already.
 pub fn proposals(recipe: Recipe, kitchen: [Vessel], servings: Servings) -> List<Map<Int, Kind>> {
   choices = choices_in(recipe, kitchen, servings)
@@ -77,7 +78,7 @@ pub fn proposals(recipe: Recipe, kitchen: [Vessel], servings: Servings) -> List<
 
   // Each choice multiplies the variations, so there are only as many as make up one longest method.
   chosen = Map.of(choices, choice => (choice.run, choice.whole[0]))
-  most = jobs.max_jobs / jobs.expand(recipe, kitchen, servings, chosen).jobs.size
+  most = jobs.max_jobs / expansion.expand(recipe, kitchen, servings, chosen).jobs.size
   variations(Proposal { chosen, untouched: choices.size }, choices, most)
     .sorted_by(proposal => proposal.splits)
     .map(proposal => proposal.chosen)

@@ -1,4 +1,5 @@
 import ./amounts { one }
+import ./expansion
 import ./samples { for_two }
 import ./shelf { Placement }
 
@@ -6,7 +7,7 @@ import ./shelf { Placement }
 // pieces.
 fn passes_in(body: Str, planned_for: Str, used: Str) -> Bool {
   kitchen = cookware.parse(planned_for)
-  work = jobs.expand(for_two(body), kitchen, 2)
+  work = expansion.expand(for_two(body), kitchen, 2)
   check(work.jobs, cookware.parse(used), schedule.plan(work, kitchen))
 }
 
@@ -44,7 +45,8 @@ test "whisking is done in ovenware only if the recipe names it" {
 // on.
 fn two_batches() -> (List<Job>, List<Vessel>, List<Step>) {
   kitchen = cookware.parse("saucepan, 2 l\nbowl, 2 l")
-  work = jobs.expand(for_two("slice: boil for 9 min in batches of 1 l: 2 kg beets"), kitchen, 2)
+  work =
+    expansion.expand(for_two("slice: boil for 9 min in batches of 1 l: 2 kg beets"), kitchen, 2)
   steps = schedule.plan(work, kitchen)
   expect check(work.jobs, kitchen, steps)
   (work.jobs, kitchen, steps)

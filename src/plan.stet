@@ -1,6 +1,7 @@
 // A plan for making a dish. Clever code proposes it, and proved checks decide.
 import ./amounts { Servings }
 import ./cookware { Kind, Vessel }
+import ./expansion
 import ./jobs { TooLarge, Work }
 import ./mixtures
 import ./oven
@@ -65,7 +66,7 @@ fn make_with(
   claim if succeeds { result.is_valid(recipe, kitchen) }
   claim if succeeds { result.servings == servings }
 
-  work = jobs.expand(recipe, kitchen, servings, chosen)
+  work = expansion.expand(recipe, kitchen, servings, chosen)
   steps = schedule.plan(work, kitchen)
   if not is_sound(work, steps, kitchen) { panic("the plan breaks a rule") }
   if not scaling.check(work.jobs, steps, recipe, servings) {

@@ -1,10 +1,11 @@
 import ./cookware
+import ./expansion
 import ./samples { for_two }
 
 // Whether a plan for four, in batches, is what another recipe for two comes to.
 fn is_plan_for(inputs: Str, servings: Servings = 4) -> Bool {
   kitchen = cookware.parse("saucepan, 700 ml")
-  work = jobs.expand(for_two("heat\n  1 l milk\n  50 g sugar\n  1 pinch of salt"), kitchen, 4)
+  work = expansion.expand(for_two("heat\n  1 l milk\n  50 g sugar\n  1 pinch of salt"), kitchen, 4)
   check(
     work.jobs,
     schedule.plan(work, kitchen),
@@ -33,7 +34,7 @@ test "a plan for other amounts, ingredients or servings is caught" {
 
 test "a plan for items of another size is caught" {
   kitchen = cookware.parse("saucepan, 1 l")
-  work = jobs.expand(for_two("heat: 1 onion (150 g each)"), kitchen, 2)
+  work = expansion.expand(for_two("heat: 1 onion (150 g each)"), kitchen, 2)
   other = for_two("heat: 1 onion{each("", " (150 ml each)", " (151 g each)")}")
   expect not check(work.jobs, schedule.plan(work, kitchen), other, 2)
 }

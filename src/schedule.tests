@@ -1,3 +1,4 @@
+import ./expansion
 import ./samples { for_two, home }
 import ./timelines { timeline }
 
@@ -70,7 +71,10 @@ test "the oven is turned off only once it's empty, and not after the last dish" 
 }
 
 test "work that ends a second before a pan is due doesn't take it off early" {
-  work =
-    jobs.expand(for_two("serve\n  chop for 299 s: 1 onion\n  boil for 5 min: 2 eggs"), home(), 2)
+  work = expansion.expand(
+    for_two("serve\n  chop for 299 s: 1 onion\n  boil for 5 min: 2 eggs"),
+    home(),
+    2,
+  )
   expect plan(work, home()).map(step => step.start) == [0, 60, 360, 360]
 }

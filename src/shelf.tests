@@ -1,9 +1,10 @@
+import ./expansion
 import ./samples { for_two }
 
 // Does the jobs in the order that they're listed, and says where each run starts.
 fn placements(body: Str, kitchen_file: Str, preference: Preference = :reuse) -> List<Text> {
   kitchen = cookware.parse(kitchen_file)
-  work = jobs.expand(for_two(body), kitchen, 2)
+  work = expansion.expand(for_two(body), kitchen, 2)
   var shelf = Shelf(kitchen, work, preference), found = List<Text>(), vessel = 0
   for at, job in work.jobs {
     if job.site is :worktop {

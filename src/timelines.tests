@@ -1,13 +1,13 @@
 // A plan in one line, for the tests of when things are done.
 import ./cookware
-import ./jobs
+import ./expansion
 import ./samples { for_two }
 import ./schedule
 
 // Writes each step as the minute that it starts in, and what's done.
 pub fn timeline(body: Str, kitchen_file: Str = cookware.home_kitchen) -> Text {
   kitchen = cookware.parse(kitchen_file)
-  work = jobs.expand(for_two(body), kitchen, 2)
+  work = expansion.expand(for_two(body), kitchen, 2)
   schedule.plan(work, kitchen)
     .map(step => {
       what = match step.action {

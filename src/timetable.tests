@@ -1,9 +1,10 @@
+import ./expansion
 import ./samples { for_two, home }
 import ./shelf { Placement }
 
 // The steps are to start the wait, chop, end the wait and serve.
 fn chopping_during(wait: Str) -> (List<Job>, List<Step>) {
-  work = jobs.expand(for_two("serve\n  {wait}: 2 eggs\n  chop: 1 onion"), home(), 2)
+  work = expansion.expand(for_two("serve\n  {wait}: 2 eggs\n  chop: 1 onion"), home(), 2)
   steps = schedule.plan(work, home())
   expect steps.size == 4 and steps[2].action is :end_wait(_, _)
   expect check(work.jobs, steps)
@@ -32,7 +33,7 @@ test "what's off the heat may wait longer, but not less" {
 }
 
 test "a dish can't stay in the oven for a second more" {
-  work = jobs.expand(for_two("bake at 180 C for 5 min: 2 eggs"), home(), 2)
+  work = expansion.expand(for_two("bake at 180 C for 5 min: 2 eggs"), home(), 2)
   steps = schedule.plan(work, home())  // Heat the oven, bake, end the baking and serve.
   expect check(work.jobs, steps) and not check(work.jobs, delayed(steps, 1))
 }
@@ -62,7 +63,7 @@ test "the pan that's taken off is the one that was put on" {
 }
 
 test "one batch can't be cooked twice in place of another" {
-  work = jobs.expand(for_two("fry for 2 min in batches of 60 ml: 101 g bacon"), home(), 2)
+  work = expansion.expand(for_two("fry for 2 min in batches of 60 ml: 101 g bacon"), home(), 2)
   var steps = schedule.plan(work, home())
   expect check(work.jobs, steps)
 

@@ -1,9 +1,10 @@
+import ./expansion
 import ./samples { for_two, home }
 
 // The jobs are to marinate, to fry three times, and to serve.
 fn seven_steaks() -> Work {
   body = "whole: steak\nfry for 6 min: marinate for 1 h: 7 steaks (400 g each)"
-  work = jobs.expand(for_two(body), home(), 2)
+  work = expansion.expand(for_two(body), home(), 2)
   expect check(work)
   work
 }
@@ -29,5 +30,5 @@ test "it's caught even if the plan has lost count of the steaks" {
 
 test "a recipe may itself ask for half of a chicken" {
   body = "whole: hen\nbrown for 9 min as hen: 1 hen (1 kg each)\nserve\n  half of the hen"
-  expect check(jobs.expand(for_two("{body}\n  the rest of the hen"), home(), 2))
+  expect check(expansion.expand(for_two("{body}\n  the rest of the hen"), home(), 2))
 }

@@ -1,3 +1,5 @@
+import ./recipe { Role }
+import ./runs { Shortage }
 import ./samples { for_two, home }
 import ./verbs
 
