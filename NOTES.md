@@ -12,14 +12,14 @@
 9. Nothing goes into the oven unless the page has heated it to that temperature and not turned it off since, and it's never turned off with food inside.
 10. No step takes part of a whole item, unless the recipe has broken it up or itself asks for that share.
 11. Every step number that a page mentions leads to the right step, each time that a step is repeated.
-12. Only a run of batches is shortened, so a page that has none gives every step in full.
+12. Only a streak of batches is shortened, so a page that has none gives every step in full.
 13. Waiting for the oven to heat never brings forward cooking that would otherwise be put off, unless putting it off would leave some step without a pan.
 14. Food that comes straight from chilling or marinating never waits out of the fridge for more than an hour.
 
 ## Other rules
-- A run is four or more steps in a row that do successive batches of one operation, in the same piece of cookware or in none. A step such as "Drain the pasta (batch 2 of 4)" is in the pan that holds its batch, though it names none. A step that says to reserve something, or whose time a later step mentions, is no part of one. The steps after its second become one "Repeat" step, whose number stands for them all. The lists, the total time and the order of the work are those of the full method.
-- Where batches differ, runs are taken from the top of the page, each as long as it can be. A run's first step may differ from the rest, since it's printed.
-- If the oven is turned off after a run's last batch, the "Repeat" step ends with "Turn the oven off."
+- A streak is four or more steps in a row that do successive batches of one operation, in the same piece of cookware or in none. A step such as "Drain the pasta (batch 2 of 4)" is in the pan that holds its batch, though it names none. A step that says to reserve something, or whose time a later step mentions, is no part of one. The steps after its second become one "Repeat" step, whose number stands for them all. The lists, the total time and the order of the work are those of the full method.
+- Where batches differ, streaks are taken from the top of the page, each as long as it can be. A streak's first step may differ from the rest, since it's printed.
+- If the oven is turned off after a streak's last batch, the "Repeat" step ends with "Turn the oven off."
 - Scaled weights and volumes are rounded to within 5%, and spoons and counts to within 12.5%. An amount that's too small for that goes to the nearest 0.01 g, 0.01 ml, 1/8 tsp or quarter of an item, and pinches to the nearest whole one. Nothing is rounded to zero. Eggs can come out as halves, unless the recipe says that they're whole. The ingredient list is the sum of the rounded amounts.
 - An amount that's too small to split fairly among batches, portion for portion, is measured out once, and shared by fractions.
 - Among batches of different sizes, an amount is split in exact proportion if one portion's part can be measured. Otherwise it's rounded as finely as suits the smallest batch, and what's left over goes to the batches that lost most by that.

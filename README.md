@@ -99,8 +99,8 @@ After `title:`, `serves:` and any `whole:` line comes an outline. An operation's
 
 In the steps, a fraction is always of the whole mixture, as in "a third", "another third" and "the rest".
 
-## Long runs of batches
-A run is four or more steps in a row that do successive batches of one operation in the same piece of cookware. Its first two steps are printed, and one step stands for the others:
+## Repeated batches
+A streak is four or more steps in a row that do successive batches of one operation in the same piece of cookware. Its first two steps are printed, and one step stands for the others:
 
 ```
 3. Move the pancakes from the frying pan to a serving dish. In the frying pan, fry another ninth of the batter in 5 g butter for 3 minutes (batch 2 of 9).
@@ -108,9 +108,9 @@ A run is four or more steps in a row that do successive batches of one operation
 5. Serve all the pancakes.
 ```
 
-Steps are numbered as they're printed, and a mention of replaced steps gives their "Repeat" step, once. In the step that's repeated, a move that would cite a step says "(from the batch before)". A step is no part of a run if it says to reserve something, or if a later step mentions its time.
+Steps are numbered as they're printed, and a mention of replaced steps gives their "Repeat" step, once. In the step that's repeated, a move that would cite a step says "(from the batch before)". A step is no part of a streak if it says to reserve something, or if a later step mentions its time.
 
-A batch is replaced only if repeating does just what it needs. One that has other amounts or another share, or whose step moves, washes or keeps something cold differently, is printed in full, and may be in a further run. So 17 steaks, three at a time, have "Repeat step 2 for batches 3 to 5", and then a step for the last two.
+A batch is replaced only if repeating does just what it needs. One that has other amounts or another share, or whose step moves, washes or keeps something cold differently, is printed in full, and may be in a further streak. So 17 steaks, three at a time, have "Repeat step 2 for batches 3 to 5", and then a step for the last two.
 
 ## Whole items
 Straight after `serves:`, a recipe may have one line such as `whole: chicken, egg yolks`. Its names are compared as counted names are, and cover every size. Each has to be counted somewhere in the recipe, and always in whole numbers.
@@ -177,7 +177,7 @@ The program reads a recipe, makes a plan, and words the plan as a page. The proo
 **Proved:**
 - The amounts in the steps add up exactly to the ingredient list, and are those of the plan that was checked. A "Repeat" step counts once for each batch that it replaces. The list has one line for each item, measure and given size.
 - Choosing units, such as kg or tbsp, never changes an amount. That two decimal places will do for a weight or a volume is checked as each is worked out.
-- "Repeat" replaces only batches that make the same food as the repeated one, from the same amounts and shares. That they need the same moving, washing and keeping cold, and that every run is found, are only tested.
+- "Repeat" replaces only batches that make the same food as the repeated one, from the same amounts and shares. That they need the same moving, washing and keeping cold, and that every streak is found, are only tested.
 - Scaling an amount by a whole number, as in doubling, doesn't round it. Otherwise a weight or a volume is within 5%, and a count or a number of spoonfuls within 12.5%. Pinches, and amounts too small for that, go to the nearest 0.01 g, 0.01 ml, 1/8 tsp, quarter of an item or whole pinch, but never to zero. A whole item goes to the nearest whole number, halves up, and at least 1.
 - If a dish is made in rounds, their servings add up to the number asked for. Each round is scaled on its own, so the limits above hold for a round and not for the list: 1 pinch for four becomes 4 pinches in four rounds of one.
 - A line of the list is marked "rounded up" or "rounded down" just when it's a whole item that's more than an eighth above or below the exactly scaled total.

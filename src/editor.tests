@@ -36,7 +36,7 @@ fn full_method(rounds: [Plan], kitchen: [Vessel]) -> List<Line> {
   lines
 }
 
-fn can_be_in_run(lines: [Line], at: Int) -> Bool {
+fn can_be_in_streak(lines: [Line], at: Int) -> Bool {
   not lines[at].text.contains("reserve")
     and not lines[at + 1..].any(later => later.text.contains("the time in step {at + 1} is"))
 }
@@ -45,7 +45,7 @@ fn can_be_in_run(lines: [Line], at: Int) -> Bool {
 fn Line.keeps(self) -> (Bool, Bool) { (@text.contains("Keep the"), @text.contains("keep the")) }
 
 // Whether the lines from `start` to `end` are successive batches, and alike after the first.
-fn is_run(lines: [Line], start: Int, end: Int) -> Bool {
+fn is_streak(lines: [Line], start: Int, end: Int) -> Bool {
   first = lines[start].job else return false
   for at in start..end {
     job = lines[at].job else return false
@@ -56,7 +56,7 @@ fn is_run(lines: [Line], start: Int, end: Int) -> Bool {
       or (job.inputs == lines[start + 1].job?.inputs
         and lines[at].placement == lines[start + 1].placement
         and lines[at].keeps() == lines[start + 1].keeps())
-    if not (is_next and is_alike and can_be_in_run(lines, at)) { return false }
+    if not (is_next and is_alike and can_be_in_streak(lines, at)) { return false }
   }
 
   true
@@ -88,7 +88,7 @@ pub fn cut_down(rounds: [Plan], kitchen: [Vessel]) -> List<Text> {
   while numbers.size < lines.size {
     start = numbers.size
     var end = start + 1
-    while end < lines.size and is_run(lines, start, end + 1) { end += 1 }
+    while end < lines.size and is_streak(lines, start, end + 1) { end += 1 }
 
     for line in lines[start..start + if end - start >= 4 { 2 } else { 1 }] {
       kept.push("{kept.size + 1}. {renumbered(line.text, numbers)}")

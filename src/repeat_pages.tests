@@ -1,4 +1,4 @@
-// Pages that have long runs of batches.
+// Pages that have streaks of batches.
 import ./amounts { Servings }
 import ./cookware
 import ./page
@@ -232,7 +232,7 @@ test "a mention of replaced steps gives their \"Repeat\" step once" {
     """
 }
 
-test "a run needn't begin with the first batch" {
+test "a streak needn't begin with the first batch" {
   file = """
     title: Poached fish with cucumber
     serves: 4
@@ -368,7 +368,7 @@ test "the numbers go on through the rounds" {
   expect steps[8..] == ["9. Repeat step 8 for batches 3 and 4.", "10. Serve all the fried milk."]
 }
 
-test "the oven is still turned off after a run's last batch" {
+test "the oven is still turned off after a streak's last batch" {
   body = """
     bake at 180 C for 5 min
       chill for 2 h

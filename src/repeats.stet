@@ -1,11 +1,12 @@
-// Finds the long runs of batches in a plan, whose later steps a page replaces with "Repeat".
+// Finds the streaks in a plan: steps in a row that do successive batches of one operation. A page
+// replaces the later steps of a long one with "Repeat".
 import ./fridge { Keeping }
 import ./jobs { Job, Work }
 import ./schedule { Step }
 import ./shelf { Placement }
 import ./step_facts { StepFacts }
 
-const shortest_run = 4
+const shortest_streak = 4
 const printed_in_full = 2
 
 // One step that says to do the `original` job again, for batches that are counted from 0.
@@ -13,7 +14,7 @@ pub data Repeat { original: Int, first_batch: Int, last_batch: Int }
 
 pub fn Repeat.replaces(self, job: Int) -> Bool { job != @original }
 
-// A step that could be part of a run.
+// A step that could be part of a streak.
 data Turn { job: Int, placement: Placement?, keeping: Keeping }
 
 // Both jobs make the same food, from the same amounts and shares.
@@ -28,7 +29,7 @@ pub spec fn are_faithful(repeats: Map<Int, Repeat>, jobs: [Job]) -> Bool {
   every index, repeat in repeats { is_same_work(jobs, repeat.original, index) }
 }
 
-// The page's steps in order, with none for each that can't be in a run.
+// The page's steps in order, with none for each that can't be in a streak.
 fn turns_in(jobs: [Job], steps: [Step], facts: [StepFacts]) -> List<Turn?> {
   var turns = List<Turn?>()
   for step in steps {
@@ -64,21 +65,21 @@ fn is_alike(jobs: [Job], original: Turn, turn: Turn) -> Bool {
 }
 
 // The longest row of batches at the start of `turns` that are all like the second, but the first.
-fn leading_run(jobs: [Job], turns: [Turn?]) -> List<Turn> {
+fn leading_streak(jobs: [Job], turns: [Turn?]) -> List<Turn> {
   claim every at in 1..result.size { is_same_work(jobs, result[1].job, result[at].job) }
 
-  var run = List<Turn>()
+  var streak = List<Turn>()
   for candidate in turns {
     turn = candidate else break
-    if run.last() is some(last) and not follows(jobs, last, turn) { break }
-    if run.get(printed_in_full - 1) is some(original) and not is_alike(jobs, original, turn) {
+    if streak.last() is some(last) and not follows(jobs, last, turn) { break }
+    if streak.get(printed_in_full - 1) is some(original) and not is_alike(jobs, original, turn) {
       break
     }
 
-    run.push(turn)
+    streak.push(turn)
   }
 
-  run
+  streak
 }
 
 // Returns the "Repeat" step for each job that one points to or replaces.
@@ -90,21 +91,21 @@ pub fn find(work: Work, steps: [Step], facts: [StepFacts]) -> Map<Int, Repeat> {
   while at < turns.size {
     invariant are_faithful(repeats, work.jobs)
 
-    run = leading_run(work.jobs, turns[at..])
-    if run.size < shortest_run {
+    streak = leading_streak(work.jobs, turns[at..])
+    if streak.size < shortest_streak {
       at += 1
       continue
     }
 
     repeat = Repeat {
-      original: run[printed_in_full - 1].job,
-      first_batch: work.jobs[run[printed_in_full].job].batch,
-      last_batch: work.jobs[run[run.size - 1].job].batch,
+      original: streak[printed_in_full - 1].job,
+      first_batch: work.jobs[streak[printed_in_full].job].batch,
+      last_batch: work.jobs[streak[streak.size - 1].job].batch,
     }
 
-    for turn in run[printed_in_full - 1..] { repeats[turn.job] = repeat }
+    for turn in streak[printed_in_full - 1..] { repeats[turn.job] = repeat }
 
-    at += run.size
+    at += streak.size
   }
 
   repeats

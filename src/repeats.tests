@@ -10,7 +10,7 @@ fn replaced_in(body: Str, kitchen: Str = cookware.home_kitchen) -> List<(Int, In
   found.map(repeat => (repeat.first_batch + 1, repeat.last_batch + 1))
 }
 
-test "a run has at least four steps" {
+test "a streak has at least four steps" {
   work = each("fry for 1 min", "boil for 1 min", "cool for 1 min", "bake at 180 C for 1 min")
   kitchen = if work.starts_with("cool") { "bowl, 1 l" } else { "saucepan, 1 l\ncake tin, 1 l" }
   expect replaced_in("{work}: 3 kg dough", kitchen) == []
@@ -18,13 +18,13 @@ test "a run has at least four steps" {
   expect replaced_in("{work}: 9 kg dough", kitchen) == [(3, 9)]
 }
 
-test "batches in different pans, or with other work between them, aren't a run" {
+test "batches in different pans, or with other work between them, aren't a streak" {
   expect replaced_in("fry for 1 min: 4 kg beef", "4 frying pans, 1 l") == []
   expect replaced_in("fry for 1 min: 6 kg beef", "2 frying pans, 1 l") == [(5, 6)]
   expect replaced_in("season: fry for 1 min: 9 kg beef", "frying pan, 1 l") == []
 }
 
-test "a step that says to reserve something is no part of a run" {
+test "a step that says to reserve something is no part of a streak" {
   batter = "whisk as batter: 1 l milk\n"
   fried = "fry in batches of 100 ml for 3 min"
   expect replaced_in("{batter}top\n  {fried}: half of the batter\n  with the rest of the batter")
@@ -35,7 +35,7 @@ test "a step that says to reserve something is no part of a run" {
     == [(3, 9)]
 }
 
-test "a step whose time is mentioned later is no part of a run" {
+test "a step whose time is mentioned later is no part of a streak" {
   body = "serve\n  boil for 5 min: 6 l water\n  slice: 200 g cucumber"
   expect replaced_in(body, "saucepan, 1 l") == [(4, 6)]
 }
