@@ -34,7 +34,8 @@ const usual_sizes: List<(Text, Int)> = [
   ("apple", 180),
 ]
 
-const portions: List<Text> = [
+// After one of these, a counted name needn't say "of", as in "2 cloves garlic".
+const words_implying_of: List<Text> = [
   "clove", "head", "rasher", "sheet", "slice", "sprig", "stalk", "stick",
 ]
 
@@ -42,7 +43,7 @@ const portions: List<Text> = [
 fn with_implied_of(words: [Str]) -> Text {
   keys = words.map(word => english.key(word))
   if not keys.has("of")
-      and keys.find_where(key => portions.has(english.singular_word(key))) is some(at)
+      and keys.find_where(key => words_implying_of.has(english.singular_word(key))) is some(at)
       and at < words.size - 1 {
     return "{words[..at + 1].join(" ")} of {words[at + 1..].join(" ")}"
   }
@@ -86,8 +87,8 @@ pub fn parse(line: Line, text: Str) -> Ingredient {
 
   // A name isn't scaled, so it can't hold any of the amount. "2 400 g tins" is still two tins.
   if measures.continue_number(name_words)
-      or measures.add_quantity(name_words)
-      or (amount.measure != :count and measures.have_amount(name_words)) {
+      or measures.join_on_second_number(name_words)
+      or (amount.measure != :count and measures.have_number_with_unit(name_words)) {
     fail line.mistake("give just one amount, as in \"1 1/2 onions\" or \"1.2 kg flour\"")
   }
 
@@ -102,7 +103,7 @@ pub fn parse(line: Line, text: Str) -> Ingredient {
     :spoons => 5 * one
     :pinches => one / 4
     :count if size is some(given) => given.ticks
-    :count if measures.have_quantity(name_words) => fail line.mistake(
+    :count if measures.have_number_unit_or_container(name_words) => fail line.mistake(
       "use g, kg, ml, l, tsp, tbsp or pinch, or count with a size, as in \"2 tins of tomatoes (400 g each)\""
     )
     :count => usual_size(name) else fail line.mistake(

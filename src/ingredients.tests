@@ -50,16 +50,16 @@ test "how a name is typed doesn't change what it is, or its singular and plural"
   expect unicode.nfc(unicode.lower(found.noun())).replace("\u{ad}", "") == noun
 }
 
-const portion_words: List<Text> = [
+const words_before_of: List<Text> = [
   "clove", "head", "rasher", "sheet", "slice", "sprig", "stalk", "stick",
 ]
 
 // The words that names are drawn from.
-type Word = thin | garlic | lemon | sticky | of | portion(index: u8, is_plural: Bool)
+type Word = thin | garlic | lemon | sticky | of | before_of(index: u8, is_plural: Bool)
 
 fn Word.spelled(self, spelling: Spelling?) -> Text {
   word = match self {
-    :portion(index, is_plural) => "{portion_words[index % 8]}{if is_plural { "s" } else { "" }}"
+    :before_of(index, is_plural) => "{words_before_of[index % 8]}{if is_plural { "s" } else { "" }}"
     else => "{self}"
   }
 
@@ -70,24 +70,25 @@ fn reading(text: Str) -> Ingredient? {
   read(text) catch _ { none }
 }
 
-test "a portion of something reads the same with or without its \"of\"" (
+test "a clove or a slice of something reads the same with or without its \"of\"" (
   index: u8,
   is_plural: Bool,
   is_thin: Bool,
   food: (Word, List<Word>),
   spelling: Spelling?,
 ) {
-  portion = "{if is_thin { "thin " } else { "" }}{Word.portion(index, is_plural).spelled(spelling)}"
+  counted =
+    "{if is_thin { "thin " } else { "" }}{Word.before_of(index, is_plural).spelled(spelling)}"
   rest = ([food.0] + food.1).filter(word => word != :of).map(word => word.spelled(spelling))
   name = if rest.is_empty() { "garlic" } else { rest.join(" ") }
   (count, size) = (each("1/2", "1", "3"), each("", " (5 g each)"))
-  expect reading("{count} {portion} {name}{size}") == reading("{count} {portion} of {name}{size}")
+  expect reading("{count} {counted} {name}{size}") == reading("{count} {counted} of {name}{size}")
 }
 
 test "no other name gains an \"of\"" (before: List<Word>, last: Word, spelling: Spelling?) {
   name = (["fresh".text()] + (before + [last]).map(word => word.spelled(spelling))).join(" ")
   expect read("2 {each("g", "tsp", "pinches")} {name}").name == name
-  if before.has(:of) or last == :of or not before.any(word => word is :portion(_, _)) {
+  if before.has(:of) or last == :of or not before.any(word => word is :before_of(_, _)) {
     expect read("2 {name} (5 g each)").name == name
   }
 }

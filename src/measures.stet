@@ -18,10 +18,11 @@ const containers: List<Text> = [
 // What cookware is sized in, besides those units.
 const dimensions: List<Text> = ["mm", "cm", "centimetre", "centimeter", "in", "inch", "hole"]
 
-const joining_words: List<Text> = ["and", "&", "plus", "or", "to", "dozen"]
+// What carries a number on, as in "2 to 3 eggs" or "1 and a half onions".
+const words_continuing_number: List<Text> = ["and", "&", "plus", "or", "to", "dozen"]
 
-// What brings a second food into a name.
-const adding_words: List<Text> = ["and", "or", "and/or", "plus", "in", "with", "&", "+"]
+// What brings a second food into a name, as in "milk and 2 eggs".
+const words_before_second_food: List<Text> = ["and", "or", "and/or", "plus", "in", "with", "&", "+"]
 
 fn is_among(word: Str, choices: [Text]) -> Bool {
   letters = unicode.trim_where(word, c => not unicode.is_letter(c))
@@ -43,7 +44,7 @@ fn after_figures(text: Str) -> Str {
 
 // Whether they begin with a number in figures, other than a percentage such as "1 1/2%", "2 per
 // cent" or "70 to 85%".
-fn begin_with_quantity(words: [Str]) -> Bool {
+fn begin_with_plain_number(words: [Str]) -> Bool {
   first = words.first() else return false
   if not has_number(first.trim_prefix(".").first_chars(1)) { return false }
 
@@ -56,32 +57,32 @@ fn begin_with_quantity(words: [Str]) -> Bool {
 }
 
 // Whether they add a number of something else, as in "milk and 2 eggs" or "milk+2 eggs".
-pub fn add_quantity(words: [Str]) -> Bool {
+pub fn join_on_second_number(words: [Str]) -> Bool {
   spaced = english.key(words.join(" ")).replace("&", " & ").replace("+", " + ")
   keys = spaced.words().list()
   any at, key in keys {
-    adding_words.has(key) and begin_with_quantity(keys[at + 1..])
+    words_before_second_food.has(key) and begin_with_plain_number(keys[at + 1..])
   }
 }
 
 // Whether words that follow a number carry it on, as in "2 to 3 eggs" or "1 ½ onions".
 pub fn continue_number(words: [Str]) -> Bool {
   first = words.first() else return false
-  joining_words.has(english.key(first))
+  words_continuing_number.has(english.key(first))
     or first.contains("\u{2044}")
     or first.first_chars(1).chars
       .any(c => unicode.category(c) is :other_number | :dash_punctuation | :math_symbol)
 }
 
 // Whether they have a number with a unit, such as "200 g" or "200g".
-pub fn have_amount(words: [Str]) -> Bool {
+pub fn have_number_with_unit(words: [Str]) -> Bool {
   any at, word in words {
     has_number(word) and (is_among(word, units) or is_among(words.get(at + 1) else "", units))
   }
 }
 
 // Whether they say anything about how much, as "lb", "large tin of" and "x 400 g" do.
-pub fn have_quantity(words: [Str]) -> Bool {
+pub fn have_number_unit_or_container(words: [Str]) -> Bool {
   words.any(word => has_number(word) or is_among(word, units) or is_among(word, containers))
 }
 
