@@ -1,16 +1,7 @@
 // Pages for food that's chilled or marinated long before it's needed.
-import ./amounts { Servings }
-import ./cookware
-import ./page
-import ./reader
-import ./recipe
-import ./samples { for_two }
+import ./page_helpers { page_of, steps_of }
 
 const bedsit: Str = embed "../examples/bedsit.kitchen"
-
-fn page_of(file: Str, servings: Servings, kitchen: Str = cookware.home_kitchen) -> Text {
-  page.compile(recipe.parse(file), cookware.parse(kitchen), servings)
-}
 
 test "the first batch of chicken stays cold while the second marinates" {
   file = """
@@ -73,13 +64,6 @@ test "only the batch that waits over an hour stays cold, even on a serving dish"
     7. Serve all the chilled prawns.
 
     """
-}
-
-// The steps for two, which the test cook has to be able to follow.
-fn steps_of(body: Str, kitchen: Str) -> List<Text> {
-  printed = page.compile(for_two(body), cookware.parse(kitchen), 2)
-  _ = reader.cook_from(printed)
-  printed.lines().filter(line => line.get(0) is some('1'..='9')).map(line => line.text())
 }
 
 test "a batch may stand for an hour, and not a second more" {

@@ -4,6 +4,7 @@ import ./amounts { Servings }
 import ./cookware
 import ./editor
 import ./page
+import ./page_helpers { numbered_steps }
 import ./plan { Plan }
 import ./reader
 import ./recipe { Role }
@@ -361,8 +362,7 @@ fn try_dish(seed: Int, vocabulary: Vocabulary, keeps_whole: Bool = false) -> Tex
 
   printed = page.compile(dish, kitchen, servings)
   expect rounds.sum(round => round.servings) == servings
-  expect printed.lines().filter(line => line.get(0) is some('1'..='9')).map(line => line.text())
-    == editor.cut_down(rounds, kitchen)
+  expect numbered_steps(printed) == editor.cut_down(rounds, kitchen)
   reading = reader.cook_from(printed, whole)
   expect reading.settings == author.settings
   expect reading.stays_cold == rounds.flat_map(round => long_stands(round))

@@ -2,7 +2,8 @@ import ./samples { for_two }
 import ./cookware
 import ./repeats
 
-fn steps_of(body: Str, kitchen_file: Str = cookware.home_kitchen) -> List<Text> {
+// The steps for two, straight from the writer.
+fn method_of(body: Str, kitchen_file: Str = cookware.home_kitchen) -> List<Text> {
   kitchen = cookware.parse(kitchen_file)
   made = plan.make(for_two(body), kitchen, 2)
   facts = step_facts.by_job(made.work, made.steps)
@@ -29,7 +30,7 @@ test "waits are filled, timed and ended" {
       simmer in frying pan for 40 min as sauce until thick: 400 g tomatoes
       with finely grate: 30 g cheese
     """
-  expect steps_of(body) == [
+  expect method_of(body) == [
     "1. In the frying pan, simmer 400 g tomatoes for 40 minutes, until thick, to make the sauce.",
     "2. Meanwhile, finely grate 30 g cheese.",
     "3. About 14 minutes before the time in step 1 is up, in the small saucepan, boil 200 g pasta in 1 l water for 10 minutes. Then take the small saucepan off the heat.",
@@ -49,7 +50,7 @@ test "a share is reserved, and a phrase changes when something else comes to fit
         into mash: 200 g raspberries
       with the rest of the cream
     """
-  expect steps_of(body) == [
+  expect method_of(body) == [
     "1. In the small bowl, whip 300 ml double cream.",
     "2. In the large bowl, mash 200 g raspberries.",
     "3. Fold two thirds of the cream (reserve the rest) into the mashed raspberries.",
@@ -59,7 +60,7 @@ test "a share is reserved, and a phrase changes when something else comes to fit
 }
 
 test "batches are gathered, and then used together" {
-  expect steps_of(
+  expect method_of(
     "mash: fry for 5 min in batches of 200 ml: slice: 3 apples",
     "frying pan, 1 l\nbowl, 1 l",
   )
@@ -74,12 +75,12 @@ test "batches are gathered, and then used together" {
 }
 
 test "twins are told apart by step, even within one sentence" {
-  expect steps_of("mix\n  chop: 1 onion\n  chop: 2 onions")[2]
+  expect method_of("mix\n  chop: 1 onion\n  chop: 2 onions")[2]
     == "3. In the small bowl, mix the chopped onion (from step 1) and the chopped onions (from step 2)."
 }
 
 test "the cook waits for the oven" {
-  expect steps_of("roast at 200 C for 1 h: 1 potato")[..2] == [
+  expect method_of("roast at 200 C for 1 h: 1 potato")[..2] == [
     "1. Heat the oven to 200°C.",
     "2. Once the oven is hot, on the baking tray, roast 1 potato at 200°C for 1 hour. Then take the baking tray out of the oven.",
   ]
@@ -88,7 +89,7 @@ test "the cook waits for the oven" {
 test "with two targets, the step says where it's done, and the first that's printed gives the name" {
   (puree, custard) = ("onto mash as puree: 1 apple", "over whisk as custard: 2 eggs")
   targets = each("{puree}\n  {custard}", "{custard}\n  {puree}")
-  expect steps_of("spread\n  50 g jam\n  {targets}")[2..] == [
+  expect method_of("spread\n  50 g jam\n  {targets}")[2..] == [
     "3. In the large bowl, spread 50 g jam onto the puree over the custard.",
     "4. Serve the puree.",
   ]
@@ -103,7 +104,7 @@ test "a step that's put off goes by the wait that ends first, and is never told 
     """
 
   // The pasta is planned for 11 1/2 minutes before the beef is done, and 12 before the apple is.
-  expect steps_of(body)[2].starts_with("3. About 12 minutes before the time in step 1 is up,")
+  expect method_of(body)[2].starts_with("3. About 12 minutes before the time in step 1 is up,")
 }
 
 test "a soup that has cheese grated over it is still in its pan" {
@@ -114,42 +115,42 @@ test "a soup that has cheese grated over it is still in its pan" {
         over simmer for 20 min as soup: 1 l stock
       melt: 50 g butter
     """
-  steps = steps_of(body, "saucepan, 1.5 l")
+  steps = method_of(body, "saucepan, 1.5 l")
   expect steps[1] == "2. Grate 50 g cheese over the soup."
   expect steps[2].contains("from the saucepan to a serving dish. Wash the saucepan.")
 }
 
 test "eggs that are boiled and then cooled are still boiled eggs" {
   body = "serve\n  cool for 5 min: boil for 9 min: 2 eggs\n  with slice: boil for 4 min: 2 eggs"
-  expect steps_of(body)[5] == "6. Slice the boiled eggs (from step 2)."
+  expect method_of(body)[5] == "6. Slice the boiled eggs (from step 2)."
 }
 
 test "a soup isn't grated, melted or drained because something is added to it that way" {
   verb = each("grate", "measure", "melt", "drain")
   body = "{verb}\n  50 g cheese\n  into heat as soup: 1 l stock"
-  expect steps_of(body).last() == "3. Serve the soup."
+  expect method_of(body).last() == "3. Serve the soup."
 }
 
 test "mixtures whose names only look the same are told apart" {
   name = each("cre\u{300}me fraîche", "crème\u{a0}fraîche", "crème fraî\u{ad}che")
-  expect steps_of("serve\n  whip: 100 ml crème fraîche\n  whip: 100 ml {name}")[2]
+  expect method_of("serve\n  whip: 100 ml crème fraîche\n  whip: 100 ml {name}")[2]
     .contains("(from step 1)")
 }
 
 test "only a plural loses its ending, whatever its case" {
-  expect steps_of("mix\n  2 Tomatoes\n  9 g rice")[1] == "2. Serve the Tomato mixture."
-  expect steps_of("mix\n  90 g fromage frais\n  1 egg")[1] == "2. Serve the fromage frais mixture."
+  expect method_of("mix\n  2 Tomatoes\n  9 g rice")[1] == "2. Serve the Tomato mixture."
+  expect method_of("mix\n  90 g fromage frais\n  1 egg")[1] == "2. Serve the fromage frais mixture."
 }
 
 test "emptying a pan names just the batch that's in it" {
   body = "serve\n  boil for 5 min: 4 l water\n  boil for 5 min: 4 l water"
-  expect steps_of(body, "saucepan, 1 l")[7]
+  expect method_of(body, "saucepan, 1 l")[7]
     .starts_with("8. Move the boiled water (from step 7) from the saucepan to a serving dish.")
 }
 
 test "a step needn't say where because of an ingredient that's marked \"in\"" {
   body = "simmer for 30 min\n  brown for 8 min: 800 g meatballs\n  in 500 ml stock"
-  expect steps_of(body)[1].starts_with("2. Simmer the browned meatballs in 500 ml stock")
-  expect steps_of(body.replace("in 500 ml stock", "in chop: 2 tomatoes"))[2]
+  expect method_of(body)[1].starts_with("2. Simmer the browned meatballs in 500 ml stock")
+  expect method_of(body.replace("in 500 ml stock", "in chop: 2 tomatoes"))[2]
     .starts_with("3. In the small saucepan, simmer the browned meatballs in the chopped tomatoes")
 }

@@ -1,11 +1,7 @@
 // Which ovenware food is roasted or baked in.
-import ./page
+import ./page_helpers { page_of }
 import ./plan
 import ./samples { for_two }
-
-fn page_of(file: Str, servings: Servings, kitchen: Str = cookware.home_kitchen) -> Text {
-  page.compile(recipe.parse(file), cookware.parse(kitchen), servings)
-}
 
 test "a chicken that's too big for the tray is roasted whole in the dish" {
   file = """

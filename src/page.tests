@@ -1,6 +1,5 @@
+import ./page_helpers { page_of }
 import ./samples { for_two, home }
-
-fn page_of(file: Str, servings: Servings) -> Text { compile(recipe.parse(file), home(), servings) }
 
 test "rounds share one pair of lists, and their steps are numbered straight through" {
   kitchen = cookware.parse("bowl, 250 ml\nfrying pan, 1 l")

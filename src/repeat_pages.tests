@@ -1,14 +1,5 @@
 // Pages that have streaks of batches.
-import ./amounts { Servings }
-import ./cookware
-import ./page
-import ./reader
-import ./recipe
-import ./samples { for_two }
-
-fn page_of(file: Str, servings: Servings) -> Text {
-  page.compile(recipe.parse(file), cookware.parse(cookware.home_kitchen), servings)
-}
+import ./page_helpers { page_of, steps_of }
 
 test "nine batches of pancakes take three steps" {
   file = """
@@ -347,13 +338,6 @@ test "a repeated step moves the batch before, and still cites where its food cam
     6. Serve all the fried onions.
 
     """
-}
-
-// The steps for two, which the test cook has to be able to follow.
-fn steps_of(body: Str, kitchen: Str = cookware.home_kitchen, whole: List<Text> = []) -> List<Text> {
-  printed = page.compile(for_two(body), cookware.parse(kitchen), 2)
-  _ = reader.cook_from(printed, whole)
-  printed.lines().filter(line => line.get(0) is some('1'..='9')).map(line => line.text())
 }
 
 test "the numbers go on through the rounds" {

@@ -1,15 +1,10 @@
 // Pages for recipes that say which items are whole.
 import ./amounts { Servings }
 import ./cookware
-import ./page
+import ./page_helpers { page_of }
 import ./plan
-import ./recipe
 import ./runs { Shortage }
 import ./samples { for_two }
-
-fn page_of(file: Str, servings: Servings, kitchen: Str = cookware.home_kitchen) -> Text {
-  page.compile(recipe.parse(file), cookware.parse(kitchen), servings)
-}
 
 test "whole eggs are rounded, and are shared as usual once they're whisked" {
   file = """
