@@ -209,4 +209,4 @@ The program reads a recipe, makes a plan, and words the plan as a page. The proo
 - Which work is put off, and that waiting for the oven to heat brings none forward.
 - The equipment list, and all of the wording: digits, names, sizes and marks, which pan a step tells the cook to use, fractions, numbers of whole items, times, and step and batch numbers.
 
-One test follows the printed pages of random recipes as a cook would, adding up the amounts, tracking each pan, the oven and the fridge, and resolving each phrase. Those recipes use every verb and every way of marking an input, and their amounts, times and temperatures are compared with the page's. Some have whole items, which that cook counts and refuses to cut. That cook does a repeated step again for each batch, and each page is also compared with the full method as an editor would cut it down and renumber it. Other tests compare the ovenware for random roasts and bakes with what comes of naming each kind in the recipe, and the side dishes beside a roast with those beside a simmer. The planner isn't guaranteed to find the quickest method, or to find one whenever one exists.
+One test follows the printed pages of random recipes as a cook would, adding up the amounts, tracking each pan, the oven and the fridge, and resolving each phrase. Those recipes use every verb and every way of marking an input, and their amounts, times and temperatures are compared with the page's. Some have whole items, which that cook counts and refuses to cut. That cook does a repeated step again for each batch, and each page is also compared with the full method as a slow model cuts it down and renumbers it. Other tests compare the ovenware for random roasts and bakes with what comes of naming each kind in the recipe, and the side dishes beside a roast with those beside a simmer. The planner isn't guaranteed to find the quickest method, or to find one whenever one exists.

@@ -2,11 +2,11 @@
 import random { Rng }
 import ./amounts { Servings }
 import ./cookware
-import ./editor
+import ./repeat_model
 import ./page
 import ./page_helpers { numbered_steps }
 import ./plan { Plan }
-import ./reader
+import ./cook
 import ./recipe { Role }
 import ./runs { Shortage }
 import ./verbs { Verb }
@@ -166,7 +166,7 @@ type Author {
   keeps_whole: Bool,
   text: Text = "",
   written: List<Text> = [],
-  settings: Set<reader.Setting> = Set(),
+  settings: Set<cook.Setting> = Set(),
   unused: List<Text> = [],
 }
 
@@ -181,7 +181,7 @@ fn Author.instruction(edit self, others: List<Text> = []) -> Text {
   }
 
   picked = @pick(instructions + others)
-  reader.note_setting(picked, edit @settings)
+  cook.note_setting(picked, edit @settings)
   picked
 }
 
@@ -305,7 +305,7 @@ fn leeway(item: Str, exact: F64) -> F64 {
 // The list has just what the recipe does, scaled for each round. It's exact unless some round isn't
 // a multiple of the recipe.
 fn expect_scaled(
-  reading: reader.Reading,
+  reading: cook.Reading,
   written: [Text],
   whole: [Text],
   serves: Int,
@@ -314,8 +314,8 @@ fn expect_scaled(
   listed = reading.listed
   var exact = Map<Text, F64>(), allowed = Map<Text, F64>(), rounded = Map<Text, F64>()
   for ingredient in written {
-    var alone = reader.Totals()
-    _ = reader.weigh(ingredient, edit alone)
+    var alone = cook.Totals()
+    _ = cook.weigh(ingredient, edit alone)
     for item, amount in alone {
       for round in rounds {
         scaled = F64(amount * round.servings) / F64(serves)
@@ -362,8 +362,8 @@ fn try_dish(seed: Int, vocabulary: Vocabulary, keeps_whole: Bool = false) -> Tex
 
   printed = page.compile(dish, kitchen, servings)
   expect rounds.sum(round => round.servings) == servings
-  expect numbered_steps(printed) == editor.cut_down(rounds, kitchen)
-  reading = reader.cook_from(printed, whole)
+  expect numbered_steps(printed) == repeat_model.cut_down(rounds, kitchen)
+  reading = cook.follow_page(printed, whole)
   expect reading.settings == author.settings
   expect reading.stays_cold == rounds.flat_map(round => long_stands(round))
   expect_scaled(reading, author.written, whole, serves, rounds)

@@ -5,7 +5,7 @@ import ./amounts { Servings }
 import ./cookware { Vessel }
 import ./page
 import ./plan
-import ./reader
+import ./cook
 import ./recipe { Recipe }
 import ./runs { Shortage }
 
@@ -130,7 +130,7 @@ test "with bowls to spare, food goes whole into the first ovenware that holds it
 
   printed = page.compile(meal.recipe(), kitchen, meal.servings)
   expect printed == page.compile(meal.recipe(kinds), kitchen, meal.servings)
-  _ = reader.cook_from(printed)
+  _ = cook.follow_page(printed)
   if meal.foods.all(food => not meal.whole_in(food).is_empty()) {
     expect not printed.contains("(batch")
   }
@@ -169,7 +169,7 @@ fn try_tight_kitchen(seed: Int) -> Bool {
   if fewest is none { return false }
 
   printed = page.compile(meal.recipe(), kitchen, meal.servings)
-  _ = reader.cook_from(printed)
+  _ = cook.follow_page(printed)
   if counts[0] is none { return true }
   expect printed == page.compile(meal.recipe(namings[0]), kitchen, meal.servings)
   false

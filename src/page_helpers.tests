@@ -2,7 +2,7 @@
 import ./amounts { Servings }
 import ./cookware
 import ./page
-import ./reader
+import ./cook
 import ./recipe
 import ./samples { for_two }
 
@@ -21,6 +21,6 @@ pub fn steps_of(
   whole: List<Text> = [],
 ) -> List<Text> {
   printed = page.compile(for_two(body), cookware.parse(kitchen), 2)
-  _ = reader.cook_from(printed, whole)
+  _ = cook.follow_page(printed, whole)
   numbered_steps(printed)
 }

@@ -624,7 +624,7 @@ fn Cook.follow_step(edit self, step: Int, text: Str) {
 }
 
 // Follows the whole page.
-pub fn cook_from(page: Str, whole_names: List<Text> = []) -> Reading {
+pub fn follow_page(page: Str, whole_names: List<Text> = []) -> Reading {
   var cook = Cook { page, whole_names }, listed = Totals(), section = "", step = 0
   var roundings = Map<Text, Text>()
   for line in page.lines()[2..] {
@@ -686,5 +686,5 @@ test "the cook does a repeated step once for each batch" {
     4. Repeat step 3 for batches 3 to 5.
     5. Serve all the fried eggs (from steps 2, 3 and 4).
     """
-  expect cook_from(page).listed["butter in metric"] == 25 * 1200
+  expect follow_page(page).listed["butter in metric"] == 25 * 1200
 }

@@ -1,4 +1,4 @@
-// A slow model of "Repeat": an editor who cuts down a full method by hand, and renumbers its text.
+// A slow model of "Repeat", which cuts down the text of a full method, and renumbers it.
 import ./cookware { Vessel }
 import ./equipment { Equipment }
 import ./jobs { Job }
