@@ -1,6 +1,7 @@
-import ./samples { for_two }
 import ./cookware
+import ./page_helpers { page_of }
 import ./repeats
+import ./samples { for_two }
 
 // The steps for two, straight from the writer.
 fn method_of(body: Str, kitchen_file: Str = cookware.home_kitchen) -> List<Text> {
@@ -153,4 +154,43 @@ test "a step needn't say where because of an ingredient that's marked \"in\"" {
   expect method_of(body)[1].starts_with("2. Simmer the browned meatballs in 500 ml stock")
   expect method_of(body.replace("in 500 ml stock", "in chop: 2 tomatoes"))[2]
     .starts_with("3. In the small saucepan, simmer the browned meatballs in the chopped tomatoes")
+}
+
+test "meatballs that are simmered in a sauce say which pan that's in" {
+  file = """
+    title: Meatballs with rice
+    serves: 4
+    serve
+      simmer for 30 min
+        brown for 8 min: 800 g meatballs
+        in simmer for 20 min as sauce: 1 kg tomatoes
+      with boil for 10 min
+        200 g rice
+        in 500 ml water
+    """
+  expect page_of(file, 4) == """
+    Meatballs with rice
+    Serves 4. Takes about 55 minutes.
+
+    Ingredients
+    - 1 kg tomatoes
+    - 800 g meatballs
+    - 200 g rice
+    - 500 ml water
+
+    Equipment
+    - small saucepan (1.5 l)
+    - large saucepan (4 l)
+
+    Method
+    1. In the small saucepan, simmer 1 kg tomatoes for 20 minutes, to make the sauce.
+    2. About 11 minutes before the time in step 1 is up, in the large saucepan, brown 800 g meatballs for 8 minutes.
+    3. When the time in step 1 is up, take the small saucepan off the heat.
+    4. In the large saucepan, simmer the browned meatballs in the sauce for 30 minutes.
+    5. About 12 minutes before the time in step 4 is up, wash the small saucepan. In the small saucepan, boil 200 g rice in 500 ml water for 10 minutes.
+    6. When the time in step 4 is up, take the large saucepan off the heat.
+    7. When the time in step 5 is up, take the small saucepan off the heat.
+    8. Serve the simmered meatballs with the boiled rice.
+
+    """
 }

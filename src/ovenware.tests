@@ -280,3 +280,67 @@ test "food moves to its second choice to keep something else whole" {
   expect oven_loads(body, "2 baking trays, 1.5 l\nbaking dish, 2.5 l\ncake tin, 2.5 l")
     == ["4: baking dish", "5: cake tin"]
 }
+
+test "roast tomatoes are blended with stock in a bowl, and the tray is sized without it" {
+  file = """
+    title: Roast tomato soup
+    serves: 2
+    blend
+      roast at 200 C for 30 min
+        600 g tomatoes
+        with 1 tbsp olive oil
+      400 ml stock
+    """
+  expect page_of(file, 4) == """
+    Roast tomato soup
+    Serves 4. Takes about 45 minutes.
+
+    Ingredients
+    - 1.2 kg tomatoes
+    - 2 tbsp olive oil
+    - 800 ml stock
+
+    Equipment
+    - baking tray (1.5 l)
+    - large bowl (3 l)
+    - stick blender
+
+    Method
+    1. Heat the oven to 200°C.
+    2. Once the oven is hot, on the baking tray, roast 1.2 kg tomatoes with 2 tbsp olive oil at 200°C for 30 minutes. Then take the baking tray out of the oven.
+    3. In the large bowl, blend the roasted tomatoes and 800 ml stock.
+    4. Serve the tomato mixture.
+
+    """
+}
+
+test "gravy is whisked in the baking dish if the recipe says so" {
+  file = """
+    title: Onion gravy
+    serves: 4
+    whisk in baking dish
+      300 ml stock
+      into roast at 200 C for 30 min: slice: 2 onions
+    """
+  expect page_of(file, 4) == """
+    Onion gravy
+    Serves 4. Takes about 45 minutes.
+
+    Ingredients
+    - 2 onions
+    - 300 ml stock
+
+    Equipment
+    - baking dish (2.5 l)
+    - knife and board
+    - whisk
+
+    Method
+    1. Heat the oven to 200°C.
+    2. Slice 2 onions.
+    3. Once the oven is hot, in the baking dish, roast the sliced onions at 200°C for 30 minutes. Then take the baking dish out of the oven.
+    4. Whisk 300 ml stock into the roasted onions.
+    5. Serve the onion mixture.
+
+    """
+}
