@@ -1,12 +1,9 @@
 # recipe-steps
 
-Compiles a recipe that's stored as nested operations into numbered steps, for a given number of servings and set of cookware. It scales the amounts, splits overfull pans into batches, moves chopping into waiting time, reuses bowls and pans, and finds a clear phrase for each mixture.
+This command is for recipe editors who store a dish as nested operations on ingredients. It turns such a recipe into numbered steps for a given number of servings and set of cookware, with lists of ingredients and equipment. It scales the amounts, splits overfull pans into batches, moves chopping into waiting time, reuses bowls and pans, and finds a clear phrase for each mixture.
 
-    stet build    # writes tmp/main
-    tmp/main examples/mousse.recipe --servings 8
-    tmp/main examples/lasagne.recipe --servings 6 --kitchen examples/bedsit.kitchen
-
-The mousse is stored as:
+## Running it
+The file examples/mousse.recipe holds this recipe:
 
 ```
 title: Chocolate mousse
@@ -28,7 +25,12 @@ top
   with grate: 20 g dark chocolate
 ```
 
-For eight, that becomes:
+These commands build the program, and make the mousse for eight:
+
+    stet build
+    tmp/main examples/mousse.recipe --servings 8
+
+The second prints this page:
 
 ```
 Chocolate mousse
@@ -63,10 +65,12 @@ Method
 11. Serve the chilled mousse.
 ```
 
-Without `--servings` the recipe is made as written, and without `--kitchen` it's made in examples/home.kitchen. A recipe named `-` is read from standard input. The exit code is 1 for a mistake in a file, 2 for a bad option or a file that can't be read, 3 if the dish can't be made in that kitchen, and 4 if output was lost.
+Without `--servings`, the recipe is made as written. It's made with the cookware in examples/home.kitchen unless you name another file, as in `--kitchen examples/bedsit.kitchen`. A recipe named `-` is read from standard input.
+
+The exit code is 1 for a mistake in a file, 2 for a bad option or a file that can't be read, 3 if the dish can't be made in that kitchen, and 4 if output was lost.
 
 ## Writing a recipe
-After `title:`, `serves:` and any `whole:` line comes an outline. An operation's inputs are indented under it with spaces, or a single input follows a colon. `#` starts a comment.
+A recipe begins with a `title:` line and a `serves:` line. A third line such as `whole: chicken, egg yolks` may name items that mustn't be split, each of which the recipe has to count in whole numbers. The rest is an outline of operations. An operation's inputs are indented under it with spaces, or a single input follows a colon. `#` starts a comment.
 
 **An operation** is a verb, which may have an adverb before it, and any of these after it:
 
@@ -88,69 +92,32 @@ After `title:`, `serves:` and any `whole:` line comes an outline. An operation's
 | Left alone while the cook does other things | simmer, poach, boil, bake, roast, chill, marinate, rest, cool, soak |
 
 **An input** is another operation, an ingredient, or a share of something made earlier.
-- An ingredient is an amount in `g`, `kg`, `ml`, `l`, `tsp`, `tbsp` or `pinch`, or a count: `1 1/2 tsp salt`, `0.5 kg flour`, `3 egg yolks`. Except for a few common items, a count needs a size, as in `2 leeks (200 g each)`. A line has one amount, so `2 to 3 eggs` and `1 kg 200 g flour` are refused, as are other units, such as `2 lb potatoes`.
-- A name is also refused if it has "and", "or", "plus", "in", "with", "&" or "+" followed by a number in figures, other than a percentage. That rules out `200 ml milk and 2 eggs` and `500 g potatoes in 2 cm cubes`, but not `200 g type 00 flour` or `100 g chocolate with 70% cocoa`. A second amount that's written another way, as in `200 ml milk and two eggs`, may pass as part of the name, and then isn't scaled.
-- A size that's given follows the name in the ingredient list, as in "1 chicken (1.8 kg)" or "2 leeks (200 g each)", and is never scaled or rounded. Items of one name add up only if they're given the same size, or neither is given one. 0.2 kg is the same as 200 g, but not as 200 ml. If that puts a counted name on several lines, the steps show its given sizes too.
-- In a counted name that has no "of", one is understood after the first clove, head, rasher, sheet, slice, sprig, stalk or stick, singular or plural, unless that's the last word. So `2 cloves garlic` is read and printed as `2 cloves of garlic`, and `2 celery sticks` is left as it is. Any other word needs its "of", as in `2 fillets of cod (150 g each)`.
+- An ingredient has an amount in `g`, `kg`, `ml`, `l`, `tsp`, `tbsp` or `pinch`, or a count, as in `1 1/2 tsp salt`, `0.5 kg flour` or `3 egg yolks`. Other units are refused. Except for a few common items, a count needs a size, as in `2 leeks (200 g each)`.
+- A line has just one amount, so `2 to 3 eggs`, `1 kg 200 g flour` and `200 ml milk and 2 eggs` are refused.
 - To divide or reserve something, make it in a tree of its own with `as cream`. Later trees then use `the cream`, `half of the cream`, `3/4 of the cream` or `the rest of the cream`, and have to use all of it. The last tree is the dish.
-- `into`, `onto`, `over` or `to` before an input marks what the others go into. `in` marks oil or water to cook in, which `drain` removes from its unmarked inputs, and `with` marks a seasoning or a topping.
+- `into`, `onto`, `over` or `to` before an input marks a target, which the others go into. `in` marks oil or water to cook in, which `drain` removes from its unmarked inputs, and `with` marks a seasoning or a topping.
 
-**A kitchen** has a line such as `2 large bowls, 3 l` for each kind of piece. Each name ends with bowl, saucepan, frying pan, baking dish, baking tray or cake tin. A number that's followed by a unit is part of the name, so `20 cm cake tin, 2 l` is one tin.
+## Writing a kitchen
+A kitchen has a line such as `2 large bowls, 3 l` for each kind of piece. Each name ends with bowl, saucepan, frying pan, baking dish, baking tray or cake tin. A number that's followed by a unit is part of the name, so `20 cm cake tin, 2 l` is one tin.
 
-In the steps, a fraction is always of the whole mixture, as in "a third", "another third" and "the rest".
+## How a dish is planned
+These are the main rules, and NOTES.md has the finer ones.
 
-## Repeated batches
-A streak is four or more steps in a row that do successive batches of one operation in the same piece of cookware. Its first two steps are printed, and one step stands for the others:
+**Scaling.** Scaling by a whole number, as in doubling, rounds nothing. Otherwise a weight or a volume is kept within 5%, and a count or a number of spoonfuls within 12.5%. Pinches, and amounts too small for that, go to the nearest 0.01 g, 0.01 ml, 1/8 tsp, quarter of an item or whole pinch, but never to zero. A whole item goes to the nearest whole number, halves up, and at least 1. Its line in the list says "rounded up" or "rounded down" if that leaves it more than an eighth away from the exactly scaled total.
 
-```
-3. Move the pancakes from the frying pan to a serving dish. In the frying pan, fry another ninth of the batter in 5 g butter for 3 minutes (batch 2 of 9).
-4. Repeat step 3 for batches 3 to 9.
-5. Serve all the pancakes.
-```
+**Batches and rounds.** Food that overfills its pan is done in batches. A fraction in a step is always of the whole mixture, as in "a third", "another third" and "the rest". If the batches have nowhere to go, the whole dish is made and served in several rounds. Each round is scaled on its own, so 1 pinch for four becomes 4 pinches in four rounds of one.
 
-Steps are numbered as they're printed, and a mention of replaced steps gives their "Repeat" step, once. In the step that's repeated, a move that would cite a step says "(from the batch before)". A step is no part of a streak if it says to reserve something, or if a later step mentions its time.
+**Repeated batches.** A streak is steps in a row that do successive batches of one operation in the same place. If it has four or more, the first two are printed, and a step such as "Repeat step 3 for batches 3 to 9" stands for the others. A batch that needs other amounts, or other moving, washing or keeping cold, is printed in full.
 
-A batch is replaced only if repeating does just what it needs. One that has other amounts or another share, or whose step moves, washes or keeps something cold differently, is printed in full, and may be in a further streak. So 17 steaks, three at a time, have "Repeat step 2 for batches 3 to 5", and then a step for the last two.
+**Whole items.** Batches keep whole items whole, and everything else follows in proportion, so 7 steaks in 35 g butter may become 3 in 15 g, 2 in 10 g and 2 in 10 g. Once items are broken up, as by chopping or whisking, they're shared like anything else.
 
-## Whole items
-Straight after `serves:`, a recipe may have one line such as `whole: chicken, egg yolks`. Its names are compared as counted names are, and cover every size. Each has to be counted somewhere in the recipe, and always in whole numbers.
+**Ovenware.** Cookware that the recipe names is obeyed, even if that means batches. Otherwise food for the oven goes in the first kind that has a piece big enough for all of it. For `roast` the order is baking tray and baking dish, and for `bake` it's baking dish, cake tin and baking tray.
 
-**Scaling.** Each amount of a whole item goes to the nearest whole number, halves up, and at least 1, in each round. If its line in the list is then more than an eighth away from the exactly scaled total, it ends with ", rounded up" or ", rounded down".
+**The oven.** Food goes in only when the oven has had ten minutes at its temperature, which doesn't change until the food is out. The oven is turned off between two dishes of a round just when it would stand empty for more than an hour. Turning it off after a round's last dish is left to the cook.
 
-**What stays whole.** A mixture holds the whole items of all its inputs, until they're broken up. After that they're shared like anything else.
-- Chop, slice, dice, crush, grate and melt break up every input but a target.
-- Mix, stir, fold, whisk, beat, whip, mash, blend, knead, roll and shape break up every input.
-- A share that the recipe writes is obeyed. Unless it comes to a whole number of each item, the items in that share count as broken up.
+**Putting work off.** Work in cookware that would be finished long before it's needed is put off, so rice for a long roast is boiled "About 12 minutes before the time in step 2 is up".
 
-**Batches.** Work that has whole items going in is divided into the most equal portions that give each a whole number of every whole item from each input. So 7 steaks make seven portions, and 6 quails with 9 figs make three. The portions go into as few batches as fit, as evenly as possible, larger batches first. Everything else follows in proportion: 7 steaks in 35 g butter become 3 in 15 g, 2 in 10 g and 2 in 10 g.
-
-**Cookware.** A kind suits such work only if it has a piece that holds one portion. So a chicken that's too big for the tray goes in the baking dish, and one that's too big for the frying pan goes in a saucepan. Named cookware and `in batches of` are still obeyed. If a portion fits nowhere, rounds are tried, even if they take more whole items, and failing that the dish is refused.
-
-**Wording.** If a mixture holds whole items of just one name and size, and its phrase ends in their plural, a step that takes whole ones gives their number in place of a fraction, as in "2 of the marinated steaks".
-
-## The oven
-The oven is heated at least ten minutes before it's needed. If it would stand empty for more than an hour between two dishes, the step that takes the first out ends with "Turn the oven off.", and it's heated again for the second. That makes no dish take longer. Turning it off after a method's last dish is left to the cook.
-
-Chopping, and work that the oven dish needs, fill the heating time. Other work in cookware is put off just as it would be if the oven were hot, so rice for a long roast is boiled "About 12 minutes before the time in step 2 is up". The exception is a kitchen so small that the work would then have no pan.
-
-## The fridge
-A batch that's chilled or marinated stays cold if the last step that uses it begins more than an hour after its time is up. The page then says "keep the mixing bowl in the fridge until it's needed" in place of taking it out, and follows each move of that batch with the same words for wherever it went, even a serving dish or the wire rack. That changes no order, time or cookware.
-
-## Which ovenware is used
-If the recipe names no cookware, food that's roasted or baked is done in one go, in the first kind that has a piece big enough:
-
-| Verb | Order |
-|-|-|
-| `roast` | baking tray, baking dish |
-| `bake` | baking dish, cake tin, baking tray |
-
-The piece has to hold the fullest of the operations that share it, such as a topping that's added afterwards, at the servings being made. Exactly full is enough. If no piece holds it all, or `in batches of` splits it anyway, it's done in batches in its usual kind: the first that the kitchen has, that suits all of those operations, and that holds a portion of any whole items.
-
-If those choices would leave the dish impossible, because something else needs the same piece, other ovenware that holds the food is tried, and then batches for as few foods as will do. In a very large recipe not every choice is tried. NOTES.md has the details.
-
-If `blend`, `whisk`, `beat` or `whip` names no cookware, and would be done in a baking dish, cake tin or baking tray, it's done as if the recipe had said `in bowl`. So it doesn't count towards the ovenware's size, and the dish is refused if there's no bowl.
-
-Cookware that the recipe names is obeyed, even if that means batches. Work that never goes into the oven stays in its usual cookware, so a lot of frying is done in batches in the frying pan.
+**The fridge.** A chilled or marinated batch stays in the fridge just when the last step that uses it begins more than an hour after its time is up. The page says so, and says it again wherever the batch is moved to.
 
 ## Known limits
 Some recipes are misread or misprinted, with no warning:
@@ -166,47 +133,42 @@ Some methods follow every rule, but aren't what a cook would do:
 - Cut food, even raw meat, can stand for hours, and nothing says to chill it.
 - Work that's put off can still be early, so oil may be heated 40 minutes before it's used. No step takes it off the heat.
 - A side dish isn't put off for a dish that's queued for the oven at another temperature. Beside four hours at 150°C and then three at 220°C, rice is boiled at the end of the four.
-- A short dish can take the oven before a long one, and then stand for hours.
 - Food that's marinated and then roasted in batches is marinated in batches too, one after another, however long that takes.
 - Stock can't be strained, since `drain` keeps the solids.
 - Food that's crushed or cut is taken to be on the worktop, even if it's a sauce.
 
-## What's proved, checked and tested
-The program reads a recipe, makes a plan, and words the plan as a page. The proofs and checks are about the plan and its amounts. Reading the files and wording the page are only tested, so a line can be misread, or a sentence can mislead, with every rule below still true. The known limits above have cases of both. Nor is it proved that the program never crashes.
+## What's proved and what's only tested
+The program reads a recipe, makes a plan, and words the plan as a page. The proofs are about the plan and its amounts, so a line can be misread, or a sentence can mislead, with everything below still true. It isn't proved that the program never crashes, or that it finds the quickest method, or any method when one exists.
 
-**Proved:**
+**These things are proved:**
 - The amounts in the steps add up exactly to the ingredient list, and are those of the plan that was checked. A "Repeat" step counts once for each batch that it replaces. The list has one line for each item, measure and given size.
-- Choosing units, such as kg or tbsp, never changes an amount. That two decimal places will do for a weight or a volume is checked as each is worked out.
-- "Repeat" replaces only batches that make the same food as the repeated one, from the same amounts and shares. That they need the same moving, washing and keeping cold, and that every streak is found, are only tested.
-- Scaling an amount by a whole number, as in doubling, doesn't round it. Otherwise a weight or a volume is within 5%, and a count or a number of spoonfuls within 12.5%. Pinches, and amounts too small for that, go to the nearest 0.01 g, 0.01 ml, 1/8 tsp, quarter of an item or whole pinch, but never to zero. A whole item goes to the nearest whole number, halves up, and at least 1.
-- If a dish is made in rounds, their servings add up to the number asked for. Each round is scaled on its own, so the limits above hold for a round and not for the list: 1 pinch for four becomes 4 pinches in four rounds of one.
-- A line of the list is marked "rounded up" or "rounded down" just when it's a whole item that's more than an eighth above or below the exactly scaled total.
-- When an ingredient is measured out for each batch, the parts add up to exactly its amount, and none is over a quarter more than another, portion for portion. For batches of different sizes, that quarter is checked on each split, and an ingredient that misses it is shared by fractions. That fractions are fair, and that each batch gets the right part, are only tested.
-- If the program can plan a dish with everything in its usual cookware, choosing ovenware by size never gets it refused.
-- A chilled or marinated batch is picked to stay cold just when, by the plan's times, some step that uses it begins more than an hour after its time is up. Following it through its moves, and saying so on the page, are only tested.
-- The phrase that's chosen for a mixture fits it, and no other mixture that's in the kitchen at that moment. A phrase fits if all of its words are true of the mixture, and so is any step that it names. Working out which words are true, and which mixtures are there, is only tested.
+- Choosing units, such as kg or tbsp, never changes an amount. That two decimal places will do is checked as each amount is worked out.
+- Each amount in each round is scaled as described above, and the list is marked for rounding as described. The servings of the rounds add up to the number asked for.
+- "Repeat" replaces only batches that make the same food as the repeated one, from the same amounts and shares.
+- When an ingredient is measured out for each batch, the parts add up to exactly its amount, and none is over a quarter more than another, for the size of its batch. For batches of different sizes, that quarter is checked on each split.
+- If a dish can be planned with everything in its usual cookware, choosing ovenware by size never gets it refused.
+- The batches that are picked to stay in the fridge are the ones described above, by the plan's times.
+- The phrase that's chosen for a mixture fits it, and no other that's in the kitchen at that moment. A phrase fits if all of its words are true of the mixture, and so is any step that it names.
 
-**Checked on every run,** for every round, before anything is printed. Each check is proved to pass only if the plan follows its rule. That plans do pass is only tested: one that failed would be a bug, and would stop the program with exit code 101.
-- The steps use the recipe's total of each ingredient in each size, scaled as above.
-- Each piece of work in the plan is done once, and nothing is used before all of its batches are made.
-- The shares of each mixture come to exactly all of it.
+**Every plan is checked before it's printed,** and each check is proved to pass only if the plan follows its rule. A plan that failed would be a bug, and would stop the program with exit code 101.
+- The steps use the recipe's scaled total of each ingredient in each size, and exactly all of each mixture.
+- Each piece of work is done once, and nothing is used before all of its batches are made.
 - Nothing goes into an occupied bowl or pan, unless the step uses up what's there or stores batches of one mixture together. Nothing is moved while it's still cooking or waiting. Food in a bowl or pan still needs one after something is grated or sliced onto it.
-- No bowl or pan is overfilled, whether food is worked on or stored in it, and no batch is larger than `in batches of` allows.
-- Each pan can take the heat, and is of the kind that the recipe names, if it names one. Nothing is blended, whisked, beaten or whipped in ovenware unless the recipe asks for that.
+- No bowl or pan is overfilled, and no batch is larger than `in batches of` allows.
+- Each pan can take the heat, and is of any kind that the recipe names. Nothing is blended, whisked, beaten or whipped in ovenware unless the recipe asks for that.
 - No step takes part of a whole item, unless the recipe has broken it up or itself asks for that share.
-- The cook does one thing at a time, and no wait is cut short. What's left on the hob or in the oven comes off just when its time is up, and no other work is under way then.
-- Food goes into the oven only if it was set to that temperature at least ten minutes before, and hasn't been turned off since. It's never turned off, up or down with food inside. Between two dishes of a round, it's turned off just when it stands empty for more than an hour.
+- The cook does one thing at a time, and no wait is cut short. What's on the hob or in the oven comes off just when its time is up, and no other work is under way then.
+- The oven is heated as described above, and is turned off between dishes as described.
 
-**The checks rely on the plan's own sizes and times.**
-- An operation is proved to be given room for all of its inputs, or twice that if they're whipped, and draining is proved to free no room in a target or a topping. But a gram counts as a millilitre, and nothing swells, so a real pan may be fuller. The size of an egg or a spoonful, and of drained food, is only tested.
-- A hands-on time that the recipe gives with `for` is proved to be allowed in full. Any other is an estimate.
+The checks rely on the plan's own sizes and times. It's proved that an operation is given room for all of its inputs, or twice that if they're whipped, and that draining frees no room in a target or a topping. But a gram counts as a millilitre, and nothing swells or boils down, so a real pan may be fuller. A hands-on time that the recipe gives is proved to be allowed in full, and any other is an estimate.
 
-**Only tested:**
-- Reading the files, including which ingredients are whole.
-- That the plan has the recipe's operations, each with its own inputs, shares, times and temperatures.
-- Which cookware is chosen and when it's washed, that food isn't split needlessly, how many portions there are, and when a portion is too large or an amount too small.
-- That turning the oven off delays nothing, and isn't done after the last dish.
-- Which work is put off, and that waiting for the oven to heat brings none forward.
-- The equipment list, and all of the wording: digits, names, sizes and marks, which pan a step tells the cook to use, fractions, numbers of whole items, times, and step and batch numbers.
+**Everything else is only tested.** That includes:
+- reading the files, and that the plan has the recipe's operations, each with its own inputs, shares, times and temperatures
+- that plans do pass the checks, and the size of an egg, a spoonful or drained food
+- which cookware is chosen and when it's washed, that food isn't split needlessly, and that each batch gets the right part or a fair fraction
+- which work is put off, and that turning the oven off delays nothing and isn't done after the last dish
+- that every streak is found, and that its batches need the same moving, washing and keeping cold
+- following a cold batch through its moves, and working out which mixtures are in the kitchen and which words are true of them
+- the equipment list and all of the wording, down to digits, times, step numbers and which pan a step names
 
-One test follows the printed pages of random recipes as a cook would, adding up the amounts, tracking each pan, the oven and the fridge, and resolving each phrase. Those recipes use every verb and every way of marking an input, and their amounts, times and temperatures are compared with the page's. Some have whole items, which that cook counts and refuses to cut. That cook does a repeated step again for each batch, and each page is also compared with the full method as a slow model cuts it down and renumbers it. Other tests compare the ovenware for random roasts and bakes with what comes of naming each kind in the recipe, and the side dishes beside a roast with those beside a simmer. The planner isn't guaranteed to find the quickest method, or to find one whenever one exists.
+In the widest of the tests, a literal-minded cook follows the printed pages of random recipes, adding up the amounts, tracking each pan, the oven and the fridge, and resolving each phrase. To run the proofs and all of the tests, use `stet prove --thorough` and `stet test --thorough --scripts`.
