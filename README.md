@@ -105,15 +105,15 @@ These are the main rules, and NOTES.md has the finer ones.
 
 **Scaling.** Scaling by a whole number, as in doubling, rounds nothing. Otherwise a weight or a volume is kept within 5%, and a count or a number of spoonfuls within 12.5%. Pinches, and amounts too small for that, go to the nearest 0.01 g, 0.01 ml, 1/8 tsp, quarter of an item or whole pinch, but never to zero. A whole item goes to the nearest whole number, halves up, and at least 1. Its line in the list says "rounded up" or "rounded down" if that leaves it more than an eighth away from the exactly scaled total.
 
-**Batches and rounds.** Food that overfills its pan is done in batches. A fraction in a step is always of the whole mixture, as in "a third", "another third" and "the rest". If the batches have nowhere to go, the whole dish is made and served in several rounds. Each round is scaled on its own, so 1 pinch for four becomes 4 pinches in four rounds of one.
+**Batches and rounds.** Food that overfills its pan is done in batches. A fraction in a step is always of the whole mixture, as in "a third", "another third" and "the rest", though the page doesn't say so. If the batches have nowhere to go, the whole dish is made and served in several rounds. Each round is scaled on its own, so 1 pinch for four becomes 4 pinches in four rounds of one.
 
-**Repeated batches.** A streak is steps in a row that do successive batches of one operation in the same place. If it has four or more, the first two are printed, and a step such as "Repeat step 3 for batches 3 to 9" stands for the others. A batch that needs other amounts, or other moving, washing or keeping cold, is printed in full.
+**Repeated batches.** A streak is steps in a row that do successive batches of one operation in the same place. If it has four or more, the first two are printed, and a step such as "Repeat step 3 for batches 3 to 9" stands for the others. A batch that needs other amounts, or other moving, washing or keeping cold, is printed in full, as is every other step.
 
 **Whole items.** Batches keep whole items whole, and everything else follows in proportion, so 7 steaks in 35 g butter may become 3 in 15 g, 2 in 10 g and 2 in 10 g. Once items are broken up, as by chopping or whisking, they're shared like anything else.
 
 **Ovenware.** Cookware that the recipe names is obeyed, even if that means batches. Otherwise food for the oven goes in the first kind that has a piece big enough for all of it. For `roast` the order is baking tray and baking dish, and for `bake` it's baking dish, cake tin and baking tray.
 
-**The oven.** Food goes in only when the oven has had ten minutes at its temperature, which doesn't change until the food is out. The oven is turned off between two dishes of a round just when it would stand empty for more than an hour. Turning it off after a round's last dish is left to the cook.
+**The oven.** Food goes in only if the oven was set to its temperature at least ten minutes before, and the setting doesn't change until the food is out. The oven is turned off between two dishes of a round just when it would stand empty for more than an hour. Turning it off after a round's last dish is left to the cook.
 
 **Putting work off.** Work in cookware that would be finished long before it's needed is put off, so rice for a long roast is boiled "About 12 minutes before the time in step 2 is up".
 
