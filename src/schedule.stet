@@ -93,9 +93,14 @@ pub fn chore_seconds(placement: Placement) -> Int {
 // Whether it's this job's turn, and all that it uses has been made.
 fn Planner.is_ready(self, index: Int) -> Bool {
   job = @work.jobs[index]
-  if job.site is :new_vessel(_) {
-    if job.batch != @batches_started[job.run] { return false }
-    if not @approach.overlaps_runs and @open_runs.first() != job.run { return false }
+  match job.site {
+    :new_vessel(_) => {
+      if job.batch != @batches_started[job.run] { return false }
+      if not @approach.overlaps_runs and @open_runs.first() != job.run { return false }
+    }
+    // Its inputs would show this too, but most pending jobs are ruled out here, and more quickly.
+    :same_vessel => if @vessel_of[index - 1] is none { return false }
+    :worktop => {}
   }
 
   job.inputs.all(input => not (input.part is :mixture(id, _) and @unfinished[id] > 0))
